@@ -1,0 +1,2 @@
+# phasegate
+A reader-writer gate that alternates reading and writing turns. NOTES.md lists its rules.

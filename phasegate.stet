@@ -1,0 +1,3 @@
+// A reader-writer gate that alternates reading and writing turns.
+
+pub module
