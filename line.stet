@@ -34,6 +34,40 @@ internal fn Line.remove_first(edit self) {
   @tickets.pop_front()
 }
 
+// Takes a ticket out of the line, wherever it stands. Returns false if it isn't there.
+internal fn Line.remove(edit self, ticket: Ticket) -> Bool {
+  claim result == (old @all()).has(ticket)
+  claim @all().size == old @all().size - Int(result)
+  claim every other: Ticket {
+    @all().has(other) == ((old @all()).has(other) and other != ticket)
+  }
+
+  at = @find(ticket) else return false
+  @tickets.remove(at)
+  true
+}
+
+fn Line.find(self, ticket: Ticket) -> Size? {
+  claim if result is some(at) { at < @all().size and @all()[at] == ticket }
+  claim if result is none { not @all().has(ticket) }
+
+  var low = 0, high = @tickets.size
+  while low < high {
+    invariant 0 <= low <= high <= @tickets.size
+    invariant every at in 0..@all().size {
+      if @all()[at] == ticket { low <= at < high }
+    }
+
+    decreases high - low
+
+    middle = (low + high) / 2
+    if @tickets[middle] == ticket { return middle }
+    if @tickets[middle] < ticket { low = middle + 1 } else { high = middle }
+  }
+
+  none
+}
+
 internal spec fn Line.all(self) -> [Ticket] { @tickets.items() }
 
 internal spec fn Line.is_before(self, ticket: Ticket) -> Bool {
@@ -42,6 +76,12 @@ internal spec fn Line.is_before(self, ticket: Ticket) -> Bool {
 
 internal spec fn Line.has_none_before(self, ticket: Ticket) -> Bool {
   every other in @all() { other >= ticket }
+}
+
+internal spec fn Line.is_apart_from(self, line: Line) -> Bool {
+  every ticket in @all() {
+    every other in line.all() { ticket != other }
+  }
 }
 
 spec fn is_rising(tickets: [Ticket]) -> Bool {

@@ -21,6 +21,8 @@ internal type Turns {
   // A newcomer stands behind everyone else.
   claim @readers.is_before(@next_ticket), @writers.is_before(@next_ticket)
   claim if @holder is :writing(ticket) { ticket < @next_ticket }
+  // Nobody stands in two lines.
+  claim @readers.is_apart_from(@writers)
   // Whoever has the right to write arrived before all who are waiting for it.
   claim if @holder is :writing(ticket) { @writers.has_none_before(ticket) }
   // Nobody is left waiting when it's their turn.
@@ -78,6 +80,24 @@ internal fn Turns.leave_writing(edit self) {
   @admit()
 }
 
+// Takes a waiter out of its line, and lets in those who were only waiting because of it. Returns
+// false if it isn't waiting, as when it has just been let in.
+internal fn Turns.withdraw(edit self, ticket: Ticket) -> Bool {
+  claim result == (old self).is_waiting(ticket)
+  claim not @is_waiting(ticket)
+  claim @reader_count() == old @reader_count() - Int((old @readers.all()).has(ticket))
+  claim @waiter_count() + @admitted.size == old @waiter_count() - Int(result)
+
+  // Nobody who's inside is put out, and nobody joins a writer.
+  claim @readers_inside >= old @readers_inside
+  claim if old @holder is :writing(_) { @holder == old @holder and @admitted.is_empty() }
+
+  @admitted.clear()
+  was_waiting = @readers.remove(ticket) or @writers.remove(ticket)
+  @admit()
+  was_waiting
+}
+
 // Lets in everyone whose turn has come.
 fn Turns.admit(edit self) {
   if @holder is :writing(_) { return }
@@ -94,7 +114,7 @@ fn Turns.admit_readers_before(edit self, limit: Ticket) {
   proved require @holder is not :writing(_)
 
   while @readers.first() is some(ticket) and ticket < limit {
-    invariant @readers.is_before(@next_ticket)
+    invariant @readers.is_before(@next_ticket), @readers.is_apart_from(@writers)
     invariant @reader_count() == old @reader_count()
     invariant @readers.all().size + @admitted.size == old (@readers.all().size + @admitted.size)
     invariant @admitted[..old @admitted.size] == old @admitted
@@ -116,6 +136,10 @@ spec fn Turns.is_settled(self) -> Bool {
     some(writer) => @readers.has_none_before(writer) and @readers_inside > 0
     none => @readers.all().is_empty()
   }
+}
+
+spec fn Turns.is_waiting(self, ticket: Ticket) -> Bool {
+  @readers.all().has(ticket) or @writers.all().has(ticket)
 }
 
 // The readers who are inside or waiting.

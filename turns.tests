@@ -32,13 +32,55 @@ test "all the waiting readers go in between two writers" {
   expect turns.admitted == [third_writer]
 }
 
+test "a writer that gives up frees just the readers that came before the next writer" {
+  var turns = Turns.new()
+  expect turns.enters(:read)
+  impatient = turns.arrive(:write)
+  early_reader = turns.arrive(:read)
+  expect not turns.enters(:write)
+  expect not turns.enters(:read)
+
+  expect turns.withdraw(impatient)
+  expect turns.admitted == [early_reader]
+}
+
+test "a waiter that has just been let in can't be withdrawn" {
+  var turns = Turns.new()
+  expect turns.enters(:write)
+  reader = turns.arrive(:read)
+  turns.leave_writing()
+  expect not turns.withdraw(reader)
+  expect not turns.enters(:write)
+}
+
+test "a waiter that gives up leaves the gate as if it had never come" (
+  earlier: List<Mode>,
+  impatient: Mode,
+  later: List<Mode>,
+) {
+  var turns = Turns.new()
+  for mode in earlier { _ = turns.arrive(mode) }
+
+  // In the other history, the impatient one's ticket is skipped.
+  var without = copy turns
+  without.next_ticket += 1
+  ticket = turns.arrive(impatient)
+  if turns.admitted.has(ticket) { return }
+
+  for mode in later { expect turns.arrive(mode) == without.arrive(mode) }
+  expect turns.withdraw(ticket)
+  turns.admitted.clear()
+  without.admitted.clear()
+  expect turns == without
+}
+
 fn Turns.enters(edit self, mode: Mode) -> Bool {
   ticket = @arrive(mode)
   @admitted.has(ticket)
 }
 
 // The number picks one of the visitors that can take the step.
-type Step = arrive(Mode) | leave(u8)
+type Step = arrive(Mode) | leave(u8) | give_up(u8)
 
 test "the turns agree with a plain list of visitors" (steps: List<Step>) {
   var turns = Turns.new(), model = Model {}
@@ -49,6 +91,10 @@ test "the turns agree with a plain list of visitors" (steps: List<Step>) {
         at = model.pick(choice, visitor => visitor.is_inside) else continue
         if model.visitors[at].mode is :read { turns.leave_reading() } else { turns.leave_writing() }
         model.leave(at)
+      }
+      :give_up(choice) => {
+        at = model.pick(choice, visitor => not visitor.is_inside) else continue
+        expect turns.withdraw(model.visitors.remove(at).ticket)
       }
     }
 
