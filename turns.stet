@@ -2,16 +2,27 @@
 
 import ./line { Line, Ticket }
 
-internal type Mode = read | write
+// An `upgradable` visitor reads beside other readers, and has the right to write.
+internal type Mode = read | upgradable | write
 
-// Who has the right to write.
-type Holder = nobody | writing(Ticket)
+// Who has the right to write. Asking to upgrade draws a second ticket, which the readers who come
+// later have to wait behind.
+type Holder = nobody | upgradable(Ticket) | upgrading(Ticket, Ticket) | writing(Ticket)
+
+fn Holder.ticket(self) -> Ticket? {
+  match self {
+    :nobody => none
+    :upgradable(ticket) | :upgrading(ticket, _) | :writing(ticket) => ticket
+  }
+}
 
 internal type Turns {
   next_ticket: Ticket = 0,
   holder: Holder = :nobody,
-  readers_inside: Size = 0,
+  readers_inside: Size = 0,  // This leaves out the holder.
   readers: Line = Line.new(),
+  // These two are served as one line, by ticket. They're apart as only writers hold readers back.
+  upgraders: Line = Line.new(),
   writers: Line = Line.new(),
   // Those whom the latest change let in, in order.
   internal readonly admitted: List<Ticket> = [],
@@ -19,12 +30,23 @@ internal type Turns {
   // A writer is alone inside.
   claim if @holder is :writing(_) { @readers_inside == 0 }
   // A newcomer stands behind everyone else.
-  claim @readers.is_before(@next_ticket), @writers.is_before(@next_ticket)
-  claim if @holder is :writing(ticket) { ticket < @next_ticket }
+  claim @readers.is_before(@next_ticket)
+  claim @upgraders.is_before(@next_ticket), @writers.is_before(@next_ticket)
+  claim if @holder.ticket() is some(ticket) { ticket < @next_ticket }
+  claim if @holder is :upgrading(_, since) { since < @next_ticket }
   // Nobody stands in two lines.
-  claim @readers.is_apart_from(@writers)
+  claim @readers.is_apart_from(@upgraders), @readers.is_apart_from(@writers)
+  claim @upgraders.is_apart_from(@writers)
+  claim if @holder.ticket() is some(ticket) { not @readers.all().has(ticket) }
   // Whoever has the right to write arrived before all who are waiting for it.
-  claim if @holder is :writing(ticket) { @writers.has_none_before(ticket) }
+  claim if @holder.ticket() is some(ticket) {
+    @upgraders.has_none_before(ticket + 1) and @writers.has_none_before(ticket + 1)
+  }
+  // The holder keeps that right until it lets go, so no writer comes between a read and its
+  // upgrade.
+  claim every pub method except [release, downgrade] {
+    if old @holder is not :nobody { @holder.ticket() == old @holder.ticket() }
+  }
   // Nobody is left waiting when it's their turn.
   claim every pub method { @is_settled() }
   // A waiting reader sits through at most one writer, since the end of a writer's turn lets all of
@@ -35,7 +57,7 @@ internal type Turns {
   // At any other time, nobody gets in ahead of a writer who was already waiting.
   claim every pub method {
     if old @holder is not :writing(_) {
-      every ticket in @admitted { @writers.has_none_before(ticket) }
+      every ticket in @admitted { ticket < @first_writer() }
     }
   }
 
@@ -52,6 +74,7 @@ internal fn Turns.arrive(edit self, mode: Mode) -> Ticket {
   @next_ticket += 1
   match mode {
     :read => @readers.join(ticket)
+    :upgradable => @upgraders.join(ticket)
     :write => @writers.join(ticket)
   }
 
@@ -69,19 +92,42 @@ internal fn Turns.leave_reading(edit self) {
   @admit()
 }
 
-internal fn Turns.leave_writing(edit self) {
-  claim @reader_count() == old @reader_count()
-  claim @waiter_count() + @admitted.size == old @waiter_count()
+internal fn Turns.is_held_by(self, ticket: Ticket) -> Bool { @holder.ticket() == ticket }
 
-  if @holder is not :writing(_) { panic("a writer left a gate that had none inside") }
+// The holder leaves.
+internal fn Turns.release(edit self) {
+  claim @holder.ticket() != old @holder.ticket()
+  claim @reader_count() == old @reader_count()
+  claim @waiter_count() + @admitted.size == old (@waiter_count() - Int(@holder is :upgrading(_, _)))
+
+  @pass_on()
+}
+
+// The holder stays on as a plain reader.
+internal fn Turns.downgrade(edit self) {
+  // No writer comes between its writing and its reading.
+  claim @readers_inside > 0
+  claim @reader_count() == old @reader_count() + 1
+  claim @waiter_count() + @admitted.size == old (@waiter_count() - Int(@holder is :upgrading(_, _)))
+
+  @pass_on(stays_to_read: true)
+}
+
+// The upgradable holder asks to write. It's in `admitted` if no other reader is inside.
+internal fn Turns.upgrade(edit self) {
+  claim @holder is :upgrading(_, _) | :writing(_)
+  claim @reader_count() == old @reader_count()
+  claim @waiter_count() + @admitted.size == old @waiter_count() + 1
+
+  :upgradable(ticket) = @holder else panic("an upgrade came from a visitor with no right to one")
   @admitted.clear()
-  @holder = :nobody
-  @admit_readers_before(@next_ticket)
+  @holder = :upgrading(ticket, @next_ticket)
+  @next_ticket += 1
   @admit()
 }
 
-// Takes a waiter out of its line, and lets in those who were only waiting because of it. Returns
-// false if it isn't waiting, as when it has just been let in.
+// Takes a waiter out of its line or calls off its upgrade, and lets in those who were only waiting
+// because of it. Returns false if it isn't waiting, as when it has just been let in.
 internal fn Turns.withdraw(edit self, ticket: Ticket) -> Bool {
   claim result == (old self).is_waiting(ticket)
   claim not @is_waiting(ticket)
@@ -93,28 +139,72 @@ internal fn Turns.withdraw(edit self, ticket: Ticket) -> Bool {
   claim if old @holder is :writing(_) { @holder == old @holder and @admitted.is_empty() }
 
   @admitted.clear()
-  was_waiting = @readers.remove(ticket) or @writers.remove(ticket)
+  was_waiting = @call_off_upgrade(ticket)
+    or @readers.remove(ticket)
+    or @upgraders.remove(ticket)
+    or @writers.remove(ticket)
   @admit()
   was_waiting
+}
+
+fn Turns.call_off_upgrade(edit self, ticket: Ticket) -> Bool {
+  if not (@holder is :upgrading(holder, _) and holder == ticket) { return false }
+  @holder = :upgradable(ticket)
+  true
+}
+
+// Takes the right to write from its holder, and gives it to the next in line if their turn has
+// come.
+fn Turns.pass_on(edit self, stays_to_read: Bool = false) {
+  if @holder is :nobody { panic("nobody has the right to write") }
+  @admitted.clear()
+  was_writing = @holder is :writing(_)
+  @holder = :nobody
+  if stays_to_read { @readers_inside += 1 }
+  if was_writing { @admit_readers_before(@next_ticket) }
+  @admit()
 }
 
 // Lets in everyone whose turn has come.
 fn Turns.admit(edit self) {
   if @holder is :writing(_) { return }
 
-  @admit_readers_before(@writers.first() else @next_ticket)
-  if @readers_inside == 0 and @writers.first() is some(ticket) {
-    @writers.remove_first()
-    @holder = :writing(ticket)
-    @admitted.push(ticket)
+  first_writer = @first_writer()
+  @admit_readers_before(first_writer)
+  match @holder {
+    :nobody => if @upgraders.first() is some(ticket) and ticket < first_writer {
+      @upgraders.remove_first()
+      @holder = :upgradable(ticket)
+      @admitted.push(ticket)
+    } else if @readers_inside == 0 and @writers.first() is some(ticket) {
+      @writers.remove_first()
+      @holder = :writing(ticket)
+      @admitted.push(ticket)
+    }
+    :upgrading(ticket, _) => if @readers_inside == 0 {
+      @holder = :writing(ticket)
+      @admitted.push(ticket)
+    }
+    :upgradable(_) | :writing(_) => {}
   }
+}
+
+// Returns the ticket of the earliest waiting writer or upgrade, or the next ticket if there's none.
+fn Turns.first_writer(self) -> Ticket {
+  claim @writers.has_none_before(result)
+  claim if @holder is :upgrading(_, since) { result <= since }
+
+  first = @writers.first() else @next_ticket
+  if @holder is :upgrading(_, since) { min(first, since) } else { first }
 }
 
 fn Turns.admit_readers_before(edit self, limit: Ticket) {
   proved require @holder is not :writing(_)
 
   while @readers.first() is some(ticket) and ticket < limit {
-    invariant @readers.is_before(@next_ticket), @readers.is_apart_from(@writers)
+    invariant @readers.is_before(@next_ticket)
+    invariant @readers.is_apart_from(@upgraders), @readers.is_apart_from(@writers)
+    invariant if @holder.ticket() is some(holder) { not @readers.all().has(holder) }
     invariant @reader_count() == old @reader_count()
     invariant @readers.all().size + @admitted.size == old (@readers.all().size + @admitted.size)
     invariant @admitted[..old @admitted.size] == old @admitted
@@ -127,22 +217,39 @@ fn Turns.admit_readers_before(edit self, limit: Ticket) {
   }
 }
 
-// Whether everyone who's waiting has a reason to. A reader waits only for a writer who's inside or
-// came first, and the first writer only for someone who's inside.
+// Whether everyone who's waiting has a reason to.
 spec fn Turns.is_settled(self) -> Bool {
   if @holder is :writing(_) { return true }
 
-  match @writers.all().first() {
-    some(writer) => @readers.has_none_before(writer) and @readers_inside > 0
-    none => @readers.all().is_empty()
+  // Each waiting reader is behind a waiting writer or an upgrade.
+  readers_are_held = every reader in @readers.all() {
+    (@writers.all().first() is some(writer) and writer <= reader)
+      or (@holder is :upgrading(_, since) and since <= reader)
+  }
+
+  readers_are_held and match @holder {
+    :upgrading(_, _) => @readers_inside > 0
+    :nobody => match @writers.all().first() {
+      some(writer) => @readers_inside > 0 and @upgraders.has_none_before(writer)
+      none => @upgraders.all().is_empty()
+    }
+    :upgradable(_) | :writing(_) => true
   }
 }
 
 spec fn Turns.is_waiting(self, ticket: Ticket) -> Bool {
-  @readers.all().has(ticket) or @writers.all().has(ticket)
+  @readers.all().has(ticket)
+    or @upgraders.all().has(ticket)
+    or @writers.all().has(ticket)
+    or (@holder is :upgrading(holder, _) and holder == ticket)
 }
 
 // The readers who are inside or waiting.
 spec fn Turns.reader_count(self) -> Int { @readers_inside + @readers.all().size }
 
-spec fn Turns.waiter_count(self) -> Int { @readers.all().size + @writers.all().size }
+spec fn Turns.waiter_count(self) -> Int {
+  @readers.all().size
+    + @upgraders.all().size
+    + @writers.all().size
+    + Int(@holder is :upgrading(_, _))
+}

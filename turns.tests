@@ -23,12 +23,12 @@ test "all the waiting readers go in between two writers" {
   third_writer = turns.arrive(:write)
   late_reader = turns.arrive(:read)
 
-  turns.leave_writing()
+  turns.release()
   expect turns.admitted == [early_reader, late_reader]
   turns.leave_reading()
   turns.leave_reading()
   expect turns.admitted == [second_writer]
-  turns.leave_writing()
+  turns.release()
   expect turns.admitted == [third_writer]
 }
 
@@ -48,7 +48,7 @@ test "a waiter that has just been let in can't be withdrawn" {
   var turns = Turns.new()
   expect turns.enters(:write)
   reader = turns.arrive(:read)
-  turns.leave_writing()
+  turns.release()
   expect not turns.withdraw(reader)
   expect not turns.enters(:write)
 }
@@ -74,13 +74,58 @@ test "a waiter that gives up leaves the gate as if it had never come" (
   expect turns == without
 }
 
+test "the right to upgrade is held beside readers, by one at a time" {
+  var turns = Turns.new()
+  expect turns.enters(:upgradable)
+  second = turns.arrive(:upgradable)
+  expect turns.admitted == []
+  expect turns.enters(:read)
+  turns.downgrade()
+  expect turns.admitted == [second]
+}
+
+test "an upgrade keeps its place ahead of a later writer, and readers come between them" {
+  var turns = Turns.new()
+  expect turns.enters(:read)
+  upgrader = turns.arrive(:upgradable)
+  expect not turns.enters(:write)
+  reader = turns.arrive(:read)
+  turns.upgrade()
+  turns.leave_reading()
+  expect turns.admitted == [upgrader]
+  turns.release()
+  expect turns.admitted == [reader]
+}
+
+test "an upgrade that's called off frees the readers behind it, and keeps its right" {
+  var turns = Turns.new()
+  expect turns.enters(:read)
+  upgrader = turns.arrive(:upgradable)
+  turns.upgrade()
+  reader = turns.arrive(:read)
+  expect turns.admitted == []
+  expect turns.withdraw(upgrader)
+  expect turns.admitted == [reader] and turns.is_held_by(upgrader)
+}
+
+test "a downgrade lets the waiting readers in, and not the next writer" {
+  var turns = Turns.new()
+  expect turns.enters(:write)
+  expect not turns.enters(:write)
+  reader = turns.arrive(:read)
+  turns.downgrade()
+  expect turns.admitted == [reader]
+  turns.leave_reading()
+  expect turns.admitted == []
+}
+
 fn Turns.enters(edit self, mode: Mode) -> Bool {
   ticket = @arrive(mode)
   @admitted.has(ticket)
 }
 
 // The number picks one of the visitors that can take the step.
-type Step = arrive(Mode) | leave(u8) | give_up(u8)
+type Step = arrive(Mode) | leave(u8) | give_up(u8) | upgrade | downgrade
 
 test "the turns agree with a plain list of visitors" (steps: List<Step>) {
   var turns = Turns.new(), model = Model {}
@@ -89,12 +134,31 @@ test "the turns agree with a plain list of visitors" (steps: List<Step>) {
       :arrive(mode) => model.visitors.push(Visitor { ticket: turns.arrive(mode), mode })
       :leave(choice) => {
         at = model.pick(choice, visitor => visitor.is_inside) else continue
-        if model.visitors[at].mode is :read { turns.leave_reading() } else { turns.leave_writing() }
-        model.leave(at)
+        if model.visitors[at].mode is :read { turns.leave_reading() } else { turns.release() }
+        model.stop_writing(at)
+        model.visitors.remove(at)
       }
       :give_up(choice) => {
-        at = model.pick(choice, visitor => not visitor.is_inside) else continue
-        expect turns.withdraw(model.visitors.remove(at).ticket)
+        at = model.pick(choice, visitor => not visitor.is_inside or visitor.is_upgrading)
+          else continue
+        expect turns.withdraw(model.visitors[at].ticket)
+        if model.visitors[at].is_inside {
+          model.stop_writing(at)
+        } else {
+          model.visitors.remove(at)
+        }
+      }
+      :upgrade => {
+        at = model.holder() else continue
+        if model.visitors[at].mode is :write or model.visitors[at].is_upgrading { continue }
+        turns.upgrade()
+        model.start_upgrade(at)
+      }
+      :downgrade => {
+        at = model.holder() else continue
+        turns.downgrade()
+        model.stop_writing(at)
+        model.visitors[at].mode = :read
       }
     }
 
@@ -102,18 +166,36 @@ test "the turns agree with a plain list of visitors" (steps: List<Step>) {
   }
 }
 
-// The spec's rules, applied to a list of everyone who's inside or waiting, in order of arrival.
+// The spec's rules, applied to a list of everyone who's inside or waiting. They're in order of
+// arrival, except that asking to upgrade moves a visitor to the end.
 type Model { visitors: List<Visitor> = [] }
 
-type Visitor { ticket: Int, mode: Mode, is_inside: Bool = false, has_seen_writer: Bool = false }
+type Visitor {
+  ticket: Int,
+  mode: Mode,
+  is_inside: Bool = false,
+  is_upgrading: Bool = false,
+  has_seen_writer: Bool = false,
+}
 
 fn Model.pick(self, choice: u8, fits: fn(Visitor) -> Bool) -> Int? {
   places = List.filled_by(@visitors.size, at => at).filter(at => fits(@visitors[at]))
   if places.is_empty() { none } else { places[Int(choice) % places.size] }
 }
 
-fn Model.leave(edit self, at: Int) {
-  if @visitors.remove(at).mode is :write {
+fn Model.holder(self) -> Int? {
+  @visitors.find_where(visitor => visitor.is_inside and visitor.mode is not :read)
+}
+
+fn Model.start_upgrade(edit self, at: Int) {
+  visitor = @visitors.remove(at)
+  @visitors.push(Visitor { ..visitor, is_upgrading: true })
+}
+
+// The visitor ends its writing, or its wait to upgrade, if it has either.
+fn Model.stop_writing(edit self, at: Int) {
+  @visitors[at].is_upgrading = false
+  if @visitors[at].mode is :write {
     for edit visitor in @visitors { visitor.has_seen_writer = true }
   }
 }
@@ -123,10 +205,12 @@ fn Model.admit(edit self) -> List<Int> {
   var admitted = List<Int>()
   for mode in Mode.all {
     for at in 0..@visitors.size {
-      if @visitors[at].mode == mode and not @visitors[at].is_inside and @may_enter(at) {
-        @visitors[at].is_inside = true
-        admitted.push(@visitors[at].ticket)
-      }
+      if @visitors[at].mode != mode or not @may_enter(at) { continue }
+      edit visitor = @visitors[at]
+      if visitor.is_upgrading { visitor.mode = :write }
+      visitor.is_inside = true
+      visitor.is_upgrading = false
+      admitted.push(visitor.ticket)
     }
   }
 
@@ -134,12 +218,17 @@ fn Model.admit(edit self) -> List<Int> {
 }
 
 fn Model.may_enter(self, at: Int) -> Bool {
+  visitor = @visitors[at]
   inside = @visitors.filter(other => other.is_inside)
+  if visitor.is_inside { return visitor.is_upgrading and inside.size == 1 }
   if inside.any(other => other.mode is :write) { return false }
 
-  is_behind_writer = @visitors[..at].any(other => other.mode is :write)
-  match @visitors[at].mode {
-    :read => @visitors[at].has_seen_writer or not is_behind_writer
-    :write => inside.is_empty() and not is_behind_writer
+  earlier = @visitors[..at]
+  is_next_to_hold = @holder() is none and earlier.all(other => other.mode is :read)
+  match visitor.mode {
+    :read => visitor.has_seen_writer
+      or not earlier.any(other => other.mode is :write or other.is_upgrading)
+    :upgradable => is_next_to_hold
+    :write => is_next_to_hold and inside.is_empty()
   }
 }
