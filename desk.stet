@@ -1,0 +1,55 @@
+// A gate's front desk, which applies the turns and wakes those whom they let in.
+
+import tasks { Notify }
+import ./line { Ticket }
+import ./turns { Mode, Turns }
+
+// How a request stands. A waiter gets a bell of its own, so an admission wakes nobody else.
+internal type Standing = inside | waiting(Notify) | turned_away
+
+internal type Desk { turns: Turns = Turns.new(), bells: Map<Ticket, Notify> = Map() }
+
+internal fn Desk.new() -> Desk { Desk {} }
+
+internal fn Desk.arrive(edit self, mode: Mode, can_wait: Bool) -> (Ticket, Standing) {
+  ticket = @turns.arrive(mode)
+  @announce()
+  (ticket, @standing(ticket, can_wait))
+}
+
+internal fn Desk.is_waiting(self, ticket: Ticket) -> Bool { @bells.has(ticket) }
+
+// Returns false if it's too late, as the waiter has been let in.
+internal fn Desk.give_up(edit self, ticket: Ticket) -> Bool {
+  if not @turns.withdraw(ticket) { return false }
+  @bells.swap_remove(ticket)
+  @announce()
+  true
+}
+
+// Ends a visit. The visitor may still be waiting, if its task was stopped.
+internal fn Desk.leave(edit self, ticket: Ticket) {
+  if @is_waiting(ticket) and @give_up(ticket) { return }
+
+  if @turns.is_held_by(ticket) { @turns.release() } else { @turns.leave_reading() }
+  @announce()
+}
+
+// Answers the request that was just made. One that can't wait is withdrawn before the lock is let
+// go, so nobody ever stands behind it.
+fn Desk.standing(edit self, ticket: Ticket, can_wait: Bool) -> Standing {
+  if @turns.admitted.has(ticket) { return :inside }
+  if not can_wait and @give_up(ticket) { return :turned_away }
+
+  bell = Notify.new()
+  @bells[ticket] = bell
+  :waiting(bell)
+}
+
+// Wakes those whom the latest change let in. It's done under the lock, since a task can be stopped
+// between any two calls.
+fn Desk.announce(edit self) {
+  for ticket in @turns.admitted {
+    if @bells.swap_remove(ticket) is some(bell) { bell.wake_all() }
+  }
+}
