@@ -17,6 +17,17 @@ internal fn Desk.arrive(edit self, mode: Mode, can_wait: Bool) -> (Ticket, Stand
   (ticket, @standing(ticket, can_wait))
 }
 
+internal fn Desk.upgrade(edit self, ticket: Ticket, can_wait: Bool) -> Standing {
+  @turns.upgrade()
+  @announce()
+  @standing(ticket, can_wait)
+}
+
+internal fn Desk.downgrade(edit self) {
+  @turns.downgrade()
+  @announce()
+}
+
 internal fn Desk.is_waiting(self, ticket: Ticket) -> Bool { @bells.has(ticket) }
 
 // Returns false if it's too late, as the waiter has been let in.
@@ -29,9 +40,15 @@ internal fn Desk.give_up(edit self, ticket: Ticket) -> Bool {
 
 // Ends a visit. The visitor may still be waiting, if its task was stopped.
 internal fn Desk.leave(edit self, ticket: Ticket) {
-  if @is_waiting(ticket) and @give_up(ticket) { return }
+  was_waiting = @is_waiting(ticket) and @give_up(ticket)
+  if @turns.is_held_by(ticket) {
+    @turns.release()
+  } else if was_waiting {
+    return
+  } else {
+    @turns.leave_reading()
+  }
 
-  if @turns.is_held_by(ticket) { @turns.release() } else { @turns.leave_reading() }
   @announce()
 }
 

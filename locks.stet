@@ -8,6 +8,8 @@ pub port Gates {
   internal add_desk() -> GateId
   internal remove_desk(gate: GateId)
   internal arrive(gate: GateId, mode: Mode, can_wait: Bool) -> (Ticket, Standing)
+  internal upgrade(gate: GateId, ticket: Ticket, can_wait: Bool) -> Standing
+  internal downgrade(gate: GateId)
   internal is_waiting(gate: GateId, ticket: Ticket) -> Bool
   internal give_up(gate: GateId, ticket: Ticket) -> Bool
   internal leave(gate: GateId, ticket: Ticket)
@@ -35,6 +37,12 @@ pub Lock is Gates {
   fn arrive(edit self, gate: GateId, mode: Mode, can_wait: Bool) -> (Ticket, Standing) uses tasks {
     @desks[@slot_of(gate)].arrive(mode, can_wait)
   }
+
+  fn upgrade(edit self, gate: GateId, ticket: Ticket, can_wait: Bool) -> Standing uses tasks {
+    @desks[@slot_of(gate)].upgrade(ticket, can_wait)
+  }
+
+  fn downgrade(edit self, gate: GateId) uses tasks { @desks[@slot_of(gate)].downgrade() }
 
   fn is_waiting(self, gate: GateId, ticket: Ticket) -> Bool {
     @desks[@slot_of(gate)].is_waiting(ticket)

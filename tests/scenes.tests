@@ -10,7 +10,9 @@ with Gates = phasegate.new_locks()
 // long it will wait.
 data Plan { mode: Mode, arrives: Int, stays: Int = 10, waits: Int = 1000 }
 
-type Mode = read | write
+// An upgrader reads for 5 ms first, and a downgrader writes for 5 ms first. Their times are those
+// of the second part.
+type Mode = read | write | upgrade | downgrade
 
 // Runs each plan in a task, and returns when each got in or gave up, as in "in at 10".
 fn play(plans: [Plan]) -> List<Text> {
@@ -33,6 +35,20 @@ fn follow(gate: Gate, plan: Plan) -> MonotonicTime {
     }
     :write => {
       _pass = gate.write(timeout)
+      stay(plan.stays)
+    }
+    :upgrade => {
+      reading = gate.read_upgradable(timeout)
+      pause(5)
+      match reading.upgrade(timeout) {
+        :upgraded(_writing) => stay(plan.stays)
+        :gave_up(_reading, why) => fail why
+      }
+    }
+    :downgrade => {
+      writing = gate.write(timeout)
+      pause(5)
+      _reading = writing.downgrade()
       stay(plan.stays)
     }
   }
@@ -85,6 +101,70 @@ test "with no time to wait, a caller gets in at once or not at all" {
     Plan { mode: :write, arrives: 20, waits: 0 },
     Plan { mode: :read, arrives: 21, waits: 0 },
   ]) == ["in at 0", "gave up at 1", "in at 2", "in at 20", "gave up at 21"]
+}
+
+test "an upgrade waits for the readers inside, and goes before a later writer" {
+  expect play([
+    Plan { mode: :upgrade, arrives: 0 },
+    Plan { mode: :read, arrives: 1 },
+    Plan { mode: :read, arrives: 6 },
+    Plan { mode: :write, arrives: 7 },
+  ]) == ["in at 11", "in at 1", "in at 21", "in at 31"]
+}
+
+test "two upgraders take turns, in line with the writers" {
+  expect play([
+    Plan { mode: :upgrade, arrives: 0 },
+    Plan { mode: :write, arrives: 1 },
+    Plan { mode: :upgrade, arrives: 2 },
+    Plan { mode: :write, arrives: 3 },
+  ]) == ["in at 5", "in at 15", "in at 30", "in at 40"]
+}
+
+test "a downgrade lets in the waiting readers, and keeps the next writer out" {
+  expect play([
+    Plan { mode: :downgrade, arrives: 0, stays: 20 },
+    Plan { mode: :write, arrives: 1 },
+    Plan { mode: :read, arrives: 2 },
+  ]) == ["in at 5", "in at 25", "in at 5"]
+}
+
+test "an upgrade that times out keeps its right, and can be tried again" {
+  gate = Gate.new()
+  other_reader = gate.read()
+  :gave_up(reading, why) =
+    gate.read_upgradable().upgrade(each(0s, 5ms)) else panic("it upgraded beside a reader")
+  expect why == :timed_out
+  expect gate.read(0s) succeeds
+  expect gate.read_upgradable(0s) fails :timed_out
+
+  other_reader.leave()
+  :upgraded(_writing) = reading.upgrade(0s) else panic("it didn't upgrade when it was alone")
+  expect gate.read(0s) fails :timed_out
+}
+
+test "an upgrader that gives up its right is still a reader" {
+  gate = Gate.new()
+  reading = gate.read_upgradable().downgrade()
+  gate.read_upgradable(0s).leave()
+  expect gate.write(0s) fails :timed_out
+  reading.leave()
+  expect gate.write(0s) succeeds
+}
+
+test "work that panics while it waits to upgrade gives up both the wait and the right" {
+  sim.allow_panics(1)
+  gate = Gate.new()
+  reading = gate.read()
+  expect tasks.isolated(() => tasks.each_index(2, task => {
+    pause(100 * task)
+    if task == 1 { panic("on purpose") }
+    _ = gate.read_upgradable().upgrade()
+  })) fails tasks.StopReport { .. }
+
+  expect gate.read(0s) succeeds
+  reading.leave()
+  expect gate.write(0s) succeeds
 }
 
 test "a deadline or a cancel ends a wait, and takes the waiter out of line" {
