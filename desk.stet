@@ -3,21 +3,49 @@
 import tasks { Notify }
 import ./line { Ticket }
 import ./turns { Mode, Turns }
+import ./visit { Visit }
 
 // How a request stands. A waiter gets a bell of its own, so an admission wakes nobody else.
 internal type Standing = inside | waiting(Notify) | turned_away
 
-internal type Desk { turns: Turns = Turns.new(), bells: Map<Ticket, Notify> = Map() }
+internal type Desk {
+  turns: Turns = Turns.new(),
+  bells: Map<Ticket, Notify> = Map(),
+  // While this is true, there may be readers inside that the turns haven't counted.
+  may_have_open_stripes: Bool = false,
+}
+  // So no writer is inside or waiting then.
+  claim if @may_have_open_stripes { @turns.is_free_to_read() }
 
 internal fn Desk.new() -> Desk { Desk {} }
 
-internal fn Desk.arrive(edit self, mode: Mode, can_wait: Bool) -> (Ticket, Standing) {
+// Returns whether a stripe may be opened.
+internal fn Desk.allow_stripes(edit self) -> Bool {
+  claim result == @may_have_open_stripes
+
+  @may_have_open_stripes = @turns.is_free_to_read()
+  @may_have_open_stripes
+}
+
+// Takes over the readers of the stripes, which have all been closed.
+internal fn Desk.take_over(edit self, readers: Size) {
+  if readers > 0 { @turns.add_readers(readers) }
+  @may_have_open_stripes = false
+}
+
+// Returns none if it's a writer, and the stripes have to be closed first.
+internal fn Desk.arrive(edit self, mode: Mode, can_wait: Bool) -> (Ticket, Standing)? {
+  if mode is :write and @may_have_open_stripes { return none }
+
   ticket = @turns.arrive(mode)
   @announce()
   (ticket, @standing(ticket, can_wait))
 }
 
-internal fn Desk.upgrade(edit self, ticket: Ticket, can_wait: Bool) -> Standing {
+// Returns none if the stripes have to be closed first.
+internal fn Desk.upgrade(edit self, ticket: Ticket, can_wait: Bool) -> Standing? {
+  if @may_have_open_stripes { return none }
+
   @turns.upgrade()
   @announce()
   @standing(ticket, can_wait)
@@ -39,9 +67,9 @@ internal fn Desk.give_up(edit self, ticket: Ticket) -> Bool {
 }
 
 // Ends a visit. The visitor may still be waiting, if its task was stopped.
-internal fn Desk.leave(edit self, ticket: Ticket) {
-  was_waiting = @is_waiting(ticket) and @give_up(ticket)
-  if @turns.is_held_by(ticket) {
+internal fn Desk.leave(edit self, visit: Visit) {
+  was_waiting = visit.is_at_desk() and @is_waiting(visit.number) and @give_up(visit.number)
+  if visit.is_at_desk() and @turns.is_held_by(visit.number) {
     @turns.release()
   } else if was_waiting {
     return

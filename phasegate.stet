@@ -1,10 +1,10 @@
 // A reader-writer gate that alternates reading and writing turns: all the waiting readers together,
 // and then one writer.
 //
-//     with phasegate.Gates = phasegate.new_locks() {
+//     with phasegate.Gates = phasegate.new_locks(stripes: 4) {
 //       gate = phasegate.Gate.new()
-//       cores.each(4, _ => {
-//         _pass = gate.read(1s)  // The thread is inside until the pass is dropped.
+//       cores.each(4, thread => {
+//         _pass = gate.read(thread, 1s)  // The thread is inside until the pass is dropped.
 //         …
 //       })
 //     }
@@ -16,10 +16,12 @@ part locks
 import tasks { Notify }
 import ./desk { Desk, Standing }
 import ./line { Ticket }
+import ./stripe { Stripe }
 import ./turns { Mode }
+import ./visit { Visit }
 
 // Threads and tasks borrow a gate, and so do its passes.
-pub unique type Gate { id: GateId } cleanup Gates.remove_desk(id)
+pub unique type Gate { id: GateId } cleanup remove_gate(id)
 
 // Why a waiter didn't get in. `timed_out` covers both its own timeout and its task's deadline.
 pub type GaveUp = timed_out | canceled
@@ -46,37 +48,53 @@ pub unique type WritePass { gate: read Gate, stay: Stay }
 pub type Upgrade = upgraded(WritePass) | gave_up(UpgradablePass, GaveUp)
 
 // A place inside or in line. Its cleanup also runs if a panic or a limit stops its owner.
-unique type Stay { gate: GateId, ticket: Ticket } cleanup Gates.leave(gate, ticket)
+unique type Stay { gate: GateId, visit: Visit } cleanup leave(gate, visit)
 
-pub fn Gate.new() -> Gate uses Gates { Gate { id: Gates.add_desk() } }
+pub fn Gate.new() -> Gate uses Gates { Gate { id: Gates.add_desk(desk_lock) } }
 
 // Enters as a reader, after at most one writer. With a `timeout` of 0s it doesn't wait at all.
 //
+// `thread` picks a stripe. Any number works, but threads that pass different ones don't contend, so
+// pass the number that `cores.each` gave this thread.
+//
 // Careful: a second `read` by someone who's already inside waits behind any waiting writer, who in
 // turn waits for the first to end.
-pub fn Gate.read(self, timeout: Duration = forever) -> ReadPass fails GaveUp uses Gates, tasks {
-  ReadPass { gate: self, stay: @enter(:read, timeout) }
+pub fn Gate.read(self, thread: Int, timeout: Duration = forever) -> ReadPass fails GaveUp
+    uses Gates, tasks {
+  if not tasks.may_wait() { fail why_wait_ended() }
+
+  stripe = 1 + thread.floor_mod(@id.stripe_count)
+  if Gates.enter_stripe(stripe, @id) is some(number) {
+    return ReadPass { gate: self, stay: Stay { gate: @id, visit: Visit { stripe, number } } }
+  }
+
+  (visit, standing) = arrive_to_read(@id, stripe, timeout > 0s)
+  ReadPass { gate: self, stay: @wait_to_enter(visit, standing, timeout) }
 }
 
 // Enters as a reader that has the right to upgrade. Only one can, so this waits in the writers'
 // line. Plain readers come and go beside it.
 pub fn Gate.read_upgradable(self, timeout: Duration = forever) -> UpgradablePass fails GaveUp
     uses Gates, tasks {
-  UpgradablePass { gate: self, stay: @enter(:upgradable, timeout) }
+  UpgradablePass { gate: self, stay: @enter_in_line(:upgradable, timeout) }
 }
 
 // Enters as the only one inside, after the writers that came earlier. With a `timeout` of 0s it
 // doesn't wait at all.
 pub fn Gate.write(self, timeout: Duration = forever) -> WritePass fails GaveUp uses Gates, tasks {
-  WritePass { gate: self, stay: @enter(:write, timeout) }
+  WritePass { gate: self, stay: @enter_in_line(:write, timeout) }
 }
 
 // Holds back new readers, and becomes the writer once those inside have left. No other writer gets
 // in first, so what was read under this pass is still true.
 pub fn UpgradablePass.upgrade(take self, timeout: Duration = forever) -> Upgrade uses Gates, tasks {
-  is_upgraded = tasks.may_wait()
-    and @stay.gets_in(Gates.upgrade(@stay.gate, @stay.ticket, timeout > 0s), timeout)
-  if not is_upgraded { return :gave_up(self, why_wait_ended()) }
+  if not tasks.may_wait() { return :gave_up(self, why_wait_ended()) }
+
+  standing = closing_stripes_if_needed(
+    @stay.gate,
+    () => Gates.upgrade(desk_lock, @stay.gate, @stay.visit.number, timeout > 0s),
+  )
+  if not @stay.gets_in(standing, timeout) { return :gave_up(self, why_wait_ended()) }
 
   UpgradablePass { gate, stay } = take self
   :upgraded(WritePass { gate, stay })
@@ -85,7 +103,7 @@ pub fn UpgradablePass.upgrade(take self, timeout: Duration = forever) -> Upgrade
 // Gives the right to upgrade to the next in line, and stays inside as a plain reader.
 pub fn UpgradablePass.downgrade(take self) -> ReadPass uses Gates {
   UpgradablePass { gate, stay } = take self
-  Gates.downgrade(stay.gate)
+  Gates.downgrade(desk_lock, stay.gate)
   ReadPass { gate, stay }
 }
 
@@ -93,7 +111,7 @@ pub fn UpgradablePass.downgrade(take self) -> ReadPass uses Gates {
 // in between, so what was written is still there.
 pub fn WritePass.downgrade(take self) -> ReadPass uses Gates {
   WritePass { gate, stay } = take self
-  Gates.downgrade(stay.gate)
+  Gates.downgrade(desk_lock, stay.gate)
   ReadPass { gate, stay }
 }
 
@@ -106,11 +124,17 @@ pub fn ReadPass.leave(take self) uses Gates {}
 // Leaves now, and not at the end of the block.
 pub fn WritePass.leave(take self) uses Gates {}
 
-fn Gate.enter(self, mode: Mode, timeout: Duration) -> Stay fails GaveUp {
+fn Gate.enter_in_line(self, mode: Mode, timeout: Duration) -> Stay fails GaveUp {
   if not tasks.may_wait() { fail why_wait_ended() }
 
-  (ticket, standing) = Gates.arrive(@id, mode, timeout > 0s)
-  stay = Stay { gate: @id, ticket }
+  (ticket, standing) =
+    closing_stripes_if_needed(@id, () => Gates.arrive(desk_lock, @id, mode, timeout > 0s))
+  @wait_to_enter(Visit.at_desk(ticket), standing, timeout)
+}
+
+fn Gate.wait_to_enter(self, visit: Visit, standing: Standing, timeout: Duration) -> Stay
+    fails GaveUp {
+  stay = Stay { gate: @id, visit }
   if not stay.gets_in(standing, timeout) {
     stay.cancel_cleanup()
     fail why_wait_ended()
@@ -121,12 +145,13 @@ fn Gate.enter(self, mode: Mode, timeout: Duration) -> Stay fails GaveUp {
 
 // Waits for a request to be granted. If this returns false, the request has been withdrawn.
 fn Stay.gets_in(self, standing: Standing, timeout: Duration) -> Bool {
+  ticket = @visit.number
   match standing {
     :inside => true
     :turned_away => false
     // The desk decides a race between the turn and the timeout, so a turn is never thrown away.
-    :waiting(bell) => bell.wait_until(timeout, () => not Gates.is_waiting(@gate, @ticket))
-      or not Gates.give_up(@gate, @ticket)
+    :waiting(bell) => bell.wait_until(timeout, () => not Gates.is_waiting(desk_lock, @gate, ticket))
+      or not Gates.give_up(desk_lock, @gate, ticket)
   }
 }
 

@@ -82,6 +82,21 @@ internal fn Turns.arrive(edit self, mode: Mode) -> Ticket {
   ticket
 }
 
+// Whether no writer is inside or waiting, so that a reader would get in at once.
+internal fn Turns.is_free_to_read(self) -> Bool {
+  @writers.first() is none and @holder is :nobody | :upgradable(_)
+}
+
+// Counts readers that came in some other way, and that will leave by `leave_reading`.
+internal fn Turns.add_readers(edit self, count: Size) {
+  claim @reader_count() == old @reader_count() + count
+
+  if not @is_free_to_read() { panic("readers got in past a writer") }
+  @admitted.clear()
+  @readers_inside += count
+  @admit()
+}
+
 internal fn Turns.leave_reading(edit self) {
   claim @reader_count() == old @reader_count() - 1
   claim @waiter_count() + @admitted.size == old @waiter_count()

@@ -4,7 +4,7 @@ import phasegate { Gate, Gates }
 import sim
 import tasks
 
-with Gates = phasegate.new_locks()
+with Gates = phasegate.new_locks(stripes: 2)
 
 // What a task does, with its times in milliseconds: when it arrives, how long it stays, and how
 // long it will wait.
@@ -30,7 +30,7 @@ fn follow(gate: Gate, plan: Plan) -> MonotonicTime {
   timeout = Duration.from_ms(plan.waits)
   match plan.mode {
     :read => {
-      _pass = gate.read(timeout)
+      _pass = gate.read(plan.arrives, timeout)
       stay(plan.stays)
     }
     :write => {
@@ -131,16 +131,16 @@ test "a downgrade lets in the waiting readers, and keeps the next writer out" {
 
 test "an upgrade that times out keeps its right, and can be tried again" {
   gate = Gate.new()
-  other_reader = gate.read()
+  other_reader = gate.read(0)
   :gave_up(reading, why) =
     gate.read_upgradable().upgrade(each(0s, 5ms)) else panic("it upgraded beside a reader")
   expect why == :timed_out
-  expect gate.read(0s) succeeds
+  expect gate.read(0, 0s) succeeds
   expect gate.read_upgradable(0s) fails :timed_out
 
   other_reader.leave()
   :upgraded(_writing) = reading.upgrade(0s) else panic("it didn't upgrade when it was alone")
-  expect gate.read(0s) fails :timed_out
+  expect gate.read(0, 0s) fails :timed_out
 }
 
 test "an upgrader that gives up its right is still a reader" {
@@ -155,31 +155,31 @@ test "an upgrader that gives up its right is still a reader" {
 test "work that panics while it waits to upgrade gives up both the wait and the right" {
   sim.allow_panics(1)
   gate = Gate.new()
-  reading = gate.read()
+  reading = gate.read(0)
   expect tasks.isolated(() => tasks.each_index(2, task => {
     pause(100 * task)
     if task == 1 { panic("on purpose") }
     _ = gate.read_upgradable().upgrade()
   })) fails tasks.StopReport { .. }
 
-  expect gate.read(0s) succeeds
+  expect gate.read(0, 0s) succeeds
   reading.leave()
   expect gate.write(0s) succeeds
 }
 
 test "a deadline or a cancel ends a wait, and takes the waiter out of line" {
   gate = Gate.new()
-  reading = gate.read()
+  reading = gate.read(0)
   expect tasks.limit_waits(5ms, () => gate.write().leave()) fails :timed_out
   expect tasks.cancel_when(() => gate.write().leave(), () => pause(5)) fails :canceled
-  expect gate.read(0s) succeeds
+  expect gate.read(0, 0s) succeeds
   reading.leave()
   expect gate.write(0s) succeeds
 }
 
 test "a task that's past its deadline doesn't enter an empty gate" {
   gate = Gate.new()
-  expect tasks.limit_waits(0s, () => gate.read().leave()) fails :timed_out
+  expect tasks.limit_waits(0s, () => gate.read(0).leave()) fails :timed_out
 }
 
 test "work that panics gives up its place, whether it's inside or waiting" {
@@ -195,7 +195,7 @@ test "work that panics gives up its place, whether it's inside or waiting" {
         stays: 1000,
       })
       1 => gate.write().leave()
-      2 => gate.read().leave()
+      2 => gate.read(0).leave()
       else => panic("on purpose")
     }
   })) fails tasks.StopReport { .. }
@@ -208,8 +208,44 @@ test "gates are independent, even when one reuses another's memory" {
   _writing = first.write()
   for _ in 0..3 {
     second = Gate.new()
-    second.read(0s).leave()
+    second.read(0, 0s).leave()
     _also_writing = second.write(0s)
-    expect first.read(0s) fails :timed_out
+    expect first.read(0, 0s) fails :timed_out
   }
+}
+
+test "a writer waits for the readers on every stripe, whatever their threads' numbers" {
+  gate = Gate.new()
+  var passes = List<phasegate.ReadPass>()
+  for _ in 0..2 {
+    for thread in [0, 1, 2, -1, Int.min_value(), Int.max_value()] { passes.push(gate.read(thread)) }
+  }
+
+  while passes.size > 0 {
+    expect gate.write(0s) fails :timed_out
+    expect gate.read(passes.size, 0s) succeeds
+    _ = passes.pop()
+  }
+
+  expect gate.write(0s) succeeds
+}
+
+test "a reader that the desk took over doesn't leave in place of a later one on its stripe" {
+  gate = Gate.new()
+  gate.read(0).leave()  // This opens the stripe.
+  earlier = gate.read(0)
+  expect gate.write(0s) fails :timed_out
+  gate.read(0).leave()
+  later = gate.read(0)
+  earlier.leave()
+  expect gate.write(0s) fails :timed_out
+  later.leave()
+  expect gate.write(0s) succeeds
+}
+
+test "while no writer comes, readers don't touch the desk" {
+  gate = Gate.new()
+  gate.read(0).leave()
+  for _ in 0..5 { gate.read(0).leave() }
+  expect Gates.arrive.calls.size == 1 and Gates.leave.calls.size == 1
 }
