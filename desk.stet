@@ -1,9 +1,9 @@
 // A gate's front desk, which applies the turns and wakes those whom they let in.
 
 import tasks { Notify }
+import ./events { Mode, Visit }
 import ./line { Ticket }
-import ./turns { Mode, Turns }
-import ./visit { Visit }
+import ./turns { Turns }
 
 // How a request stands. A waiter gets a bell of its own, so an admission wakes nobody else.
 internal type Standing = inside | waiting(Notify) | turned_away

@@ -15,10 +15,9 @@ part locks
 
 import tasks { Notify }
 import ./desk { Desk, Standing }
+import ./events { Mode, Visit }
 import ./line { Ticket }
 import ./stripe { Stripe }
-import ./turns { Mode }
-import ./visit { Visit }
 
 // Threads and tasks borrow a gate, and so do its passes.
 pub unique type Gate { id: GateId } cleanup remove_gate(id)

@@ -1,9 +1,7 @@
 // Decides whose turn it is. This is the gate's whole policy, with no locks, waits or clocks.
 
+import ./events { Mode }
 import ./line { Line, Ticket }
-
-// An `upgradable` visitor reads beside other readers, and has the right to write.
-internal type Mode = read | upgradable | write
 
 // Who has the right to write. Asking to upgrade draws a second ticket, which the readers who come
 // later have to wait behind.

@@ -1,0 +1,175 @@
+// Checks an admission trace against the gate's rules.
+//
+// It's written from the rules, and has to share no code with turns.stet, or one slip could be in
+// both. Each event takes constant time, amortized.
+
+pub module
+
+import ./events { Event, Mode, Visit }
+
+pub table Problem    | description: Str {
+  writer_not_alone   | "a writer was inside with someone else"
+  two_upgraders      | "two visitors had the right to upgrade"
+  reader_passed_over | "a writer got in when it was a waiting reader's turn"
+  writer_passed_over | "a reader got in ahead of a waiting writer, with no writer's turn between"
+  out_of_order       | "a writer or an upgrader got in ahead of one who came earlier"
+  left_waiting       | "a visitor was left waiting when it was their turn"
+  impossible_event   | "the event doesn't follow from that visit's earlier ones"
+}
+
+// `position` counts the events before the one at which the problem showed. `visit` is the one that
+// was left waiting, or else that event's.
+pub data Violation { position: Size, visit: Visit, problem: Problem }
+
+Violation is Shown {
+  fn text(self) -> Text {
+    "at event {@position}, visit {@visit.stripe}.{@visit.number}: {@problem.description}"
+  }
+}
+
+// What a fair trace held. An upgrade counts as a request of its own.
+pub data Summary { admitted: Size = 0, gave_up: Size = 0, writing_turns_ended: Size = 0 }
+
+// Checks a whole trace, which has to begin when its gate was made.
+pub fn check(events: [Event]) -> Summary fails Violation {
+  var checker = Checker.new()
+  checker.add(events)
+  checker.finish()
+}
+
+// Checks a trace that comes in pieces, and keeps none of the events.
+pub type Checker {
+  position: Size = 0,
+  summary: Summary = Summary {},
+  waiting: Map<Visit, Request> = Map(),
+  inside: Set<Visit> = Set(),
+  holder: Visit? = none,  // Whoever is writing, or may upgrade.
+  is_writing: Bool = false,
+  // These are in order of arrival. A request that has ended is dropped when it reaches the front.
+  readers: Deque<Request> = Deque(),
+  writers_and_upgraders: Deque<Request> = Deque(),
+  writers_and_upgrades: Deque<Request> = Deque(),
+}
+
+// `mode` is none for an upgrade.
+data Request { visit: Visit, mode: Mode?, position: Size, writing_turns_ended: Size }
+
+pub fn Checker.new() -> Checker { Checker {} }
+
+// Checks the next piece of the trace, and stops at the first event that breaks a rule.
+pub fn Checker.add(edit self, events: [Event]) fails Violation {
+  for event in events {
+    // A gate makes all of its admissions before anything else happens.
+    if event.action is not :admitted { @check_nobody_is_due() }
+    @apply(event) catch problem {
+      fail Violation { position: @position, visit: event.visit, problem }
+    }
+
+    drop_ended(edit @readers, @waiting)
+    drop_ended(edit @writers_and_upgraders, @waiting)
+    drop_ended(edit @writers_and_upgrades, @waiting)
+    @position += 1
+  }
+}
+
+// Checks that the trace can end here, though some visitors may still be inside or waiting.
+pub fn Checker.finish(self) -> Summary fails Violation {
+  @check_nobody_is_due()
+  @summary
+}
+
+fn Checker.apply(edit self, event: Event) fails Problem {
+  visit = event.visit
+  is_idle_inside = @inside.has(visit) and not @waiting.has(visit)
+  match event.action {
+    :asked(mode) if not @inside.has(visit) and not @waiting.has(visit) => @ask(visit, mode)
+    :asked_to_upgrade if is_idle_inside and @holder == visit and not @is_writing =>
+      @ask(visit, none)
+    :admitted if @waiting.get(visit) is some(request) => @admit(request)
+    :gave_up if @waiting.has(visit) => {
+      @waiting.swap_remove(visit)
+      @summary.gave_up += 1
+    }
+    :downgraded if is_idle_inside and @holder == visit => @let_go()
+    :left if is_idle_inside => {
+      @inside.swap_remove(visit)
+      if @holder == visit { @let_go() }
+    }
+    else => fail :impossible_event
+  }
+}
+
+fn Checker.ask(edit self, visit: Visit, mode: Mode?) {
+  request = Request {
+    visit,
+    mode,
+    position: @position,
+    writing_turns_ended: @summary.writing_turns_ended,
+  }
+
+  @waiting[visit] = request
+  if mode is some(:read) { @readers.push_back(request) }
+  if mode is some(:upgradable | :write) { @writers_and_upgraders.push_back(request) }
+  if request.is_to_write() { @writers_and_upgrades.push_back(request) }
+}
+
+fn Checker.admit(edit self, request: Request) fails Problem {
+  if @objection_to(request) is some(problem) { fail problem }
+
+  @waiting.swap_remove(request.visit)
+  _ = @inside.add(request.visit)
+  if request.mode is not some(:read) { @holder = request.visit }
+  @is_writing = request.is_to_write()
+  @summary.admitted += 1
+}
+
+fn Checker.let_go(edit self) {
+  if @is_writing { @summary.writing_turns_ended += 1 }
+  @holder = none
+  @is_writing = false
+}
+
+// Returns the rule that it would break to grant this request now.
+fn Checker.objection_to(self, request: Request) -> Problem? {
+  others_inside = @inside.size - Int(@inside.has(request.visit))
+  if @is_writing or (request.is_to_write() and others_inside > 0) { return :writer_not_alone }
+
+  match request.mode {
+    some(:read) => if not @has_waited_enough(request) { return :writer_passed_over }
+    some(:upgradable | :write) => {
+      if @holder is not none { return :two_upgraders }
+      if @writers_and_upgraders.first() != request { return :out_of_order }
+    }
+    none => {}  // An upgrade's place in line was taken when it asked for the right.
+  }
+
+  is_a_reader_due = @readers.first() is some(reader) and @has_waited_enough(reader)
+  if request.is_to_write() and is_a_reader_due { :reader_passed_over } else { none }
+}
+
+// Whether a reader has sat through a writer, or has none waiting ahead of it.
+fn Checker.has_waited_enough(self, reader: Request) -> Bool {
+  is_behind_writer =
+    @writers_and_upgrades.first() is some(writer) and writer.position < reader.position
+  @summary.writing_turns_ended > reader.writing_turns_ended or not is_behind_writer
+}
+
+fn Checker.check_nobody_is_due(self) fails Violation {
+  // If anyone's turn has come, so has that of one of these.
+  upgrade = if @holder is some(holder) { @waiting.get(holder) } else { none }
+  for candidate in [@readers.first(), @writers_and_upgraders.first(), upgrade] {
+    if candidate is some(request) and @objection_to(request) is none {
+      fail Violation { position: @position, visit: request.visit, problem: :left_waiting }
+    }
+  }
+}
+
+fn Request.is_to_write(self) -> Bool { @mode is some(:write) | none }
+
+fn drop_ended(edit requests: Deque<Request>, waiting: Map<Visit, Request>) {
+  while requests.first() is some(request) and waiting.get(request.visit) != request {
+    decreases requests.size
+
+    requests.pop_front()
+  }
+}

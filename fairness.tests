@@ -1,0 +1,101 @@
+import ./events { Action }
+
+// Reads a trace such as "r1 +1 -1", where each word is an action's sign and a visit's number.
+fn parse(script: Str) -> List<Event> {
+  script.words().map(word => Event {
+    visit: Visit.at_desk(word[1..].to_int() else panic("no number in {word}")),
+    action: action_of(word[0]) else panic("no sign in {word}"),
+  })
+}
+
+table action_of(sign: u8) -> Action? {
+  'r'  => :asked(:read)
+  'u'  => :asked(:upgradable)
+  'w'  => :asked(:write)
+  '^'  => :asked_to_upgrade
+  '+'  => :admitted
+  'x'  => :gave_up
+  'v'  => :downgraded
+  '-'  => :left
+  else => none
+}
+
+fn verdict(script: Str) -> Text {
+  _ = check(parse(script)) catch violation {
+    return "{violation.problem.name} at {violation.position} by {violation.visit.number}"
+  }
+
+  "fair"
+}
+
+// Fair traces.
+test verdict {
+  ""                                    => "fair"
+  "r1 +1 r2 +2 w3 r4 -1 -2 +3"          => "fair"
+  "w1 +1 w2 r3 w4 r5 -1 +3 +5 -3 -5 +2 -2 +4 -4" => "fair"
+  "r1 +1 w2 r3 w4 r5 x2 +3"             => "fair"
+  "u1 +1 w2 r3 ^1 +1 v1 +3 -1 -3 +2"    => "fair"
+  "r1 +1 u2 +2 ^2 r3 x2 +3 ^2 -1 -3 +2" => "fair"
+  "w1 +1 u2 r3 -1 +2 +3"                => "fair"
+  "w1 +1 w2 w3 w4 x3 -1 +2 w3 -2 +4"    => "fair"
+}
+
+// Traces that break a rule.
+test verdict {
+  "r1 +1 w2 +2"          => "writer_not_alone at 3 by 2"
+  "w1 +1 r2 +2"          => "writer_not_alone at 3 by 2"
+  "w1 +1 w2 +2"          => "writer_not_alone at 3 by 2"
+  "w1 +1 u2 +2"          => "writer_not_alone at 3 by 2"
+  "r1 +1 u2 +2 ^2 +2"    => "writer_not_alone at 5 by 2"
+  "w1 +1 w2 v1 +2"       => "writer_not_alone at 4 by 2"
+  "u1 +1 u2 +2"          => "two_upgraders at 3 by 2"
+  "w1 +1 w2 r3 -1 +2"    => "reader_passed_over at 5 by 2"
+  "r1 +1 w2 r3 +3"       => "writer_passed_over at 4 by 3"
+  "r1 +1 u2 +2 ^2 r3 +3" => "writer_passed_over at 6 by 3"
+  "r1 +1 w2 w3 r4 x2 +4" => "writer_passed_over at 6 by 4"
+  "w1 +1 w2 w3 -1 +3"    => "out_of_order at 5 by 3"
+  "w1 +1 u2 w3 -1 +3"    => "out_of_order at 5 by 3"
+  "r1 +1 w2 u3 +3"       => "out_of_order at 4 by 3"
+  "r1 x1"                => "left_waiting at 1 by 1"
+  "r1 +1 w2 r3 w4 x2 -1" => "left_waiting at 6 by 3"
+  "w1 +1 r2 r3 -1 +2 -2" => "left_waiting at 6 by 3"
+  "w1 +1 r2 x2 w3 -1"    => "left_waiting at 6 by 3"
+  "r1 +1 u2 +2 w3 ^2 -1" => "left_waiting at 7 by 2"
+  "u1 +1 u2 v1"          => "left_waiting at 4 by 2"
+}
+
+// Traces that no gate could write.
+test verdict {
+  "+1"                => "impossible_event at 0 by 1"
+  "r1 +1 r1"          => "impossible_event at 2 by 1"
+  "r1 +1 x1"          => "impossible_event at 2 by 1"
+  "r1 +1 ^1"          => "impossible_event at 2 by 1"
+  "w1 +1 ^1"          => "impossible_event at 2 by 1"
+  "r1 +1 v1"          => "impossible_event at 2 by 1"
+  "r1 +1 -1 -1"       => "impossible_event at 3 by 1"
+  "w1 +1 r2 -2"       => "impossible_event at 3 by 2"
+  "w1 +1 r2 x2 -1 +2" => "impossible_event at 5 by 2"
+}
+
+test "a trace can be cut into pieces anywhere" {
+  events = parse("w1 +1 r2 r3 w4 x4 -1 +2 +3")
+  cut = each(0..=9)
+  var checker = Checker.new()
+  checker.add(events[..cut])
+  checker.add(events[cut..])
+  expect checker.finish() == Summary { admitted: 3, gave_up: 1, writing_turns_ended: 1 }
+}
+
+test "a violation says what went wrong" {
+  message = "{check(parse("r1 +1 w2 +2")).admitted}" catch violation { "{violation}" }
+  expect message == "at event 3, visit 0.2: a writer was inside with someone else"
+}
+
+test "any events at all get a verdict" (steps: List<(Action, Bool)>) {
+  events =
+    steps.map(((action, is_second)) => Event { visit: Visit.at_desk(Int(is_second)), action })
+  _ = check(events) catch violation {
+    expect violation.position <= events.size
+    return
+  }
+}
