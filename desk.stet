@@ -1,8 +1,10 @@
 // A gate's front desk, which applies the turns and wakes those whom they let in.
 
 import tasks { Notify }
-import ./events { Mode, Visit }
+import ./events { Action, Event, Mode, Visit }
 import ./line { Ticket }
+import ./recorder { Recorder }
+import ./stripe { Handover }
 import ./turns { Turns }
 
 // How a request stands. A waiter gets a bell of its own, so an admission wakes nobody else.
@@ -11,13 +13,14 @@ internal type Standing = inside | waiting(Notify) | turned_away
 internal type Desk {
   turns: Turns = Turns.new(),
   bells: Map<Ticket, Notify> = Map(),
+  recorder: Recorder,
   // While this is true, there may be readers inside that the turns haven't counted.
   may_have_open_stripes: Bool = false,
 }
   // So no writer is inside or waiting then.
   claim if @may_have_open_stripes { @turns.is_free_to_read() }
 
-internal fn Desk.new() -> Desk { Desk {} }
+internal fn Desk.new(is_traced: Bool) -> Desk { Desk { recorder: Recorder.new(is_traced) } }
 
 // Returns whether a stripe may be opened.
 internal fn Desk.allow_stripes(edit self) -> Bool {
@@ -27,18 +30,22 @@ internal fn Desk.allow_stripes(edit self) -> Bool {
   @may_have_open_stripes
 }
 
-// Takes over the readers of the stripes, which have all been closed.
-internal fn Desk.take_over(edit self, readers: Size) {
-  if readers > 0 { @turns.add_readers(readers) }
+// Takes over the readers of the stripes, which have all been closed. Their events are recorded
+// late, but no writer came or went in the meantime, so they could have happened in this order.
+internal fn Desk.take_over(edit self, take handover: Handover) {
+  if handover.readers > 0 { @turns.add_readers(handover.readers) }
+  @recorder.append(take handover.events)
   @may_have_open_stripes = false
 }
+
+internal fn Desk.take_trace(edit self) -> List<Event> { @recorder.take_events() }
 
 // Returns none if it's a writer, and the stripes have to be closed first.
 internal fn Desk.arrive(edit self, mode: Mode, can_wait: Bool) -> (Ticket, Standing)? {
   if mode is :write and @may_have_open_stripes { return none }
 
   ticket = @turns.arrive(mode)
-  @announce()
+  @announce(Visit.at_desk(ticket), :asked(mode))
   (ticket, @standing(ticket, can_wait))
 }
 
@@ -47,13 +54,13 @@ internal fn Desk.upgrade(edit self, ticket: Ticket, can_wait: Bool) -> Standing?
   if @may_have_open_stripes { return none }
 
   @turns.upgrade()
-  @announce()
+  @announce(Visit.at_desk(ticket), :asked_to_upgrade)
   @standing(ticket, can_wait)
 }
 
-internal fn Desk.downgrade(edit self) {
+internal fn Desk.downgrade(edit self, ticket: Ticket) {
   @turns.downgrade()
-  @announce()
+  @announce(Visit.at_desk(ticket), :downgraded)
 }
 
 internal fn Desk.is_waiting(self, ticket: Ticket) -> Bool { @bells.has(ticket) }
@@ -62,7 +69,7 @@ internal fn Desk.is_waiting(self, ticket: Ticket) -> Bool { @bells.has(ticket) }
 internal fn Desk.give_up(edit self, ticket: Ticket) -> Bool {
   if not @turns.withdraw(ticket) { return false }
   @bells.swap_remove(ticket)
-  @announce()
+  @announce(Visit.at_desk(ticket), :gave_up)
   true
 }
 
@@ -77,7 +84,7 @@ internal fn Desk.leave(edit self, visit: Visit) {
     @turns.leave_reading()
   }
 
-  @announce()
+  @announce(visit, :left)
 }
 
 // Answers the request that was just made. One that can't wait is withdrawn before the lock is let
@@ -91,10 +98,12 @@ fn Desk.standing(edit self, ticket: Ticket, can_wait: Bool) -> Standing {
   :waiting(bell)
 }
 
-// Wakes those whom the latest change let in. It's done under the lock, since a task can be stopped
-// between any two calls.
-fn Desk.announce(edit self) {
+// Records the latest change, and wakes those whom it let in. It's done under the lock, since a task
+// can be stopped between any two calls.
+fn Desk.announce(edit self, visit: Visit, action: Action) {
+  @recorder.record(visit, action)
   for ticket in @turns.admitted {
+    @recorder.record(Visit.at_desk(ticket), :admitted)
     if @bells.swap_remove(ticket) is some(bell) { bell.wake_all() }
   }
 }

@@ -10,27 +10,28 @@ const desk_lock = 0
 
 // Provide this around the call that starts the threads, with the value from `new_locks`.
 pub port Gates {
-  internal add_desk(lock: Int) -> GateId
+  internal add_desk(lock: Int, is_traced: Bool) -> GateId
   internal remove_desk(lock: Int, gate: GateId)
   internal arrive(lock: Int, gate: GateId, mode: Mode, can_wait: Bool) -> (Ticket, Standing)?
   internal upgrade(lock: Int, gate: GateId, ticket: Ticket, can_wait: Bool) -> Standing?
-  internal downgrade(lock: Int, gate: GateId)
+  internal downgrade(lock: Int, gate: GateId, ticket: Ticket)
   internal is_waiting(lock: Int, gate: GateId, ticket: Ticket) -> Bool
   internal give_up(lock: Int, gate: GateId, ticket: Ticket) -> Bool
   internal leave(lock: Int, gate: GateId, visit: Visit)
   internal allow_stripes(lock: Int, gate: GateId) -> Bool
-  internal take_over(lock: Int, gate: GateId, readers: Size)
+  internal take_over(lock: Int, gate: GateId, take handover: Handover)
+  internal take_trace(lock: Int, gate: GateId) -> List<Event>
 
   internal open_stripe(lock: Int, gate: GateId)
-  internal enter_stripe(lock: Int, gate: GateId) -> Int?
-  internal leave_stripe(lock: Int, gate: GateId, number: Int) -> Bool
-  internal close_stripe(lock: Int, gate: GateId) -> Size
+  internal enter_stripe(lock: Int, gate: GateId) -> Visit?
+  internal leave_stripe(lock: Int, gate: GateId, visit: Visit) -> Bool
+  internal close_stripe(lock: Int, gate: GateId) -> Handover
 }
 
 pub type StripeCount = Int where 1 <= it < Size.largest()
 
 // `owner` tells one provider from another, so a gate that strays can't reach someone else's slot.
-data GateId { owner: Notify, slot: Size, stripe_count: StripeCount }
+data GateId { owner: Notify, slot: Size, stripe_count: StripeCount, is_traced: Bool }
 
 pub locked type Lock {
   owner: Notify,
@@ -71,14 +72,19 @@ fn closing_stripes_if_needed<T: Plain>(gate: GateId, request: fn() -> T?) -> T {
 
 // The caller has to hold every lock.
 fn close_stripes(gate: GateId) {
-  var readers: Size = 0
-  for stripe in 1..=gate.stripe_count { readers += Gates.close_stripe(stripe, gate) }
-  Gates.take_over(desk_lock, gate, readers)
+  var all = Handover {}
+  for stripe in 1..=gate.stripe_count {
+    Handover { readers, events } = Gates.close_stripe(stripe, gate)
+    all.readers += readers
+    all.events.append(events)
+  }
+
+  Gates.take_over(desk_lock, gate, all)
 }
 
 // Only the last call here changes anything, so this is safe to repeat if it's stopped before then.
 fn leave(gate: GateId, visit: Visit) {
-  if not visit.is_at_desk() and Gates.leave_stripe(visit.stripe, gate, visit.number) { return }
+  if not visit.is_at_desk() and Gates.leave_stripe(visit.stripe, gate, visit) { return }
   Gates.leave(desk_lock, gate, visit)
 }
 
@@ -90,14 +96,15 @@ fn remove_gate(gate: GateId) {
 }
 
 pub Lock is Gates {
-  fn add_desk(edit self, _lock: Int) -> GateId {
+  fn add_desk(edit self, _lock: Int, is_traced: Bool) -> GateId {
     slot = @vacant_slots.pop() else @desks.size
-    if slot == @desks.size { @desks.push(Desk.new()) }
-    GateId { owner: @owner, slot, stripe_count: @stripe_count }
+    desk = Desk.new(is_traced)
+    if slot < @desks.size { @desks[slot] = desk } else { @desks.push(desk) }
+    GateId { owner: @owner, slot, stripe_count: @stripe_count, is_traced }
   }
 
   fn remove_desk(edit self, _lock: Int, gate: GateId) {
-    @desks[@slot_of(gate)] = Desk.new()
+    @desks[@slot_of(gate)] = Desk.new(is_traced: false)  // This frees its memory.
     @vacant_slots.push(gate.slot)
   }
 
@@ -111,8 +118,8 @@ pub Lock is Gates {
     @desks[@slot_of(gate)].upgrade(ticket, can_wait)
   }
 
-  fn downgrade(edit self, _lock: Int, gate: GateId) uses tasks {
-    @desks[@slot_of(gate)].downgrade()
+  fn downgrade(edit self, _lock: Int, gate: GateId, ticket: Ticket) uses tasks {
+    @desks[@slot_of(gate)].downgrade(ticket)
   }
 
   fn is_waiting(self, _lock: Int, gate: GateId, ticket: Ticket) -> Bool {
@@ -131,26 +138,30 @@ pub Lock is Gates {
     @desks[@slot_of(gate)].allow_stripes()
   }
 
-  fn take_over(edit self, _lock: Int, gate: GateId, readers: Size) {
-    @desks[@slot_of(gate)].take_over(readers)
+  fn take_over(edit self, _lock: Int, gate: GateId, take handover: Handover) {
+    @desks[@slot_of(gate)].take_over(handover)
   }
 
-  fn open_stripe(edit self, _lock: Int, gate: GateId) {
-    while @stripes.size <= gate.slot { @stripes.push(Stripe.new()) }
-    @stripes[@slot_of(gate)].open()
+  fn take_trace(edit self, _lock: Int, gate: GateId) -> List<Event> {
+    @desks[@slot_of(gate)].take_trace()
   }
 
-  fn enter_stripe(edit self, _lock: Int, gate: GateId) -> Int? {
+  fn open_stripe(edit self, lock: Int, gate: GateId) {
+    while @stripes.size <= gate.slot { @stripes.push(Stripe.new(lock)) }
+    @stripes[@slot_of(gate)].open(gate.is_traced)
+  }
+
+  fn enter_stripe(edit self, _lock: Int, gate: GateId) -> Visit? {
     edit stripe = try @stripes.get(@slot_of(gate))
     stripe.enter()
   }
 
-  fn leave_stripe(edit self, _lock: Int, gate: GateId, number: Int) -> Bool {
-    @stripes[@slot_of(gate)].leave(number)
+  fn leave_stripe(edit self, _lock: Int, gate: GateId, visit: Visit) -> Bool {
+    @stripes[@slot_of(gate)].leave(visit)
   }
 
-  fn close_stripe(edit self, _lock: Int, gate: GateId) -> Size {
-    edit stripe = @stripes.get(@slot_of(gate)) else return 0
+  fn close_stripe(edit self, _lock: Int, gate: GateId) -> Handover {
+    edit stripe = @stripes.get(@slot_of(gate)) else return Handover {}
     stripe.close()
   }
 }

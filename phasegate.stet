@@ -15,9 +15,9 @@ part locks
 
 import tasks { Notify }
 import ./desk { Desk, Standing }
-import ./events { Mode, Visit }
+import ./events { Event, Mode, Visit }
 import ./line { Ticket }
-import ./stripe { Stripe }
+import ./stripe { Handover, Stripe }
 
 // Threads and tasks borrow a gate, and so do its passes.
 pub unique type Gate { id: GateId } cleanup remove_gate(id)
@@ -49,7 +49,25 @@ pub type Upgrade = upgraded(WritePass) | gave_up(UpgradablePass, GaveUp)
 // A place inside or in line. Its cleanup also runs if a panic or a limit stops its owner.
 unique type Stay { gate: GateId, visit: Visit } cleanup leave(gate, visit)
 
-pub fn Gate.new() -> Gate uses Gates { Gate { id: Gates.add_desk(desk_lock) } }
+// A traced gate records everything that happens at it, and its memory grows until `take_trace` is
+// called.
+pub fn Gate.new(is_traced: Bool = false) -> Gate uses Gates {
+  Gate { id: Gates.add_desk(desk_lock, is_traced) }
+}
+
+// Returns the events since the last call, for phasegate/fairness to check, or none if the gate
+// isn't traced. It can be called while the gate is in use.
+//
+// The events are in the order that they happened, except that those of a stripe come in a batch, at
+// some point before the next writer's request.
+pub fn Gate.take_trace(self) -> List<Event>? uses Gates {
+  if not @id.is_traced { return none }
+
+  atomic Gates {
+    close_stripes(@id)
+    Gates.take_trace(desk_lock, @id)
+  }
+}
 
 // Enters as a reader, after at most one writer. With a `timeout` of 0s it doesn't wait at all.
 //
@@ -63,8 +81,8 @@ pub fn Gate.read(self, thread: Int, timeout: Duration = forever) -> ReadPass fai
   if not tasks.may_wait() { fail why_wait_ended() }
 
   stripe = 1 + thread.floor_mod(@id.stripe_count)
-  if Gates.enter_stripe(stripe, @id) is some(number) {
-    return ReadPass { gate: self, stay: Stay { gate: @id, visit: Visit { stripe, number } } }
+  if Gates.enter_stripe(stripe, @id) is some(visit) {
+    return ReadPass { gate: self, stay: Stay { gate: @id, visit } }
   }
 
   (visit, standing) = arrive_to_read(@id, stripe, timeout > 0s)
@@ -102,7 +120,7 @@ pub fn UpgradablePass.upgrade(take self, timeout: Duration = forever) -> Upgrade
 // Gives the right to upgrade to the next in line, and stays inside as a plain reader.
 pub fn UpgradablePass.downgrade(take self) -> ReadPass uses Gates {
   UpgradablePass { gate, stay } = take self
-  Gates.downgrade(desk_lock, stay.gate)
+  Gates.downgrade(desk_lock, stay.gate, stay.visit.number)
   ReadPass { gate, stay }
 }
 
@@ -110,7 +128,7 @@ pub fn UpgradablePass.downgrade(take self) -> ReadPass uses Gates {
 // in between, so what was written is still there.
 pub fn WritePass.downgrade(take self) -> ReadPass uses Gates {
   WritePass { gate, stay } = take self
-  Gates.downgrade(desk_lock, stay.gate)
+  Gates.downgrade(desk_lock, stay.gate, stay.visit.number)
   ReadPass { gate, stay }
 }
 

@@ -3,6 +3,7 @@
 import cores
 import phasegate { Gate, Gates }
 import tasks
+import phasegate/fairness
 
 // What the threads themselves see inside the gate. `version` counts the writes.
 type Room { readers: Int = 0, upgraders: Int = 0, writers: Int = 0, version: Int = 0 }
@@ -36,8 +37,8 @@ data Errand { deed: Deed, stays: Span, waits: Span? }
 type Errands = List<Errand> where it.size <= 4
 
 // Runs each list on a thread. A lost wake would leave one of them waiting forever.
-fn race(threads: [List<Errand>]) {
-  gate = Gate.new()
+fn race(threads: [List<Errand>], is_traced: Bool = true) {
+  gate = Gate.new(is_traced)
   gate.read(0).leave()  // One stripe starts out open.
   _ = simulate(only: [], () => cores.map(List.filled_by(threads.size, thread => thread), thread => {
     for errand in threads[thread] {
@@ -46,6 +47,10 @@ fn race(threads: [List<Errand>]) {
 
     true
   }))
+
+  if gate.take_trace() is some(events) {
+    expect fairness.check(events).writing_turns_ended == Inside.version_now()
+  }
 
   // Nobody is still counted as inside or in line.
   expect gate.write(0s) succeeds
@@ -99,8 +104,14 @@ fn stay(errand: Errand, readers: Int = 0, upgraders: Int = 0, writers: Int = 0) 
   version
 }
 
-test "threads on any errands keep the rules" (a: Errands, b: Errands, c: Errands, d: Errands) {
-  race([a, b, c, d])
+test "threads on any errands keep the rules" (
+  a: Errands,
+  b: Errands,
+  c: Errands,
+  d: Errands,
+  is_traced: Bool,
+) {
+  race([a, b, c, d], is_traced)
 }
 
 test "readers that open and use stripes race with a writer that closes them" {

@@ -3,6 +3,8 @@
 import phasegate { Gate, Gates }
 import sim
 import tasks
+import phasegate/events { Action }
+import phasegate/fairness
 
 with Gates = phasegate.new_locks(stripes: 2)
 
@@ -17,14 +19,19 @@ type Mode = read | write | upgrade | downgrade
 // Runs each plan in a task, and returns when each got in or gave up, as in "in at 10".
 fn play(plans: [Plan]) -> List<Text> {
   sim.set_max_delay(0ms)
-  gate = Gate.new()
+  gate = Gate.new(is_traced: true)
   start = Clock.monotonic()
-  tasks.map(plans, plan => {
+  outcomes = tasks.map(plans, plan => {
     pause(plan.arrives)
     entered = follow(gate, plan) catch _ { return "gave up at {(Clock.monotonic() - start).ms()}" }
     "in at {(entered - start).ms()}"
   })
+
+  expect fairness.check(trace_of(gate)) succeeds
+  outcomes
 }
+
+fn trace_of(gate: Gate) -> List<events.Event> { gate.take_trace() else panic("it isn't traced") }
 
 fn follow(gate: Gate, plan: Plan) -> MonotonicTime {
   timeout = Duration.from_ms(plan.waits)
@@ -248,4 +255,55 @@ test "while no writer comes, readers don't touch the desk" {
   gate.read(0).leave()
   for _ in 0..5 { gate.read(0).leave() }
   expect Gates.arrive.calls.size == 1 and Gates.leave.calls.size == 1
+}
+
+test "a trace has each step once, whether it was on a stripe or at the desk" {
+  gate = Gate.new(is_traced: true)
+  gate.read(0).leave()
+  reading = gate.read(0)
+  expect gate.write(0s) fails :timed_out
+  reading.leave()
+  :upgraded(writing) = gate.read_upgradable().upgrade() else panic("it was alone")
+  writing.downgrade().leave()
+
+  steps: List<(Int, Int, Action)> = [
+    (0, 0, :asked(:read)),
+    (0, 0, :admitted),
+    (0, 0, :left),
+    (1, 0, :asked(:read)),
+    (1, 0, :admitted),
+    (0, 1, :asked(:write)),
+    (0, 1, :gave_up),
+    (1, 0, :left),
+    (0, 2, :asked(:upgradable)),
+    (0, 2, :admitted),
+    (0, 2, :asked_to_upgrade),
+    (0, 2, :admitted),
+    (0, 2, :downgraded),
+    (0, 2, :left),
+  ]
+  expect trace_of(gate).map(event => (event.visit.stripe, event.visit.number, event.action))
+    == steps
+  expect trace_of(gate).is_empty()
+}
+
+test "a new gate has its own trace or none, whatever the gate before it had" {
+  for is_traced in [true, false, true] {
+    gate = Gate.new(is_traced)
+    for _ in 0..2 { gate.read(0).leave() }
+    expect gate.take_trace()?.size == if is_traced { 6 } else { none }
+    for _ in 0..2 { gate.read(0).leave() }
+  }
+}
+
+test "a task that's past its deadline doesn't write or upgrade, even if it could at once" {
+  gate = Gate.new()
+  tasks.limit_waits(5ms, () => {
+    reading = gate.read_upgradable()
+    pause(10)
+    :gave_up(still_reading, why) = reading.upgrade() else panic("it upgraded too late")
+    expect "{why}" == "timed out waiting at the gate"
+    still_reading.leave()
+    expect gate.write() fails :timed_out
+  })
 }
