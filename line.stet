@@ -29,6 +29,10 @@ internal fn Line.first(self) -> Ticket? {
 internal fn Line.remove_first(edit self) {
   proved require not @all().is_empty()
   claim @all() == (old @all())[1..]
+  claim every other: Ticket {
+    (old @all()).has(other) == (@all().has(other) or other == (old @all())[0])
+  }
+
   claim every other in @all() { (old @all())[0] < other }
 
   @tickets.pop_front()

@@ -45,6 +45,12 @@ internal type Turns {
   claim every pub method except [release, downgrade] {
     if old @holder is not :nobody { @holder.ticket() == old @holder.ticket() }
   }
+  // Nobody loses their place in line, except by getting what they asked for.
+  claim every pub method except [withdraw] {
+    every ticket: Ticket, mode: Mode {
+      if (old self).is_in_line(ticket, mode) { @is_in_line_or_admitted(ticket, mode) }
+    }
+  }
   // Nobody is left waiting when it's their turn.
   claim every pub method { @is_settled() }
   // A waiting reader sits through at most one writer, since the end of a writer's turn lets all of
@@ -64,6 +70,7 @@ internal fn Turns.new() -> Turns { Turns {} }
 // Returns the newcomer's ticket, which is in `admitted` if there's no need to wait.
 internal fn Turns.arrive(edit self, mode: Mode) -> Ticket {
   claim result == old @next_ticket and @next_ticket == result + 1
+  claim @is_in_line_or_admitted(result, mode)
   claim @reader_count() == old @reader_count() + Int(mode is :read)
   claim @waiter_count() + @admitted.size == old @waiter_count() + 1
 
@@ -82,6 +89,8 @@ internal fn Turns.arrive(edit self, mode: Mode) -> Ticket {
 
 // Whether no writer is inside or waiting, so that a reader would get in at once.
 internal fn Turns.is_free_to_read(self) -> Bool {
+  claim result == (@writers.all().is_empty() and @holder is not :writing(_) | :upgrading(_, _))
+
   @writers.first() is none and @holder is :nobody | :upgradable(_)
 }
 
@@ -146,6 +155,13 @@ internal fn Turns.withdraw(edit self, ticket: Ticket) -> Bool {
   claim not @is_waiting(ticket)
   claim @reader_count() == old @reader_count() - Int((old @readers.all()).has(ticket))
   claim @waiter_count() + @admitted.size == old @waiter_count() - Int(result)
+
+  // Everyone else keeps their place, or is let in.
+  claim every other: Ticket, mode: Mode {
+    if other != ticket and (old self).is_in_line(other, mode) {
+      @is_in_line_or_admitted(other, mode)
+    }
+  }
 
   // Nobody who's inside is put out, and nobody joins a writer.
   claim @readers_inside >= old @readers_inside
@@ -222,6 +238,10 @@ fn Turns.admit_readers_before(edit self, limit: Ticket) {
     invariant @readers.all().size + @admitted.size == old (@readers.all().size + @admitted.size)
     invariant @admitted[..old @admitted.size] == old @admitted
     invariant every i in old @admitted.size..@admitted.size { @admitted[i] < limit }
+    invariant every other: Ticket {
+      if (old @readers.all()).has(other) { @readers.all().has(other) or @admitted.has(other) }
+    }
+
     decreases @readers.all().size
 
     @readers.remove_first()
@@ -250,10 +270,28 @@ spec fn Turns.is_settled(self) -> Bool {
   }
 }
 
+spec fn Turns.is_in_line(self, ticket: Ticket, mode: Mode) -> Bool {
+  match mode {
+    :read => @readers.all().has(ticket)
+    :upgradable => @upgraders.all().has(ticket)
+    :write => @writers.all().has(ticket)
+  }
+}
+
+spec fn Turns.is_in_line_or_admitted(self, ticket: Ticket, mode: Mode) -> Bool {
+  has_its_place = match mode {
+    :read => @holder is not :writing(_)
+    :upgradable => @holder == :upgradable(ticket)
+    :write => @holder == :writing(ticket)
+  }
+
+  @is_in_line(ticket, mode) or (@admitted.has(ticket) and has_its_place)
+}
+
 spec fn Turns.is_waiting(self, ticket: Ticket) -> Bool {
-  @readers.all().has(ticket)
-    or @upgraders.all().has(ticket)
-    or @writers.all().has(ticket)
+  @is_in_line(ticket, :read)
+    or @is_in_line(ticket, :upgradable)
+    or @is_in_line(ticket, :write)
     or (@holder is :upgrading(holder, _) and holder == ticket)
 }
 
