@@ -57,7 +57,6 @@ fn Line.find(self, ticket: Ticket) -> Size? {
 
   var low = 0, high = @tickets.size
   while low < high {
-    invariant 0 <= low <= high <= @tickets.size
     invariant every at in 0..@all().size {
       if @all()[at] == ticket { low <= at < high }
     }

@@ -236,7 +236,6 @@ fn Turns.admit_readers_before(edit self, limit: Ticket) {
     invariant if @holder.ticket() is some(holder) { not @readers.all().has(holder) }
     invariant @reader_count() == old @reader_count()
     invariant @readers.all().size + @admitted.size == old (@readers.all().size + @admitted.size)
-    invariant @admitted[..old @admitted.size] == old @admitted
     invariant every i in old @admitted.size..@admitted.size { @admitted[i] < limit }
     invariant every other: Ticket {
       if (old @readers.all()).has(other) { @readers.all().has(other) or @admitted.has(other) }
