@@ -4,45 +4,72 @@ import tasks { Notify }
 import ./events { Action, Event, Mode, Visit }
 import ./line { Ticket }
 import ./recorder { Recorder }
-import ./stripe { Handover }
+import ./stripe { Handover, Round }
 import ./turns { Turns }
 
 // How a request stands. A waiter gets a bell of its own, so an admission wakes nobody else.
 internal type Standing = inside | waiting(Notify) | turned_away
 
+// While they're `closing`, some may still be open, and others have readers that the desk hasn't
+// taken over yet.
+type Stripes = closed | open | closing
+
 internal type Desk {
   turns: Turns = Turns.new(),
   bells: Map<Ticket, Notify> = Map(),
   recorder: Recorder,
-  // While this is true, there may be readers inside that the turns haven't counted.
-  may_have_open_stripes: Bool = false,
+  stripes: Stripes = :closed,
+  round: Round = 0,
+  // No stripe opens while anyone is closing them, so a writer only has to go around once.
+  closers: Size = 0,
+  // Readers from the stripes that left while those were closing, and so may not be counted yet.
+  left_early: List<Visit> = [],
 }
-  // So no writer is inside or waiting then.
-  claim if @may_have_open_stripes { @turns.is_free_to_read() }
+  // While there may be readers that the turns haven't counted, no writer is inside or waiting.
+  claim if @stripes is not :closed { @turns.is_free_to_read() }
+  // A closing that has begun has someone to end it.
+  claim if @stripes is :closing { @closers > 0 }
 
 internal fn Desk.new(is_traced: Bool) -> Desk { Desk { recorder: Recorder.new(is_traced) } }
 
-// Returns whether a stripe may be opened.
-internal fn Desk.allow_stripes(edit self) -> Bool {
-  claim result == @may_have_open_stripes
+// Returns the round in which a stripe may be opened, or none if a writer is in the way.
+internal fn Desk.allow_stripes(edit self) -> Round? {
+  claim if result is some(round) { @stripes is :open and round == @round }
 
-  @may_have_open_stripes = @turns.is_free_to_read()
-  @may_have_open_stripes
+  if @closers > 0 or not @turns.is_free_to_read() { return none }
+  if @stripes is :closed { @round += 1 }
+  @stripes = :open
+  @round
 }
 
-// Takes over the readers of the stripes, which have all been closed. Their events are recorded
-// late, but no writer came or went in the meantime, so they could have happened in this order.
-internal fn Desk.take_over(edit self, take handover: Handover) {
-  if handover.readers > 0 { @turns.add_readers(handover.readers) }
+// The caller has to close every stripe for the round that this returns, and call `end_closing`.
+internal fn Desk.begin_closing(edit self) -> Round {
+  @closers += 1
+  if @stripes is :open { @stripes = :closing }
+  @round
+}
+
+// Takes over the readers of the stripes, unless another closer was quicker. Their events are
+// recorded late, but no writer came or went in the meantime, so they could have happened in this
+// order.
+internal fn Desk.end_closing(edit self, take handover: Handover) {
+  @closers -= 1
+  if @stripes is not :closing { return }
+
+  @stripes = :closed
+  @turns.add_readers(handover.readers)
   @recorder.append(take handover.events)
-  @may_have_open_stripes = false
+  while @left_early.pop() is some(visit) { @leave(visit) }
 }
 
-internal fn Desk.take_trace(edit self) -> List<Event> { @recorder.take_events() }
+// Returns none if the stripes have to be closed first.
+internal fn Desk.take_trace(edit self) -> List<Event>? {
+  if @stripes is :closed { @recorder.take_events() } else { none }
+}
 
 // Returns none if it's a writer, and the stripes have to be closed first.
 internal fn Desk.arrive(edit self, mode: Mode, can_wait: Bool) -> (Ticket, Standing)? {
-  if mode is :write and @may_have_open_stripes { return none }
+  if mode is :write and @stripes is not :closed { return none }
 
   ticket = @turns.arrive(mode)
   @announce(Visit.at_desk(ticket), :asked(mode))
@@ -51,7 +78,7 @@ internal fn Desk.arrive(edit self, mode: Mode, can_wait: Bool) -> (Ticket, Stand
 
 // Returns none if the stripes have to be closed first.
 internal fn Desk.upgrade(edit self, ticket: Ticket, can_wait: Bool) -> Standing? {
-  if @may_have_open_stripes { return none }
+  if @stripes is not :closed { return none }
 
   @turns.upgrade()
   @announce(Visit.at_desk(ticket), :asked_to_upgrade)
@@ -75,6 +102,8 @@ internal fn Desk.give_up(edit self, ticket: Ticket) -> Bool {
 
 // Ends a visit. The visitor may still be waiting, if its task was stopped.
 internal fn Desk.leave(edit self, visit: Visit) {
+  if @stripes is :closing and not visit.is_at_desk() { return @left_early.push(visit) }
+
   was_waiting = visit.is_at_desk() and @is_waiting(visit.number) and @give_up(visit.number)
   if visit.is_at_desk() and @turns.is_held_by(visit.number) {
     @turns.release()

@@ -1,6 +1,9 @@
 // The locked state behind every gate, and the steps that need more than one lock. A cleanup can
 // only reach a port that it names, so one port serves all of a program's gates, and a `Gate` is a
 // handle.
+//
+// No step holds two locks at once. That would take an `atomic` block, and then every user would
+// have to trust this package.
 
 part of phasegate
 
@@ -12,20 +15,39 @@ const desk_lock = 0
 pub port Gates {
   internal add_desk(lock: Int, is_traced: Bool) -> GateId
   internal remove_desk(lock: Int, gate: GateId)
-  internal arrive(lock: Int, gate: GateId, mode: Mode, can_wait: Bool) -> (Ticket, Standing)?
-  internal upgrade(lock: Int, gate: GateId, ticket: Ticket, can_wait: Bool) -> Standing?
+  internal arrive_to_read(lock: Int, gate: GateId, can_wait: Bool) -> (Ticket, Standing, Round?)
   internal downgrade(lock: Int, gate: GateId, ticket: Ticket)
   internal is_waiting(lock: Int, gate: GateId, ticket: Ticket) -> Bool
   internal give_up(lock: Int, gate: GateId, ticket: Ticket) -> Bool
   internal leave(lock: Int, gate: GateId, visit: Visit)
-  internal allow_stripes(lock: Int, gate: GateId) -> Bool
-  internal take_over(lock: Int, gate: GateId, take handover: Handover)
-  internal take_trace(lock: Int, gate: GateId) -> List<Event>
+  internal begin_closing(lock: Int, gate: GateId) -> Round
+  internal end_closing(lock: Int, gate: GateId, take handover: Handover)
 
-  internal open_stripe(lock: Int, gate: GateId)
+  // These return none if the stripes have to be closed first. With a handover, they first do
+  // `end_closing` under the same lock, so that no stripe can open in between.
+  internal arrive(
+    lock: Int,
+    gate: GateId,
+    mode: Mode,
+    can_wait: Bool,
+    take handover: Handover?,
+  ) -> (Ticket, Standing)?
+
+  internal upgrade(
+    lock: Int,
+    gate: GateId,
+    ticket: Ticket,
+    can_wait: Bool,
+    take handover: Handover?,
+  ) -> Standing?
+
+  internal take_trace(lock: Int, gate: GateId, take handover: Handover?) -> List<Event>?
+
+  internal open_stripe(lock: Int, gate: GateId, round: Round)
   internal enter_stripe(lock: Int, gate: GateId) -> Visit?
   internal leave_stripe(lock: Int, gate: GateId, visit: Visit) -> Bool
-  internal close_stripe(lock: Int, gate: GateId) -> Handover
+  internal close_stripe(lock: Int, gate: GateId, round: Round) -> Handover
+  internal reset_stripe(lock: Int, gate: GateId)
 }
 
 pub type StripeCount = Int where 1 <= it < Size.largest()
@@ -38,7 +60,7 @@ pub locked type Lock {
   stripe_count: StripeCount,
   desks: List<Desk> = [],
   vacant_slots: List<Size> = [],
-  // This grows when a stripe is first opened. One that's missing counts as closed.
+  // This grows when a stripe is first opened or closed. One that's missing counts as closed.
   stripes: List<Stripe> = [],
 }
 
@@ -49,37 +71,34 @@ pub fn new_locks(stripes: StripeCount) -> List<Lock> uses tasks {
   List.filled_by(stripes + 1, _ => Lock { owner, stripe_count: stripes })
 }
 
-// A reader's way in when its stripe was closed. If no writer is in the way, it opens the stripe.
-fn arrive_to_read(gate: GateId, stripe: Int, can_wait: Bool) -> (Visit, Standing) {
-  atomic Gates[desk_lock, stripe] {
-    if Gates.allow_stripes(desk_lock, gate) { Gates.open_stripe(stripe, gate) }
-    (ticket, standing) = Gates.arrive(desk_lock, gate, :read, can_wait)
-      else panic("the desk takes readers at any time")
-    (Visit.at_desk(ticket), standing)
-  }
-}
+// A closing that's under way. If its task is stopped, the cleanup sees it through.
+unique type Closing { gate: GateId, round: Round } cleanup finish_closing(gate, round)
 
 // Makes a request that the desk refuses while any stripe is open. If it does, this closes them and
-// asks again, holding every lock so that no reader can open one in between.
-fn closing_stripes_if_needed<T: Plain>(gate: GateId, request: fn() -> T?) -> T {
-  if request() is some(answer) { return answer }
+// asks again.
+fn closing_stripes_if_needed<T: Owned>(gate: GateId, request: fn(take Handover?) -> T?) -> T {
+  if request(none) is some(answer) { return answer }
 
-  atomic Gates {
-    close_stripes(gate)
-    request() else panic("the stripes have just been closed")
-  }
+  closing = Closing { gate, round: Gates.begin_closing(desk_lock, gate) }
+  answer = request(close_stripes(gate, closing.round))
+  closing.cancel_cleanup()
+  answer else panic("the stripes have just been closed")
 }
 
-// The caller has to hold every lock.
-fn close_stripes(gate: GateId) {
+fn finish_closing(gate: GateId, round: Round) {
+  Gates.end_closing(desk_lock, gate, close_stripes(gate, round))
+}
+
+// Everyone who closes the stripes for a round gets the same handover.
+fn close_stripes(gate: GateId, round: Round) -> Handover {
   var all = Handover {}
   for stripe in 1..=gate.stripe_count {
-    Handover { readers, events } = Gates.close_stripe(stripe, gate)
+    Handover { readers, events } = Gates.close_stripe(stripe, gate, round)
     all.readers += readers
     all.events.append(events)
   }
 
-  Gates.take_over(desk_lock, gate, all)
+  all
 }
 
 // Only the last call here changes anything, so this is safe to repeat if it's stopped before then.
@@ -89,10 +108,8 @@ fn leave(gate: GateId, visit: Visit) {
 }
 
 fn remove_gate(gate: GateId) {
-  atomic Gates {
-    close_stripes(gate)
-    Gates.remove_desk(desk_lock, gate)
-  }
+  for stripe in 1..=gate.stripe_count { Gates.reset_stripe(stripe, gate) }
+  Gates.remove_desk(desk_lock, gate)
 }
 
 pub Lock is Gates {
@@ -108,14 +125,15 @@ pub Lock is Gates {
     @vacant_slots.push(gate.slot)
   }
 
-  fn arrive(edit self, _lock: Int, gate: GateId, mode: Mode, can_wait: Bool) -> (Ticket, Standing)?
-      uses tasks {
-    @desks[@slot_of(gate)].arrive(mode, can_wait)
-  }
-
-  fn upgrade(edit self, _lock: Int, gate: GateId, ticket: Ticket, can_wait: Bool) -> Standing?
-      uses tasks {
-    @desks[@slot_of(gate)].upgrade(ticket, can_wait)
+  fn arrive_to_read(
+    edit self,
+    _lock: Int,
+    gate: GateId,
+    can_wait: Bool,
+  ) -> (Ticket, Standing, Round?) uses tasks {
+    edit desk = @desks[@slot_of(gate)]
+    (ticket, standing) = desk.arrive(:read, can_wait) else panic("a reader needs no closing")
+    (ticket, standing, desk.allow_stripes())
   }
 
   fn downgrade(edit self, _lock: Int, gate: GateId, ticket: Ticket) uses tasks {
@@ -134,21 +152,50 @@ pub Lock is Gates {
     @desks[@slot_of(gate)].leave(visit)
   }
 
-  fn allow_stripes(edit self, _lock: Int, gate: GateId) -> Bool {
-    @desks[@slot_of(gate)].allow_stripes()
+  fn begin_closing(edit self, _lock: Int, gate: GateId) -> Round {
+    @desks[@slot_of(gate)].begin_closing()
   }
 
-  fn take_over(edit self, _lock: Int, gate: GateId, take handover: Handover) {
-    @desks[@slot_of(gate)].take_over(handover)
+  fn end_closing(edit self, _lock: Int, gate: GateId, take handover: Handover) uses tasks {
+    @desks[@slot_of(gate)].end_closing(handover)
   }
 
-  fn take_trace(edit self, _lock: Int, gate: GateId) -> List<Event> {
-    @desks[@slot_of(gate)].take_trace()
+  fn arrive(
+    edit self,
+    _lock: Int,
+    gate: GateId,
+    mode: Mode,
+    can_wait: Bool,
+    take handover: Handover?,
+  ) -> (Ticket, Standing)? uses tasks {
+    edit desk = @desks[@slot_of(gate)]
+    if take handover is some(closed) { desk.end_closing(closed) }
+    desk.arrive(mode, can_wait)
   }
 
-  fn open_stripe(edit self, lock: Int, gate: GateId) {
-    while @stripes.size <= gate.slot { @stripes.push(Stripe.new(lock)) }
-    @stripes[@slot_of(gate)].open(gate.is_traced)
+  fn upgrade(
+    edit self,
+    _lock: Int,
+    gate: GateId,
+    ticket: Ticket,
+    can_wait: Bool,
+    take handover: Handover?,
+  ) -> Standing? uses tasks {
+    edit desk = @desks[@slot_of(gate)]
+    if take handover is some(closed) { desk.end_closing(closed) }
+    desk.upgrade(ticket, can_wait)
+  }
+
+  fn take_trace(edit self, _lock: Int, gate: GateId, take handover: Handover?) -> List<Event>?
+      uses tasks {
+    edit desk = @desks[@slot_of(gate)]
+    if take handover is some(closed) { desk.end_closing(closed) }
+    desk.take_trace()
+  }
+
+  fn open_stripe(edit self, lock: Int, gate: GateId, round: Round) {
+    @stripes.grow_to(gate.slot + 1, Stripe.new(lock))
+    @stripes[@slot_of(gate)].open(round, gate.is_traced)
   }
 
   fn enter_stripe(edit self, _lock: Int, gate: GateId) -> Visit? {
@@ -160,9 +207,13 @@ pub Lock is Gates {
     @stripes[@slot_of(gate)].leave(visit)
   }
 
-  fn close_stripe(edit self, _lock: Int, gate: GateId) -> Handover {
-    edit stripe = @stripes.get(@slot_of(gate)) else return Handover {}
-    stripe.close()
+  fn close_stripe(edit self, lock: Int, gate: GateId, round: Round) -> Handover {
+    @stripes.grow_to(gate.slot + 1, Stripe.new(lock))
+    @stripes[@slot_of(gate)].close(round)
+  }
+
+  fn reset_stripe(edit self, lock: Int, gate: GateId) {
+    if edit @stripes.get(@slot_of(gate)) is some(stripe) { stripe = Stripe.new(lock) }
   }
 }
 

@@ -17,7 +17,7 @@ import tasks { Notify }
 import ./desk { Desk, Standing }
 import ./events { Event, Mode, Visit }
 import ./line { Ticket }
-import ./stripe { Handover, Stripe }
+import ./stripe { Handover, Round, Stripe }
 
 // Threads and tasks borrow a gate, and so do its passes.
 pub unique type Gate { id: GateId } cleanup remove_gate(id)
@@ -63,10 +63,7 @@ pub fn Gate.new(is_traced: Bool = false) -> Gate uses Gates {
 pub fn Gate.take_trace(self) -> List<Event>? uses Gates {
   if not @id.is_traced { return none }
 
-  atomic Gates {
-    close_stripes(@id)
-    Gates.take_trace(desk_lock, @id)
-  }
+  closing_stripes_if_needed(@id, handover => Gates.take_trace(desk_lock, @id, handover))
 }
 
 // Enters as a reader, after at most one writer. With a `timeout` of 0s it doesn't wait at all.
@@ -85,8 +82,10 @@ pub fn Gate.read(self, thread: Int, timeout: Duration = forever) -> ReadPass fai
     return ReadPass { gate: self, stay: Stay { gate: @id, visit } }
   }
 
-  (visit, standing) = arrive_to_read(@id, stripe, timeout > 0s)
-  ReadPass { gate: self, stay: @wait_to_enter(visit, standing, timeout) }
+  (ticket, standing, open_round) = Gates.arrive_to_read(desk_lock, @id, timeout > 0s)
+  stay = @wait_to_enter(ticket, standing, timeout)
+  if open_round is some(round) { Gates.open_stripe(stripe, @id, round) }
+  ReadPass { gate: self, stay }
 }
 
 // Enters as a reader that has the right to upgrade. Only one can, so this waits in the writers'
@@ -109,7 +108,7 @@ pub fn UpgradablePass.upgrade(take self, timeout: Duration = forever) -> Upgrade
 
   standing = closing_stripes_if_needed(
     @stay.gate,
-    () => Gates.upgrade(desk_lock, @stay.gate, @stay.visit.number, timeout > 0s),
+    handover => Gates.upgrade(desk_lock, @stay.gate, @stay.visit.number, timeout > 0s, handover),
   )
   if not @stay.gets_in(standing, timeout) { return :gave_up(self, why_wait_ended()) }
 
@@ -144,14 +143,17 @@ pub fn WritePass.leave(take self) uses Gates {}
 fn Gate.enter_in_line(self, mode: Mode, timeout: Duration) -> Stay fails GaveUp {
   if not tasks.may_wait() { fail why_wait_ended() }
 
-  (ticket, standing) =
-    closing_stripes_if_needed(@id, () => Gates.arrive(desk_lock, @id, mode, timeout > 0s))
-  @wait_to_enter(Visit.at_desk(ticket), standing, timeout)
+  (ticket, standing) = closing_stripes_if_needed(
+    @id,
+    handover => Gates.arrive(desk_lock, @id, mode, timeout > 0s, handover),
+  )
+  @wait_to_enter(ticket, standing, timeout)
 }
 
-fn Gate.wait_to_enter(self, visit: Visit, standing: Standing, timeout: Duration) -> Stay
+// A limit can stop a task at any call of `Gates`, so there must be none between a request and this.
+fn Gate.wait_to_enter(self, ticket: Ticket, standing: Standing, timeout: Duration) -> Stay
     fails GaveUp {
-  stay = Stay { gate: @id, visit }
+  stay = Stay { gate: @id, visit: Visit.at_desk(ticket) }
   if not stay.gets_in(standing, timeout) {
     stay.cancel_cleanup()
     fail why_wait_ended()

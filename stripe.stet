@@ -6,20 +6,26 @@
 import ./events { Event, Visit }
 import ./recorder { Recorder }
 
+// Counts the times that a desk has allowed its stripes to open.
+internal type Round = Int
+
+// What closed stripes leave to the desk.
+internal data Handover { readers: Size = 0, events: List<Event> = [] }
+
 internal type Stripe {
   stripe: Int,
-  internal readonly is_open: Bool = false,
-  internal readonly readers: Size = 0,
+  round: Round = 0,  // The latest in which it was opened or closed.
+  is_open: Bool = false,
+  readers: Size = 0,
   next_number: Int = 0,
   // The readers with lower numbers have been handed to the desk.
   first_number: Int = 0,
   recorder: Recorder = Recorder.new(false),
+  // It's kept until the next round, as several writers may close a stripe, and any may be stopped.
+  handover: Handover = Handover {},
 }
   // A closed stripe hides no reader from the desk.
   claim @is_open or @readers == 0
-
-// What closed stripes leave to the desk.
-internal data Handover { readers: Size = 0, events: List<Event> = [] }
 
 internal fn Stripe.new(stripe: Int) -> Stripe {
   claim not result.is_open
@@ -27,11 +33,16 @@ internal fn Stripe.new(stripe: Int) -> Stripe {
   Stripe { stripe }
 }
 
-internal fn Stripe.open(edit self, is_traced: Bool) {
-  claim @is_open and @readers == old @readers
+internal fn Stripe.open(edit self, round: Round, is_traced: Bool) {
+  // A reader that comes late with the desk's permission can't undo a writer's closing.
+  claim @is_open == (old @is_open or round > old @round)
+  claim @readers == old @readers
 
-  if not @is_open { @recorder = Recorder.new(is_traced) }
+  if round <= @round { return }
+  @round = round
   @is_open = true
+  @recorder = Recorder.new(is_traced)
+  @handover = Handover {}
 }
 
 // Returns the reader's visit, or none if it has to go to the desk.
@@ -59,12 +70,26 @@ internal fn Stripe.leave(edit self, visit: Visit) -> Bool {
   true
 }
 
-internal fn Stripe.close(edit self) -> Handover {
-  claim result.readers == old @readers and not @is_open
+// Returns what the stripe had when this round ended.
+internal fn Stripe.close(edit self, round: Round) -> Handover {
+  claim not @is_open and @round == round and result == @handover
+  claim if old @is_open {
+    result.readers == old @readers
+  } else if old @round == round {
+    result == old @handover
+  } else {
+    result.readers == 0
+  }
 
-  handover = Handover { readers: @readers, events: @recorder.take_events() }
-  @readers = 0
-  @is_open = false
-  @first_number = @next_number
-  handover
+  if @is_open {
+    @handover = Handover { readers: @readers, events: @recorder.take_events() }
+    @readers = 0
+    @is_open = false
+    @first_number = @next_number
+  } else if round != @round {
+    @handover = Handover {}
+  }
+
+  @round = round
+  @handover
 }

@@ -6,7 +6,7 @@ import tasks
 import phasegate/fairness
 
 fn main() {
-  with Gates = phasegate.new_locks(stripes: 2) {
+  with Gates = phasegate.new_locks(stripes: 8) {
     gate = Gate.new(is_traced: true)
     var checker = fairness.Checker.new()
     for round in 0..100 {
@@ -16,8 +16,12 @@ fn main() {
         if report.reason is not :cpu { panic("something else stopped the work") }
       }
 
+      // Nobody is still inside, in line or closing the stripes.
       gate.write(0s).leave()
-      checker.add(gate.take_trace() else panic("it's traced"))
+      for _ in 0..2 { gate.read(0, 0s).leave() }
+      events = gate.take_trace() else panic("it's traced")
+      if events.last()?.visit.stripe != 1 { panic("the stripe didn't open again") }
+      checker.add(events)
     }
 
     Console.print("{checker.finish()}")

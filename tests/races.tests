@@ -120,6 +120,13 @@ test "readers that open and use stripes race with a writer that closes them" {
   race([[reader, reader, reader], [reader, reader, reader], [writer, writer]])
 }
 
+test "several threads close the stripes at once, while readers leave them and reopen them" {
+  reader = Errand { deed: :read, stays: :instant, waits: none }
+  writer = Errand { deed: :write, stays: :instant, waits: each(none, :instant) }
+  upgrader = Errand { ..writer, deed: :upgrade }
+  race([[reader, reader, reader], [reader, writer, reader], [writer, reader], [upgrader, reader]])
+}
+
 test "a turn races with a timeout" {
   holder = Errand { deed: each(:read, :write), stays: :short, waits: none }
   impatient = Errand { deed: each(:read, :write, :upgrade), stays: :instant, waits: :short }

@@ -254,7 +254,7 @@ test "while no writer comes, readers don't touch the desk" {
   gate = Gate.new()
   gate.read(0).leave()
   for _ in 0..5 { gate.read(0).leave() }
-  expect Gates.arrive.calls.size == 1 and Gates.leave.calls.size == 1
+  expect Gates.arrive_to_read.calls.size == 1 and Gates.leave.calls.size == 1
 }
 
 test "a trace has each step once, whether it was on a stripe or at the desk" {
