@@ -13,6 +13,7 @@ pub module
 
 part locks
 
+import hint
 import tasks { Notify }
 import ./desk { Desk, Standing }
 import ./events { Event, Mode, Visit }
@@ -78,14 +79,9 @@ pub fn Gate.read(self, thread: Int, timeout: Duration = forever) -> ReadPass fai
   if not tasks.may_wait() { fail why_wait_ended() }
 
   stripe = 1 + thread.floor_mod(@id.stripe_count)
-  if Gates.enter_stripe(stripe, @id) is some(visit) {
-    return ReadPass { gate: self, stay: Stay { gate: @id, visit } }
-  }
-
-  (ticket, standing, open_round) = Gates.arrive_to_read(desk_lock, @id, timeout > 0s)
-  stay = @wait_to_enter(ticket, standing, timeout)
-  if open_round is some(round) { Gates.open_stripe(stripe, @id, round) }
-  ReadPass { gate: self, stay }
+  visit = Gates.enter_stripe(stripe, @id)
+    else return ReadPass { gate: self, stay: @enter_by_desk(stripe, timeout) }
+  ReadPass { gate: self, stay: Stay { gate: @id, visit } }
 }
 
 // Enters as a reader that has the right to upgrade. Only one can, so this waits in the writers'
@@ -139,6 +135,15 @@ pub fn ReadPass.leave(take self) uses Gates {}
 
 // Leaves now, and not at the end of the block.
 pub fn WritePass.leave(take self) uses Gates {}
+
+// A reader's way in when its stripe is closed. If no writer is in the way, it opens the stripe.
+fn Gate.enter_by_desk(self, stripe: Int, timeout: Duration) -> Stay fails GaveUp {
+  hint.no_inline()  // Inlined, this nearly doubled the time of an entry by a stripe.
+  (ticket, standing, open_round) = Gates.arrive_to_read(desk_lock, @id, timeout > 0s)
+  stay = @wait_to_enter(ticket, standing, timeout)
+  if open_round is some(round) { Gates.open_stripe(stripe, @id, round) }
+  stay
+}
 
 fn Gate.enter_in_line(self, mode: Mode, timeout: Duration) -> Stay fails GaveUp {
   if not tasks.may_wait() { fail why_wait_ended() }
