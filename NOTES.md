@@ -16,3 +16,16 @@
 5. At most one thread holds the right to upgrade, and no other writer gets in between its reading
    and its writing, or between a writer's writing and its reading after a downgrade.
 6. Nobody is left waiting when it's their turn.
+
+## Other rules that a user would notice
+- A waiting upgrade holds back new readers, as a waiting writer does. Waiting for the right to
+  upgrade holds back none, but a writer behind it does.
+- A downgrade ends the writer's turn, and always gives a plain read pass. Keeping the right to
+  upgrade would let one thread write again ahead of the line.
+- A writer arrives when the desk gives it a ticket, which is after it has gone once around the
+  stripes if any were open. Calls that overlap before then may arrive in either order.
+- If a waiter's turn comes just as it times out or is canceled, it gets in.
+- A task that's already canceled or past its deadline doesn't get in, even if the gate is empty.
+- A negative timeout is the same as 0s, and such a call never makes anyone else wait in line.
+- Gates under one `with Gates` keep their own turns but share its locks, so a busy gate can slow
+  another. A dropped gate's slot is reused, and isn't freed until the `with` ends.
