@@ -61,11 +61,11 @@ bench/main.stet times entering and leaving. On a virtual machine with four cores
 
 | Threads | Stripes | Writes | Time on each thread |
 |-|-|-|-|
-| 1 | 1 | none | 40 ns |
-| 1 | 1 | all | 70 ns |
-| 4 | 1 | none | 600 ns |
+| 1 | 1 | none | 70 ns |
+| 1 | 1 | all | 80 ns |
+| 4 | 1 | none | 730 ns |
 | 4 | 4 | none | 110 ns |
-| 4 | 4 | 1 in 1,000 | 180 ns |
+| 4 | 4 | 1 in 1,000 | 170 ns |
 | 4 | 4 | 1 in 100 | 550 ns |
 | 4 | 4 | all | 40 µs, as every turn wakes another thread |
 

@@ -13,7 +13,6 @@ pub module
 
 part locks
 
-import hint
 import tasks { Notify }
 import ./desk { Desk, Standing }
 import ./events { Event, Mode, Visit }
@@ -138,7 +137,6 @@ pub fn WritePass.leave(take self) uses Gates {}
 
 // A reader's way in when its stripe is closed. If no writer is in the way, it opens the stripe.
 fn Gate.enter_by_desk(self, stripe: Int, timeout: Duration) -> Stay fails GaveUp {
-  hint.no_inline()  // Inlined, this nearly doubled the time of an entry by a stripe.
   (ticket, standing, open_round) = Gates.arrive_to_read(desk_lock, @id, timeout > 0s)
   stay = @wait_to_enter(ticket, standing, timeout)
   if open_round is some(round) { Gates.open_stripe(stripe, @id, round) }
