@@ -58,17 +58,14 @@ pub fn Checker.new() -> Checker { Checker {} }
 
 // Checks the next piece of the trace, and stops at the first event that breaks a rule.
 pub fn Checker.add(edit self, events: [Event]) fails Violation {
-  for event in events {
-    // A gate makes all of its admissions before anything else happens.
-    if event.action is not :admitted { @check_nobody_is_due() }
-    @apply(event) catch problem {
-      fail Violation { position: @position, visit: event.visit, problem }
-    }
+  var at = 0
+  while at < events.size {
+    decreases events.size - at
 
-    drop_ended(edit @readers, @waiting)
-    drop_ended(edit @writers_and_upgraders, @waiting)
-    drop_ended(edit @writers_and_upgrades, @waiting)
-    @position += 1
+    is_quiet = @waiting.is_empty() and not @is_writing
+    taken = if is_quiet { @add_quiet_reads(events[at..]) } else { 0 }
+    if taken == 0 { @add_event(events[at]) }
+    at += max(taken, 1)
   }
 }
 
@@ -76,6 +73,74 @@ pub fn Checker.add(edit self, events: [Event]) fails Violation {
 pub fn Checker.finish(self) -> Summary fails Violation {
   @check_nobody_is_due()
   @summary
+}
+
+fn Checker.add_event(edit self, event: Event) fails Violation {
+  // A gate makes all of its admissions before anything else happens.
+  if event.action is not :admitted { @check_nobody_is_due() }
+  @apply(event) catch problem {
+    fail Violation { position: @position, visit: event.visit, problem }
+  }
+
+  drop_ended(edit @readers, @waiting)
+  drop_ended(edit @writers_and_upgraders, @waiting)
+  drop_ended(edit @writers_and_upgrades, @waiting)
+  @position += 1
+}
+
+// A shortcut for most of a real trace. While nobody is waiting or writing, the only rule that a
+// plain reader can break is to come twice or to leave without having come. Returns how many events
+// it took from the front, and leaves any that it's unsure of to `add_event`.
+fn Checker.add_quiet_reads(edit self, events: [Event]) -> Size {
+  visit = events[0].visit
+  var taken = 3 * count_whole_reads(events, @inside)
+  if taken > 0 {
+    @summary.admitted += taken / 3
+  } else if events[0].action is :left {
+    if @holder != visit and @inside.swap_remove(visit) { taken = 1 }
+  } else if events.size >= 2 and is_entry(events[0], events[1], visit) and @inside.add(visit) {
+    @summary.admitted += 1
+    taken = 2
+  }
+
+  @position += taken
+  taken
+}
+
+// Counts the readers at the front that each ask, enter and leave before the next one comes, with
+// rising numbers on one stripe. It stops at any that's already inside.
+fn count_whole_reads(events: [Event], inside: Set<Visit>) -> Size {
+  first = events[0].visit
+  var count = 0, visit = first, limit = Int.max_value()
+  while 3 * count + 3 <= events.size and visit.number < limit {
+    decreases events.size - 3 * count
+
+    three = events[3 * count..3 * count + 3]
+    is_whole =
+      is_entry(three[0], three[1], visit) and three[2].action is :left and three[2].visit == visit
+    if not is_whole or (count <= inside.size and inside.has(visit)) { break }
+
+    // Once the run is as long as the set, it's cheaper to go through the set than to look up each.
+    if count == inside.size {
+      for other in inside {
+        if other.stripe == first.stripe and other.number > visit.number {
+          limit = min(limit, other.number)
+        }
+      }
+    }
+
+    count += 1
+    visit.number += 1
+  }
+
+  count
+}
+
+inline fn is_entry(request: Event, answer: Event, visit: Visit) -> Bool {
+  request.action is :asked(:read)
+    and answer.action is :admitted
+    and request.visit == visit
+    and answer.visit == visit
 }
 
 fn Checker.apply(edit self, event: Event) fails Problem {

@@ -1,3 +1,4 @@
+import sim
 import ./events { Action }
 
 // Reads a trace such as "r1 +1 -1", where each word is an action's sign and a visit's number.
@@ -98,4 +99,65 @@ test "any events at all get a verdict" (steps: List<(Action, Bool)>) {
     expect violation.position <= events.size
     return
   }
+}
+
+// The checker without its shortcut.
+fn plain_check(events: [Event]) -> Summary fails Violation {
+  var checker = Checker.new()
+  for event in events { checker.add_event(event) }
+  checker.finish()
+}
+
+fn expect_plain_verdict(events: [Event]) {
+  expected = "{plain_check(events)}" catch violation { "{violation}" }
+  found = "{check(events)}" catch violation { "{violation}" }
+  expect found == expected
+}
+
+fn whole_reads(first: Visit, count: Int) -> List<Event> {
+  actions: List<Action> = [:asked(:read), :admitted, :left]
+  List.filled_by(3 * count, at => Event {
+    visit: Visit { ..first, number: first.number + at / 3 },
+    action: actions[at % 3],
+  })
+}
+
+test "the shortcut gives the plain verdict on runs of reads, whoever is inside" (size: u8) {
+  var events = List<Event>()
+  for _ in 0..size % 12 {
+    visit = Visit { stripe: Sim.below(2), number: Sim.below(24) }
+    match Sim.below(8) {
+      0..=2 => events.append(whole_reads(visit, Sim.below(12)))
+      3..=5 => {
+        mode: Mode = sim.one_of([:read, :read, :read, :upgradable, :write])
+        events.extend([Event { visit, action: :asked(mode) }, Event { visit, action: :admitted }])
+      }
+      else => if not events.is_empty() {
+        events.push(Event { visit: sim.one_of(events).visit, action: :left })
+      }
+    }
+  }
+
+  expect_plain_verdict(events)
+}
+
+test "the shortcut notices any one wrong event in a run of reads" {
+  var events = parse(each("", "r9 +9", "u2 +2", "r8 +8 r3 +3", "w9 +9", "r8 +8 w9"))
+  run = whole_reads(Visit.at_desk(0), 5)
+  events.extend(run)
+  events.append(parse("-9 w7 +7"))
+  expect_plain_verdict(events)
+  for at in 0..events.size {
+    Event { visit, action } = events[at]
+    var wrong = parse("r0 u0 w0 ^0 +0 x0 v0 -0").map(other => Event { ..other, visit })
+    wrong.push(Event { visit: Visit { ..visit, stripe: 1 }, action })
+    wrong.push(Event { visit: Visit { ..visit, number: visit.number + 1 }, action })
+    for event in wrong {
+      expect_plain_verdict(events[..at] + [event] + events[at + 1..])
+    }
+  }
+}
+
+test "the shortcut takes the highest and lowest numbers" {
+  expect_plain_verdict(whole_reads(Visit.at_desk(each(Int.max_value() - 2, Int.min_value())), 3))
 }
