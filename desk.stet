@@ -1,9 +1,9 @@
 // A gate's front desk, which applies the turns and wakes those whom they let in.
 
 import tasks { Notify }
-import ./events { Action, Event, Mode, Visit }
+import ./events { Action, Mode, Visit }
 import ./line { Ticket }
-import ./recorder { Recorder }
+import ./recorder { Entry, Recorder }
 import ./stripe { Handover, Round }
 import ./turns { Turns }
 
@@ -58,13 +58,13 @@ internal fn Desk.end_closing(edit self, take handover: Handover) {
 
   @stripes = :closed
   @turns.add_readers(handover.readers)
-  @recorder.append(take handover.events)
+  @recorder.append(take handover.entries)
   while @left_early.pop() is some(visit) { @leave(visit) }
 }
 
 // Returns none if the stripes have to be closed first.
-internal fn Desk.take_trace(edit self) -> List<Event>? {
-  if @stripes is :closed { @recorder.take_events() } else { none }
+internal fn Desk.take_trace(edit self) -> List<Entry>? {
+  if @stripes is :closed { @recorder.take_entries() } else { none }
 }
 
 // Returns none if it's a writer, and the stripes have to be closed first.

@@ -41,7 +41,7 @@ pub port Gates {
     take handover: Handover?,
   ) -> Standing?
 
-  internal take_trace(lock: Int, gate: GateId, take handover: Handover?) -> List<Event>?
+  internal take_trace(lock: Int, gate: GateId, take handover: Handover?) -> List<Entry>?
 
   internal open_stripe(lock: Int, gate: GateId, round: Round)
   internal enter_stripe(lock: Int, gate: GateId) -> Visit?
@@ -93,9 +93,9 @@ fn finish_closing(gate: GateId, round: Round) {
 fn close_stripes(gate: GateId, round: Round) -> Handover {
   var all = Handover {}
   for stripe in 1..=gate.stripe_count {
-    Handover { readers, events } = Gates.close_stripe(stripe, gate, round)
+    Handover { readers, entries } = Gates.close_stripe(stripe, gate, round)
     all.readers += readers
-    all.events.append(events)
+    all.entries.append(entries)
   }
 
   all
@@ -186,7 +186,7 @@ pub Lock is Gates {
     desk.upgrade(ticket, can_wait)
   }
 
-  fn take_trace(edit self, _lock: Int, gate: GateId, take handover: Handover?) -> List<Event>?
+  fn take_trace(edit self, _lock: Int, gate: GateId, take handover: Handover?) -> List<Entry>?
       uses tasks {
     edit desk = @desks[@slot_of(gate)]
     if take handover is some(closed) { desk.end_closing(closed) }

@@ -17,6 +17,7 @@ import tasks { Notify }
 import ./desk { Desk, Standing }
 import ./events { Event, Mode, Visit }
 import ./line { Ticket }
+import ./recorder { Entry }
 import ./stripe { Handover, Round, Stripe }
 
 // Threads and tasks borrow a gate, and so do its passes.
@@ -63,7 +64,8 @@ pub fn Gate.new(is_traced: Bool = false) -> Gate uses Gates {
 pub fn Gate.take_trace(self) -> List<Event>? uses Gates {
   if not @id.is_traced { return none }
 
-  closing_stripes_if_needed(@id, handover => Gates.take_trace(desk_lock, @id, handover))
+  entries = closing_stripes_if_needed(@id, handover => Gates.take_trace(desk_lock, @id, handover))
+  recorder.spell_out(entries)
 }
 
 // Enters as a reader, after at most one writer. With a `timeout` of 0s it doesn't wait at all.

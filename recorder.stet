@@ -1,15 +1,86 @@
 // Keeps the part of a gate's trace that happened under one lock.
+//
+// Nearly all of a trace is readers that come and go one after another on a stripe, so a run of
+// those is kept as a count. It's only spelled out when the trace is taken, with no lock held.
 
 import ./events { Action, Event, Visit }
 
-internal type Recorder { is_on: Bool, events: List<Event> = [] }
+// Readers with rising numbers that each ask, are admitted and leave, cut off after `events` events.
+data Run { first: Visit, events: Size }
+
+internal type Entry = event(Event) | run(Run)
+
+internal type Recorder {
+  is_on: Bool,
+  // The latest events, which come after all of `entries`.
+  run: Run = Run { first: Visit.at_desk(0), events: 0 },
+  entries: List<Entry> = [],
+}
 
 internal fn Recorder.new(is_on: Bool) -> Recorder { Recorder { is_on } }
 
 internal fn Recorder.record(edit self, visit: Visit, action: Action) {
-  if @is_on { @events.push(Event { visit, action }) }
+  if not @is_on { return }
+  @end_run()
+  @entries.push(:event(Event { visit, action }))
 }
 
-internal fn Recorder.append(edit self, take events: List<Event>) { @events.append(events) }
+// Records that a reader asked, and was admitted at once.
+internal fn Recorder.record_entry(edit self, visit: Visit) {
+  if not @is_on { return }
+  if not @run.is_at(visit, step: 0) {
+    @end_run()
+    @run.first = visit
+  }
 
-internal fn Recorder.take_events(edit self) -> List<Event> { replace(edit @events, []) }
+  @run.events += 2
+}
+
+// Records that a reader left.
+internal fn Recorder.record_exit(edit self, visit: Visit) {
+  if not @is_on { return }
+  if @run.is_at(visit, step: 2) { @run.events += 1 } else { @record(visit, :left) }
+}
+
+internal fn Recorder.append(edit self, take entries: List<Entry>) {
+  @end_run()
+  @entries.append(entries)
+}
+
+internal fn Recorder.take_entries(edit self) -> List<Entry> {
+  @end_run()
+  replace(edit @entries, [])
+}
+
+// Returns the events that the entries stand for.
+internal fn spell_out(entries: [Entry]) -> List<Event> {
+  var events = List<Event>()
+  events.reserve(entries.sum(entry => if entry is :run(run) { run.events } else { 1 }))
+  for entry in entries {
+    match entry {
+      :event(event) => events.push(event)
+      :run(run) => run.spell_out(edit events)
+    }
+  }
+
+  events
+}
+
+fn Recorder.end_run(edit self) {
+  if @run.events > 0 { @entries.push(:run(@run)) }
+  @run.events = 0
+}
+
+// Whether the run's next event would be this one of the visit's three.
+fn Run.is_at(self, visit: Visit, step: Int) -> Bool {
+  visit.stripe == @first.stripe and @events == 3 * (visit.number - @first.number) + step
+}
+
+fn Run.spell_out(self, edit events: List<Event>) {
+  for offset in 0..@events.ceil_div(3) {
+    visit = Visit { ..@first, number: @first.number + offset }
+    events.push(Event { visit, action: :asked(:read) })
+    events.push(Event { visit, action: :admitted })
+    if 3 * offset + 2 < @events { events.push(Event { visit, action: :left }) }
+  }
+}

@@ -3,14 +3,14 @@
 // A stripe is open only while no writer is inside or waiting. Before a writer can arrive, all the
 // stripes are closed, and the desk takes over their readers.
 
-import ./events { Event, Visit }
-import ./recorder { Recorder }
+import ./events { Visit }
+import ./recorder { Entry, Recorder }
 
 // Counts the times that a desk has allowed its stripes to open.
 internal type Round = Int
 
 // What closed stripes leave to the desk.
-internal data Handover { readers: Size = 0, events: List<Event> = [] }
+internal data Handover { readers: Size = 0, entries: List<Entry> = [] }
 
 internal type Stripe {
   stripe: Int,
@@ -54,8 +54,7 @@ internal fn Stripe.enter(edit self) -> Visit? {
   visit = Visit { stripe: @stripe, number: @next_number }
   @readers += 1
   @next_number += 1
-  @recorder.record(visit, :asked(:read))
-  @recorder.record(visit, :admitted)
+  @recorder.record_entry(visit)
   visit
 }
 
@@ -66,7 +65,7 @@ internal fn Stripe.leave(edit self, visit: Visit) -> Bool {
   if visit.number < @first_number { return false }
   if @readers == 0 { panic("a reader left a stripe that had none") }
   @readers -= 1
-  @recorder.record(visit, :left)
+  @recorder.record_exit(visit)
   true
 }
 
@@ -82,7 +81,7 @@ internal fn Stripe.close(edit self, round: Round) -> Handover {
   }
 
   if @is_open {
-    @handover = Handover { readers: @readers, events: @recorder.take_events() }
+    @handover = Handover { readers: @readers, entries: @recorder.take_entries() }
     @readers = 0
     @is_open = false
     @first_number = @next_number

@@ -1,0 +1,47 @@
+type Step = visit | enter | exit(u8) | skip | change_stripe | other(Action) | pass_on
+
+test "a recorder gives back what a plain list of events would" (steps: List<Step>) {
+  var recorder = Recorder.new(is_on: true), collector = Recorder.new(is_on: true)
+  var plain = List<Event>(), next = Visit { stripe: 1, number: 0 }
+  for step in steps {
+    match step {
+      :visit | :enter => {
+        recorder.record_entry(next)
+        plain.push(Event { visit: next, action: :asked(:read) })
+        plain.push(Event { visit: next, action: :admitted })
+        if step is :visit {
+          recorder.record_exit(next)
+          plain.push(Event { visit: next, action: :left })
+        }
+
+        next.number += 1
+      }
+      :exit(back) => {
+        visit = Visit { ..next, number: next.number - Int(back % 3) }
+        recorder.record_exit(visit)
+        plain.push(Event { visit, action: :left })
+      }
+      :skip => next.number += 1
+      :change_stripe => next.stripe += 1
+      :other(action) => {
+        recorder.record(next, action)
+        plain.push(Event { visit: next, action })
+      }
+      :pass_on => collector.append(recorder.take_entries())
+    }
+  }
+
+  collector.append(recorder.take_entries())
+  expect spell_out(collector.take_entries()) == plain
+}
+
+test "readers that come one after another take one entry" {
+  var recorder = Recorder.new(is_on: true)
+  for number in 5..1005 {
+    recorder.record_entry(Visit { stripe: 1, number })
+    recorder.record_exit(Visit { stripe: 1, number })
+  }
+
+  entries = recorder.take_entries()
+  expect entries.size == 1 and spell_out(entries).size == 3000
+}
