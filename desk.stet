@@ -1,13 +1,14 @@
 // A gate's front desk, which applies the turns and wakes those whom they let in.
 
 import tasks { Notify }
+import ./bells { Bells }
 import ./events { Action, Mode, Visit }
 import ./line { Ticket }
 import ./recorder { Entry, Recorder }
 import ./stripe { Handover, Round }
 import ./turns { Turns }
 
-// How a request stands. A waiter gets a bell of its own, so an admission wakes nobody else.
+// How a request stands. A waiter gets the bell to wait for.
 internal type Standing = inside | waiting(Notify) | turned_away
 
 // While they're `closing`, some may still be open, and others have readers that the desk hasn't
@@ -16,7 +17,7 @@ type Stripes = closed | open | closing
 
 internal type Desk {
   turns: Turns = Turns.new(),
-  bells: Map<Ticket, Notify> = Map(),
+  bells: Bells = Bells.new(),
   recorder: Recorder,
   stripes: Stripes = :closed,
   round: Round = 0,
@@ -73,7 +74,7 @@ internal fn Desk.arrive(edit self, mode: Mode, can_wait: Bool) -> (Ticket, Stand
 
   ticket = @turns.arrive(mode)
   @announce(Visit.at_desk(ticket), :asked(mode))
-  (ticket, @standing(ticket, can_wait))
+  (ticket, @standing(ticket, mode, can_wait))
 }
 
 // Returns none if the stripes have to be closed first.
@@ -82,7 +83,7 @@ internal fn Desk.upgrade(edit self, ticket: Ticket, can_wait: Bool) -> Standing?
 
   @turns.upgrade()
   @announce(Visit.at_desk(ticket), :asked_to_upgrade)
-  @standing(ticket, can_wait)
+  @standing(ticket, :write, can_wait)
 }
 
 internal fn Desk.downgrade(edit self, ticket: Ticket) {
@@ -92,10 +93,13 @@ internal fn Desk.downgrade(edit self, ticket: Ticket) {
 
 internal fn Desk.is_waiting(self, ticket: Ticket) -> Bool { @bells.has(ticket) }
 
+// Call this after a departure, a downgrade or a withdrawal, and ring the bell with no lock held.
+internal fn Desk.take_due_bell(edit self) -> Notify? { @bells.take_due() }
+
 // Returns false if it's too late, as the waiter has been let in.
 internal fn Desk.give_up(edit self, ticket: Ticket) -> Bool {
   if not @turns.withdraw(ticket) { return false }
-  @bells.swap_remove(ticket)
+  @bells.remove(ticket)
   @announce(Visit.at_desk(ticket), :gave_up)
   true
 }
@@ -118,21 +122,17 @@ internal fn Desk.leave(edit self, visit: Visit) {
 
 // Answers the request that was just made. One that can't wait is withdrawn before the lock is let
 // go, so nobody ever stands behind it.
-fn Desk.standing(edit self, ticket: Ticket, can_wait: Bool) -> Standing {
+fn Desk.standing(edit self, ticket: Ticket, mode: Mode, can_wait: Bool) -> Standing {
   if @turns.admitted.has(ticket) { return :inside }
   if not can_wait and @give_up(ticket) { return :turned_away }
-
-  bell = Notify.new()
-  @bells[ticket] = bell
-  :waiting(bell)
+  :waiting(@bells.add(ticket, mode))
 }
 
-// Records the latest change, and wakes those whom it let in. It's done under the lock, since a task
-// can be stopped between any two calls.
+// Records the latest change, and whom it let in.
 fn Desk.announce(edit self, visit: Visit, action: Action) {
   @recorder.record(visit, action)
   for ticket in @turns.admitted {
     @recorder.record(Visit.at_desk(ticket), :admitted)
-    if @bells.swap_remove(ticket) is some(bell) { bell.wake_all() }
+    @bells.admit(ticket)
   }
 }

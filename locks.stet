@@ -7,19 +7,26 @@
 
 part of phasegate
 
-// An operation's first argument picks its lock. The desks are behind this one, and each of the
-// others has one stripe of every gate.
-const desk_lock = 0
+// An operation's first argument picks its lock. Nothing is edited under the first, so ringing a
+// bell there holds nobody up. The desks are behind the second, and each of the others has one
+// stripe of every gate.
+const bell_lock = 0
+const desk_lock = 1
+
+fn lock_of(stripe: Int) -> Int { desk_lock + stripe }
 
 // Provide this around the call that starts the threads, with the value from `new_locks`.
 pub port Gates {
+  // This is an operation so that leaving a gate needs no port but this one.
+  internal ring(lock: Int, bell: Notify)
+
   internal add_desk(lock: Int, is_traced: Bool) -> GateId
   internal remove_desk(lock: Int, gate: GateId)
   internal arrive_to_read(lock: Int, gate: GateId, can_wait: Bool) -> (Ticket, Standing, Round?)
-  internal downgrade(lock: Int, gate: GateId, ticket: Ticket)
+  internal downgrade(lock: Int, gate: GateId, ticket: Ticket) -> Notify?
   internal is_waiting(lock: Int, gate: GateId, ticket: Ticket) -> Bool
-  internal give_up(lock: Int, gate: GateId, ticket: Ticket) -> Bool
-  internal leave(lock: Int, gate: GateId, visit: Visit)
+  internal give_up(lock: Int, gate: GateId, ticket: Ticket) -> (Bool, Notify?)
+  internal leave(lock: Int, gate: GateId, visit: Visit) -> Notify?
   internal begin_closing(lock: Int, gate: GateId) -> Round
   internal end_closing(lock: Int, gate: GateId, take handover: Handover)
 
@@ -68,7 +75,7 @@ pub locked type Lock {
 // and with more, a writer has more to close.
 pub fn new_locks(stripes: StripeCount) -> List<Lock> uses tasks {
   owner = Notify.new()
-  List.filled_by(stripes + 1, _ => Lock { owner, stripe_count: stripes })
+  List.filled_by(stripes + 2, _ => Lock { owner, stripe_count: stripes })
 }
 
 // A closing that's under way. If its task is stopped, the cleanup sees it through.
@@ -93,7 +100,7 @@ fn finish_closing(gate: GateId, round: Round) {
 fn close_stripes(gate: GateId, round: Round) -> Handover {
   var all = Handover {}
   for stripe in 1..=gate.stripe_count {
-    Handover { readers, entries } = Gates.close_stripe(stripe, gate, round)
+    Handover { readers, entries } = Gates.close_stripe(lock_of(stripe), gate, round)
     all.readers += readers
     all.entries.append(entries)
   }
@@ -101,18 +108,26 @@ fn close_stripes(gate: GateId, round: Round) -> Handover {
   all
 }
 
-// Only the last call here changes anything, so this is safe to repeat if it's stopped before then.
+// Only the last edit here changes anything, so this is safe to repeat if it's stopped before then.
 fn leave(gate: GateId, visit: Visit) {
-  if not visit.is_at_desk() and Gates.leave_stripe(visit.stripe, gate, visit) { return }
-  Gates.leave(desk_lock, gate, visit)
+  if not visit.is_at_desk() and Gates.leave_stripe(lock_of(visit.stripe), gate, visit) { return }
+  ring(Gates.leave(desk_lock, gate, visit))
+}
+
+// A limit stops a task only where it waits or edits a locked value, so no bell is lost if ringing
+// it is the next thing that's done.
+fn ring(bell: Notify?) {
+  if bell is some(due) { Gates.ring(bell_lock, due) }
 }
 
 fn remove_gate(gate: GateId) {
-  for stripe in 1..=gate.stripe_count { Gates.reset_stripe(stripe, gate) }
+  for stripe in 1..=gate.stripe_count { Gates.reset_stripe(lock_of(stripe), gate) }
   Gates.remove_desk(desk_lock, gate)
 }
 
 pub Lock is Gates {
+  fn ring(self, _lock: Int, bell: Notify) uses tasks { bell.wake_all() }
+
   fn add_desk(edit self, _lock: Int, is_traced: Bool) -> GateId {
     slot = @vacant_slots.pop() else @desks.size
     desk = Desk.new(is_traced)
@@ -136,20 +151,26 @@ pub Lock is Gates {
     (ticket, standing, desk.allow_stripes())
   }
 
-  fn downgrade(edit self, _lock: Int, gate: GateId, ticket: Ticket) uses tasks {
-    @desks[@slot_of(gate)].downgrade(ticket)
+  fn downgrade(edit self, _lock: Int, gate: GateId, ticket: Ticket) -> Notify? uses tasks {
+    edit desk = @desks[@slot_of(gate)]
+    desk.downgrade(ticket)
+    desk.take_due_bell()
   }
 
   fn is_waiting(self, _lock: Int, gate: GateId, ticket: Ticket) -> Bool {
     @desks[@slot_of(gate)].is_waiting(ticket)
   }
 
-  fn give_up(edit self, _lock: Int, gate: GateId, ticket: Ticket) -> Bool uses tasks {
-    @desks[@slot_of(gate)].give_up(ticket)
+  fn give_up(edit self, _lock: Int, gate: GateId, ticket: Ticket) -> (Bool, Notify?) uses tasks {
+    edit desk = @desks[@slot_of(gate)]
+    was_waiting = desk.give_up(ticket)
+    (was_waiting, desk.take_due_bell())
   }
 
-  fn leave(edit self, _lock: Int, gate: GateId, visit: Visit) uses tasks {
-    @desks[@slot_of(gate)].leave(visit)
+  fn leave(edit self, _lock: Int, gate: GateId, visit: Visit) -> Notify? uses tasks {
+    edit desk = @desks[@slot_of(gate)]
+    desk.leave(visit)
+    desk.take_due_bell()
   }
 
   fn begin_closing(edit self, _lock: Int, gate: GateId) -> Round {
@@ -194,7 +215,7 @@ pub Lock is Gates {
   }
 
   fn open_stripe(edit self, lock: Int, gate: GateId, round: Round) {
-    @stripes.grow_to(gate.slot + 1, Stripe.new(lock))
+    @stripes.grow_to(gate.slot + 1, Stripe.new(lock - desk_lock))
     @stripes[@slot_of(gate)].open(round, gate.is_traced)
   }
 
@@ -208,12 +229,12 @@ pub Lock is Gates {
   }
 
   fn close_stripe(edit self, lock: Int, gate: GateId, round: Round) -> Handover {
-    @stripes.grow_to(gate.slot + 1, Stripe.new(lock))
+    @stripes.grow_to(gate.slot + 1, Stripe.new(lock - desk_lock))
     @stripes[@slot_of(gate)].close(round)
   }
 
   fn reset_stripe(edit self, lock: Int, gate: GateId) {
-    if edit @stripes.get(@slot_of(gate)) is some(stripe) { stripe = Stripe.new(lock) }
+    if edit @stripes.get(@slot_of(gate)) is some(stripe) { stripe = Stripe.new(lock - desk_lock) }
   }
 }
 

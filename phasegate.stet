@@ -80,7 +80,7 @@ pub fn Gate.read(self, thread: Int, timeout: Duration = forever) -> ReadPass fai
   if not tasks.may_wait() { fail why_wait_ended() }
 
   stripe = 1 + thread.floor_mod(@id.stripe_count)
-  visit = Gates.enter_stripe(stripe, @id)
+  visit = Gates.enter_stripe(lock_of(stripe), @id)
     else return ReadPass { gate: self, stay: @enter_by_desk(stripe, timeout) }
   ReadPass { gate: self, stay: Stay { gate: @id, visit } }
 }
@@ -116,7 +116,7 @@ pub fn UpgradablePass.upgrade(take self, timeout: Duration = forever) -> Upgrade
 // Gives the right to upgrade to the next in line, and stays inside as a plain reader.
 pub fn UpgradablePass.downgrade(take self) -> ReadPass uses Gates {
   UpgradablePass { gate, stay } = take self
-  Gates.downgrade(desk_lock, stay.gate, stay.visit.number)
+  ring(Gates.downgrade(desk_lock, stay.gate, stay.visit.number))
   ReadPass { gate, stay }
 }
 
@@ -124,7 +124,7 @@ pub fn UpgradablePass.downgrade(take self) -> ReadPass uses Gates {
 // in between, so what was written is still there.
 pub fn WritePass.downgrade(take self) -> ReadPass uses Gates {
   WritePass { gate, stay } = take self
-  Gates.downgrade(desk_lock, stay.gate, stay.visit.number)
+  ring(Gates.downgrade(desk_lock, stay.gate, stay.visit.number))
   ReadPass { gate, stay }
 }
 
@@ -141,7 +141,7 @@ pub fn WritePass.leave(take self) uses Gates {}
 fn Gate.enter_by_desk(self, stripe: Int, timeout: Duration) -> Stay fails GaveUp {
   (ticket, standing, open_round) = Gates.arrive_to_read(desk_lock, @id, timeout > 0s)
   stay = @wait_to_enter(ticket, standing, timeout)
-  if open_round is some(round) { Gates.open_stripe(stripe, @id, round) }
+  if open_round is some(round) { Gates.open_stripe(lock_of(stripe), @id, round) }
   stay
 }
 
@@ -155,7 +155,8 @@ fn Gate.enter_in_line(self, mode: Mode, timeout: Duration) -> Stay fails GaveUp 
   @wait_to_enter(ticket, standing, timeout)
 }
 
-// A limit can stop a task at any call of `Gates`, so there must be none between a request and this.
+// A limit can stop a task at any edit under a lock, so there must be none between a request and
+// this.
 fn Gate.wait_to_enter(self, ticket: Ticket, standing: Standing, timeout: Duration) -> Stay
     fails GaveUp {
   stay = Stay { gate: @id, visit: Visit.at_desk(ticket) }
@@ -175,8 +176,15 @@ fn Stay.gets_in(self, standing: Standing, timeout: Duration) -> Bool {
     :turned_away => false
     // The desk decides a race between the turn and the timeout, so a turn is never thrown away.
     :waiting(bell) => bell.wait_until(timeout, () => not Gates.is_waiting(desk_lock, @gate, ticket))
-      or not Gates.give_up(desk_lock, @gate, ticket)
+      or not @give_up()
   }
+}
+
+// Returns false if it's too late, as the waiter has been let in.
+fn Stay.give_up(self) -> Bool {
+  (was_waiting, bell) = Gates.give_up(desk_lock, @gate, @visit.number)
+  ring(bell)
+  was_waiting
 }
 
 fn why_wait_ended() -> GaveUp {
