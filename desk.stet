@@ -104,20 +104,22 @@ internal fn Desk.give_up(edit self, ticket: Ticket) -> Bool {
   true
 }
 
-// Ends a visit. The visitor may still be waiting, if its task was stopped.
+// Ends a plain reader's visit. It may still be waiting, if its task was stopped.
 internal fn Desk.leave(edit self, visit: Visit) {
   if @stripes is :closing and not visit.is_at_desk() { return @left_early.push(visit) }
+  if visit.is_at_desk() and @is_waiting(visit.number) and @give_up(visit.number) { return }
 
-  was_waiting = visit.is_at_desk() and @is_waiting(visit.number) and @give_up(visit.number)
-  if visit.is_at_desk() and @turns.is_held_by(visit.number) {
-    @turns.release()
-  } else if was_waiting {
-    return
-  } else {
-    @turns.leave_reading()
-  }
-
+  @turns.leave_reading()
   @announce(visit, :left)
+}
+
+// Gives up a place in the writers' line, and the right to write. It's safe to repeat.
+internal fn Desk.release(edit self, ticket: Ticket) {
+  if @is_waiting(ticket) { _ = @give_up(ticket) }
+  if not @turns.is_held_by(ticket) { return }
+
+  @turns.release()
+  @announce(Visit.at_desk(ticket), :left)
 }
 
 // Answers the request that was just made. One that can't wait is withdrawn before the lock is let

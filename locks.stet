@@ -27,6 +27,7 @@ pub port Gates {
   internal is_waiting(lock: Int, gate: GateId, ticket: Ticket) -> Bool
   internal give_up(lock: Int, gate: GateId, ticket: Ticket) -> (Bool, Notify?)
   internal leave(lock: Int, gate: GateId, visit: Visit) -> Notify?
+  internal release(lock: Int, gate: GateId, ticket: Ticket) -> Notify?
   internal begin_closing(lock: Int, gate: GateId) -> Round
   internal end_closing(lock: Int, gate: GateId, take handover: Handover)
 
@@ -114,6 +115,8 @@ fn leave(gate: GateId, visit: Visit) {
   ring(Gates.leave(desk_lock, gate, visit))
 }
 
+fn release(gate: GateId, ticket: Ticket) { ring(Gates.release(desk_lock, gate, ticket)) }
+
 // A limit stops a task only where it waits or edits a locked value, so no bell is lost if ringing
 // it is the next thing that's done.
 fn ring(bell: Notify?) {
@@ -170,6 +173,12 @@ pub Lock is Gates {
   fn leave(edit self, _lock: Int, gate: GateId, visit: Visit) -> Notify? uses tasks {
     edit desk = @desks[@slot_of(gate)]
     desk.leave(visit)
+    desk.take_due_bell()
+  }
+
+  fn release(edit self, _lock: Int, gate: GateId, ticket: Ticket) -> Notify? uses tasks {
+    edit desk = @desks[@slot_of(gate)]
+    desk.release(ticket)
     desk.take_due_bell()
   }
 

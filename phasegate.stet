@@ -39,16 +39,19 @@ GaveUp is Shown {
 pub unique type ReadPass { gate: read Gate, stay: Stay }
 
 // Its owner is inside with no writer, and is the only one who may upgrade, until it's dropped.
-pub unique type UpgradablePass { gate: read Gate, stay: Stay }
+pub unique type UpgradablePass { gate: read Gate, turn: Turn }
 
 // Its owner is alone inside, until it's dropped.
-pub unique type WritePass { gate: read Gate, stay: Stay }
+pub unique type WritePass { gate: read Gate, turn: Turn }
 
 // How an upgrade ended. One that gave up is still reading, and may try again.
 pub type Upgrade = upgraded(WritePass) | gave_up(UpgradablePass, GaveUp)
 
-// A place inside or in line. Its cleanup also runs if a panic or a limit stops its owner.
+// A reader's place, inside or waiting. Its cleanup also runs if a panic or a limit stops its owner.
 unique type Stay { gate: GateId, visit: Visit } cleanup leave(gate, visit)
+
+// The same for a place in the writers' line, and the right to write that it leads to.
+unique type Turn { gate: GateId, ticket: Ticket } cleanup release(gate, ticket)
 
 // A traced gate records everything that happens at it, and its memory grows until `take_trace` is
 // called.
@@ -89,13 +92,13 @@ pub fn Gate.read(self, thread: Int, timeout: Duration = forever) -> ReadPass fai
 // line. Plain readers come and go beside it.
 pub fn Gate.read_upgradable(self, timeout: Duration = forever) -> UpgradablePass fails GaveUp
     uses Gates, tasks {
-  UpgradablePass { gate: self, stay: @enter_in_line(:upgradable, timeout) }
+  UpgradablePass { gate: self, turn: @enter_in_line(:upgradable, timeout) }
 }
 
 // Enters as the only one inside, after the writers that came earlier. With a `timeout` of 0s it
 // doesn't wait at all.
 pub fn Gate.write(self, timeout: Duration = forever) -> WritePass fails GaveUp uses Gates, tasks {
-  WritePass { gate: self, stay: @enter_in_line(:write, timeout) }
+  WritePass { gate: self, turn: @enter_in_line(:write, timeout) }
 }
 
 // Holds back new readers, and becomes the writer once those inside have left. No other writer gets
@@ -104,28 +107,28 @@ pub fn UpgradablePass.upgrade(take self, timeout: Duration = forever) -> Upgrade
   if not tasks.may_wait() { return :gave_up(self, why_wait_ended()) }
 
   standing = closing_stripes_if_needed(
-    @stay.gate,
-    handover => Gates.upgrade(desk_lock, @stay.gate, @stay.visit.number, timeout > 0s, handover),
+    @turn.gate,
+    handover => Gates.upgrade(desk_lock, @turn.gate, @turn.ticket, timeout > 0s, handover),
   )
-  if not @stay.gets_in(standing, timeout) { return :gave_up(self, why_wait_ended()) }
+  if not gets_in(@turn.gate, @turn.ticket, standing, timeout) {
+    return :gave_up(self, why_wait_ended())
+  }
 
-  UpgradablePass { gate, stay } = take self
-  :upgraded(WritePass { gate, stay })
+  UpgradablePass { gate, turn } = take self
+  :upgraded(WritePass { gate, turn })
 }
 
 // Gives the right to upgrade to the next in line, and stays inside as a plain reader.
 pub fn UpgradablePass.downgrade(take self) -> ReadPass uses Gates {
-  UpgradablePass { gate, stay } = take self
-  ring(Gates.downgrade(desk_lock, stay.gate, stay.visit.number))
-  ReadPass { gate, stay }
+  UpgradablePass { gate, turn } = take self
+  ReadPass { gate, stay: turn.downgrade() }
 }
 
 // Ends the writing turn, and stays inside with the readers that were waiting. No other writer gets
 // in between, so what was written is still there.
 pub fn WritePass.downgrade(take self) -> ReadPass uses Gates {
-  WritePass { gate, stay } = take self
-  ring(Gates.downgrade(desk_lock, stay.gate, stay.visit.number))
-  ReadPass { gate, stay }
+  WritePass { gate, turn } = take self
+  ReadPass { gate, stay: turn.downgrade() }
 }
 
 // Leaves now, and not at the end of the block.
@@ -140,49 +143,56 @@ pub fn WritePass.leave(take self) uses Gates {}
 // A reader's way in when its stripe is closed. If no writer is in the way, it opens the stripe.
 fn Gate.enter_by_desk(self, stripe: Int, timeout: Duration) -> Stay fails GaveUp {
   (ticket, standing, open_round) = Gates.arrive_to_read(desk_lock, @id, timeout > 0s)
-  stay = @wait_to_enter(ticket, standing, timeout)
+
+  // A limit can stop a task at any edit under a lock, so none may come between a request and this.
+  stay = Stay { gate: @id, visit: Visit.at_desk(ticket) }
+  if not gets_in(@id, ticket, standing, timeout) {
+    stay.cancel_cleanup()
+    fail why_wait_ended()
+  }
+
   if open_round is some(round) { Gates.open_stripe(lock_of(stripe), @id, round) }
   stay
 }
 
-fn Gate.enter_in_line(self, mode: Mode, timeout: Duration) -> Stay fails GaveUp {
+fn Gate.enter_in_line(self, mode: Mode, timeout: Duration) -> Turn fails GaveUp {
   if not tasks.may_wait() { fail why_wait_ended() }
 
   (ticket, standing) = closing_stripes_if_needed(
     @id,
     handover => Gates.arrive(desk_lock, @id, mode, timeout > 0s, handover),
   )
-  @wait_to_enter(ticket, standing, timeout)
-}
-
-// A limit can stop a task at any edit under a lock, so there must be none between a request and
-// this.
-fn Gate.wait_to_enter(self, ticket: Ticket, standing: Standing, timeout: Duration) -> Stay
-    fails GaveUp {
-  stay = Stay { gate: @id, visit: Visit.at_desk(ticket) }
-  if not stay.gets_in(standing, timeout) {
-    stay.cancel_cleanup()
+  turn = Turn { gate: @id, ticket }
+  if not gets_in(@id, ticket, standing, timeout) {
+    turn.cancel_cleanup()
     fail why_wait_ended()
   }
 
+  turn
+}
+
+fn Turn.downgrade(take self) -> Stay {
+  bell = Gates.downgrade(desk_lock, @gate, @ticket)
+  stay = Stay { gate: @gate, visit: Visit.at_desk(@ticket) }
+  @cancel_cleanup()
+  ring(bell)
   stay
 }
 
 // Waits for a request to be granted. If this returns false, the request has been withdrawn.
-fn Stay.gets_in(self, standing: Standing, timeout: Duration) -> Bool {
-  ticket = @visit.number
+fn gets_in(gate: GateId, ticket: Ticket, standing: Standing, timeout: Duration) -> Bool {
   match standing {
     :inside => true
     :turned_away => false
     // The desk decides a race between the turn and the timeout, so a turn is never thrown away.
-    :waiting(bell) => bell.wait_until(timeout, () => not Gates.is_waiting(desk_lock, @gate, ticket))
-      or not @give_up()
+    :waiting(bell) => bell.wait_until(timeout, () => not Gates.is_waiting(desk_lock, gate, ticket))
+      or not give_up(gate, ticket)
   }
 }
 
 // Returns false if it's too late, as the waiter has been let in.
-fn Stay.give_up(self) -> Bool {
-  (was_waiting, bell) = Gates.give_up(desk_lock, @gate, @visit.number)
+fn give_up(gate: GateId, ticket: Ticket) -> Bool {
+  (was_waiting, bell) = Gates.give_up(desk_lock, gate, ticket)
   ring(bell)
   was_waiting
 }
