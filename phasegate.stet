@@ -11,14 +11,14 @@
 
 pub module
 
-part locks
+part locks, rounds
 
 import tasks { Notify }
-import ./desk { Desk, Standing }
+import ./desk { Desk, Errand, Report, Standing }
 import ./events { Event, Mode, Visit }
 import ./line { Ticket }
 import ./recorder { Entry }
-import ./stripe { Handover, Round, Stripe }
+import ./stripe { Arrival, Notice, Stripe, Tally }
 
 // Threads and tasks borrow a gate, and so do its passes.
 pub unique type Gate { id: GateId } cleanup remove_gate(id)
@@ -67,7 +67,7 @@ pub fn Gate.new(is_traced: Bool = false) -> Gate uses Gates {
 pub fn Gate.take_trace(self) -> List<Event>? uses Gates {
   if not @id.is_traced { return none }
 
-  entries = closing_stripes_if_needed(@id, handover => Gates.take_trace(desk_lock, @id, handover))
+  entries = closing_stripes_if_needed(@id, report => Gates.take_trace(desk_lock, @id, report))
   recorder.spell_out(entries)
 }
 
@@ -83,9 +83,13 @@ pub fn Gate.read(self, thread: Int, timeout: Duration = forever) -> ReadPass fai
   if not tasks.may_wait() { fail why_wait_ended() }
 
   stripe = 1 + thread.floor_mod(@id.stripe_count)
-  visit = Gates.enter_stripe(lock_of(stripe), @id)
-    else return ReadPass { gate: self, stay: @enter_by_desk(stripe, timeout) }
-  ReadPass { gate: self, stay: Stay { gate: @id, visit } }
+  stay = match Gates.enter_stripe(lock_of(stripe), @id, timeout > 0s) {
+    :inside(number) => Stay { gate: @id, visit: Visit { stripe, number } }
+    :waiting(number) => @wait_on_stripe(Visit { stripe, number }, timeout)
+    :sent_to_desk => @enter_by_desk(stripe, timeout)
+  }
+
+  ReadPass { gate: self, stay }
 }
 
 // Enters as a reader that has the right to upgrade. Only one can, so this waits in the writers'
@@ -106,10 +110,11 @@ pub fn Gate.write(self, timeout: Duration = forever) -> WritePass fails GaveUp u
 pub fn UpgradablePass.upgrade(take self, timeout: Duration = forever) -> Upgrade uses Gates, tasks {
   if not tasks.may_wait() { return :gave_up(self, why_wait_ended()) }
 
-  standing = closing_stripes_if_needed(
+  (standing, errand) = closing_stripes_if_needed(
     @turn.gate,
-    handover => Gates.upgrade(desk_lock, @turn.gate, @turn.ticket, timeout > 0s, handover),
+    report => Gates.upgrade(desk_lock, @turn.gate, @turn.ticket, timeout > 0s, report),
   )
+  run_errand(@turn.gate, errand)
   if not gets_in(@turn.gate, @turn.ticket, standing, timeout) {
     return :gave_up(self, why_wait_ended())
   }
@@ -140,42 +145,55 @@ pub fn ReadPass.leave(take self) uses Gates {}
 // Leaves now, and not at the end of the block.
 pub fn WritePass.leave(take self) uses Gates {}
 
-// A reader's way in when its stripe is closed. If no writer is in the way, it opens the stripe.
-fn Gate.enter_by_desk(self, stripe: Int, timeout: Duration) -> Stay fails GaveUp {
-  (ticket, standing, open_round) = Gates.arrive_to_read(desk_lock, @id, timeout > 0s)
+fn Gate.wait_on_stripe(self, visit: Visit, timeout: Duration) -> Stay fails GaveUp {
+  stay = Stay { gate: @id, visit }
+  lock = lock_of(visit.stripe)
+  if @id.bell.wait_until(timeout, () => not Gates.is_waiting_on_stripe(lock, @id, visit.number)) {
+    return stay
+  }
 
-  // A limit can stop a task at any edit under a lock, so none may come between a request and this.
+  catch_up(@id)
+  if not Gates.give_up_on_stripe(lock, @id, visit.number) { return stay }
+  stay.cancel_cleanup()
+  fail why_wait_ended()
+}
+
+// A reader's way in when its stripe can't take it. If no writer is in the way, it opens the stripe.
+fn Gate.enter_by_desk(self, stripe: Int, timeout: Duration) -> Stay fails GaveUp {
+  (ticket, standing, opening) = Gates.arrive_to_read(desk_lock, @id, timeout > 0s)
   stay = Stay { gate: @id, visit: Visit.at_desk(ticket) }
   if not gets_in(@id, ticket, standing, timeout) {
     stay.cancel_cleanup()
+    catch_up(@id)
     fail why_wait_ended()
   }
 
-  if open_round is some(round) { Gates.open_stripe(lock_of(stripe), @id, round) }
+  if opening is some(notice) {
+    (_, has_admitted) = Gates.follow(lock_of(stripe), @id, notice)
+    if has_admitted { ring(@id.bell) }
+  }
+
   stay
 }
 
 fn Gate.enter_in_line(self, mode: Mode, timeout: Duration) -> Turn fails GaveUp {
   if not tasks.may_wait() { fail why_wait_ended() }
 
-  (ticket, standing) = closing_stripes_if_needed(
+  (ticket, standing, errand) = closing_stripes_if_needed(
     @id,
-    handover => Gates.arrive(desk_lock, @id, mode, timeout > 0s, handover),
+    report => Gates.arrive(desk_lock, @id, mode, timeout > 0s, report),
   )
   turn = Turn { gate: @id, ticket }
-  if not gets_in(@id, ticket, standing, timeout) {
-    turn.cancel_cleanup()
-    fail why_wait_ended()
-  }
-
+  run_errand(@id, errand)
+  if not gets_in(@id, ticket, standing, timeout) { fail why_wait_ended() }
   turn
 }
 
 fn Turn.downgrade(take self) -> Stay {
-  bell = Gates.downgrade(desk_lock, @gate, @ticket)
+  errand = Gates.downgrade(desk_lock, @gate, @ticket)
   stay = Stay { gate: @gate, visit: Visit.at_desk(@ticket) }
   @cancel_cleanup()
-  ring(bell)
+  run_errand(stay.gate, errand)
   stay
 }
 
@@ -192,9 +210,9 @@ fn gets_in(gate: GateId, ticket: Ticket, standing: Standing, timeout: Duration) 
 
 // Returns false if it's too late, as the waiter has been let in.
 fn give_up(gate: GateId, ticket: Ticket) -> Bool {
-  (was_waiting, bell) = Gates.give_up(desk_lock, gate, ticket)
-  ring(bell)
-  was_waiting
+  errand = Gates.give_up(desk_lock, gate, ticket) else return false
+  run_errand(gate, errand)
+  true
 }
 
 fn why_wait_ended() -> GaveUp {

@@ -11,7 +11,7 @@ data Run { first: Visit, events: Size }
 internal type Entry = event(Event) | run(Run)
 
 internal type Recorder {
-  is_on: Bool,
+  internal readonly is_on: Bool,
   // The latest events, which come after all of `entries`.
   run: Run = Run { first: Visit.at_desk(0), events: 0 },
   entries: List<Entry> = [],
@@ -50,6 +50,10 @@ internal fn Recorder.append(edit self, take entries: List<Entry>) {
 internal fn Recorder.take_entries(edit self) -> List<Entry> {
   @end_run()
   replace(edit @entries, [])
+}
+
+internal fn Recorder.entries_so_far(self) -> List<Entry> {
+  if @run.events > 0 { @entries + [:run(@run)] } else { @entries }
 }
 
 // Returns the events that the entries stand for.

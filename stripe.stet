@@ -1,94 +1,133 @@
-// A count of readers with a lock of its own, which lets them in without going to the desk.
+// A count of readers with a lock of its own, where they enter, wait and leave without going to the
+// desk.
 //
-// A stripe is open only while no writer is inside or waiting. Before a writer can arrive, all the
-// stripes are closed, and the desk takes over their readers.
+// A stripe follows the desk's notices, which whoever caused them carries round. Several may be on
+// their way at once, and any may come twice, so it keeps the latest and reports running totals.
 
 import ./events { Visit }
+import ./line { Ticket }
 import ./recorder { Entry, Recorder }
 
-// Counts the times that a desk has allowed its stripes to open.
-internal type Round = Int
+// What a new reader does. When the door is `held`, it waits on its stripe, in a group that has that
+// one ticket in the desk's line. When it's `closed`, it goes to the desk.
+internal type Door = open | held(Ticket) | closed
 
-// What closed stripes leave to the desk.
-internal data Handover { readers: Size = 0, entries: List<Entry> = [] }
+// The groups with tickets below `admitted_before` have been let in.
+internal data Notice { serial: Int = 0, door: Door = :closed, admitted_before: Ticket = 0 }
+
+// Each visit has the stripe's next number.
+internal type Arrival = inside(Int) | waiting(Int) | sent_to_desk
+
+// Totals since the gate was made, and the trace since the door was last opened.
+internal data Tally { visits: Int = 0, handed_over: Size = 0, entries: List<Entry> = [] }
+
+internal fn Tally.add(edit self, take other: Tally) {
+  @visits += other.visits
+  @handed_over += other.handed_over
+  @entries.append(take other.entries)
+}
 
 internal type Stripe {
-  stripe: Int,
-  round: Round = 0,  // The latest in which it was opened or closed.
-  is_open: Bool = false,
-  readers: Size = 0,
+  door: Door = :closed,
   next_number: Int = 0,
   // The readers with lower numbers have been handed to the desk.
   first_number: Int = 0,
+  internal readonly readers: Size = 0,
+  // Those who are waiting are all in one group, and have the highest numbers.
+  waiting: Size = 0,
   recorder: Recorder = Recorder.new(false),
-  // It's kept until the next round, as several writers may close a stripe, and any may be stopped.
-  handover: Handover = Handover {},
-}
-  // A closed stripe hides no reader from the desk.
-  claim @is_open or @readers == 0
-
-internal fn Stripe.new(stripe: Int) -> Stripe {
-  claim not result.is_open
-
-  Stripe { stripe }
+  first_waiting: Int = 0,
+  group: Ticket = 0,
+  serial: Int = 0,
+  handed_over: Size = 0,
 }
 
-internal fn Stripe.open(edit self, round: Round, is_traced: Bool) {
-  // A reader that comes late with the desk's permission can't undo a writer's closing.
-  claim @is_open == (old @is_open or round > old @round)
-  claim @readers == old @readers
+internal fn Stripe.new() -> Stripe {
+  tested claim result.door is :closed
 
-  if round <= @round { return }
-  @round = round
-  @is_open = true
-  @recorder = Recorder.new(is_traced)
-  @handover = Handover {}
+  Stripe {}
 }
 
-// Returns the reader's visit, or none if it has to go to the desk.
-internal fn Stripe.enter(edit self) -> Visit? {
-  claim (result is not none) == @is_open and @is_open == old @is_open
-  claim @readers == old @readers + Int(@is_open)
+// Returns whether it let any waiters in.
+internal fn Stripe.follow(edit self, notice: Notice, is_traced: Bool) -> Bool {
+  // A notice that comes late can't undo a later one.
+  tested claim @door == if notice.serial > old @serial { notice.door } else { old @door }
+  tested claim @serial == max(notice.serial, old @serial)
 
-  if not @is_open { return none }
-  visit = Visit { stripe: @stripe, number: @next_number }
-  @readers += 1
+  // The waiters get in together, exactly when their group has been let in.
+  tested claim result
+    == (old @waiting > 0 and notice.serial > old @serial and old @group < notice.admitted_before)
+  tested claim @waiting == if result { 0 } else { old @waiting }
+  tested claim @readers + @waiting + @handed_over == old (@readers + @waiting + @handed_over)
+
+  if notice.serial <= @serial { return false }
+
+  // The last trace is kept until now, as several may go round to collect it, and be stopped.
+  if @door is :closed { @recorder = Recorder.new(is_traced) }
+  @serial = notice.serial
+  @door = notice.door
+  admits = @waiting > 0 and @group < notice.admitted_before
+  if admits { @readers += replace(edit @waiting, 0) }
+  if @door is :closed { @hand_over() }
+  admits
+}
+
+// `stripe` is this one's number, for the trace.
+internal inline fn Stripe.enter(edit self, stripe: Int, can_wait: Bool) -> Arrival {
+  number = @next_number
+  if @door is :open {
+    @readers += 1
+    @next_number += 1
+    @recorder.record_entry(Visit { stripe, number })
+    return :inside(number)
+  }
+
+  :held(group) = @door else return :sent_to_desk
+  if not can_wait or (@waiting > 0 and group != @group) { return :sent_to_desk }
+  if @waiting == 0 { @first_waiting = number }
+  @group = group
+  @waiting += 1
   @next_number += 1
-  @recorder.record_entry(visit)
-  visit
+  :waiting(number)
 }
 
-// Returns false if the reader has to leave by the desk.
-internal fn Stripe.leave(edit self, visit: Visit) -> Bool {
-  claim @readers == old @readers - Int(result) and @is_open == old @is_open
+internal fn Stripe.is_waiting(self, number: Int) -> Bool {
+  @waiting > 0 and number >= @first_waiting
+}
 
+// Returns false if it's too late, as the waiter has been let in.
+internal fn Stripe.give_up(edit self, number: Int) -> Bool {
+  tested claim result == (old self).is_waiting(number)
+  tested claim @waiting == old @waiting - Int(result) and @readers == old @readers
+
+  if not @is_waiting(number) { return false }
+  @waiting -= 1
+  true
+}
+
+// Returns false if the reader has to leave by the desk. It may still be waiting, if its task was
+// stopped.
+internal inline fn Stripe.leave(edit self, visit: Visit) -> Bool {
   if visit.number < @first_number { return false }
+  if @give_up(visit.number) { return true }
   if @readers == 0 { panic("a reader left a stripe that had none") }
   @readers -= 1
   @recorder.record_exit(visit)
   true
 }
 
-// Returns what the stripe had when this round ended.
-internal fn Stripe.close(edit self, round: Round) -> Handover {
-  claim not @is_open and @round == round and result == @handover
-  claim if old @is_open {
-    result.readers == old @readers
-  } else if old @round == round {
-    result == old @handover
-  } else {
-    result.readers == 0
-  }
+// Makes the readers inside leave by the desk, so that it knows when they've gone.
+internal fn Stripe.hand_over(edit self) {
+  tested claim @readers == 0 and @handed_over == old (@handed_over + @readers)
+  tested claim @waiting == old @waiting and @door == old @door
 
-  if @is_open {
-    @handover = Handover { readers: @readers, entries: @recorder.take_entries() }
-    @readers = 0
-    @is_open = false
-    @first_number = @next_number
-  } else if round != @round {
-    @handover = Handover {}
-  }
+  @handed_over += @readers
+  @readers = 0
+  @first_number = if @waiting > 0 { @first_waiting } else { @next_number }
+}
 
-  @round = round
-  @handover
+internal fn Stripe.tally(self) -> Tally {
+  tested claim result.handed_over == @handed_over
+
+  Tally { visits: @next_number, handed_over: @handed_over, entries: @recorder.entries_so_far() }
 }

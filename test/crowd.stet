@@ -7,7 +7,19 @@ import phasegate/fairness
 
 const crowd = 24_000
 
+type Tally { finished: Int = 0 }
+
+shared port Count = Tally { add, get }
+
+fn Tally.add(edit self) { @finished += 1 }
+fn Tally.get(self) -> Int { @finished }
+
 fn main() {
+  check_traced()
+  check_untraced()
+}
+
+fn check_traced() {
   with Gates = phasegate.new_locks(stripes: 4) {
     gate = Gate.new(is_traced: true)
     var writing = some(gate.write())
@@ -22,10 +34,7 @@ fn main() {
 
         _ = writing.take()
       },
-      () => tasks.each_index(crowd, task => {
-        timeout = if task % 3 == 0 { 1ms * (1 + task * 7919 % 200) } else { forever }
-        visit(gate, task, timeout) catch :timed_out {}
-      }),
+      () => tasks.each_index(crowd, task => _ = gets_in(gate, task)),
     )
 
     checker.add(gate.take_trace() else panic("it's traced"))
@@ -35,6 +44,41 @@ fn main() {
       panic("the wrong number got in")
     }
   }
+}
+
+// Here the stripes are open at first, so some of the readers wait on them.
+fn check_untraced() {
+  with Gates = phasegate.new_locks(stripes: 4), Count = Tally {} {
+    gate = Gate.new()
+    for _ in 0..2 { gate.read(0).leave() }
+    var writing = some(gate.write())
+    (_, outcomes) = tasks.all(
+      () => {
+        while Count.get() < crowd / 3 {
+          if tasks.sleep(10ms) is not :woke { panic("the check was canceled") }
+        }
+
+        _ = writing.take()
+      },
+      () => tasks.map_index(crowd, task => {
+        is_in = gets_in(gate, task)
+        Count.add()
+        is_in
+      }),
+    )
+
+    for task, is_in in outcomes {
+      if is_in == (task % 3 == 0) { panic("the wrong ones got in") }
+    }
+
+    gate.write(0s).leave()
+  }
+}
+
+fn gets_in(gate: Gate, task: Int) -> Bool {
+  timeout = if task % 3 == 0 { 1ms * (1 + task * 7919 % 200) } else { forever }
+  visit(gate, task, timeout) catch :timed_out { return false }
+  true
 }
 
 fn visit(gate: Gate, task: Int, timeout: Duration) {

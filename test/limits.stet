@@ -1,30 +1,71 @@
 // A limit on CPU time stops work at a point that it doesn't choose. Wherever that is, the work has
 // to leave the gate exactly once.
 
+import cores
 import phasegate { Gate, Gates }
 import tasks
 import phasegate/fairness
 
+const patience = 20s
+
+type Rounds { is_over: Bool = false }
+
+locked port Progress = Rounds { finish, is_finished }
+
+fn Rounds.finish(edit self) { @is_over = true }
+fn Rounds.is_finished(self) -> Bool { @is_over }
+
 fn main() {
   with Gates = phasegate.new_locks(stripes: 8) {
-    gate = Gate.new(is_traced: true)
-    var checker = fairness.Checker.new()
-    for round in 0..100 {
-      tasks.isolated(limits: tasks.Limits { cpu: :total(5ms) }, () => {
-        tasks.each_index(1 + round % 3, task => visit_forever(gate, task))
-      }) catch tasks.StopReport(report) {
-        if report.reason is not :cpu { panic("something else stopped the work") }
+    check_traced()
+    check_untraced()
+  }
+}
+
+fn check_traced() {
+  gate = Gate.new(is_traced: true)
+  var checker = fairness.Checker.new()
+  for round in 0..100 {
+    run_until_stopped(gate, 1 + round % 3)
+
+    // Nobody is still inside, in line or closing the stripes.
+    gate.write(0s).leave()
+    for _ in 0..2 { gate.read(0, 0s).leave() }
+    events = gate.take_trace() else panic("it's traced")
+    if events.last()?.visit.stripe != 1 { panic("the stripe didn't open again") }
+    checker.add(events)
+  }
+
+  Console.print("{checker.finish()}")
+}
+
+// Other threads keep visiting, and would time out if a stop lost a notice or a wake.
+fn check_untraced() {
+  gate = Gate.new()
+  with Progress = Rounds {} {
+    cores.each(3, thread => {
+      if thread == 0 {
+        for round in 0..200 { run_until_stopped(gate, 1 + round % 3) }
+        Progress.finish()
       }
 
-      // Nobody is still inside, in line or closing the stripes.
-      gate.write(0s).leave()
-      for _ in 0..2 { gate.read(0, 0s).leave() }
-      events = gate.take_trace() else panic("it's traced")
-      if events.last()?.visit.stripe != 1 { panic("the stripe didn't open again") }
-      checker.add(events)
-    }
+      while not Progress.is_finished() {
+        start = Clock.monotonic()
+        for _ in 0..20 { gate.read(thread, patience).leave() }
+        if thread == 1 { gate.write(patience).leave() }
+        if Clock.monotonic() - start >= patience { panic("a waiter wasn't woken") }
+      }
+    })
+  }
 
-    Console.print("{checker.finish()}")
+  gate.write(0s).leave()
+}
+
+fn run_until_stopped(gate: Gate, task_count: Int) {
+  tasks.isolated(limits: tasks.Limits { cpu: :total(5ms) }, () => {
+    tasks.each_index(task_count, task => visit_forever(gate, task))
+  }) catch tasks.StopReport(report) {
+    if report.reason is not :cpu { panic("something else stopped the work") }
   }
 }
 

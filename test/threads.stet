@@ -24,14 +24,18 @@ fn Pair.is_finished(self) -> Bool { @finished == visitors }
 fn main() {
   // With 300 stripes, some share a lock in the runtime.
   for stripes in [1, 4, 300] {
-    with Gates = phasegate.new_locks(stripes), Shared = Pair {} {
-      gate = Gate.new(is_traced: true)
-      cores.each(visitors + 1, thread => {
-        if thread == visitors { audit(gate) } else { visit_often(gate, thread) }
-      })
+    for is_traced in [false, true] { run(stripes, is_traced) }
+  }
+}
 
-      gate.write(0s).leave()
-    }
+fn run(stripes: phasegate.StripeCount, is_traced: Bool) {
+  with Gates = phasegate.new_locks(stripes), Shared = Pair {} {
+    gate = Gate.new(is_traced)
+    cores.each(visitors + Int(is_traced), thread => {
+      if thread == visitors { audit(gate) } else { visit_often(gate, thread) }
+    })
+
+    gate.write(0s).leave()
   }
 }
 
@@ -74,6 +78,7 @@ fn look() -> Int {
 }
 
 fn write_after(seen: Int) -> Int {
+  if look() != seen { panic("two writers were inside") }
   Shared.set_first(seen + 1)
   Shared.set_second(seen + 1)
   seen + 1

@@ -37,7 +37,7 @@ data Errand { deed: Deed, stays: Span, waits: Span? }
 type Errands = List<Errand> where it.size <= 4
 
 // Runs each list on a thread. A lost wake would leave one of them waiting forever.
-fn race(threads: [List<Errand>], is_traced: Bool = true) {
+fn race(threads: [List<Errand>], is_traced: Bool) {
   gate = Gate.new(is_traced)
   gate.read(0).leave()  // One stripe starts out open.
   _ = simulate(only: [], () => cores.map(List.filled_by(threads.size, thread => thread), thread => {
@@ -117,18 +117,55 @@ test "threads on any errands keep the rules" (
 test "readers that open and use stripes race with a writer that closes them" {
   reader = Errand { deed: :read, stays: :instant, waits: none }
   writer = Errand { deed: each(:write, :upgrade), stays: :instant, waits: each(none, :instant) }
-  race([[reader, reader, reader], [reader, reader, reader], [writer, writer]])
+  race([[reader, reader, reader], [reader, reader, reader], [writer, writer]], each(false, true))
 }
 
 test "several threads close the stripes at once, while readers leave them and reopen them" {
   reader = Errand { deed: :read, stays: :instant, waits: none }
   writer = Errand { deed: :write, stays: :instant, waits: each(none, :instant) }
   upgrader = Errand { ..writer, deed: :upgrade }
-  race([[reader, reader, reader], [reader, writer, reader], [writer, reader], [upgrader, reader]])
+  race(
+    [[reader, reader, reader], [reader, writer, reader], [writer, reader], [upgrader, reader]],
+    each(false, true),
+  )
 }
 
 test "a turn races with a timeout" {
   holder = Errand { deed: each(:read, :write), stays: :short, waits: none }
   impatient = Errand { deed: each(:read, :write, :upgrade), stays: :instant, waits: :short }
-  race([[holder, holder], [impatient, impatient], [Errand { ..holder, deed: :write }]])
+  race(
+    [[holder, holder], [impatient, impatient], [Errand { ..holder, deed: :write }]],
+    each(false, true),
+  )
+}
+
+test "writers give up while their notices are on the way, and an upgrade waits for the readers" {
+  reader = Errand { deed: :read, stays: each(:instant, :short), waits: each(none, :short) }
+  impatient = Errand { deed: :write, stays: :instant, waits: :short }
+  upgrader = Errand { deed: :upgrade, stays: :short, waits: each(none, :instant) }
+  race(
+    [[reader, reader], [reader, reader], [reader], [impatient, impatient], [impatient], [upgrader]],
+    is_traced: false,
+  )
+}
+
+test "a reader that's turned away finishes a round, while others close and open the stripes" {
+  reader = Errand { deed: :read, stays: :instant, waits: :instant }
+  writer = Errand { deed: :write, stays: :instant, waits: none }
+  race([List.filled(4, reader), List.filled(4, reader), List.filled(3, writer)], each(false, true))
+}
+
+test "once a waiting writer has kept a reader out, no later reader gets in ahead of it" {
+  gate = Gate.new()
+  for thread in 0..2 { gate.read(thread).leave() }
+  _reading = gate.read(0)
+  _ = simulate(only: [], () => cores.map([0, 1], thread => {
+    if thread == 0 {
+      expect gate.write(1s) fails :timed_out
+    } else {
+      gate.read(0, 0s).leave() catch :timed_out { expect gate.read(1, 0s) fails :timed_out }
+    }
+
+    true
+  }))
 }

@@ -19,7 +19,8 @@ type Mode = read | write | upgrade | downgrade
 // Runs each plan in a task, and returns when each got in or gave up, as in "in at 10".
 fn play(plans: [Plan]) -> List<Text> {
   sim.set_max_delay(0ms)
-  gate = Gate.new(is_traced: true)
+  gate = Gate.new(is_traced: each(false, true))
+  for thread in 0..each(0, 2) { gate.read(thread).leave() }  // This opens the stripes.
   start = Clock.monotonic()
   outcomes = tasks.map(plans, plan => {
     pause(plan.arrives)
@@ -27,7 +28,7 @@ fn play(plans: [Plan]) -> List<Text> {
     "in at {(entered - start).ms()}"
   })
 
-  expect fairness.check(trace_of(gate)) succeeds
+  if gate.take_trace() is some(events) { expect fairness.check(events) succeeds }
   outcomes
 }
 
@@ -255,6 +256,31 @@ test "while no writer comes, readers don't touch the desk" {
   gate.read(0).leave()
   for _ in 0..5 { gate.read(0).leave() }
   expect Gates.arrive_to_read.calls.size == 1 and Gates.leave.calls.size == 1
+}
+
+test "readers that wait for a writer don't touch the desk either" {
+  gate = Gate.new()
+  for thread in [0, 1, 0, 1] { gate.read(thread).leave() }
+  tasks.each_index(5, task => {
+    pause(10 * task)
+    if task == 0 {
+      _writing = gate.write()
+      pause(100)
+    } else {
+      gate.read(task).leave()
+    }
+  })
+
+  expect Gates.arrive_to_read.calls.size == 2 and Gates.leave.calls.size == 2
+}
+
+test "writers stop going round the stripes once the readers have stopped coming" {
+  gate = Gate.new()
+  for _ in 0..2 { gate.read(0).leave() }
+  for _ in 0..2 { gate.write().leave() }
+  follows = Gates.follow.calls.size
+  for _ in 0..5 { gate.write().leave() }
+  expect Gates.follow.calls.size == follows
 }
 
 test "a trace has each step once, whether it was on a stripe or at the desk" {

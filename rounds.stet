@@ -1,0 +1,97 @@
+// The steps that need more than one lock, most of which go round the stripes.
+//
+// No step holds two locks at once. That would take an `atomic` block, and then every user would
+// have to trust this package.
+//
+// A limit stops a task only where it waits or edits a locked value. So whatever an edit leaves to
+// do is either done at once, or put in a value whose cleanup sees it through.
+
+part of phasegate
+
+unique type Relay { gate: GateId, notice: Notice, bell: Notify? }
+  cleanup finish_relay(gate, notice, bell)
+
+unique type Closing { gate: GateId, notice: Notice } cleanup finish_closing(gate, notice)
+
+fn ring(bell: Notify?) {
+  if bell is some(due) { Gates.ring(bell_lock, due) }
+}
+
+fn run_errand(gate: GateId, errand: Errand) {
+  if errand.notice is some(notice) {
+    relay = Relay { gate, notice, bell: errand.bell }
+    deliver(gate, notice)
+    relay.cancel_cleanup()
+  }
+
+  ring(errand.bell)
+}
+
+// The round that was stopped may have let readers in, and not woken them.
+fn finish_relay(gate: GateId, notice: Notice, bell: Notify?) {
+  deliver(gate, notice)
+  ring(gate.bell)
+  ring(bell)
+}
+
+fn deliver(gate: GateId, notice: Notice) {
+  report = go_round(gate, notice)
+  if notice.door is not :open { ring(Gates.count(desk_lock, gate, report)) }
+}
+
+// Finishes a round that someone else has begun. A reader does this before it gives up, so that it
+// doesn't miss a turn that has come, and no later one gets in past the writer that kept it out.
+fn catch_up(gate: GateId) {
+  run_errand(gate, Errand { notice: Gates.unfinished_notice(desk_lock, gate), bell: none })
+}
+
+// Shows the notice to every stripe. Unless it opens the door, they hand over their readers.
+fn go_round(gate: GateId, notice: Notice) -> Report {
+  var total = Tally {}, busy = List<Int>(), has_admitted = false
+  for stripe in 1..=gate.stripe_count {
+    (tally, admitted) = Gates.follow(lock_of(stripe), gate, notice)
+    has_admitted = has_admitted or admitted
+    if take tally is some(final) { total.add(final) } else { busy.push(stripe) }
+  }
+
+  if has_admitted { ring(gate.bell) }
+
+  // A stay is usually short, so most of these readers have left by now, and needn't use the desk.
+  for stripe in busy { total.add(Gates.hand_over(lock_of(stripe), gate)) }
+  Report { serial: notice.serial, tally: total }
+}
+
+// Makes a request that the desk may refuse until it has counted the stripes. If it does, this
+// closes them and asks again. That's enough, unless a writer gives up meanwhile and lets more
+// readers in.
+fn closing_stripes_if_needed<T: Owned>(gate: GateId, request: fn(take Report?) -> T?) -> T {
+  if request(none) is some(answer) { return answer }
+
+  loop {
+    closing = Closing { gate, notice: Gates.begin_closing(desk_lock, gate) }
+    outcome = request(go_round(gate, closing.notice))
+    closing.cancel_cleanup()
+    if take outcome is some(answer) { return answer }
+  }
+}
+
+fn finish_closing(gate: GateId, notice: Notice) {
+  report = go_round(gate, notice)
+  ring(gate.bell)
+  Gates.end_closing(desk_lock, gate, report)
+}
+
+// Only the last edit here changes anything, so this is safe to repeat if it's stopped before then.
+fn leave(gate: GateId, visit: Visit) {
+  if not visit.is_at_desk() and Gates.leave_stripe(lock_of(visit.stripe), gate, visit) { return }
+  ring(Gates.leave(desk_lock, gate, visit))
+}
+
+fn release(gate: GateId, ticket: Ticket) {
+  run_errand(gate, Gates.release(desk_lock, gate, ticket))
+}
+
+fn remove_gate(gate: GateId) {
+  for stripe in 1..=gate.stripe_count { Gates.reset_stripe(lock_of(stripe), gate) }
+  Gates.remove_desk(desk_lock, gate)
+}
