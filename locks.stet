@@ -22,7 +22,7 @@ pub port Gates {
   internal downgrade(lock: Int, gate: GateId, ticket: Ticket) -> Errand
   internal is_waiting(lock: Int, gate: GateId, ticket: Ticket) -> Bool
   internal give_up(lock: Int, gate: GateId, ticket: Ticket) -> Errand?
-  internal leave(lock: Int, gate: GateId, visit: Visit) -> Notify?
+  internal leave(lock: Int, slot: Slot, visit: Visit) -> Notify?
   internal release(lock: Int, gate: GateId, ticket: Ticket) -> Errand
   internal unfinished_notice(lock: Int, gate: GateId) -> Notice?
   internal count(lock: Int, gate: GateId, take report: Report) -> Notify?
@@ -49,8 +49,8 @@ pub port Gates {
 
   internal take_trace(lock: Int, gate: GateId, take report: Report?) -> List<Entry>?
 
-  internal enter_stripe(lock: Int, gate: GateId, can_wait: Bool) -> Arrival
-  internal leave_stripe(lock: Int, gate: GateId, visit: Visit) -> Bool
+  internal enter_stripe(lock: Int, slot: Slot, can_wait: Bool) -> Arrival
+  internal leave_stripe(lock: Int, slot: Slot, number: Int) -> Bool
   internal is_waiting_on_stripe(lock: Int, gate: GateId, number: Int) -> Bool
   internal give_up_on_stripe(lock: Int, gate: GateId, number: Int) -> Bool
 
@@ -63,8 +63,11 @@ pub port Gates {
 pub type StripeCount = Int where 1 <= it < Size.largest()
 
 // `owner` tells one provider from another, so a gate that strays can't reach someone else's slot.
+// This is all that a reader needs to enter and leave, and it's small enough to stay in registers.
+data Slot { owner: Notify, index: Size }
+
 // `bell` wakes the readers that wait on the stripes.
-data GateId { owner: Notify, slot: Size, stripe_count: StripeCount, is_traced: Bool, bell: Notify }
+data GateId { slot: Slot, stripe_count: StripeCount, is_traced: Bool, bell: Notify }
 
 pub locked type Lock {
   owner: Notify,
@@ -86,15 +89,16 @@ pub Lock is Gates {
   fn ring(self, _lock: Int, bell: Notify) uses tasks { bell.wake_all() }
 
   fn add_desk(edit self, _lock: Int, is_traced: Bool) -> GateId uses tasks {
-    slot = @vacant_slots.pop() else @desks.size
+    index = @vacant_slots.pop() else @desks.size
     desk = Desk.new(is_traced)
-    if slot < @desks.size { @desks[slot] = desk } else { @desks.push(desk) }
-    GateId { owner: @owner, slot, stripe_count: @stripe_count, is_traced, bell: Notify.new() }
+    if index < @desks.size { @desks[index] = desk } else { @desks.push(desk) }
+    slot = Slot { owner: @owner, index }
+    GateId { slot, stripe_count: @stripe_count, is_traced, bell: Notify.new() }
   }
 
   fn remove_desk(edit self, _lock: Int, gate: GateId) {
-    @desks[@slot_of(gate)] = Desk.new(is_traced: false)  // This frees its memory.
-    @vacant_slots.push(gate.slot)
+    @desks[@index_of(gate.slot)] = Desk.new(is_traced: false)  // This frees its memory.
+    @vacant_slots.push(gate.slot.index)
   }
 
   fn arrive_to_read(
@@ -103,43 +107,43 @@ pub Lock is Gates {
     gate: GateId,
     can_wait: Bool,
   ) -> (Ticket, Standing, Notice?) uses tasks {
-    @desks[@slot_of(gate)].arrive_to_read(can_wait)
+    @desks[@index_of(gate.slot)].arrive_to_read(can_wait)
   }
 
   fn downgrade(edit self, _lock: Int, gate: GateId, ticket: Ticket) -> Errand uses tasks {
-    @desks[@slot_of(gate)].downgrade(ticket)
+    @desks[@index_of(gate.slot)].downgrade(ticket)
   }
 
   fn is_waiting(self, _lock: Int, gate: GateId, ticket: Ticket) -> Bool {
-    @desks[@slot_of(gate)].is_waiting(ticket)
+    @desks[@index_of(gate.slot)].is_waiting(ticket)
   }
 
   fn give_up(edit self, _lock: Int, gate: GateId, ticket: Ticket) -> Errand? uses tasks {
-    @desks[@slot_of(gate)].give_up(ticket)
+    @desks[@index_of(gate.slot)].give_up(ticket)
   }
 
-  fn leave(edit self, _lock: Int, gate: GateId, visit: Visit) -> Notify? uses tasks {
-    @desks[@slot_of(gate)].leave(visit)
+  fn leave(edit self, _lock: Int, slot: Slot, visit: Visit) -> Notify? uses tasks {
+    @desks[@index_of(slot)].leave(visit)
   }
 
   fn release(edit self, _lock: Int, gate: GateId, ticket: Ticket) -> Errand uses tasks {
-    @desks[@slot_of(gate)].release(ticket)
+    @desks[@index_of(gate.slot)].release(ticket)
   }
 
   fn unfinished_notice(self, _lock: Int, gate: GateId) -> Notice? {
-    @desks[@slot_of(gate)].unfinished_notice()
+    @desks[@index_of(gate.slot)].unfinished_notice()
   }
 
   fn count(edit self, _lock: Int, gate: GateId, take report: Report) -> Notify? uses tasks {
-    @desks[@slot_of(gate)].count(report)
+    @desks[@index_of(gate.slot)].count(report)
   }
 
   fn begin_closing(edit self, _lock: Int, gate: GateId) -> Notice {
-    @desks[@slot_of(gate)].begin_closing()
+    @desks[@index_of(gate.slot)].begin_closing()
   }
 
   fn end_closing(edit self, _lock: Int, gate: GateId, take report: Report) uses tasks {
-    @desks[@slot_of(gate)].end_closing(report)
+    @desks[@index_of(gate.slot)].end_closing(report)
   }
 
   fn arrive(
@@ -150,7 +154,7 @@ pub Lock is Gates {
     can_wait: Bool,
     take report: Report?,
   ) -> (Ticket, Standing, Errand)? uses tasks {
-    edit desk = @desks[@slot_of(gate)]
+    edit desk = @desks[@index_of(gate.slot)]
     if take report is some(closed) { desk.end_closing(closed) }
     desk.arrive(mode, can_wait)
   }
@@ -163,58 +167,58 @@ pub Lock is Gates {
     can_wait: Bool,
     take report: Report?,
   ) -> (Standing, Errand)? uses tasks {
-    edit desk = @desks[@slot_of(gate)]
+    edit desk = @desks[@index_of(gate.slot)]
     if take report is some(closed) { desk.end_closing(closed) }
     desk.upgrade(ticket, can_wait)
   }
 
   fn take_trace(edit self, _lock: Int, gate: GateId, take report: Report?) -> List<Entry>?
       uses tasks {
-    edit desk = @desks[@slot_of(gate)]
+    edit desk = @desks[@index_of(gate.slot)]
     if take report is some(closed) { desk.end_closing(closed) }
     desk.take_trace()
   }
 
-  fn enter_stripe(edit self, lock: Int, gate: GateId, can_wait: Bool) -> Arrival {
-    edit stripe = @stripes.get(@slot_of(gate)) else return :sent_to_desk
+  fn enter_stripe(edit self, lock: Int, slot: Slot, can_wait: Bool) -> Arrival {
+    edit stripe = @stripes.get(@index_of(slot)) else return :sent_to_desk
     stripe.enter(lock - desk_lock, can_wait)
   }
 
-  fn leave_stripe(edit self, _lock: Int, gate: GateId, visit: Visit) -> Bool {
-    @stripes[@slot_of(gate)].leave(visit)
+  fn leave_stripe(edit self, lock: Int, slot: Slot, number: Int) -> Bool {
+    @stripes[@index_of(slot)].leave(Visit { stripe: lock - desk_lock, number })
   }
 
   fn is_waiting_on_stripe(self, _lock: Int, gate: GateId, number: Int) -> Bool {
-    @stripes[@slot_of(gate)].is_waiting(number)
+    @stripes[@index_of(gate.slot)].is_waiting(number)
   }
 
   fn give_up_on_stripe(edit self, _lock: Int, gate: GateId, number: Int) -> Bool {
-    @stripes[@slot_of(gate)].give_up(number)
+    @stripes[@index_of(gate.slot)].give_up(number)
   }
 
   fn follow(edit self, _lock: Int, gate: GateId, notice: Notice) -> (Tally?, Bool) {
-    @stripes.grow_to(gate.slot + 1, Stripe.new())
-    edit stripe = @stripes[@slot_of(gate)]
+    @stripes.grow_to(gate.slot.index + 1, Stripe.new())
+    edit stripe = @stripes[@index_of(gate.slot)]
     has_admitted = stripe.follow(notice, gate.is_traced)
     is_busy = notice.door is :held(_) and stripe.readers > 0
     (if is_busy { none } else { stripe.tally() }, has_admitted)
   }
 
   fn hand_over(edit self, _lock: Int, gate: GateId) -> Tally {
-    edit stripe = @stripes[@slot_of(gate)]
+    edit stripe = @stripes[@index_of(gate.slot)]
     stripe.hand_over()
     stripe.tally()
   }
 
   fn reset_stripe(edit self, _lock: Int, gate: GateId) {
-    if edit @stripes.get(@slot_of(gate)) is some(stripe) { stripe = Stripe.new() }
+    if edit @stripes.get(@index_of(gate.slot)) is some(stripe) { stripe = Stripe.new() }
   }
 }
 
-fn Lock.slot_of(self, gate: GateId) -> Size {
-  if gate.owner != @owner {
+fn Lock.index_of(self, slot: Slot) -> Size {
+  if slot.owner != @owner {
     panic("a gate was used outside the `with Gates` that it was made in")
   }
 
-  gate.slot
+  slot.index
 }

@@ -48,7 +48,7 @@ pub unique type WritePass { gate: read Gate, turn: Turn }
 pub type Upgrade = upgraded(WritePass) | gave_up(UpgradablePass, GaveUp)
 
 // A reader's place, inside or waiting. Its cleanup also runs if a panic or a limit stops its owner.
-unique type Stay { gate: GateId, visit: Visit } cleanup leave(gate, visit)
+unique type Stay { slot: Slot, visit: Visit } cleanup leave(slot, visit)
 
 // The same for a place in the writers' line, and the right to write that it leads to.
 unique type Turn { gate: GateId, ticket: Ticket } cleanup release(gate, ticket)
@@ -78,13 +78,14 @@ pub fn Gate.take_trace(self) -> List<Event>? uses Gates {
 //
 // Careful: a second `read` by someone who's already inside waits behind any waiting writer, who in
 // turn waits for the first to end.
-pub fn Gate.read(self, thread: Int, timeout: Duration = forever) -> ReadPass fails GaveUp
+pub inline fn Gate.read(self, thread: Int, timeout: Duration = forever) -> ReadPass fails GaveUp
     uses Gates, tasks {
   if not tasks.may_wait() { fail why_wait_ended() }
 
-  stripe = 1 + thread.floor_mod(@id.stripe_count)
-  stay = match Gates.enter_stripe(lock_of(stripe), @id, timeout > 0s) {
-    :inside(number) => Stay { gate: @id, visit: Visit { stripe, number } }
+  count = @id.stripe_count
+  stripe = 1 + if 0 <= thread < count { thread } else { thread.floor_mod(count) }
+  stay = match Gates.enter_stripe(lock_of(stripe), @id.slot, timeout > 0s) {
+    :inside(number) => Stay { slot: @id.slot, visit: Visit { stripe, number } }
     :waiting(number) => @wait_on_stripe(Visit { stripe, number }, timeout)
     :sent_to_desk => @enter_by_desk(stripe, timeout)
   }
@@ -146,7 +147,7 @@ pub fn ReadPass.leave(take self) uses Gates {}
 pub fn WritePass.leave(take self) uses Gates {}
 
 fn Gate.wait_on_stripe(self, visit: Visit, timeout: Duration) -> Stay fails GaveUp {
-  stay = Stay { gate: @id, visit }
+  stay = Stay { slot: @id.slot, visit }
   lock = lock_of(visit.stripe)
   if @id.bell.wait_until(timeout, () => not Gates.is_waiting_on_stripe(lock, @id, visit.number)) {
     return stay
@@ -161,7 +162,7 @@ fn Gate.wait_on_stripe(self, visit: Visit, timeout: Duration) -> Stay fails Gave
 // A reader's way in when its stripe can't take it. If no writer is in the way, it opens the stripe.
 fn Gate.enter_by_desk(self, stripe: Int, timeout: Duration) -> Stay fails GaveUp {
   (ticket, standing, opening) = Gates.arrive_to_read(desk_lock, @id, timeout > 0s)
-  stay = Stay { gate: @id, visit: Visit.at_desk(ticket) }
+  stay = Stay { slot: @id.slot, visit: Visit.at_desk(ticket) }
   if not gets_in(@id, ticket, standing, timeout) {
     stay.cancel_cleanup()
     catch_up(@id)
@@ -191,9 +192,10 @@ fn Gate.enter_in_line(self, mode: Mode, timeout: Duration) -> Turn fails GaveUp 
 
 fn Turn.downgrade(take self) -> Stay {
   errand = Gates.downgrade(desk_lock, @gate, @ticket)
-  stay = Stay { gate: @gate, visit: Visit.at_desk(@ticket) }
+  gate = @gate
+  stay = Stay { slot: gate.slot, visit: Visit.at_desk(@ticket) }
   @cancel_cleanup()
-  run_errand(stay.gate, errand)
+  run_errand(gate, errand)
   stay
 }
 

@@ -82,9 +82,10 @@ fn finish_closing(gate: GateId, notice: Notice) {
 }
 
 // Only the last edit here changes anything, so this is safe to repeat if it's stopped before then.
-fn leave(gate: GateId, visit: Visit) {
-  if not visit.is_at_desk() and Gates.leave_stripe(lock_of(visit.stripe), gate, visit) { return }
-  ring(Gates.leave(desk_lock, gate, visit))
+fn leave(slot: Slot, visit: Visit) {
+  if visit.is_at_desk() or not Gates.leave_stripe(lock_of(visit.stripe), slot, visit.number) {
+    ring(Gates.leave(desk_lock, slot, visit))
+  }
 }
 
 fn release(gate: GateId, ticket: Ticket) {
