@@ -58,8 +58,11 @@ internal fn Recorder.entries_so_far(self) -> List<Entry> {
 
 // Returns the events that the entries stand for.
 internal fn spell_out(entries: [Entry]) -> List<Event> {
+  count = entries.sum(entry => if entry is :run(run) { run.events } else { 1 })
+
+  // With only a few sizes of block, the next piece of a trace can reuse the last one's memory.
   var events = List<Event>()
-  events.reserve(entries.sum(entry => if entry is :run(run) { run.events } else { 1 }))
+  events.reserve(1 << u64(count).bit_width())
   for entry in entries {
     match entry {
       :event(event) => events.push(event)
