@@ -23,7 +23,8 @@ internal type Board {
   // The door stays closed while anyone needs it to, so that they only have to go round once.
   closers: Size = 0,
   visits: Int = 0,
-  // Whether the last tally had no new visits. If so, writers would be going round for nobody.
+  // Whether the last tally had no new visits. If so, a writer closes the door, which takes one
+  // round where holding and opening it would take two.
   is_idle: Bool = false,
   has_admitted: Bool = false,  // Whether a group has got in since the notice was posted.
 }
@@ -47,11 +48,9 @@ internal fn Board.update(edit self, edit turns: Turns, has_new_writer: Bool) -> 
   // The readers who come after a writer mustn't get in with those before it.
   needs_group = has_new_writer or (@has_admitted and @groups.is_empty())
   var door = @notice.door
-  if door is :closed {
+  if door is :closed or not needs_group {
     if not @has_admitted { return false }
-  } else if not needs_group {
-    if not @has_admitted { return false }
-  } else if (@has_admitted and @is_idle) or @groups.size >= most_groups {
+  } else if @is_idle or @groups.size >= most_groups {
     door = :closed
   } else if turns.is_free_to_read() {
     door = :open
