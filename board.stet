@@ -28,11 +28,16 @@ internal type Board {
   is_idle: Bool = false,
   has_admitted: Bool = false,  // Whether a group has got in since the notice was posted.
 }
+  // While there may be readers that the desk hasn't counted, a stand-in is inside for them.
+  claim if @uncounted_since is not none or @has_admitted { @stand_ins > 0 }
+  // No tally that was made before the door opened can count the readers who come through it.
+  claim if @notice.door is :open { @uncounted_since == @notice.serial }
+  claim if @closers > 0 { @notice.door is :closed }
 
 internal fn Board.new() -> Board { Board {} }
 
 // Whether the desk knows of every reader that's inside.
-internal fn Board.is_counted(self) -> Bool { @uncounted_since is none }
+internal fn Board.is_counted(self) -> Bool { @uncounted_since is none and not @has_admitted }
 
 // Call this for each ticket that the turns admit.
 internal fn Board.admit(edit self, ticket: Ticket) {
@@ -45,6 +50,11 @@ internal fn Board.admit(edit self, ticket: Ticket) {
 
 // Brings the notice into line with the turns. Returns true if there's a new one to carry round.
 internal fn Board.update(edit self, edit turns: Turns, has_new_writer: Bool) -> Bool {
+  // The door doesn't open, or stay open for a new writer, while a writer is inside or waiting.
+  claim if @notice.door is :open and (has_new_writer or old @notice.door is not :open) {
+    turns.is_free_to_read()
+  }
+
   // The readers who come after a writer mustn't get in with those before it.
   needs_group = has_new_writer or (@has_admitted and @groups.is_empty())
   var door = @notice.door
@@ -52,7 +62,7 @@ internal fn Board.update(edit self, edit turns: Turns, has_new_writer: Bool) -> 
     if not @has_admitted { return false }
   } else if @is_idle or @groups.size >= most_groups {
     door = :closed
-  } else if turns.is_free_to_read() {
+  } else if @has_admitted and turns.is_free_to_read() {
     door = :open
   } else {
     group = turns.arrive(:read)
@@ -66,6 +76,8 @@ internal fn Board.update(edit self, edit turns: Turns, has_new_writer: Bool) -> 
 
 // Opens the door if it can, and returns whether it's open.
 internal fn Board.open(edit self, edit turns: Turns) -> Bool {
+  claim if result and old @notice.door is not :open { old turns.is_free_to_read() }
+
   if @notice.door is :closed and @closers == 0 and turns.is_free_to_read() {
     turns.add_readers(1)
     @stand_ins += 1
@@ -78,8 +90,8 @@ internal fn Board.open(edit self, edit turns: Turns) -> Bool {
 
 // The caller has to carry the notice round, and then call `count` and `end_closing`.
 internal fn Board.begin_closing(edit self) {
-  @closers += 1
   if @notice.door is not :closed { @post(:closed) }
+  @closers += 1
 }
 
 internal fn Board.end_closing(edit self) { @closers -= 1 }
@@ -87,6 +99,11 @@ internal fn Board.end_closing(edit self) { @closers -= 1 }
 // Takes the tally of all the stripes, made with a notice that didn't leave the door open. Returns
 // false if it isn't needed, or readers have been let in since.
 internal fn Board.count(edit self, serial: Int, tally: Tally) -> Bool {
+  // A tally from before readers were last let in is never taken for a full count.
+  claim result
+    == (@notice.door is not :open and old @uncounted_since is some(since) and serial >= since)
+
+  if @notice.door is :open { return false }
   if not (@uncounted_since is some(since) and serial >= since) { return false }
   @uncounted_since = none
   @handed_over = tally.handed_over
@@ -100,10 +117,17 @@ internal fn Board.leave(edit self) { @left += 1 }
 
 // Returns how many stand-ins have to leave now.
 internal fn Board.take_finished_stand_ins(edit self) -> Size {
+  claim if result > 0 {
+    @notice.door is not :open and @is_counted() and @left == @handed_over
+  }
+
   if @is_counted() and @left == @handed_over { replace(edit @stand_ins, 0) } else { 0 }
 }
 
 fn Board.post(edit self, door: Door) {
+  proved require door is not :open or @has_admitted
+  proved require door is :closed or @closers == 0
+
   @notice.serial += 1
   @notice.door = door
   if @has_admitted { @uncounted_since = @notice.serial }

@@ -41,9 +41,11 @@ internal type Stripe {
   serial: Int = 0,
   handed_over: Size = 0,
 }
+  // A closed stripe hides no reader from the desk.
+  claim if @door is :closed { @readers == 0 }
 
 internal fn Stripe.new() -> Stripe {
-  tested claim result.door is :closed
+  claim result.door is :closed
 
   Stripe {}
 }
@@ -51,29 +53,41 @@ internal fn Stripe.new() -> Stripe {
 // Returns whether it let any waiters in.
 internal fn Stripe.follow(edit self, notice: Notice, is_traced: Bool) -> Bool {
   // A notice that comes late can't undo a later one.
-  tested claim @door == if notice.serial > old @serial { notice.door } else { old @door }
-  tested claim @serial == max(notice.serial, old @serial)
+  claim @door == if notice.serial > old @serial { notice.door } else { old @door }
+  claim @serial == max(notice.serial, old @serial)
 
   // The waiters get in together, exactly when their group has been let in.
-  tested claim result
+  claim result
     == (old @waiting > 0 and notice.serial > old @serial and old @group < notice.admitted_before)
-  tested claim @waiting == if result { 0 } else { old @waiting }
-  tested claim @readers + @waiting + @handed_over == old (@readers + @waiting + @handed_over)
+  claim @waiting == if result { 0 } else { old @waiting }
+  claim @readers + @waiting + @handed_over == old (@readers + @waiting + @handed_over)
 
   if notice.serial <= @serial { return false }
 
   // The last trace is kept until now, as several may go round to collect it, and be stopped.
   if @door is :closed { @recorder = Recorder.new(is_traced) }
+  admitted = if @group < notice.admitted_before { replace(edit @waiting, 0) } else { 0 }
+  if notice.door is :closed {
+    @hand_over()
+    @handed_over += admitted
+  } else {
+    @readers += admitted
+  }
+
   @serial = notice.serial
   @door = notice.door
-  admits = @waiting > 0 and @group < notice.admitted_before
-  if admits { @readers += replace(edit @waiting, 0) }
-  if @door is :closed { @hand_over() }
-  admits
+  admitted > 0
 }
 
 // `stripe` is this one's number, for the trace.
 internal inline fn Stripe.enter(edit self, stripe: Int, can_wait: Bool) -> Arrival {
+  // Nobody gets in at once unless the door is open, and everyone who stays is counted.
+  claim (result is :inside(_)) == (@door is :open) and @door == old @door
+  claim @readers == old @readers + Int(result is :inside(_))
+  claim @waiting == old @waiting + Int(result is :waiting(_))
+  claim if result is :waiting(_) { @door == :held(@group) }
+  claim if old @waiting > 0 { @group == old @group }
+
   number = @next_number
   if @door is :open {
     @readers += 1
@@ -97,8 +111,8 @@ internal fn Stripe.is_waiting(self, number: Int) -> Bool {
 
 // Returns false if it's too late, as the waiter has been let in.
 internal fn Stripe.give_up(edit self, number: Int) -> Bool {
-  tested claim result == (old self).is_waiting(number)
-  tested claim @waiting == old @waiting - Int(result) and @readers == old @readers
+  claim result == (old self).is_waiting(number)
+  claim @waiting == old @waiting - Int(result) and @readers == old @readers
 
   if not @is_waiting(number) { return false }
   @waiting -= 1
@@ -108,6 +122,8 @@ internal fn Stripe.give_up(edit self, number: Int) -> Bool {
 // Returns false if the reader has to leave by the desk. It may still be waiting, if its task was
 // stopped.
 internal inline fn Stripe.leave(edit self, visit: Visit) -> Bool {
+  claim @readers + @waiting == old (@readers + @waiting) - Int(result) and @door == old @door
+
   if visit.number < @first_number { return false }
   if @give_up(visit.number) { return true }
   if @readers == 0 { panic("a reader left a stripe that had none") }
@@ -118,8 +134,8 @@ internal inline fn Stripe.leave(edit self, visit: Visit) -> Bool {
 
 // Makes the readers inside leave by the desk, so that it knows when they've gone.
 internal fn Stripe.hand_over(edit self) {
-  tested claim @readers == 0 and @handed_over == old (@handed_over + @readers)
-  tested claim @waiting == old @waiting and @door == old @door
+  claim @readers == 0 and @handed_over == old (@handed_over + @readers)
+  claim @waiting == old @waiting and @door == old @door
 
   @handed_over += @readers
   @readers = 0
@@ -127,7 +143,7 @@ internal fn Stripe.hand_over(edit self) {
 }
 
 internal fn Stripe.tally(self) -> Tally {
-  tested claim result.handed_over == @handed_over
+  claim result.handed_over == @handed_over
 
   Tally { visits: @next_number, handed_over: @handed_over, entries: @recorder.entries_so_far() }
 }
