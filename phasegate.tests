@@ -1,4 +1,5 @@
-// Compares the gate with a plain one, which has one lock, one bell and no stripes.
+// Compares the gate with a plain one, which has one lock, one bell and no stripes. The last test
+// is here as it needs the port's internal operations.
 
 import sim
 import ./fairness
@@ -207,4 +208,60 @@ test "so does a long line of writers that give up, with readers between them" {
   }
 
   compare(visitors)
+}
+
+// Stops its caller partway round the stripes, as a limit could.
+type Trap {}
+
+type Countdown { steps: Int }
+
+shared port Fuse = Countdown { burn }
+
+fn Countdown.burn(edit self) -> Bool {
+  @steps -= 1
+  @steps == -1
+}
+
+Trap is Gates {
+  forward ring, add_desk, remove_desk, arrive_to_read, downgrade, is_waiting, give_up, leave
+  forward release, unfinished_notice, count, begin_closing, end_closing, arrive, upgrade, take_trace
+  forward enter_stripe, leave_stripe, is_waiting_on_stripe, give_up_on_stripe, hand_over
+  forward reset_stripe
+
+  fn follow(self, lock: Int, gate: GateId, notice: Notice) -> (Tally?, Bool) {
+    if Fuse.burn() { panic("on purpose") }
+    Gates.follow(lock, gate, notice)
+  }
+}
+
+test "a writer that's stopped partway round the stripes leaves nobody waiting" {
+  sim.allow_panics(1)
+  sim.set_max_delay(0ms)
+  gate = Gate.new()
+  for thread in [0, 1, 2, 0] { gate.read(thread).leave() }
+  start = Clock.monotonic()
+  last_mode = each(Mode.all)
+  with Fuse = Countdown { steps: each(0..6) } {
+    tasks.each_index(4, task => {
+      _ = tasks.sleep(1ms * task)
+      match task {
+        0 => with Gates = Trap {} {
+          expect tasks.isolated(() => {
+            _writing = gate.write()
+            _ = tasks.sleep(10ms)
+          }) fails tasks.StopReport { .. }
+        }
+        1 => gate.read(0, 1s).leave()
+        2 => gate.read(2, 1s).leave()
+        else => match last_mode {
+          :read => gate.read(1, 1s).leave()
+          :upgradable => gate.read_upgradable(1s).leave()
+          :write => gate.write(1s).leave()
+        }
+      }
+    })
+  }
+
+  expect Clock.monotonic() - start < 20ms
+  expect gate.write(0s) succeeds
 }
