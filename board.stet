@@ -41,6 +41,8 @@ internal fn Board.is_counted(self) -> Bool { @uncounted_since is none and not @h
 
 // Call this for each ticket that the turns admit.
 internal fn Board.admit(edit self, ticket: Ticket) {
+  claim if old @groups.first() == ticket { @has_admitted and @stand_ins > 0 }
+
   if @groups.first() != ticket { return }
   @groups.pop_front()
   @stand_ins += 1
@@ -53,6 +55,11 @@ internal fn Board.update(edit self, edit turns: Turns, has_new_writer: Bool) -> 
   // The door doesn't open, or stay open for a new writer, while a writer is inside or waiting.
   claim if @notice.door is :open and (has_new_writer or old @notice.door is not :open) {
     turns.is_free_to_read()
+  }
+
+  // A group that has got in needs a new notice, and a tally from then or later.
+  claim if old @has_admitted {
+    result and @notice.serial > old @notice.serial and @uncounted_since == @notice.serial
   }
 
   // The readers who come after a writer mustn't get in with those before it.
@@ -102,6 +109,11 @@ internal fn Board.count(edit self, serial: Int, tally: Tally) -> Bool {
   // A tally from before readers were last let in is never taken for a full count.
   claim result
     == (@notice.door is not :open and old @uncounted_since is some(since) and serial >= since)
+  claim if result {
+    @handed_over == tally.handed_over
+  } else {
+    @uncounted_since == old @uncounted_since
+  }
 
   if @notice.door is :open { return false }
   if not (@uncounted_since is some(since) and serial >= since) { return false }

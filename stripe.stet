@@ -136,6 +136,7 @@ internal inline fn Stripe.leave(edit self, visit: Visit) -> Bool {
 internal fn Stripe.hand_over(edit self) {
   claim @readers == 0 and @handed_over == old (@handed_over + @readers)
   claim @waiting == old @waiting and @door == old @door
+
   // Those who are still waiting will leave by this stripe.
   claim if @waiting > 0 { @first_number <= @first_waiting }
 
