@@ -22,8 +22,9 @@
   upgrade holds back none, but a writer behind it does.
 - A downgrade ends the writer's turn, and always gives a plain read pass. Keeping the right to
   upgrade would let one thread write again ahead of the line.
-- A writer arrives when the desk gives it a ticket, which is after it has gone once around the
-  stripes if any were open. Calls that overlap before then may arrive in either order.
+- A writer takes its place in line when the desk gives it a ticket, and holds back a stripe's readers
+  from when it reaches that stripe. On a traced gate, or with a timeout of 0s, it goes once around any
+  open stripes before it gets the ticket. Calls that overlap before then may arrive in either order.
 - If a waiter's turn comes just as it times out or is canceled, it gets in.
 - A task that's already canceled or past its deadline doesn't get in, even if the gate is empty.
 - A negative timeout is the same as 0s, and such a call never makes anyone else wait in line.

@@ -53,21 +53,43 @@ examples/settings.stet is a demo with upgrades and downgrades. Build it with
 
 ## How it works
 turns.stet is the policy, a plain value with no locks. Each gate's desk (desk.stet) keeps one behind
-a lock. While no writer is inside or waiting, a reader only takes its own stripe's lock
-(stripe.stet). A writer that finds stripes open closes them one by one, and the desk takes over
-their readers. Readers open them again once the writers are gone (locks.stet).
+a lock. Readers enter, wait and leave on their own stripes (stripe.stet), and the policy sees all
+those between two writers as one stand-in (board.stet). Whoever changes the turns carries a notice
+round the stripes (rounds.stet): a writer that arrives holds back new readers and counts those
+inside, and one that leaves lets the waiting ones in.
 
-bench/main.stet times entering and leaving. On a virtual machine with four cores, a visit took:
+The stripes can also be closed, which sends readers to the desk one by one. That's done for a writer
+that can't wait, when the stripes are idle or the line is long, and for every writer on a traced
+gate, whose events need one order. So a trace doesn't show readers waiting on their stripes.
+
+## Speed
+bench/settings.stet has threads share settings, with a change on 1 visit in 1,000. On a virtual
+machine with four cores, whose speed varies by a quarter from run to run:
+
+| Load | Time | Peak memory |
+|-|-|-|
+| 4 threads, 20 million visits each | 3.3 s | 1.8 MB |
+| 16 threads, 1 million each | 1.6 s | 3.7 MB |
+| 4 threads, 2 million each, traced and checked | 0.6 s | 16 MB |
+
+Most of a read's time is spent taking its stripe's lock twice. With more threads than cores, most of
+them also sleep once for each writer. A trace is kept compactly until it's taken, and then needs 54
+bytes for a read, so take it often.
+
+bench/main.stet times just entering and leaving:
 
 | Threads | Stripes | Writes | Time on each thread |
 |-|-|-|-|
-| 1 | 1 | none | 70 ns |
+| 1 | 1 | none | 50 ns |
 | 1 | 1 | all | 80 ns |
-| 4 | 1 | none | 730 ns |
+| 4 | 1 | none | 720 ns |
 | 4 | 4 | none | 110 ns |
-| 4 | 4 | 1 in 1,000 | 170 ns |
-| 4 | 4 | 1 in 100 | 550 ns |
-| 4 | 4 | all | 40 µs, as every turn wakes another thread |
+| 4 | 4 | 1 in 1,000 | 160 ns |
+| 4 | 4 | 1 in 100 | 340 ns |
+| 4 | 4 | all | 4 to 12 µs, as every turn wakes another thread |
+
+package.counts guides the compiler. After changing the busiest code, take it again with
+`stet build bench/settings.stet --profile --for-package -o tmp/counting -- tmp/counting`.
 
 ## What's proved
 These hold for the policy, after any sequence of arrivals, departures, timeouts, upgrades and
@@ -80,18 +102,24 @@ downgrades:
 - A waiter that gives up is out of line, and everyone else keeps their place or is let in.
 - Nobody is left waiting when it's their turn.
 
-It's also proved that from when a desk lets its stripes open until it's told that they've closed, no
-writer is inside or waiting. Closing a stripe returns its whole count of readers, gives the same
-answer if it's repeated, and can't be undone by a reader whose permission came before it.
+These are proved of single steps of a stripe, and of the desk's record of its stripes:
+- A reader gets in at once only if its stripe is open. A stripe's waiters get in together, when a new
+  notice admits their group. A notice that comes late changes neither its door nor its waiters.
+- Following a notice and handing readers to the desk lose none of them, and a closed stripe has
+  handed over all who are inside.
+- The desk opens the stripes only when no writer is inside or waiting. It keeps a stand-in for their
+  readers until it has a count from after the last were let in, and as many have left as it counted.
 
 ## What's only tested
-- The locking that joins those parts: that every stripe is closed before a writer arrives, that each
-  pass leaves once and by the right place, and that waiters are woken or time out. tests/ has timed
-  scenes and simulated races, and test/ has real threads, 24,000 waiters, and work that's stopped by
-  a CPU limit.
+- The locking that joins those parts: that a stand-in keeps writers out, that every notice reaches
+  every stripe and their counts are added up, that each pass leaves once and by the right place, and
+  that waiters are woken or time out. phasegate.tests compares the gate with a plain one that has no
+  stripes, and stops a writer partway round them. tests/ has timed scenes and simulated races, and
+  test/ has real threads, 24,000 waiters, and work that's stopped by a CPU limit.
 - That the gate is then exactly as if a waiter that gave up had never come, when others have only
   arrived in the meantime. The policy is also compared with a plain model.
-- The trace, and the fairness checker, which shares no logic with the policy.
+- The trace, and the fairness checker, which shares no logic with the policy. Their shortcuts for
+  runs of reads are compared with plain versions.
 
 It's checked on every call that a gate is used under the `with Gates` that it was made in. If it
 isn't, the process ends with a panic.

@@ -1,8 +1,7 @@
 // Threads share settings behind one gate. One visit in 1,000 changes them, and the rest read them.
 //
-// By default the settings are one locked value, whose own lock the readers contend for. With the
-// argument `copies`, each thread has a copy and a change goes to all of them, so that nearly all of
-// the time is the gate's. An argument from 1 to 3 runs just that part of the load.
+// By default the settings are one locked value. With the argument `copies`, each thread has a copy,
+// and a change goes to all of them. An argument from 1 to 3 runs just that part of the load.
 
 import cores
 import phasegate { Gate, Gates }
