@@ -64,6 +64,17 @@ internal type Turns {
       every ticket in @admitted { ticket < @first_writer() }
     }
   }
+  // `admitted` lists only those who are in, and has the readers in the order that they stood.
+  claim every pub method { @is_admitted_in_order() }
+  claim every pub method {
+    every ticket in @admitted { not @is_waiting(ticket) }
+  }
+  // Nobody joins a line except by arriving.
+  claim every pub method except [arrive] {
+    every ticket: Ticket, mode: Mode {
+      if @is_in_line(ticket, mode) { (old self).is_in_line(ticket, mode) }
+    }
+  }
 
 internal fn Turns.new() -> Turns { Turns {} }
 
@@ -73,6 +84,16 @@ internal fn Turns.arrive(edit self, mode: Mode) -> Ticket {
   claim @is_in_line_or_admitted(result, mode)
   claim @reader_count() == old @reader_count() + Int(mode is :read)
   claim @waiter_count() + @admitted.size == old @waiter_count() + 1
+  claim @readers_inside == old @readers_inside + @readers_admitted()
+  claim every other: Ticket, line: Mode {
+    if @is_in_line(other, line) {
+      (old self).is_in_line(other, line) or (other == result and line == mode)
+    }
+  }
+
+  // A newcomer lets nobody else in, and a reader gets in unless a writer is inside or waiting.
+  claim if (old self).is_settled() { @admitted == [] or @admitted == [result] }
+  claim if mode is :read { @admitted.has(result) == (old self).is_free_to_read() }
 
   @admitted.clear()
   ticket = @next_ticket
@@ -97,6 +118,8 @@ internal fn Turns.is_free_to_read(self) -> Bool {
 // Counts readers that came in some other way, and that will leave by `leave_reading`.
 internal fn Turns.add_readers(edit self, count: Size) {
   claim @reader_count() == old @reader_count() + count
+  claim @readers_inside == old @readers_inside + count + @readers_admitted()
+  claim if (old self).is_settled() { @admitted.is_empty() }
 
   if not @is_free_to_read() { panic("readers got in past a writer") }
   @admitted.clear()
@@ -107,6 +130,8 @@ internal fn Turns.add_readers(edit self, count: Size) {
 internal fn Turns.leave_reading(edit self) {
   claim @reader_count() == old @reader_count() - 1
   claim @waiter_count() + @admitted.size == old @waiter_count()
+  claim @readers_inside == old @readers_inside - 1 + @readers_admitted()
+  claim if (old self).is_settled() { @readers_admitted() == 0 }
 
   if @readers_inside == 0 { panic("a reader left a gate that had none inside") }
   @admitted.clear()
@@ -121,6 +146,7 @@ internal fn Turns.release(edit self) {
   claim @holder.ticket() != old @holder.ticket()
   claim @reader_count() == old @reader_count()
   claim @waiter_count() + @admitted.size == old (@waiter_count() - Int(@holder is :upgrading(_, _)))
+  claim @readers_inside == old @readers_inside + @readers_admitted()
 
   @pass_on()
 }
@@ -131,6 +157,7 @@ internal fn Turns.downgrade(edit self) {
   claim @readers_inside > 0
   claim @reader_count() == old @reader_count() + 1
   claim @waiter_count() + @admitted.size == old (@waiter_count() - Int(@holder is :upgrading(_, _)))
+  claim @readers_inside == old @readers_inside + 1 + @readers_admitted()
 
   @pass_on(stays_to_read: true)
 }
@@ -140,6 +167,7 @@ internal fn Turns.upgrade(edit self) {
   claim @holder is :upgrading(_, _) | :writing(_)
   claim @reader_count() == old @reader_count()
   claim @waiter_count() + @admitted.size == old @waiter_count() + 1
+  claim @readers_inside == old @readers_inside + @readers_admitted()
 
   :upgradable(ticket) = @holder else panic("an upgrade came from a visitor with no right to one")
   @admitted.clear()
@@ -164,7 +192,7 @@ internal fn Turns.withdraw(edit self, ticket: Ticket) -> Bool {
   }
 
   // Nobody who's inside is put out, and nobody joins a writer.
-  claim @readers_inside >= old @readers_inside
+  claim @readers_inside == old @readers_inside + @readers_admitted()
   claim if old @holder is :writing(_) { @holder == old @holder and @admitted.is_empty() }
 
   @admitted.clear()
@@ -229,13 +257,20 @@ fn Turns.first_writer(self) -> Ticket {
 
 fn Turns.admit_readers_before(edit self, limit: Ticket) {
   proved require @holder is not :writing(_)
+  spec line = old @readers.all()
+  spec inside = old @readers_inside
+  claim 0 <= @readers_inside - inside <= line.size
+  claim @admitted == old @admitted + line[..@readers_inside - inside]
+  claim @readers.all() == line[@readers_inside - inside..]
+  claim @readers.has_none_before(limit)
 
   while @readers.first() is some(ticket) and ticket < limit {
     invariant @readers.is_before(@next_ticket)
     invariant @readers.is_apart_from(@upgraders), @readers.is_apart_from(@writers)
     invariant if @holder.ticket() is some(holder) { not @readers.all().has(holder) }
-    invariant @reader_count() == old @reader_count()
-    invariant @readers.all().size + @admitted.size == old (@readers.all().size + @admitted.size)
+    invariant 0 <= @readers_inside - inside <= line.size
+    invariant @admitted == old @admitted + line[..@readers_inside - inside]
+    invariant @readers.all() == line[@readers_inside - inside..]
     invariant every i in old @admitted.size..@admitted.size { @admitted[i] < limit }
     invariant every other: Ticket {
       if (old @readers.all()).has(other) { @readers.all().has(other) or @admitted.has(other) }
@@ -266,6 +301,17 @@ spec fn Turns.is_settled(self) -> Bool {
       none => @upgraders.all().is_empty()
     }
     :upgradable(_) | :writing(_) => true
+  }
+}
+
+// How many of `admitted` are plain readers. They come before a new holder.
+spec fn Turns.readers_admitted(self) -> Int {
+  @admitted.size - Int(@admitted.size > 0 and @holder.ticket() == @admitted[@admitted.size - 1])
+}
+
+spec fn Turns.is_admitted_in_order(self) -> Bool {
+  every j in 0..@readers_admitted() {
+    @readers.has_none_before(@admitted[j] + 1) and every i in 0..j { @admitted[i] < @admitted[j] }
   }
 }
 
