@@ -18,6 +18,8 @@ internal fn Bells.new() -> Bells { Bells {} }
 
 // Returns the bell that will ring when this waiter is let in.
 internal fn Bells.add(edit self, ticket: Ticket, mode: Mode) -> Notify {
+  claim every other: Ticket { @has(other) == ((old self).has(other) or other == ticket) }
+
   bell = if mode is :read and @readers_bell is some(shared) { shared } else { Notify.new() }
   @readers_bell = if mode is :read { bell } else { none }
   @waiters[ticket] = bell
@@ -26,9 +28,15 @@ internal fn Bells.add(edit self, ticket: Ticket, mode: Mode) -> Notify {
 
 internal fn Bells.has(self, ticket: Ticket) -> Bool { @waiters.has(ticket) }
 
-internal fn Bells.remove(edit self, ticket: Ticket) { @waiters.swap_remove(ticket) }
+internal fn Bells.remove(edit self, ticket: Ticket) {
+  claim every other: Ticket { @has(other) == ((old self).has(other) and other != ticket) }
+
+  @waiters.swap_remove(ticket)
+}
 
 internal fn Bells.admit(edit self, ticket: Ticket) {
+  claim every other: Ticket { @has(other) == ((old self).has(other) and other != ticket) }
+
   bell = @waiters.swap_remove(ticket) else return
   if @due is some(earlier) and earlier != bell { earlier.wake_all() }
   @due = bell

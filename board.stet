@@ -4,7 +4,7 @@
 // group, with a stand-in that waits in line as one reader. The stand-ins leave once every stripe
 // has been counted, and the readers that it handed over have left.
 
-import ./line { Ticket }
+import ./line { Line, Ticket }
 import ./stripe { Door, Notice, Tally }
 import ./turns { Turns }
 
@@ -14,44 +14,81 @@ const most_groups = 64
 
 internal type Board {
   internal readonly notice: Notice = Notice {},
-  groups: Deque<Ticket> = Deque(),  // The ones that are waiting.
-  stand_ins: Size = 0,              // The ones that are inside.
+  internal readonly groups: Line = Line.new(),  // The ones that are waiting.
+  internal readonly stand_ins: Size = 0,        // The ones that are inside.
   // The serial of the last notice that let readers in, until there's a tally from then or later.
-  uncounted_since: Int? = none,
-  handed_over: Size = 0,
-  left: Size = 0,  // Of those that were handed over, even if they aren't in a tally yet.
+  internal readonly uncounted_since: Int? = none,
+  internal readonly handed_over: Size = 0,
+  // Of those that were handed over, even if they aren't in a tally yet.
+  internal readonly left: Size = 0,
   // The door stays closed while anyone needs it to, so that they only have to go round once.
   closers: Size = 0,
   visits: Int = 0,
   // Whether the last tally had no new visits. If so, a writer closes the door, which takes one
   // round where holding and opening it would take two.
   is_idle: Bool = false,
-  has_admitted: Bool = false,  // Whether a group has got in since the notice was posted.
+  // Whether a group has got in since the notice was posted.
+  internal readonly has_admitted: Bool = false,
 }
   // While there may be readers that the desk hasn't counted, a stand-in is inside for them.
   claim if @uncounted_since is not none or @has_admitted { @stand_ins > 0 }
   // No tally that was made before the door opened can count the readers who come through it.
   claim if @notice.door is :open { @uncounted_since == @notice.serial }
   claim if @closers > 0 { @notice.door is :closed }
+  // No notice lets in a group that's still waiting.
+  claim @groups.has_none_before(@notice.admitted_before)
+  // However many writers give up, they can leave only so many groups behind.
+  claim @groups.all().size <= most_groups
 
 internal fn Board.new() -> Board { Board {} }
 
 // Whether the desk knows of every reader that's inside.
 internal fn Board.is_counted(self) -> Bool { @uncounted_since is none and not @has_admitted }
 
-// Call this for each ticket that the turns admit.
-internal fn Board.admit(edit self, ticket: Ticket) {
-  claim if old @groups.first() == ticket { @has_admitted and @stand_ins > 0 }
+// Call this after each change to the turns, to move the groups that it let in.
+internal fn Board.admit(edit self, turns: Turns) {
+  proved require @is_due_to_admit(turns)
+  claim @is_counted_by(turns) and @has_only_admitted_since(old self)
+  claim @stand_ins <= old @stand_ins + turns.readers_admitted()
+  claim if (old self).has_group_for_door() { @has_group_for_door() }
+  claim every ticket: Ticket {
+    @has_group(ticket) == ((old self).has_group(ticket) and not turns.admitted.has(ticket))
+  }
 
-  if @groups.first() != ticket { return }
-  @groups.pop_front()
-  @stand_ins += 1
-  @notice.admitted_before = ticket + 1
-  @has_admitted = true
+  for at, ticket in turns.admitted {
+    invariant @has_only_admitted_since(old self) and @notice.admitted_before <= turns.next_ticket
+    invariant @stand_ins <= old @stand_ins + min(at, turns.readers_admitted())
+    invariant every group: Ticket {
+      @has_group(group) == ((old self).has_group(group) and not turns.admitted[..at].has(group))
+    }
+
+    if @groups.first() != ticket { continue }
+    @groups.remove_first()
+    @stand_ins += 1
+    @notice.admitted_before = ticket + 1
+    @has_admitted = true
+  }
 }
 
 // Brings the notice into line with the turns. Returns true if there's a new one to carry round.
 internal fn Board.update(edit self, edit turns: Turns, has_new_writer: Bool) -> Bool {
+  proved require @is_counted_by(turns) and turns.is_settled()
+  proved require if has_new_writer {
+    not turns.is_free_to_read()
+  } else {
+    @is_behind_writers(turns)
+  }
+
+  proved require @has_group_for_door()
+  claim @agrees_with(turns)
+  claim turns.holder == old turns.holder and turns.readers_inside == old turns.readers_inside
+  claim every ticket: Ticket {
+    (turns.is_waiting(ticket) and not @has_group(ticket))
+      == ((old turns).is_waiting(ticket) and not (old self).has_group(ticket))
+  }
+
+  claim @stand_ins == old @stand_ins
+
   // The door doesn't open, or stay open for a new writer, while a writer is inside or waiting.
   claim if @notice.door is :open and (has_new_writer or old @notice.door is not :open) {
     turns.is_free_to_read()
@@ -63,17 +100,17 @@ internal fn Board.update(edit self, edit turns: Turns, has_new_writer: Bool) -> 
   }
 
   // The readers who come after a writer mustn't get in with those before it.
-  needs_group = has_new_writer or (@has_admitted and @groups.is_empty())
+  needs_group = has_new_writer or (@has_admitted and @groups.size() == 0)
   var door = @notice.door
   if door is :closed or not needs_group {
     if not @has_admitted { return false }
-  } else if @is_idle or @groups.size >= most_groups {
+  } else if @is_idle or @groups.size() >= most_groups {
     door = :closed
   } else if @has_admitted and turns.is_free_to_read() {
     door = :open
   } else {
     group = turns.arrive(:read)
-    @groups.push_back(group)
+    @groups.join(group)
     door = :held(group)
   }
 
@@ -83,7 +120,10 @@ internal fn Board.update(edit self, edit turns: Turns, has_new_writer: Bool) -> 
 
 // Opens the door if it can, and returns whether it's open.
 internal fn Board.open(edit self, edit turns: Turns) -> Bool {
+  proved require @agrees_with(turns)
+  claim @agrees_with(turns)
   claim if result and old @notice.door is not :open { old turns.is_free_to_read() }
+  claim every ticket: Ticket { turns.is_waiting(ticket) == (old turns).is_waiting(ticket) }
 
   if @notice.door is :closed and @closers == 0 and turns.is_free_to_read() {
     turns.add_readers(1)
@@ -144,4 +184,68 @@ fn Board.post(edit self, door: Door) {
   @notice.door = door
   if @has_admitted { @uncounted_since = @notice.serial }
   @has_admitted = false
+}
+
+internal spec fn Board.has_group(self, ticket: Ticket) -> Bool { @groups.all().has(ticket) }
+
+// What holds between any two steps of the desk.
+internal spec fn Board.agrees_with(self, turns: Turns) -> Bool {
+  @is_counted_by(turns)
+    and turns.is_settled()
+    and @is_behind_writers(turns)
+    and @has_group_for_door()
+    and not @has_admitted
+}
+
+// Each stand-in is among the readers inside, and each waiting group is in the readers' line.
+internal spec fn Board.is_counted_by(self, turns: Turns) -> Bool {
+  @stand_ins <= turns.readers_inside
+    and @notice.admitted_before <= turns.next_ticket
+    and every group in @groups.all() { turns.is_in_line(group, :read) }
+}
+
+// A reader who follows the notice can't get in ahead of a writer who's already here.
+internal spec fn Board.is_behind_writers(self, turns: Turns) -> Bool {
+  match @notice.door {
+    :open => turns.is_free_to_read()
+    :held(group) => turns.writers.is_before(group)
+      and if turns.holder is :upgrading(_, since) { since < group } else { true }
+    :closed => true
+  }
+}
+
+// A door is held for the last group in line, and an open one leaves none waiting.
+internal spec fn Board.has_group_for_door(self) -> Bool {
+  match @notice.door {
+    :open => @groups.all().is_empty() and not @has_admitted
+    :held(group) => @groups.is_before(group + 1)
+      and (@has_group(group) or (@has_admitted and @groups.all().is_empty()))
+    :closed => true
+  }
+}
+
+// The turns have just changed, and the board has yet to move the groups that they let in.
+internal spec fn Board.is_due_to_admit(self, turns: Turns) -> Bool {
+  turns.is_admitted_in_order()
+    and @stand_ins + turns.readers_admitted() <= turns.readers_inside
+    and @notice.admitted_before <= turns.next_ticket
+    and every group in @groups.all() {
+      group < turns.next_ticket
+        and turns.holder.ticket() != group
+        and turns.is_in_line(group, :read) != turns.admitted.has(group)
+    }
+}
+
+// Nothing has changed, except that the first few groups have got in.
+internal spec fn Board.has_only_admitted_since(self, before: Board) -> Bool {
+  @stand_ins >= before.stand_ins
+    and @stand_ins + @groups.all().size == before.stand_ins + before.groups.all().size
+    and @has_admitted == (before.has_admitted or @stand_ins > before.stand_ins)
+    and @notice.serial == before.notice.serial
+    and @notice.door == before.notice.door
+    and @notice.admitted_before >= before.notice.admitted_before
+    and (@stand_ins > before.stand_ins or @notice == before.notice)
+    and every group: Ticket {
+      @has_group(group) == (before.has_group(group) and group >= @notice.admitted_before)
+    }
 }

@@ -28,11 +28,23 @@ internal type Desk {
   // come.
   left_early: List<Visit> = [],
 }
+  // The stand-ins keep writers out, and the bells are those of the turns' waiters.
+  claim every pub method { @is_valid() }
+  // No writer is inside while the stripes may hide readers.
+  claim every pub method {
+    if @turns.holder is :writing(_) { @board.is_counted() and @board.notice.door is not :open }
+  }
 
-internal fn Desk.new(is_traced: Bool) -> Desk { Desk { recorder: Recorder.new(is_traced) } }
+internal fn Desk.new(is_traced: Bool) -> Desk {
+  claim result.is_valid()
+
+  Desk { recorder: Recorder.new(is_traced) }
+}
 
 // The notice is for the reader's own stripe, if that may open.
 internal fn Desk.arrive_to_read(edit self, can_wait: Bool) -> (Ticket, Standing, Notice?) {
+  proved require @is_valid()
+
   ticket = @turns.arrive(:read)
   @announce(Visit.at_desk(ticket), :asked(:read))
   standing = @standing(ticket, :read, can_wait)
@@ -42,6 +54,8 @@ internal fn Desk.arrive_to_read(edit self, can_wait: Bool) -> (Ticket, Standing,
 
 // Joins the writers' line. Returns none if the stripes have to be closed first.
 internal fn Desk.arrive(edit self, mode: Mode, can_wait: Bool) -> (Ticket, Standing, Errand)? {
+  proved require @is_valid()
+
   if mode is :write and @needs_closing(can_wait) { return none }
 
   ticket = @turns.arrive(mode)
@@ -52,6 +66,9 @@ internal fn Desk.arrive(edit self, mode: Mode, can_wait: Bool) -> (Ticket, Stand
 
 // Returns none if the stripes have to be closed first.
 internal fn Desk.upgrade(edit self, ticket: Ticket, can_wait: Bool) -> (Standing, Errand)? {
+  require @turns.is_held_by(ticket)
+  proved require @is_valid()
+
   if @needs_closing(can_wait) { return none }
 
   @turns.upgrade()
@@ -61,6 +78,9 @@ internal fn Desk.upgrade(edit self, ticket: Ticket, can_wait: Bool) -> (Standing
 }
 
 internal fn Desk.downgrade(edit self, ticket: Ticket) -> Errand {
+  require @turns.is_held_by(ticket) and not @is_waiting(ticket)
+  proved require @is_valid()
+
   @turns.downgrade()
   @announce(Visit.at_desk(ticket), :downgraded)
   @errand()
@@ -70,18 +90,27 @@ internal fn Desk.is_waiting(self, ticket: Ticket) -> Bool { @bells.has(ticket) }
 
 // Returns none if it's too late, as the waiter has been let in.
 internal fn Desk.give_up(edit self, ticket: Ticket) -> Errand? {
-  if @withdraw(ticket) { @errand() } else { none }
+  proved require @is_valid()
+
+  if not @is_waiting(ticket) { return none }
+  @withdraw(ticket)
+  @errand()
 }
 
 // Ends a plain reader's visit, and returns a bell to ring. The reader may still be waiting, if its
 // task was stopped.
 internal fn Desk.leave(edit self, visit: Visit) -> Notify? {
+  require not visit.is_at_desk() or @may_have_reader(visit.number)
+  proved require @is_valid()
+
   if not visit.is_at_desk() {
     is_closing = @board.notice.door is :closed and not @board.is_counted()
     if is_closing { @left_early.push(visit) } else { @recorder.record(visit, :left) }
     @board.leave()
     @dismiss_stand_ins()
-  } else if not (@is_waiting(visit.number) and @withdraw(visit.number)) {
+  } else if @is_waiting(visit.number) {
+    @withdraw(visit.number)
+  } else {
     @turns.leave_reading()
     @announce(visit, :left)
   }
@@ -91,7 +120,9 @@ internal fn Desk.leave(edit self, visit: Visit) -> Notify? {
 
 // Gives up a place in the writers' line, and the right to write. It's safe to repeat.
 internal fn Desk.release(edit self, ticket: Ticket) -> Errand {
-  if @is_waiting(ticket) { _ = @withdraw(ticket) }
+  proved require @is_valid()
+
+  if @is_waiting(ticket) { @withdraw(ticket) }
   if @turns.is_held_by(ticket) {
     @turns.release()
     @announce(Visit.at_desk(ticket), :left)
@@ -108,6 +139,8 @@ internal fn Desk.unfinished_notice(self) -> Notice? {
 // Takes over the readers of the stripes, and returns a bell to ring. Their events are recorded
 // late, but no writer came or went in the meantime, so they could have happened in this order.
 internal fn Desk.count(edit self, take report: Report) -> Notify? {
+  proved require @is_valid()
+
   if not @board.count(report.serial, report.tally) { return none }
 
   @recorder.append(take report.tally.entries)
@@ -118,18 +151,24 @@ internal fn Desk.count(edit self, take report: Report) -> Notify? {
 
 // The caller has to carry the notice round, and call `end_closing`.
 internal fn Desk.begin_closing(edit self) -> Notice {
+  proved require @is_valid()
+
   @board.begin_closing()
   @board.notice
 }
 
 // A closer seldom finds anyone waiting, so this rings under the lock.
 internal fn Desk.end_closing(edit self, take report: Report) {
+  proved require @is_valid()
+
   @board.end_closing()
   if @count(report) is some(bell) { bell.wake_all() }
 }
 
 // Returns none if the stripes have to be closed first.
 internal fn Desk.take_trace(edit self) -> List<Entry>? {
+  proved require @is_valid()
+
   if @board.is_counted() { @recorder.take_entries() } else { none }
 }
 
@@ -140,23 +179,56 @@ fn Desk.needs_closing(self, can_wait: Bool) -> Bool {
   (@recorder.is_on or not can_wait) and not @board.is_counted()
 }
 
+// A reader that left twice could otherwise take a stand-in's place with it.
+fn Desk.may_have_reader(self, ticket: Ticket) -> Bool {
+  if @is_waiting(ticket) {
+    @turns.readers.has(ticket)
+  } else {
+    @turns.readers_inside > @board.stand_ins
+  }
+}
+
 // Answers the request that was just made. One that can't wait is withdrawn before the lock is let
 // go, so nobody ever stands behind it.
 fn Desk.standing(edit self, ticket: Ticket, mode: Mode, can_wait: Bool) -> Standing {
+  proved require @is_steady() and @has_bells_except_for(ticket) and not @is_waiting(ticket)
+  proved require @turns.admitted.has(ticket) != @turns.is_waiting(ticket)
+  proved require not @board.has_group(ticket)
+  claim @is_steady() and @has_bells() and @board.has_only_admitted_since(old @board)
+  claim @turns.has_no_new_waiter_since(old @turns)
+  claim (result is :inside) == (old @turns.admitted).has(ticket)
+  claim (result is :waiting(_)) == @turns.is_waiting(ticket)
+  claim if result is :turned_away { not can_wait } else { identical(@turns, old @turns) }
+  claim if result is not :turned_away or (old @turns).is_in_line(ticket, :read) {
+    @board.stand_ins == old @board.stand_ins
+  }
+
   if @turns.admitted.has(ticket) { return :inside }
-  if not can_wait and @withdraw(ticket) { return :turned_away }
-  :waiting(@bells.add(ticket, mode))
+  if can_wait { return :waiting(@bells.add(ticket, mode)) }
+  @withdraw(ticket)
+  :turned_away
 }
 
-fn Desk.withdraw(edit self, ticket: Ticket) -> Bool {
-  if not @turns.withdraw(ticket) { return false }
+fn Desk.withdraw(edit self, ticket: Ticket) {
+  proved require @is_steady() and @has_bells_except_for(ticket) and @is_visitor_waiting(ticket)
+  claim @is_steady() and @has_bells() and @board.has_only_admitted_since(old @board)
+  claim not @turns.is_waiting(ticket)
+  claim @turns.has_no_new_waiter_since(old @turns)
+  claim if (old @turns).is_in_line(ticket, :read) { @board.stand_ins == old @board.stand_ins }
+
+  _ = @turns.withdraw(ticket)
   @bells.remove(ticket)
   @announce(Visit.at_desk(ticket), :gave_up)
-  true
 }
 
 fn Desk.dismiss_stand_ins(edit self) {
-  for _ in 0..@board.take_finished_stand_ins() {
+  proved require @is_valid()
+  claim @is_valid()
+
+  count = @board.take_finished_stand_ins()
+  for done in 0..count {
+    invariant @is_valid() and @board.stand_ins + count - done <= @turns.readers_inside
+
     @turns.leave_reading()
     @tell_admitted()
   }
@@ -164,19 +236,75 @@ fn Desk.dismiss_stand_ins(edit self) {
 
 // Records the latest change, and whom it let in.
 fn Desk.announce(edit self, visit: Visit, action: Action) {
+  proved require @is_due_to_tell()
+  claim @is_steady() and @has_told_since(old self)
+
   @recorder.record(visit, action)
   @tell_admitted()
 }
 
 fn Desk.tell_admitted(edit self) {
-  for ticket in @turns.admitted {
+  proved require @is_due_to_tell()
+  claim @is_steady() and @has_told_since(old self)
+
+  @board.admit(@turns)
+  for at, ticket in @turns.admitted {
+    invariant every other: Ticket {
+      @bells.has(other) == ((old @bells).has(other) and not @turns.admitted[..at].has(other))
+    }
+
     @recorder.record(Visit.at_desk(ticket), :admitted)
     @bells.admit(ticket)
-    @board.admit(ticket)
   }
 }
 
 fn Desk.errand(edit self, has_new_writer: Bool = false) -> Errand {
+  proved require @is_steady() and @has_bells()
+  proved require if has_new_writer {
+    not @turns.is_free_to_read()
+  } else {
+    @board.is_behind_writers(@turns)
+  }
+
+  claim @is_valid()
+
   is_new = @board.update(edit @turns, has_new_writer)
   Errand { notice: if is_new { @board.notice } else { none }, bell: @bells.take_due() }
+}
+
+internal spec fn Desk.is_valid(self) -> Bool { @board.agrees_with(@turns) and @has_bells() }
+
+// What holds partway through a step, once the latest change has been announced.
+spec fn Desk.is_steady(self) -> Bool {
+  @board.is_counted_by(@turns) and @turns.is_settled() and @board.has_group_for_door()
+}
+
+spec fn Desk.is_due_to_tell(self) -> Bool {
+  @board.is_due_to_admit(@turns) and @turns.is_settled() and @board.has_group_for_door()
+}
+
+// Those whom the turns admitted have lost their bells, or have got in as groups.
+spec fn Desk.has_told_since(self, before: Desk) -> Bool {
+  @board.has_only_admitted_since(before.board)
+    and @board.stand_ins <= before.board.stand_ins + @turns.readers_admitted()
+    and every ticket: Ticket {
+      @board.has_group(ticket)
+          == (before.board.has_group(ticket) and not @turns.admitted.has(ticket))
+        and @bells.has(ticket) == (before.bells.has(ticket) and not @turns.admitted.has(ticket))
+    }
+}
+
+spec fn Desk.is_visitor_waiting(self, ticket: Ticket) -> Bool {
+  @turns.is_waiting(ticket) and not @board.has_group(ticket)
+}
+
+// A waiter enters when its bell is gone, so the bells have to be exactly those of the waiters.
+spec fn Desk.has_bells(self) -> Bool {
+  every ticket: Ticket { @bells.has(ticket) == @is_visitor_waiting(ticket) }
+}
+
+spec fn Desk.has_bells_except_for(self, odd: Ticket) -> Bool {
+  every ticket: Ticket {
+    ticket == odd or @bells.has(ticket) == @is_visitor_waiting(ticket)
+  }
 }

@@ -19,6 +19,14 @@ internal fn Line.join(edit self, ticket: Ticket) {
   @tickets.push_back(ticket)
 }
 
+internal fn Line.size(self) -> Size { @tickets.size }
+
+internal fn Line.has(self, ticket: Ticket) -> Bool {
+  claim result == @all().has(ticket)
+
+  @find(ticket) is not none
+}
+
 internal fn Line.first(self) -> Ticket? {
   claim result == @all().first()
   claim every other in @all() { result is some(first) and first <= other }
@@ -79,6 +87,10 @@ internal spec fn Line.is_before(self, ticket: Ticket) -> Bool {
 
 internal spec fn Line.has_none_before(self, ticket: Ticket) -> Bool {
   every other in @all() { other >= ticket }
+}
+
+internal spec fn Line.is_within(self, line: Line) -> Bool {
+  every ticket in @all() { line.all().has(ticket) }
 }
 
 internal spec fn Line.is_apart_from(self, line: Line) -> Bool {

@@ -77,6 +77,7 @@ pub locked type Lock {
   // This grows when a stripe first gets a notice. One that's missing counts as closed.
   stripes: List<Stripe> = [],
 }
+  claim every desk in @desks { desk.is_valid() }
 
 // Returns the provider of `Gates`. One stripe for each thread is best: with fewer, readers contend,
 // and with more, a writer has more to go round.
@@ -123,6 +124,7 @@ pub Lock is Gates {
   }
 
   fn leave(edit self, _lock: Int, slot: Slot, visit: Visit) -> Notify? uses tasks {
+    // allow(slow-guard): it only searches the line for a reader whose task was stopped as it waited.
     @desks[@index_of(slot)].leave(visit)
   }
 

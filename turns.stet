@@ -5,9 +5,9 @@ import ./line { Line, Ticket }
 
 // Who has the right to write. Asking to upgrade draws a second ticket, which the readers who come
 // later have to wait behind.
-type Holder = nobody | upgradable(Ticket) | upgrading(Ticket, Ticket) | writing(Ticket)
+internal type Holder = nobody | upgradable(Ticket) | upgrading(Ticket, Ticket) | writing(Ticket)
 
-fn Holder.ticket(self) -> Ticket? {
+internal fn Holder.ticket(self) -> Ticket? {
   match self {
     :nobody => none
     :upgradable(ticket) | :upgrading(ticket, _) | :writing(ticket) => ticket
@@ -15,13 +15,13 @@ fn Holder.ticket(self) -> Ticket? {
 }
 
 internal type Turns {
-  next_ticket: Ticket = 0,
-  holder: Holder = :nobody,
-  readers_inside: Size = 0,  // This leaves out the holder.
-  readers: Line = Line.new(),
+  internal readonly next_ticket: Ticket = 0,
+  internal readonly holder: Holder = :nobody,
+  internal readonly readers_inside: Size = 0,  // This leaves out the holder.
+  internal readonly readers: Line = Line.new(),
   // These two are served as one line, by ticket. They're apart as only writers hold readers back.
   upgraders: Line = Line.new(),
-  writers: Line = Line.new(),
+  internal readonly writers: Line = Line.new(),
   // Those whom the latest change let in, in order.
   internal readonly admitted: List<Ticket> = [],
 }
@@ -51,6 +51,11 @@ internal type Turns {
       if (old self).is_in_line(ticket, mode) { @is_in_line_or_admitted(ticket, mode) }
     }
   }
+  claim every pub method except [withdraw, release, downgrade] {
+    if old @holder is :upgrading(ticket, _) {
+      @holder == old @holder or (@holder == :writing(ticket) and @admitted.has(ticket))
+    }
+  }
   // Nobody is left waiting when it's their turn.
   claim every pub method { @is_settled() }
   // A waiting reader sits through at most one writer, since the end of a writer's turn lets all of
@@ -70,11 +75,8 @@ internal type Turns {
     every ticket in @admitted { not @is_waiting(ticket) }
   }
   // Nobody joins a line except by arriving.
-  claim every pub method except [arrive] {
-    every ticket: Ticket, mode: Mode {
-      if @is_in_line(ticket, mode) { (old self).is_in_line(ticket, mode) }
-    }
-  }
+  claim every pub method except [arrive, upgrade] { @has_no_new_waiter_since(old self) }
+  claim every pub method { @next_ticket >= old @next_ticket }
 
 internal fn Turns.new() -> Turns { Turns {} }
 
@@ -91,8 +93,16 @@ internal fn Turns.arrive(edit self, mode: Mode) -> Ticket {
     }
   }
 
+  claim every other in @writers.all() {
+    (old @writers.all()).has(other) or (other == result and mode is :write)
+  }
+
   // A newcomer lets nobody else in, and a reader gets in unless a writer is inside or waiting.
-  claim if (old self).is_settled() { @admitted == [] or @admitted == [result] }
+  claim if (old self).is_settled() {
+    (@admitted == [] or @admitted == [result])
+      and (old @holder is :nobody or @holder == old @holder)
+  }
+
   claim if mode is :read { @admitted.has(result) == (old self).is_free_to_read() }
 
   @admitted.clear()
@@ -165,6 +175,9 @@ internal fn Turns.downgrade(edit self) {
 // The upgradable holder asks to write. It's in `admitted` if no other reader is inside.
 internal fn Turns.upgrade(edit self) {
   claim @holder is :upgrading(_, _) | :writing(_)
+  claim (@holder is :writing(_)) == (@holder.ticket() is some(ticket) and @admitted.has(ticket))
+  claim @has_lines_within(old self)
+
   claim @reader_count() == old @reader_count()
   claim @waiter_count() + @admitted.size == old @waiter_count() + 1
   claim @readers_inside == old @readers_inside + @readers_admitted()
@@ -190,6 +203,13 @@ internal fn Turns.withdraw(edit self, ticket: Ticket) -> Bool {
       @is_in_line_or_admitted(other, mode)
     }
   }
+
+  claim if old @holder is :upgrading(other, _) and other != ticket {
+    @holder == old @holder or (@holder == :writing(other) and @admitted.has(other))
+  }
+
+  // A reader was holding nobody back.
+  claim if (old self).is_settled() and (old self).is_in_line(ticket, :read) { @admitted.is_empty() }
 
   // Nobody who's inside is put out, and nobody joins a writer.
   claim @readers_inside == old @readers_inside + @readers_admitted()
@@ -285,7 +305,7 @@ fn Turns.admit_readers_before(edit self, limit: Ticket) {
 }
 
 // Whether everyone who's waiting has a reason to.
-spec fn Turns.is_settled(self) -> Bool {
+internal spec fn Turns.is_settled(self) -> Bool {
   if @holder is :writing(_) { return true }
 
   // Each waiting reader is behind a waiting writer or an upgrade.
@@ -305,17 +325,17 @@ spec fn Turns.is_settled(self) -> Bool {
 }
 
 // How many of `admitted` are plain readers. They come before a new holder.
-spec fn Turns.readers_admitted(self) -> Int {
+internal spec fn Turns.readers_admitted(self) -> Int {
   @admitted.size - Int(@admitted.size > 0 and @holder.ticket() == @admitted[@admitted.size - 1])
 }
 
-spec fn Turns.is_admitted_in_order(self) -> Bool {
+internal spec fn Turns.is_admitted_in_order(self) -> Bool {
   every j in 0..@readers_admitted() {
     @readers.has_none_before(@admitted[j] + 1) and every i in 0..j { @admitted[i] < @admitted[j] }
   }
 }
 
-spec fn Turns.is_in_line(self, ticket: Ticket, mode: Mode) -> Bool {
+internal spec fn Turns.is_in_line(self, ticket: Ticket, mode: Mode) -> Bool {
   match mode {
     :read => @readers.all().has(ticket)
     :upgradable => @upgraders.all().has(ticket)
@@ -333,15 +353,25 @@ spec fn Turns.is_in_line_or_admitted(self, ticket: Ticket, mode: Mode) -> Bool {
   @is_in_line(ticket, mode) or (@admitted.has(ticket) and has_its_place)
 }
 
-spec fn Turns.is_waiting(self, ticket: Ticket) -> Bool {
+internal spec fn Turns.is_waiting(self, ticket: Ticket) -> Bool {
   @is_in_line(ticket, :read)
     or @is_in_line(ticket, :upgradable)
     or @is_in_line(ticket, :write)
     or (@holder is :upgrading(holder, _) and holder == ticket)
 }
 
+internal spec fn Turns.has_no_new_waiter_since(self, before: Turns) -> Bool {
+  @has_lines_within(before) and (@holder is not :upgrading(_, _) or @holder == before.holder)
+}
+
+spec fn Turns.has_lines_within(self, other: Turns) -> Bool {
+  @readers.is_within(other.readers)
+    and @upgraders.is_within(other.upgraders)
+    and @writers.is_within(other.writers)
+}
+
 // The readers who are inside or waiting.
-spec fn Turns.reader_count(self) -> Int { @readers_inside + @readers.all().size }
+internal spec fn Turns.reader_count(self) -> Int { @readers_inside + @readers.all().size }
 
 spec fn Turns.waiter_count(self) -> Int {
   @readers.all().size
