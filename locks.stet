@@ -200,10 +200,7 @@ pub Lock is Gates {
 
   fn follow(edit self, _lock: Int, gate: GateId, notice: Notice) -> (Tally?, Bool) {
     @stripes.grow_to(gate.slot.index + 1, Stripe.new())
-    edit stripe = @stripes[@index_of(gate.slot)]
-    has_admitted = stripe.follow(notice, gate.is_traced)
-    is_busy = notice.door is :held(_) and stripe.readers > 0
-    (if is_busy { none } else { stripe.tally() }, has_admitted)
+    @stripes[@index_of(gate.slot)].answer(notice, gate.is_traced)
   }
 
   fn hand_over(edit self, _lock: Int, gate: GateId) -> Tally {

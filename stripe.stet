@@ -28,18 +28,18 @@ internal fn Tally.add(edit self, take other: Tally) {
 }
 
 internal type Stripe {
-  door: Door = :closed,
-  next_number: Int = 0,
+  internal readonly door: Door = :closed,
+  internal readonly next_number: Int = 0,
   // The readers with lower numbers have been handed to the desk.
-  first_number: Int = 0,
+  internal readonly first_number: Int = 0,
   internal readonly readers: Size = 0,
   // Those who are waiting are all in one group, and have the highest numbers.
-  waiting: Size = 0,
+  internal readonly waiting: Size = 0,
   recorder: Recorder = Recorder.new(false),
-  first_waiting: Int = 0,
-  group: Ticket = 0,
-  serial: Int = 0,
-  handed_over: Size = 0,
+  internal readonly first_waiting: Int = 0,
+  internal readonly group: Ticket = 0,
+  internal readonly serial: Int = 0,
+  internal readonly handed_over: Size = 0,
 }
   // A closed stripe hides no reader from the desk.
   claim if @door is :closed { @readers == 0 }
@@ -50,8 +50,21 @@ internal fn Stripe.new() -> Stripe {
   Stripe {}
 }
 
+// Follows a notice, and returns whether that let waiters in. There's no tally if it has readers for
+// `hand_over` to take.
+internal fn Stripe.answer(edit self, notice: Notice, is_traced: Bool) -> (Tally?, Bool) {
+  // A notice that comes twice changes nothing, so closing a stripe again reports the same.
+  claim if notice.serial <= old @serial { identical(self, old self) }
+  claim if result.0 is some(tally) { tally.handed_over == @handed_over }
+  claim (result.0 is none) == (notice.door is :held(_) and @readers > 0)
+
+  has_admitted = @follow(notice, is_traced)
+  is_busy = notice.door is :held(_) and @readers > 0
+  (if is_busy { none } else { @tally() }, has_admitted)
+}
+
 // Returns whether it let any waiters in.
-internal fn Stripe.follow(edit self, notice: Notice, is_traced: Bool) -> Bool {
+fn Stripe.follow(edit self, notice: Notice, is_traced: Bool) -> Bool {
   // A notice that comes late can't undo a later one.
   claim @door == if notice.serial > old @serial { notice.door } else { old @door }
   claim @serial == max(notice.serial, old @serial)
