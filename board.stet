@@ -87,7 +87,7 @@ internal fn Board.update(edit self, edit turns: Turns, has_new_writer: Bool) -> 
       == ((old turns).is_waiting(ticket) and not (old self).has_group(ticket))
   }
 
-  claim @stand_ins == old @stand_ins
+  claim @has_only_posted_since(old self)
 
   // The door doesn't open, or stay open for a new writer, while a writer is inside or waiting.
   claim if @notice.door is :open and (has_new_writer or old @notice.door is not :open) {
@@ -248,4 +248,74 @@ internal spec fn Board.has_only_admitted_since(self, before: Board) -> Bool {
     and every group: Ticket {
       @has_group(group) == (before.has_group(group) and group >= @notice.admitted_before)
     }
+}
+
+// Nothing has changed, except that there may be a new group, and a new notice.
+internal spec fn Board.has_only_posted_since(self, before: Board) -> Bool {
+  is_new = @notice.serial == before.notice.serial + 1
+  is_right_notice = if before.has_admitted {
+    is_new and @uncounted_since == @notice.serial
+  } else {
+    @uncounted_since == before.uncounted_since
+      and (@notice == before.notice or (is_new and @notice.lets_nobody_in_after(before.notice)))
+  }
+
+  is_right_notice
+    and @notice.admitted_before == before.notice.admitted_before
+    and @stand_ins == before.stand_ins
+    and before.groups.is_within(@groups)
+}
+
+// How one step of the desk may change the board, as the stripes see it.
+internal spec fn Board.is_next_after(self, before: Board) -> Bool {
+  is_news_of_readers = @uncounted_since == before.notice.serial + 1
+  (if @notice.serial == before.notice.serial {
+    @notice == before.notice
+  } else {
+    @notice.serial == before.notice.serial + 1
+      and (is_news_of_readers or @notice.lets_nobody_in_after(before.notice))
+  })
+    and (@uncounted_since is none
+      or @uncounted_since == before.uncounted_since
+      or (is_news_of_readers and @notice.serial > before.notice.serial))
+    and @notice.admitted_before >= before.notice.admitted_before
+    and every group in before.groups.all() { @has_group(group) or group < @notice.admitted_before }
+}
+
+// It hasn't had a tally or lost a stand-in.
+internal spec fn Board.has_same_count_as(self, before: Board) -> Bool {
+  @handed_over == before.handed_over
+    and @left == before.left
+    and @stand_ins >= before.stand_ins
+    and (@uncounted_since is not none or before.uncounted_since is none)
+}
+
+// A tally is taken exactly when it's from after the last readers were let in.
+internal spec fn Board.has_taken(self, serial: Int, handed_over: Int, before: Board) -> Bool {
+  is_fresh =
+    before.notice.door is not :open and before.uncounted_since is some(since) and serial >= since
+  @notice == before.notice
+    and @left == before.left
+    and if is_fresh {
+      @uncounted_since is none
+        and @handed_over == handed_over
+        and @stand_ins == @still_needed(before.stand_ins)
+    } else {
+      @uncounted_since == before.uncounted_since
+        and @has_same_count_as(before)
+        and @stand_ins == before.stand_ins
+    }
+}
+
+// The stand-ins all leave when their readers have been counted, and have all left.
+internal spec fn Board.still_needed(self, stand_ins: Int) -> Int {
+  if @is_counted() and @left == @handed_over { 0 } else { stand_ins }
+}
+
+// Nothing has changed, except that the stand-ins have left if all their readers have.
+internal spec fn Board.has_only_dismissed_since(self, before: Board) -> Bool {
+  @stand_ins == before.still_needed(before.stand_ins)
+    and @notice == before.notice
+    and @groups.all().size == before.groups.all().size
+    and before.groups.is_within(@groups)
 }

@@ -34,6 +34,10 @@ internal type Desk {
   claim every pub method {
     if @turns.holder is :writing(_) { @board.is_counted() and @board.notice.door is not :open }
   }
+  // Each step posts at most one notice, and only a tally or a reader that leaves can end a
+  // stand-in.
+  claim every pub method { @board.is_next_after(old @board) }
+  claim every pub method except [leave, count, end_closing] { @board.has_same_count_as(old @board) }
 
 internal fn Desk.new(is_traced: Bool) -> Desk {
   claim result.is_valid()
@@ -102,6 +106,15 @@ internal fn Desk.give_up(edit self, ticket: Ticket) -> Errand? {
 internal fn Desk.leave(edit self, visit: Visit) -> Notify? {
   require not visit.is_at_desk() or @may_have_reader(visit.number)
   proved require @is_valid()
+  claim @board.left == old @board.left + Int(not visit.is_at_desk())
+  claim @board.handed_over == old @board.handed_over
+  claim @board.uncounted_since == old @board.uncounted_since
+  claim @board.stand_ins
+    == if visit.is_at_desk() {
+      old @board.stand_ins
+    } else {
+      @board.still_needed(old @board.stand_ins)
+    }
 
   if not visit.is_at_desk() {
     is_closing = @board.notice.door is :closed and not @board.is_counted()
@@ -140,6 +153,7 @@ internal fn Desk.unfinished_notice(self) -> Notice? {
 // late, but no writer came or went in the meantime, so they could have happened in this order.
 internal fn Desk.count(edit self, take report: Report) -> Notify? {
   proved require @is_valid()
+  claim @board.has_taken(old report.serial, old report.tally.handed_over, old @board)
 
   if not @board.count(report.serial, report.tally) { return none }
 
@@ -160,6 +174,7 @@ internal fn Desk.begin_closing(edit self) -> Notice {
 // A closer seldom finds anyone waiting, so this rings under the lock.
 internal fn Desk.end_closing(edit self, take report: Report) {
   proved require @is_valid()
+  claim @board.has_taken(old report.serial, old report.tally.handed_over, old @board)
 
   @board.end_closing()
   if @count(report) is some(bell) { bell.wake_all() }
@@ -223,11 +238,12 @@ fn Desk.withdraw(edit self, ticket: Ticket) {
 
 fn Desk.dismiss_stand_ins(edit self) {
   proved require @is_valid()
-  claim @is_valid()
+  claim @is_valid() and @board.has_only_dismissed_since(old @board)
 
   count = @board.take_finished_stand_ins()
   for done in 0..count {
     invariant @is_valid() and @board.stand_ins + count - done <= @turns.readers_inside
+    invariant @board.has_only_dismissed_since(old @board)
 
     @turns.leave_reading()
     @tell_admitted()
@@ -266,7 +282,8 @@ fn Desk.errand(edit self, has_new_writer: Bool = false) -> Errand {
     @board.is_behind_writers(@turns)
   }
 
-  claim @is_valid()
+  claim @is_valid() and @board.has_only_posted_since(old @board)
+  claim @turns.holder == old @turns.holder
 
   is_new = @board.update(edit @turns, has_new_writer)
   Errand { notice: if is_new { @board.notice } else { none }, bell: @bells.take_due() }

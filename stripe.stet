@@ -15,6 +15,12 @@ internal type Door = open | held(Ticket) | closed
 // The groups with tickets below `admitted_before` have been let in.
 internal data Notice { serial: Int = 0, door: Door = :closed, admitted_before: Ticket = 0 }
 
+internal spec fn Notice.lets_nobody_in_after(self, earlier: Notice) -> Bool {
+  @admitted_before == earlier.admitted_before
+    and @door is not :open
+    and (@door is :closed or earlier.door is not :closed)
+}
+
 // Each visit has the stripe's next number.
 internal type Arrival = inside(Int) | waiting(Int) | sent_to_desk
 
