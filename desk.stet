@@ -20,9 +20,9 @@ internal data Errand { notice: Notice?, bell: Notify? }
 internal data Report { serial: Int, tally: Tally }
 
 internal type Desk {
-  turns: Turns = Turns.new(),
+  internal readonly turns: Turns = Turns.new(),
   bells: Bells = Bells.new(),
-  board: Board = Board.new(),
+  internal readonly board: Board = Board.new(),
   recorder: Recorder,
   // Readers from the stripes that left while those were closing, whose entries may be still to
   // come.

@@ -1,0 +1,131 @@
+// A whole gate: a real desk and any number of real stripes, with no locks.
+//
+// Each method is a step that the gate takes under one lock, and they may come in any order. So any
+// notice that was ever posted may reach any stripe at any time, late, twice or never.
+
+import ../board { Board }
+import ../desk { Desk, Report }
+import ../events { Mode, Visit }
+import ../line { Ticket }
+import ./notices { Notices }
+import ./roster { Answer, Roster }
+
+// What a visitor may ask of the desk, with any ticket.
+internal type Request =
+  | arrive_to_read(Bool)
+  | arrive(Mode, Bool)
+  | upgrade(Ticket, Bool)
+  | downgrade(Ticket)
+  | give_up(Ticket)
+  | leave(Ticket)
+  | release(Ticket)
+  | begin_closing
+  | take_trace
+
+internal type Model {
+  is_traced: Bool,
+  desk: Desk,
+  rosters: List<Roster>,
+  notices: Notices = Notices.new(),
+  turns_ended: Int = 0,
+}
+  claim @desk.is_valid() and @notices.are_from(@desk.board)
+  claim every roster in @rosters { has_followed(roster, @notices, @desk.board) }
+  // The desk's totals are the stripes', added up.
+  claim @desk.board.left == @rosters.sum(roster => roster.left)
+  claim if @desk.board.is_counted() {
+    @desk.board.handed_over == @rosters.sum(roster => roster.stripe.handed_over)
+      and every roster in @rosters { is_quiet(roster, @notices) }
+  }
+  claim if @desk.board.stand_ins == 0 { @desk.board.left == @desk.board.handed_over }
+
+// While a writer is inside, every reader on every stripe is still waiting.
+internal proof fn writer_keeps_out_stripes_readers(model: Model) {
+  require model.desk.turns.holder is :writing(_)
+  claim every roster in model.rosters { roster.still_in() == 0 }
+  claim every roster in model.rosters {
+    every reader in roster.readers { roster.stripe.is_waiting(reader.number) }
+  }
+}
+
+internal fn Model.new(stripes: Size, is_traced: Bool) -> Model {
+  Model { is_traced, desk: Desk.new(is_traced), rosters: List.filled(stripes, Roster.new()) }
+}
+
+internal fn Model.ask_desk(edit self, request: Request) {
+  spec before = @desk.board
+  match request {
+    :arrive_to_read(can_wait) => _ = @desk.arrive_to_read(can_wait)
+    :arrive(mode, can_wait) => _ = @desk.arrive(mode, can_wait)
+    :upgrade(ticket, can_wait) => _ = @desk.upgrade(ticket, can_wait)
+    :downgrade(ticket) => _ = @desk.downgrade(ticket)
+    :give_up(ticket) => _ = @desk.give_up(ticket)
+    // allow(slow-guard): the model isn't part of any build.
+    :leave(ticket) => _ = @desk.leave(Visit.at_desk(ticket))
+    :release(ticket) => _ = @desk.release(ticket)
+    :begin_closing => _ = @desk.begin_closing()
+    :take_trace => _ = @desk.take_trace()
+  }
+
+  @notices.note(@desk.board, proof_only(before))
+}
+
+internal fn Model.enter(edit self, stripe: Size, can_wait: Bool) {
+  @rosters[stripe].enter(can_wait, @turns_ended)
+}
+
+internal fn Model.give_up(edit self, stripe: Size, reader: Size) {
+  @rosters[stripe].give_up(reader)
+}
+
+internal fn Model.leave(edit self, stripe: Size, reader: Size) { @rosters[stripe].leave(reader) }
+
+// One of the readers that the stripe sent to the desk leaves there.
+internal fn Model.reach_desk(edit self, stripe: Size, number: Int) {
+  @rosters[stripe].reach_desk()
+  _ = @desk.leave(Visit { stripe: stripe + 1, number })
+}
+
+internal fn Model.follow(edit self, stripe: Size, serial: Size) {
+  @rosters[stripe].follow(@notices.posted[serial], @is_traced)
+}
+
+// A round comes back to a stripe that has followed its notice.
+internal fn Model.hand_over(edit self, stripe: Size, serial: Size) {
+  require serial <= @rosters[stripe].stripe.serial and @notices.posted[serial].door is not :open
+
+  @rosters[stripe].hand_over(serial)
+}
+
+// A round ends. `shares` has what each stripe answered it, however long ago.
+internal fn Model.count(edit self, report: Report, shares: [Size], ends_closing: Bool) {
+  require shares.size == @rosters.size and report.tally.handed_over == shares.sum()
+  require every at, share in shares {
+    @rosters[at].answers.has(Answer { serial: report.serial, handed_over: share })
+  }
+
+  if ends_closing { @desk.end_closing(report) } else { _ = @desk.count(report) }
+}
+
+// The stripe is as the notices have left it, and a fresh answer of its is still true.
+spec fn has_followed(roster: Roster, notices: Notices, board: Board) -> Bool {
+  stripe = roster.stripe
+  0 <= stripe.serial < notices.posted.size
+    and stripe.door == notices.posted[stripe.serial].door
+    and (stripe.waiting == 0 or notices.may_hold_for(stripe.group, stripe.serial, board))
+    and every answer in roster.answers {
+      answer.serial <= stripe.serial
+        and if answer.serial >= notices.last_entry {
+          is_quiet(roster, notices) and answer.handed_over == stripe.handed_over
+        } else {
+          true
+        }
+    }
+}
+
+// The stripe has handed over its readers, and no notice so far can let in any more.
+spec fn is_quiet(roster: Roster, notices: Notices) -> Bool {
+  roster.stripe.serial >= notices.last_entry
+    and roster.stripe.door is not :open
+    and roster.stripe.readers == 0
+}
