@@ -282,6 +282,10 @@ internal spec fn Board.is_next_after(self, before: Board) -> Bool {
     and every group in before.groups.all() { @has_group(group) or group < @notice.admitted_before }
 }
 
+internal spec fn Board.has_admitted_all_of(self, before: Board) -> Bool {
+  before.groups.is_before(@notice.admitted_before)
+}
+
 // It hasn't had a tally or lost a stand-in.
 internal spec fn Board.has_same_count_as(self, before: Board) -> Bool {
   @handed_over == before.handed_over

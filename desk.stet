@@ -34,6 +34,8 @@ internal type Desk {
   claim every pub method {
     if @turns.holder is :writing(_) { @board.is_counted() and @board.notice.door is not :open }
   }
+  // A writer's turn ends only by its own step.
+  claim every pub method except [release, downgrade] { not @turns.has_ended_turn_since(old @turns) }
   // Each step posts at most one notice, and only a tally or a reader that leaves can end a
   // stand-in.
   claim every pub method { @board.is_next_after(old @board) }
@@ -84,9 +86,11 @@ internal fn Desk.upgrade(edit self, ticket: Ticket, can_wait: Bool) -> (Standing
 internal fn Desk.downgrade(edit self, ticket: Ticket) -> Errand {
   require @turns.is_held_by(ticket) and not @is_waiting(ticket)
   proved require @is_valid()
+  claim if @turns.has_ended_turn_since(old @turns) { @board.has_admitted_all_of(old @board) }
 
   @turns.downgrade()
   @announce(Visit.at_desk(ticket), :downgraded)
+  prove if old @turns.holder is :writing(_) { @board.groups.all().is_empty() }
   @errand()
 }
 
@@ -134,11 +138,13 @@ internal fn Desk.leave(edit self, visit: Visit) -> Notify? {
 // Gives up a place in the writers' line, and the right to write. It's safe to repeat.
 internal fn Desk.release(edit self, ticket: Ticket) -> Errand {
   proved require @is_valid()
+  claim if @turns.has_ended_turn_since(old @turns) { @board.has_admitted_all_of(old @board) }
 
   if @is_waiting(ticket) { @withdraw(ticket) }
   if @turns.is_held_by(ticket) {
     @turns.release()
     @announce(Visit.at_desk(ticket), :left)
+    prove if old @turns.holder is :writing(_) { @board.groups.all().is_empty() }
   }
 
   @errand()
@@ -210,7 +216,7 @@ fn Desk.standing(edit self, ticket: Ticket, mode: Mode, can_wait: Bool) -> Stand
   proved require @turns.admitted.has(ticket) != @turns.is_waiting(ticket)
   proved require not @board.has_group(ticket)
   claim @is_steady() and @has_bells() and @board.has_only_admitted_since(old @board)
-  claim @turns.has_no_new_waiter_since(old @turns)
+  claim @turns.has_no_new_waiter_since(old @turns) and not @turns.has_ended_turn_since(old @turns)
   claim (result is :inside) == (old @turns.admitted).has(ticket)
   claim (result is :waiting(_)) == @turns.is_waiting(ticket)
   claim if result is :turned_away { not can_wait } else { identical(@turns, old @turns) }
@@ -228,7 +234,7 @@ fn Desk.withdraw(edit self, ticket: Ticket) {
   proved require @is_steady() and @has_bells_except_for(ticket) and @is_visitor_waiting(ticket)
   claim @is_steady() and @has_bells() and @board.has_only_admitted_since(old @board)
   claim not @turns.is_waiting(ticket)
-  claim @turns.has_no_new_waiter_since(old @turns)
+  claim @turns.has_no_new_waiter_since(old @turns) and not @turns.has_ended_turn_since(old @turns)
   claim if (old @turns).is_in_line(ticket, :read) { @board.stand_ins == old @board.stand_ins }
 
   _ = @turns.withdraw(ticket)

@@ -77,6 +77,7 @@ internal type Turns {
   // Nobody joins a line except by arriving.
   claim every pub method except [arrive, upgrade] { @has_no_new_waiter_since(old self) }
   claim every pub method { @next_ticket >= old @next_ticket }
+  claim every pub method except [release, downgrade] { not @has_ended_turn_since(old self) }
 
 internal fn Turns.new() -> Turns { Turns {} }
 
@@ -368,6 +369,10 @@ spec fn Turns.has_lines_within(self, other: Turns) -> Bool {
   @readers.is_within(other.readers)
     and @upgraders.is_within(other.upgraders)
     and @writers.is_within(other.writers)
+}
+
+internal spec fn Turns.has_ended_turn_since(self, before: Turns) -> Bool {
+  before.holder is :writing(_) and @holder != before.holder
 }
 
 // The readers who are inside or waiting.

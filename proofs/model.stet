@@ -29,6 +29,10 @@ internal type Model {
   notices: Notices = Notices.new(),
   turns_ended: Int = 0,
 }
+  // `turns_ended` misses none.
+  claim every pub method {
+    @turns_ended == old @turns_ended + Int(@desk.turns.has_ended_turn_since(old @desk.turns))
+  }
   claim @desk.is_valid() and @notices.are_from(@desk.board)
   claim every roster in @rosters { has_followed(roster, @notices, @desk.board) }
   // The desk's totals are the stripes', added up.
@@ -38,6 +42,7 @@ internal type Model {
       and every roster in @rosters { is_quiet(roster, @notices) }
   }
   claim if @desk.board.stand_ins == 0 { @desk.board.left == @desk.board.handed_over }
+  claim every roster in @rosters { has_waited_fairly(roster, @desk.board, @turns_ended) }
 
 // While a writer is inside, every reader on every stripe is still waiting.
 internal proof fn writer_keeps_out_stripes_readers(model: Model) {
@@ -48,12 +53,23 @@ internal proof fn writer_keeps_out_stripes_readers(model: Model) {
   }
 }
 
+// A reader that waits on a stripe sits through at most one writer, counting any who's inside now.
+internal proof fn stripes_readers_sit_through_one_writer(model: Model) {
+  writers_so_far = model.turns_ended + Int(model.desk.turns.holder is :writing(_))
+  claim every roster in model.rosters {
+    every reader in roster.readers {
+      if roster.stripe.is_waiting(reader.number) { writers_so_far - reader.turns_ended <= 1 }
+    }
+  }
+}
+
 internal fn Model.new(stripes: Size, is_traced: Bool) -> Model {
   Model { is_traced, desk: Desk.new(is_traced), rosters: List.filled(stripes, Roster.new()) }
 }
 
 internal fn Model.ask_desk(edit self, request: Request) {
   spec before = @desk.board
+  holder = copy @desk.turns.holder
   match request {
     :arrive_to_read(can_wait) => _ = @desk.arrive_to_read(can_wait)
     :arrive(mode, can_wait) => _ = @desk.arrive(mode, can_wait)
@@ -68,6 +84,7 @@ internal fn Model.ask_desk(edit self, request: Request) {
   }
 
   @notices.note(@desk.board, proof_only(before))
+  if holder is :writing(_) and @desk.turns.holder != holder { @turns_ended += 1 }
 }
 
 internal fn Model.enter(edit self, stripe: Size, can_wait: Bool) {
@@ -128,4 +145,14 @@ spec fn is_quiet(roster: Roster, notices: Notices) -> Bool {
   roster.stripe.serial >= notices.last_entry
     and roster.stripe.door is not :open
     and roster.stripe.readers == 0
+}
+
+// A waiter that has sat through a writer is in a group that has got in.
+spec fn has_waited_fairly(roster: Roster, board: Board, turns_ended: Int) -> Bool {
+  is_admitted = roster.stripe.group < board.notice.admitted_before
+  every reader in roster.readers {
+    if roster.stripe.is_waiting(reader.number) {
+      turns_ended - reader.turns_ended <= Int(is_admitted)
+    }
+  }
 }
