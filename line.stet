@@ -81,6 +81,13 @@ fn Line.find(self, ticket: Ticket) -> Size? {
 
 internal spec fn Line.all(self) -> [Ticket] { @tickets.items() }
 
+internal spec fn Line.first_except(self, gone: Ticket?) -> Ticket? {
+  claim if result is some(first) { @all().has(first) and first != gone }
+  claim every other in @all() { other == gone or (result is some(first) and first <= other) }
+
+  if @all().first() == gone { @all().get(1) } else { @all().first() }
+}
+
 internal spec fn Line.is_before(self, ticket: Ticket) -> Bool {
   every other in @all() { other < ticket }
 }
@@ -96,6 +103,18 @@ internal spec fn Line.is_within(self, line: Line) -> Bool {
 internal spec fn Line.is_apart_from(self, line: Line) -> Bool {
   every ticket in @all() {
     every other in line.all() { ticket != other }
+  }
+}
+
+// A line that has nobody who isn't in another is no longer, and is as long only if it's the same.
+internal proof fn shorter_if_within(line: Line, other: Line) {
+  require line.is_within(other)
+  claim line.all().size <= other.all().size
+  claim if other.is_within(line) { line.all() == other.all() }
+
+  pigeonhole(line.all(), ticket => ticket, other.all())
+  if other.is_within(line) {
+    same_members_sorted(line.all(), other.all(), (a, b) => a < b)
   }
 }
 

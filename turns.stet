@@ -1,7 +1,9 @@
 // Decides whose turn it is. This is the gate's whole policy, with no locks, waits or clocks.
 
+part proofs/never_came
+
 import ./events { Mode }
-import ./line { Line, Ticket }
+import ./line { Line, Ticket, shorter_if_within }
 
 // Who has the right to write. Asking to upgrade draws a second ticket, which the readers who come
 // later have to wait behind.
@@ -158,6 +160,7 @@ internal fn Turns.release(edit self) {
   claim @reader_count() == old @reader_count()
   claim @waiter_count() + @admitted.size == old (@waiter_count() - Int(@holder is :upgrading(_, _)))
   claim @readers_inside == old @readers_inside + @readers_admitted()
+  claim @is_outcome_of(old self, :nobody, none)
 
   @pass_on()
 }
@@ -208,6 +211,9 @@ internal fn Turns.withdraw(edit self, ticket: Ticket) -> Bool {
   claim if old @holder is :upgrading(other, _) and other != ticket {
     @holder == old @holder or (@holder == :writing(other) and @admitted.has(other))
   }
+
+  // Exactly those get in whose turn it is without it.
+  claim @is_outcome_of(old self, (old @holder).without_upgrade_of(ticket), ticket)
 
   // A reader was holding nobody back.
   claim if (old self).is_settled() and (old self).is_in_line(ticket, :read) { @admitted.is_empty() }
@@ -283,7 +289,10 @@ fn Turns.admit_readers_before(edit self, limit: Ticket) {
   claim 0 <= @readers_inside - inside <= line.size
   claim @admitted == old @admitted + line[..@readers_inside - inside]
   claim @readers.all() == line[@readers_inside - inside..]
-  claim @readers.has_none_before(limit)
+  claim (@readers_inside == inside) == (old @readers).has_none_before(limit)
+  claim every ticket: Ticket {
+    @readers.all().has(ticket) == (line.has(ticket) and ticket >= limit)
+  }
 
   while @readers.first() is some(ticket) and ticket < limit {
     invariant @readers.is_before(@next_ticket)
@@ -302,6 +311,45 @@ fn Turns.admit_readers_before(edit self, limit: Ticket) {
     @readers.remove_first()
     @readers_inside += 1
     @admitted.push(ticket)
+  }
+}
+
+spec fn Holder.without_upgrade_of(self, ticket: Ticket) -> Holder {
+  if self is :upgrading(holder, _) and holder == ticket { :upgradable(ticket) } else { self }
+}
+
+// Says who's in line and who holds, after `holder` has replaced the last one, `gone` has left its
+// line, and all have been let in whose turn that made it.
+spec fn Turns.is_outcome_of(self, before: Turns, holder: Holder, gone: Ticket?) -> Bool {
+  writer = before.writers.first_except(gone) else before.next_ticket
+  limit = match holder {
+    :writing(_) => none
+    :upgrading(_, since) => some(min(writer, since))
+    :nobody | :upgradable(_) =>
+      some(if before.holder is :writing(_) { before.next_ticket } else { writer })
+  }
+
+  is_empty = before.readers_inside == 0
+    and every reader in before.readers.all() { reader == gone or reader >= (limit else reader) }
+
+  next_holder = match holder {
+    :nobody => if before.upgraders.first_except(gone) is some(next) and next < writer {
+      Holder.upgradable(next)
+    } else if is_empty and writer < before.next_ticket {
+      Holder.writing(writer)
+    } else {
+      holder
+    }
+    :upgrading(ticket, _) => if is_empty { Holder.writing(ticket) } else { holder }
+    :upgradable(_) | :writing(_) => holder
+  }
+
+  @holder == next_holder and @next_ticket == before.next_ticket and every ticket: Ticket {
+    stays = ticket != gone and @holder.ticket() != ticket
+    @readers.all().has(ticket)
+        == (before.readers.all().has(ticket) and stays and ticket >= (limit else ticket))
+      and @upgraders.all().has(ticket) == (before.upgraders.all().has(ticket) and stays)
+      and @writers.all().has(ticket) == (before.writers.all().has(ticket) and stays)
   }
 }
 

@@ -74,6 +74,32 @@ test "a waiter that gives up leaves the gate as if it had never come" (
   expect turns == without
 }
 
+// Its claim would also hold if it always returned none.
+test "the proof of that covers others who come, leave and give up in the meantime" {
+  var turns = Turns.new()
+  expect turns.enters(:read) and turns.enters(:read) and turns.enters(:upgradable)
+  steps: List<Meanwhile> = [:arrive(:read), :arrive(:write), :leave_reading, :give_up(5)]
+  (real, without) = with_and_without_upgrade(turns, steps) else panic("it's covered")
+  expect real.readers_inside == 2 and without.readers_inside == 2
+
+  last = each(Meanwhile.release, :downgrade)
+  (after, _) =
+    with_and_without(turns, :write, steps + [:arrive(:upgradable), last]) else panic("it's covered")
+  expect after.holder == :upgradable(6)
+}
+
+test "an upgrade doesn't wait for a reader that's held back by a writer who later gives up" {
+  var turns = Turns.new()
+  expect turns.enters(:upgradable)
+  impatient = turns.arrive(:write)
+  reader = turns.arrive(:read)
+  turns.upgrade()
+  expect turns.holder is :writing(_)
+  expect turns.withdraw(impatient) and turns.admitted == []
+  turns.release()
+  expect turns.admitted == [reader]
+}
+
 test "the right to upgrade is held beside readers, by one at a time" {
   var turns = Turns.new()
   expect turns.enters(:upgradable)
