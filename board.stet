@@ -147,8 +147,7 @@ internal fn Board.end_closing(edit self) { @closers -= 1 }
 // false if it isn't needed, or readers have been let in since.
 internal fn Board.count(edit self, serial: Int, tally: Tally) -> Bool {
   // A tally from before readers were last let in is never taken for a full count.
-  claim result
-    == (@notice.door is not :open and old @uncounted_since is some(since) and serial >= since)
+  claim result == (old self).would_take(serial)
   claim if result {
     @handed_over == tally.handed_over
   } else {
@@ -290,17 +289,19 @@ internal spec fn Board.has_admitted_all_of(self, before: Board) -> Bool {
 internal spec fn Board.has_same_count_as(self, before: Board) -> Bool {
   @handed_over == before.handed_over
     and @left == before.left
-    and @stand_ins >= before.stand_ins
+    and (@stand_ins == before.stand_ins or (@stand_ins > before.stand_ins and not @is_counted()))
     and (@uncounted_since is not none or before.uncounted_since is none)
 }
 
 // A tally is taken exactly when it's from after the last readers were let in.
+internal spec fn Board.would_take(self, serial: Int) -> Bool {
+  @notice.door is not :open and @uncounted_since is some(since) and serial >= since
+}
+
 internal spec fn Board.has_taken(self, serial: Int, handed_over: Int, before: Board) -> Bool {
-  is_fresh =
-    before.notice.door is not :open and before.uncounted_since is some(since) and serial >= since
   @notice == before.notice
     and @left == before.left
-    and if is_fresh {
+    and if before.would_take(serial) {
       @uncounted_since is none
         and @handed_over == handed_over
         and @stand_ins == @still_needed(before.stand_ins)

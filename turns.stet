@@ -419,6 +419,13 @@ spec fn Turns.has_lines_within(self, other: Turns) -> Bool {
     and @writers.is_within(other.writers)
 }
 
+// Whether a writer is inside, or one with an earlier ticket is waiting.
+internal spec fn Turns.has_writer_before(self, ticket: Ticket) -> Bool {
+  @holder is :writing(_)
+    or (@holder is :upgrading(_, since) and since <= ticket)
+    or (@writers.all().first() is some(writer) and writer <= ticket)
+}
+
 internal spec fn Turns.has_ended_turn_since(self, before: Turns) -> Bool {
   before.holder is :writing(_) and @holder != before.holder
 }

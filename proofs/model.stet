@@ -41,7 +41,8 @@ internal type Model {
     @desk.board.handed_over == @rosters.sum(roster => roster.stripe.handed_over)
       and every roster in @rosters { is_quiet(roster, @notices) }
   }
-  claim if @desk.board.stand_ins == 0 { @desk.board.left == @desk.board.handed_over }
+  claim (@desk.board.stand_ins == 0)
+    == (@desk.board.is_counted() and @desk.board.left == @desk.board.handed_over)
   claim every roster in @rosters { has_waited_fairly(roster, @desk.board, @turns_ended) }
 
 // While a writer is inside, every reader on every stripe is still waiting.
@@ -61,6 +62,34 @@ internal proof fn stripes_readers_sit_through_one_writer(model: Model) {
       if roster.stripe.is_waiting(reader.number) { writers_so_far - reader.turns_ended <= 1 }
     }
   }
+}
+
+// A writer that gives up leaves its group in line, and a reader may leave one empty. These three
+// say that such a group delays nobody, beyond the round that counts it.
+//
+// A reader only waits on a stripe if it's behind a writer, or the notice that lets it in is posted.
+internal proof fn groups_wait_only_for_writers(model: Model) {
+  turns = model.desk.turns
+  claim every roster in model.rosters {
+    roster.stripe.waiting == 0
+      or turns.has_writer_before(roster.stripe.group)
+      or (roster.stripe.group < model.desk.board.notice.admitted_before
+        and roster.stripe.serial < model.desk.board.notice.serial)
+  }
+}
+
+// While a writer waits, a round with the latest notice is enough to count the stripes.
+internal proof fn one_round_is_enough(model: Model) {
+  board = model.desk.board
+  claim if not model.desk.turns.is_free_to_read() {
+    board.is_counted() or board.would_take(board.notice.serial)
+  }
+}
+
+// Once they're counted, a stand-in stays only while a real reader is inside.
+internal proof fn stand_ins_stay_only_for_readers(model: Model) {
+  require model.desk.board.is_counted()
+  claim (model.desk.board.stand_ins > 0) == any roster in model.rosters { roster.still_in() > 0 }
 }
 
 internal fn Model.new(stripes: Size, is_traced: Bool) -> Model {
