@@ -88,6 +88,8 @@ internal fn Board.update(edit self, edit turns: Turns, has_new_writer: Bool) -> 
   }
 
   claim @has_only_posted_since(old self)
+  claim @other_readers(turns) == (old self).other_readers(old turns)
+    and turns.keeps_places(old turns, gone: none)
 
   // The door doesn't open, or stay open for a new writer, while a writer is inside or waiting.
   claim if @notice.door is :open and (has_new_writer or old @notice.door is not :open) {
@@ -123,6 +125,8 @@ internal fn Board.open(edit self, edit turns: Turns) -> Bool {
   proved require @agrees_with(turns)
   claim @agrees_with(turns)
   claim if result and old @notice.door is not :open { old turns.is_free_to_read() }
+  claim @other_readers(turns) == (old self).other_readers(old turns)
+    and turns.keeps_places(old turns, gone: none)
   claim every ticket: Ticket { turns.is_waiting(ticket) == (old turns).is_waiting(ticket) }
 
   if @notice.door is :closed and @closers == 0 and turns.is_free_to_read() {
@@ -186,6 +190,11 @@ fn Board.post(edit self, door: Door) {
 }
 
 internal spec fn Board.has_group(self, ticket: Ticket) -> Bool { @groups.all().has(ticket) }
+
+// The readers that the turns count, inside or waiting, who came by the desk.
+internal spec fn Board.other_readers(self, turns: Turns) -> Int {
+  turns.reader_count() - @stand_ins - @groups.all().size
+}
 
 // What holds between any two steps of the desk.
 internal spec fn Board.agrees_with(self, turns: Turns) -> Bool {

@@ -36,6 +36,13 @@ internal type Desk {
   }
   // A writer's turn ends only by its own step.
   claim every pub method except [release, downgrade] { not @turns.has_ended_turn_since(old @turns) }
+  // Groups come and go without touching the count of the desk's own readers, or anyone's place.
+  claim every pub method except [arrive_to_read, arrive, downgrade, give_up, leave, release] {
+    @readers() == (old self).readers()
+  }
+  claim every pub method except [downgrade, give_up, release] {
+    @turns.keeps_places(old @turns, gone: none)
+  }
   // Each step posts at most one notice, and only a tally or a reader that leaves can end a
   // stand-in.
   claim every pub method { @board.is_next_after(old @board) }
@@ -50,6 +57,9 @@ internal fn Desk.new(is_traced: Bool) -> Desk {
 // The notice is for the reader's own stripe, if that may open.
 internal fn Desk.arrive_to_read(edit self, can_wait: Bool) -> (Ticket, Standing, Notice?) {
   proved require @is_valid()
+  claim @readers() == (old self).readers() + Int(result.1 is not :turned_away)
+  claim (result.1 is :inside) == (old @turns).is_free_to_read()
+  claim (result.1 is :waiting(_)) == @is_waiting(result.0)
 
   ticket = @turns.arrive(:read)
   @announce(Visit.at_desk(ticket), :asked(:read))
@@ -61,6 +71,10 @@ internal fn Desk.arrive_to_read(edit self, can_wait: Bool) -> (Ticket, Standing,
 // Joins the writers' line. Returns none if the stripes have to be closed first.
 internal fn Desk.arrive(edit self, mode: Mode, can_wait: Bool) -> (Ticket, Standing, Errand)? {
   proved require @is_valid()
+  claim if mode is not :read { @readers() == (old self).readers() }
+  claim if mode is not :read and result is some((ticket, standing, _)) {
+    @has_answered(ticket, mode, standing)
+  }
 
   if mode is :write and @needs_closing(can_wait) { return none }
 
@@ -74,6 +88,7 @@ internal fn Desk.arrive(edit self, mode: Mode, can_wait: Bool) -> (Ticket, Stand
 internal fn Desk.upgrade(edit self, ticket: Ticket, can_wait: Bool) -> (Standing, Errand)? {
   require @turns.is_held_by(ticket)
   proved require @is_valid()
+  claim if result is some((standing, _)) { @has_answered(ticket, :write, standing) }
 
   if @needs_closing(can_wait) { return none }
 
@@ -86,6 +101,7 @@ internal fn Desk.upgrade(edit self, ticket: Ticket, can_wait: Bool) -> (Standing
 internal fn Desk.downgrade(edit self, ticket: Ticket) -> Errand {
   require @turns.is_held_by(ticket) and not @is_waiting(ticket)
   proved require @is_valid()
+  claim @readers() == (old self).readers() + 1 and @turns.keeps_places(old @turns, gone: ticket)
   claim if @turns.has_ended_turn_since(old @turns) { @board.has_admitted_all_of(old @board) }
 
   @turns.downgrade()
@@ -99,6 +115,9 @@ internal fn Desk.is_waiting(self, ticket: Ticket) -> Bool { @bells.has(ticket) }
 // Returns none if it's too late, as the waiter has been let in.
 internal fn Desk.give_up(edit self, ticket: Ticket) -> Errand? {
   proved require @is_valid()
+  claim (result is not none) == (old self).is_waiting(ticket) and not @is_waiting(ticket)
+  claim @readers() == (old self).readers() - Int((old self).is_reader_waiting(ticket))
+  claim @turns.keeps_places(old @turns, gone: if result is none { none } else { ticket })
 
   if not @is_waiting(ticket) { return none }
   @withdraw(ticket)
@@ -110,6 +129,7 @@ internal fn Desk.give_up(edit self, ticket: Ticket) -> Errand? {
 internal fn Desk.leave(edit self, visit: Visit) -> Notify? {
   require not visit.is_at_desk() or @may_have_reader(visit.number)
   proved require @is_valid()
+  claim @readers() == (old self).readers() - Int(visit.is_at_desk())
   claim @board.left == old @board.left + Int(not visit.is_at_desk())
   claim @board.handed_over == old @board.handed_over
   claim @board.uncounted_since == old @board.uncounted_since
@@ -138,6 +158,8 @@ internal fn Desk.leave(edit self, visit: Visit) -> Notify? {
 // Gives up a place in the writers' line, and the right to write. It's safe to repeat.
 internal fn Desk.release(edit self, ticket: Ticket) -> Errand {
   proved require @is_valid()
+  claim @readers() == (old self).readers() - Int((old self).is_reader_waiting(ticket))
+  claim @turns.keeps_places(old @turns, gone: ticket)
   claim if @turns.has_ended_turn_since(old @turns) { @board.has_admitted_all_of(old @board) }
 
   if @is_waiting(ticket) { @withdraw(ticket) }
@@ -217,6 +239,10 @@ fn Desk.standing(edit self, ticket: Ticket, mode: Mode, can_wait: Bool) -> Stand
   proved require not @board.has_group(ticket)
   claim @is_steady() and @has_bells() and @board.has_only_admitted_since(old @board)
   claim @turns.has_no_new_waiter_since(old @turns) and not @turns.has_ended_turn_since(old @turns)
+  claim old @turns.holder is :nobody or @turns.holder.ticket() == old @turns.holder.ticket()
+  claim @turns.keeps_places(old @turns, gone: ticket)
+  claim @readers()
+    == (old self).readers() - Int(result is :turned_away and (old @turns).is_in_line(ticket, :read))
   claim (result is :inside) == (old @turns.admitted).has(ticket)
   claim (result is :waiting(_)) == @turns.is_waiting(ticket)
   claim if result is :turned_away { not can_wait } else { identical(@turns, old @turns) }
@@ -233,8 +259,10 @@ fn Desk.standing(edit self, ticket: Ticket, mode: Mode, can_wait: Bool) -> Stand
 fn Desk.withdraw(edit self, ticket: Ticket) {
   proved require @is_steady() and @has_bells_except_for(ticket) and @is_visitor_waiting(ticket)
   claim @is_steady() and @has_bells() and @board.has_only_admitted_since(old @board)
-  claim not @turns.is_waiting(ticket)
+  claim not @turns.is_waiting(ticket) and @turns.keeps_places(old @turns, gone: ticket)
+  claim @readers() == (old self).readers() - Int((old @turns).is_in_line(ticket, :read))
   claim @turns.has_no_new_waiter_since(old @turns) and not @turns.has_ended_turn_since(old @turns)
+  claim old @turns.holder is :nobody or @turns.holder.ticket() == old @turns.holder.ticket()
   claim if (old @turns).is_in_line(ticket, :read) { @board.stand_ins == old @board.stand_ins }
 
   _ = @turns.withdraw(ticket)
@@ -245,11 +273,14 @@ fn Desk.withdraw(edit self, ticket: Ticket) {
 fn Desk.dismiss_stand_ins(edit self) {
   proved require @is_valid()
   claim @is_valid() and @board.has_only_dismissed_since(old @board)
+  claim @readers() == (old self).readers() and @turns.keeps_places(old @turns, gone: none)
 
   count = @board.take_finished_stand_ins()
   for done in 0..count {
     invariant @is_valid() and @board.stand_ins + count - done <= @turns.readers_inside
     invariant @board.has_only_dismissed_since(old @board)
+    invariant @readers() == (old self).readers() + count - done
+      and @turns.keeps_places(old @turns, gone: none)
 
     @turns.leave_reading()
     @tell_admitted()
@@ -290,12 +321,26 @@ fn Desk.errand(edit self, has_new_writer: Bool = false) -> Errand {
 
   claim @is_valid() and @board.has_only_posted_since(old @board)
   claim @turns.holder == old @turns.holder
+  claim @readers() == (old self).readers() and @turns.keeps_places(old @turns, gone: none)
+  claim every ticket: Ticket { @is_waiting(ticket) == (old self).is_waiting(ticket) }
 
   is_new = @board.update(edit @turns, has_new_writer)
   Errand { notice: if is_new { @board.notice } else { none }, bell: @bells.take_due() }
 }
 
 internal spec fn Desk.is_valid(self) -> Bool { @board.agrees_with(@turns) and @has_bells() }
+
+spec fn Desk.readers(self) -> Int { @board.other_readers(@turns) }
+
+spec fn Desk.is_reader_waiting(self, ticket: Ticket) -> Bool {
+  @is_waiting(ticket) and @turns.is_in_line(ticket, :read)
+}
+
+// One who isn't turned away has its place, and has a bell if it has to wait.
+spec fn Desk.has_answered(self, ticket: Ticket, mode: Mode, standing: Standing) -> Bool {
+  (standing is :waiting(_)) == @is_waiting(ticket)
+    and (standing is :turned_away or @turns.has_place(ticket, mode))
+}
 
 // What holds partway through a step, once the latest change has been announced.
 spec fn Desk.is_steady(self) -> Bool {

@@ -58,6 +58,9 @@ internal type Turns {
       @holder == old @holder or (@holder == :writing(ticket) and @admitted.has(ticket))
     }
   }
+  claim every pub method except [withdraw, release, downgrade] {
+    @keeps_places(old self, gone: none)
+  }
   // Nobody is left waiting when it's their turn.
   claim every pub method { @is_settled() }
   // A waiting reader sits through at most one writer, since the end of a writer's turn lets all of
@@ -161,6 +164,7 @@ internal fn Turns.release(edit self) {
   claim @waiter_count() + @admitted.size == old (@waiter_count() - Int(@holder is :upgrading(_, _)))
   claim @readers_inside == old @readers_inside + @readers_admitted()
   claim @is_outcome_of(old self, :nobody, none)
+  claim @keeps_places(old self, gone: old @holder.ticket())
 
   @pass_on()
 }
@@ -172,6 +176,7 @@ internal fn Turns.downgrade(edit self) {
   claim @reader_count() == old @reader_count() + 1
   claim @waiter_count() + @admitted.size == old (@waiter_count() - Int(@holder is :upgrading(_, _)))
   claim @readers_inside == old @readers_inside + 1 + @readers_admitted()
+  claim @keeps_places(old self, gone: old @holder.ticket())
 
   @pass_on(stays_to_read: true)
 }
@@ -211,6 +216,8 @@ internal fn Turns.withdraw(edit self, ticket: Ticket) -> Bool {
   claim if old @holder is :upgrading(other, _) and other != ticket {
     @holder == old @holder or (@holder == :writing(other) and @admitted.has(other))
   }
+
+  claim @keeps_places(old self, gone: ticket)
 
   // Exactly those get in whose turn it is without it.
   claim @is_outcome_of(old self, (old @holder).without_upgrade_of(ticket), ticket)
@@ -417,6 +424,26 @@ spec fn Turns.has_lines_within(self, other: Turns) -> Bool {
   @readers.is_within(other.readers)
     and @upgraders.is_within(other.upgraders)
     and @writers.is_within(other.writers)
+}
+
+// Whether it's in line for the right to write or has it, and if `mode` is `write`, is waiting to
+// write or is writing.
+internal spec fn Turns.has_place(self, ticket: Ticket, mode: Mode) -> Bool {
+  match mode {
+    :read => false
+    :upgradable => @upgraders.all().has(ticket) or @holder.ticket() == ticket
+    :write => @writers.all().has(ticket)
+      or (@holder is :upgrading(holder, _) | :writing(holder) and holder == ticket)
+  }
+}
+
+// All who had such a place still do, apart from any that's `gone`.
+internal spec fn Turns.keeps_places(self, before: Turns, gone: Ticket?) -> Bool {
+  every ticket: Ticket {
+    keeps_write = @has_place(ticket, :write) or not before.has_place(ticket, :write)
+    keeps_right = @has_place(ticket, :upgradable) or not before.has_place(ticket, :upgradable)
+    ticket == gone or (keeps_write and keeps_right)
+  }
 }
 
 // Whether a writer is inside, or one with an earlier ticket is waiting.
