@@ -87,7 +87,7 @@ internal fn Board.update(edit self, edit turns: Turns, has_new_writer: Bool) -> 
       == ((old turns).is_waiting(ticket) and not (old self).has_group(ticket))
   }
 
-  claim @has_only_posted_since(old self)
+  claim @has_only_posted_since(old self) and result == (@notice.serial > old @notice.serial)
   claim @other_readers(turns) == (old self).other_readers(old turns)
     and turns.keeps_places(old turns, gone: none)
 

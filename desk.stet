@@ -320,6 +320,8 @@ fn Desk.errand(edit self, has_new_writer: Bool = false) -> Errand {
   }
 
   claim @is_valid() and @board.has_only_posted_since(old @board)
+  claim result.notice
+    == if @board.notice.serial > old @board.notice.serial { @board.notice } else { none }
   claim @turns.holder == old @turns.holder
   claim @readers() == (old self).readers() and @turns.keeps_places(old @turns, gone: none)
   claim every ticket: Ticket { @is_waiting(ticket) == (old self).is_waiting(ticket) }

@@ -35,6 +35,9 @@ fn finish_relay(gate: GateId, notice: Notice, bell: Notify?) {
 }
 
 fn deliver(gate: GateId, notice: Notice) {
+  // An open stripe hands nobody over, so its tally is no count of its readers.
+  claim if notice.door is :open { Gates.count never called }
+
   report = go_round(gate, notice)
   if notice.door is not :open { ring(Gates.count(desk_lock, gate, report)) }
 }
@@ -47,8 +50,24 @@ fn catch_up(gate: GateId) {
 
 // Shows the notice to every stripe. Unless it opens the door, they hand over their readers.
 fn go_round(gate: GateId, notice: Notice) -> Report {
+  // Every stripe is shown this notice once, and those that give no tally are asked again.
+  claim before Gates.follow(_, _, shown) { shown == notice }
+  claim Gates.follow.calls.map(call => call.args.lock)
+    == range_list(1, gate.stripe_count + 1).map(stripe => desk_lock + stripe)
+  claim Gates.hand_over.calls.map(call => call.args.lock) == busy_locks(Gates.follow.calls)
+
+  // The report adds up their answers.
+  claim result.serial == notice.serial
+  claim result.tally.handed_over
+    == first_answers(Gates.follow.calls) + second_answers(Gates.hand_over.calls)
+
   var total = Tally {}, busy = List<Int>(), has_admitted = false
   for stripe in 1..=gate.stripe_count {
+    invariant Gates.follow.calls.map(call => call.args.lock)
+      == range_list(1, stripe).map(done => desk_lock + done)
+    invariant busy.map(done => desk_lock + done) == busy_locks(Gates.follow.calls)
+    invariant total.handed_over == first_answers(Gates.follow.calls)
+
     (tally, admitted) = Gates.follow(lock_of(stripe), gate, notice)
     has_admitted = has_admitted or admitted
     if take tally is some(final) { total.add(final) } else { busy.push(stripe) }
@@ -57,8 +76,28 @@ fn go_round(gate: GateId, notice: Notice) -> Report {
   if has_admitted { ring(gate.bell) }
 
   // A stay is usually short, so most of these readers have left by now, and needn't use the desk.
-  for stripe in busy { total.add(Gates.hand_over(lock_of(stripe), gate)) }
+  for at, stripe in busy {
+    invariant Gates.hand_over.calls.map(call => call.args.lock)
+      == busy[..at].map(done => desk_lock + done)
+    invariant total.handed_over
+      == first_answers(Gates.follow.calls) + second_answers(Gates.hand_over.calls)
+
+    total.add(Gates.hand_over(lock_of(stripe), gate))
+  }
+
   Report { serial: notice.serial, tally: total }
+}
+
+spec fn busy_locks(calls: [CallOf<Gates.follow>]) -> [Int] {
+  calls.filter(call => call.result is some((none, _))).map(call => call.args.lock)
+}
+
+spec fn first_answers(calls: [CallOf<Gates.follow>]) -> Int {
+  calls.sum(call => if call.result is some((some(tally), _)) { tally.handed_over } else { 0 })
+}
+
+spec fn second_answers(calls: [CallOf<Gates.hand_over>]) -> Int {
+  calls.sum(call => call.result?.handed_over else 0)
 }
 
 // Makes a request that the desk may refuse until it has counted the stripes. If it does, this
