@@ -1,5 +1,5 @@
-// Compares the gate with a plain one, which has one lock, one bell and no stripes. The last test
-// is here as it needs the port's internal operations.
+// Compares the gate with a plain one, which has one lock, one bell and no stripes. The last tests
+// are here as they need the port's internal operations.
 
 import sim
 import ./fairness
@@ -210,6 +210,12 @@ test "so does a long line of writers that give up, with readers between them" {
   compare(visitors)
 }
 
+fn gate_with_open_stripes() -> Gate {
+  gate = Gate.new()
+  for thread in [0, 1, 2, 0] { gate.read(thread).leave() }
+  gate
+}
+
 // Stops its caller partway round the stripes, as a limit could.
 type Trap {}
 
@@ -237,8 +243,7 @@ Trap is Gates {
 test "a writer that's stopped partway round the stripes leaves nobody waiting" {
   sim.allow_panics(1)
   sim.set_max_delay(0ms)
-  gate = Gate.new()
-  for thread in [0, 1, 2, 0] { gate.read(thread).leave() }
+  gate = gate_with_open_stripes()
   start = Clock.monotonic()
   last_mode = each(Mode.all)
   with Fuse = Countdown { steps: each(0..6) } {
@@ -263,5 +268,42 @@ test "a writer that's stopped partway round the stripes leaves nobody waiting" {
   }
 
   expect Clock.monotonic() - start < 20ms
+  expect gate.write(0s) succeeds
+}
+
+// In the next two, a writer's thread stalls between the desk and the stripes. So they take its
+// steps by hand.
+test "a reader whose turn has come gets in, even if it times out before the notice reaches it" {
+  sim.set_max_delay(0ms)
+  gate = gate_with_open_stripes()
+  writing = gate.write()
+  ticket = writing.turn.ticket
+  tasks.each_index(2, task => {
+    if task == 0 {
+      expect gate.read(1, 10ms) succeeds
+    } else {
+      _ = tasks.sleep(5ms)
+      expect Gates.release(desk_lock, gate.id, ticket).notice is not none
+    }
+  })
+
+  expect Gates.enter_stripe.calls.last()?.result is some(:waiting(_))
+  writing.leave()
+  expect gate.write(0s) succeeds
+}
+
+test "once a reader has timed out on its stripe, none gets in on a stripe that's yet to be held" {
+  gate = gate_with_open_stripes()
+  reading = gate.read(0)
+  (ticket, _, errand) =
+    Gates.arrive(desk_lock, gate.id, :write, true, none) else panic("it needn't close the stripes")
+  _ = Gates.follow(lock_of(1), gate.id, errand.notice else panic("the door was open"))
+
+  expect gate.read(0, 10ms) fails :timed_out
+  expect Gates.enter_stripe.calls.last()?.result is some(:waiting(_))
+  expect gate.read(2, 0s) fails :timed_out
+
+  release(gate.id, ticket)
+  reading.leave()
   expect gate.write(0s) succeeds
 }
