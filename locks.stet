@@ -64,10 +64,10 @@ pub type StripeCount = Int where 1 <= it < Size.largest()
 
 // `owner` tells one provider from another, so a gate that strays can't reach someone else's slot.
 // This is all that a reader needs to enter and leave, and it's small enough to stay in registers.
-data Slot { owner: Notify, index: Size }
+internal data Slot { owner: Notify, index: Size }
 
 // `bell` wakes the readers that wait on the stripes.
-data GateId { slot: Slot, stripe_count: StripeCount, is_traced: Bool, bell: Notify }
+internal data GateId { slot: Slot, stripe_count: StripeCount, is_traced: Bool, bell: Notify }
 
 pub locked type Lock {
   owner: Notify,

@@ -1,14 +1,18 @@
-// Threads that race for one gate, which the simulator interleaves at every lock.
+// Threads that race for one gate, which the simulator interleaves at every lock. They aren't in
+// tests/, as they watch the port's internal operations.
 
 import cores
-import phasegate { Gate, Gates }
 import tasks
-import phasegate/fairness
+import ./desk { Report, Standing }
+import ./events { Mode }
+import ./fairness
+import ./phasegate { Gate, GateId, Gates, Slot }
+import ./stripe { Arrival, Notice }
 
 // What the threads themselves see inside the gate. `version` counts the writes.
 type Room { readers: Int = 0, upgraders: Int = 0, writers: Int = 0, version: Int = 0 }
 
-locked port Inside = Room { add, version_now }
+locked port Inside = Room { add, version_now, writers_gone }
 
 fn Room.add(edit self, readers: Int, upgraders: Int, writers: Int) {
   @readers += readers
@@ -21,7 +25,76 @@ fn Room.add(edit self, readers: Int, upgraders: Int, writers: Int) {
 
 fn Room.version_now(self) -> Int { @version }
 
-with Gates = phasegate.new_locks(stripes: 2), Inside = Room {}
+fn Room.writers_gone(self) -> Int { @version - @writers }
+
+// When a thread's latest request reached the gate. Each is noted just before or just after the real
+// moment, on the side that can't blame the gate unfairly.
+data Request { asked_at: Int = 0, arrived_at: Int = 0, writers_gone: Int = 0 }
+
+type Logbook { now: Int = 0, requests: Map<Int, Request> = Map(), latest_to_hold: Int = 0 }
+
+locked port Order = Logbook { asks, arrives, begins_waiting, gets_right, gets_to_read }
+
+fn Logbook.asks(edit self, thread: Int) {
+  @now += 1
+  @requests[thread] = Request { asked_at: @now }
+}
+
+fn Logbook.arrives(edit self, thread: Int) {
+  @now += 1
+  @requests[thread].arrived_at = @now
+}
+
+// Nobody who asked after this one had arrived has had the right to write before it.
+fn Logbook.gets_right(edit self, thread: Int) {
+  expect @latest_to_hold < @requests[thread].arrived_at
+  @latest_to_hold = max(@latest_to_hold, @requests[thread].asked_at)
+}
+
+fn Logbook.begins_waiting(edit self, thread: Int, writers_gone: Int) {
+  @requests[thread] = Request { writers_gone }
+}
+
+fn Logbook.gets_to_read(self, thread: Int, writers_gone: Int) {
+  expect writers_gone - @requests[thread].writers_gone <= 1
+}
+
+// Notes when its thread reaches a stripe or the desk, which an untraced gate doesn't tell.
+type Spy { thread: Int }
+
+Spy is Gates {
+  forward ring, add_desk, remove_desk, downgrade, is_waiting, give_up, leave, release
+  forward unfinished_notice, count, begin_closing, end_closing, upgrade, take_trace, leave_stripe
+  forward is_waiting_on_stripe, give_up_on_stripe, follow, hand_over, reset_stripe
+
+  fn enter_stripe(self, lock: Int, slot: Slot, can_wait: Bool) -> Arrival {
+    arrival = Gates.enter_stripe(lock, slot, can_wait)
+    if arrival is not :sent_to_desk { Order.begins_waiting(@thread, Inside.writers_gone()) }
+    arrival
+  }
+
+  fn arrive_to_read(self, lock: Int, gate: GateId, can_wait: Bool) -> (Int, Standing, Notice?) {
+    answer = Gates.arrive_to_read(lock, gate, can_wait)
+    Order.begins_waiting(@thread, Inside.writers_gone())
+    answer
+  }
+
+  fn arrive(
+    self,
+    lock: Int,
+    gate: GateId,
+    mode: Mode,
+    can_wait: Bool,
+    take report: Report?,
+  ) -> (Int, Standing, desk.Errand)? {
+    Order.asks(@thread)
+    answer = Gates.arrive(lock, gate, mode, can_wait, report)
+    Order.arrives(@thread)
+    answer
+  }
+}
+
+with Gates = phasegate.new_locks(stripes: 2), Inside = Room {}, Order = Logbook {}
 
 type Deed = read | write | upgrade | write_then_read | give_up_right
 
@@ -42,7 +115,11 @@ fn race(threads: [List<Errand>], is_traced: Bool) {
   gate.read(0).leave()  // One stripe starts out open.
   _ = simulate(only: [], () => cores.map(List.filled_by(threads.size, thread => thread), thread => {
     for errand in threads[thread] {
-      run(gate, thread, errand) catch why { expect why == :timed_out and errand.waits is not none }
+      with Gates = Spy { thread } {
+        run(gate, thread, errand) catch why {
+          expect why == :timed_out and errand.waits is not none
+        }
+      }
     }
 
     true
@@ -63,14 +140,17 @@ fn run(gate: Gate, thread: Int, errand: Errand) {
   match errand.deed {
     :read => {
       _pass = gate.read(thread, timeout)
+      Order.gets_to_read(thread, Inside.writers_gone())
       _ = stay(errand, readers: 1)
     }
     :write => {
       _pass = gate.write(timeout)
+      Order.gets_right(thread)
       _ = stay(errand, writers: 1)
     }
     :upgrade => {
       reading = gate.read_upgradable(timeout)
+      Order.gets_right(thread)
       seen = stay(errand, upgraders: 1)
       match reading.upgrade(timeout) {
         :upgraded(_writing) => expect stay(errand, writers: 1) == seen + 1
@@ -82,12 +162,14 @@ fn run(gate: Gate, thread: Int, errand: Errand) {
     }
     :write_then_read => {
       writing = gate.write(timeout)
+      Order.gets_right(thread)
       written = stay(errand, writers: 1)
       _reading = writing.downgrade()
       expect stay(errand, readers: 1) == written
     }
     :give_up_right => {
       upgradable = gate.read_upgradable(timeout)
+      Order.gets_right(thread)
       seen = stay(errand, upgraders: 1)
       _reading = upgradable.downgrade()
       expect stay(errand, readers: 1) == seen
@@ -127,6 +209,15 @@ test "several threads close the stripes at once, while readers leave them and re
   race(
     [[reader, reader, reader], [reader, writer, reader], [writer, reader], [upgrader, reader]],
     each(false, true),
+  )
+}
+
+test "readers wait on their stripes while a line of writers takes turns" {
+  reader = Errand { deed: :read, stays: each(:instant, :short), waits: none }
+  writer = Errand { deed: each(:write, :upgrade, :write_then_read), stays: :short, waits: none }
+  race(
+    [List.filled(3, reader), List.filled(3, reader), [writer, writer], [writer, writer], [writer]],
+    is_traced: false,
   )
 }
 
