@@ -1,0 +1,65 @@
+// A gate that's used under another `with Gates` has to end the process, before it can touch the
+// gate that has the same slot there. So this runs itself once for each way to use one.
+
+import exec
+import phasegate { Gate, Gates }
+import unix
+
+type Use =
+  | read
+  | write
+  | read_upgradable
+  | upgrade
+  | downgrade
+  | release
+  | leave_reading
+  | take_trace
+  | drop
+
+fn main() {
+  if Env.args() is [name] {
+    stray(Use.all[name.to_int() else panic("it isn't a number")])
+    return
+  }
+
+  :ok(path) = unix.Process.program_path() else panic("it can't find itself")
+  for use in Use.all {
+    ran = exec.run("{exec.any_program(path)} {Int(use)}", timeout: 60s)
+    is_refused = ran.code() != 0 and ran.error.contains("a gate was used outside the `with Gates`")
+    if not is_refused or not ran.error.starts_with("ready") or ran.error.contains("carried on") {
+      panic("{use} wasn't refused: {ran.error.utf8_lossy()}")
+    }
+  }
+}
+
+fn stray(use: Use) {
+  with Gates = phasegate.new_locks(stripes: 1) {
+    gate = Gate.new(is_traced: true)
+    var spare = some(Gate.new())
+    gate.read(0).leave()  // This opens the stripe.
+    var reading = if use is :leave_reading { some(gate.read(0)) } else { none }
+    var right = if use is :upgrade | :downgrade | :release {
+      some(gate.read_upgradable())
+    } else {
+      none
+    }
+
+    with Gates = phasegate.new_locks(stripes: 1) {
+      _neighbors = [Gate.new(), Gate.new()]
+      Log.line("ready")
+      match use {
+        :read => gate.read(0).leave()
+        :write => gate.write().leave()
+        :read_upgradable => gate.read_upgradable().leave()
+        :upgrade => if right.take() is some(pass) { _outcome = pass.upgrade() }
+        :downgrade => if right.take() is some(pass) { pass.downgrade().leave() }
+        :release => _ = right.take()
+        :leave_reading => _ = reading.take()
+        :take_trace => _ = gate.take_trace()
+        :drop => _ = spare.take()
+      }
+
+      Log.line("carried on")
+    }
+  }
+}
