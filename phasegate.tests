@@ -246,6 +246,7 @@ test "a writer that's stopped partway round the stripes leaves nobody waiting" {
   gate = gate_with_open_stripes()
   start = Clock.monotonic()
   last_mode = each(Mode.all)
+  other_thread = each(0, 2)  // With 0, a second round may find nobody left to let in.
   with Fuse = Countdown { steps: each(0..6) } {
     tasks.each_index(4, task => {
       _ = tasks.sleep(1ms * task)
@@ -257,7 +258,7 @@ test "a writer that's stopped partway round the stripes leaves nobody waiting" {
           }) fails tasks.StopReport { .. }
         }
         1 => gate.read(0, 1s).leave()
-        2 => gate.read(2, 1s).leave()
+        2 => gate.read(other_thread, 1s).leave()
         else => match last_mode {
           :read => gate.read(1, 1s).leave()
           :upgradable => gate.read_upgradable(1s).leave()
@@ -271,7 +272,7 @@ test "a writer that's stopped partway round the stripes leaves nobody waiting" {
   expect gate.write(0s) succeeds
 }
 
-// In the next two, a writer's thread stalls between the desk and the stripes. So they take its
+// In the rest, a writer's thread stalls between the desk and the stripes. So they take its
 // steps by hand.
 test "a reader whose turn has come gets in, even if it times out before the notice reaches it" {
   sim.set_max_delay(0ms)
@@ -306,4 +307,37 @@ test "once a reader has timed out on its stripe, none gets in on a stripe that's
   release(gate.id, ticket)
   reading.leave()
   expect gate.write(0s) succeeds
+}
+
+type Helper = reader | stopped_closer
+
+test "whoever lets a stripe's waiter in wakes it, even if they didn't end the writer's turn" {
+  sim.set_max_delay(0ms)
+  helper = each(Helper.all)
+  sim.allow_panics(Int(helper is :stopped_closer))
+  gate = gate_with_open_stripes()
+  writing = gate.write()
+  ticket = writing.turn.ticket
+  start = Clock.monotonic()
+  tasks.each_index(2, task => {
+    if task == 0 {
+      gate.read(0, 1s).leave()
+      expect Clock.monotonic() - start == 5ms
+      return
+    }
+
+    _ = tasks.sleep(5ms)
+    _ = Gates.release(desk_lock, gate.id, ticket)
+    match helper {
+      :reader => gate.read(0, 0s).leave()
+      :stopped_closer => with Fuse = Countdown { steps: 1 }, Gates = Trap {} {
+        expect tasks.isolated(() => gate.write(0s).leave()) fails tasks.StopReport { .. }
+      }
+    }
+  })
+
+  // The stripes can open again.
+  for _ in 0..2 { gate.read(0).leave() }
+  expect Gates.enter_stripe.calls.last()?.result is some(:inside(_))
+  writing.leave()
 }
