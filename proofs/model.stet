@@ -54,6 +54,16 @@ internal proof fn writer_keeps_out_stripes_readers(model: Model) {
   }
 }
 
+// Once the desk has taken a tally, it's waiting for exactly the readers that the stripes have let
+// in, and that haven't left by a stripe or by the desk.
+internal proof fn tallies_add_up(model: Model) {
+  board = model.desk.board
+
+  require board.is_counted()
+
+  claim board.handed_over - board.left == model.rosters.sum(roster => roster.still_in())
+}
+
 // A reader that waits on a stripe sits through at most one writer, counting any who's inside now.
 internal proof fn stripes_readers_sit_through_one_writer(model: Model) {
   writers_so_far = model.turns_ended + Int(model.desk.turns.holder is :writing(_))
