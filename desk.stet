@@ -106,7 +106,6 @@ internal fn Desk.downgrade(edit self, ticket: Ticket) -> Errand {
 
   @turns.downgrade()
   @announce(Visit.at_desk(ticket), :downgraded)
-  prove if old @turns.holder is :writing(_) { @board.groups.all().is_empty() }
   @errand()
 }
 
@@ -152,6 +151,10 @@ internal fn Desk.leave(edit self, visit: Visit) -> Notify? {
     @announce(visit, :left)
   }
 
+  // Saying these first keeps the search short.
+  prove @board.notice == old @board.notice and @turns.has_no_new_waiter_since(old @turns)
+  prove (old @board.groups).is_within(@board.groups)
+  prove not @turns.has_ended_turn_since(old @turns)
   @bells.take_due()
 }
 
@@ -274,11 +277,14 @@ fn Desk.dismiss_stand_ins(edit self) {
   proved require @is_valid()
   claim @is_valid() and @board.has_only_dismissed_since(old @board)
   claim @readers() == (old self).readers() and @turns.keeps_places(old @turns, gone: none)
+  claim @turns.has_no_new_waiter_since(old @turns) and not @turns.has_ended_turn_since(old @turns)
 
   count = @board.take_finished_stand_ins()
   for done in 0..count {
     invariant @is_valid() and @board.stand_ins + count - done <= @turns.readers_inside
     invariant @board.has_only_dismissed_since(old @board)
+    invariant @turns.has_no_new_waiter_since(old @turns)
+      and not @turns.has_ended_turn_since(old @turns)
     invariant @readers() == (old self).readers() + count - done
       and @turns.keeps_places(old @turns, gone: none)
 

@@ -305,7 +305,6 @@ fn Turns.admit_readers_before(edit self, limit: Ticket) {
     invariant @readers.is_before(@next_ticket)
     invariant @readers.is_apart_from(@upgraders), @readers.is_apart_from(@writers)
     invariant if @holder.ticket() is some(holder) { not @readers.all().has(holder) }
-    invariant 0 <= @readers_inside - inside <= line.size
     invariant @admitted == old @admitted + line[..@readers_inside - inside]
     invariant @readers.all() == line[@readers_inside - inside..]
     invariant every i in old @admitted.size..@admitted.size { @admitted[i] < limit }

@@ -53,6 +53,7 @@ fn give_up_after(
   claim if result is some((after, other)) { after.stands_as(other) }
 
   for step in steps {
+    // This is the whole argument: each step keeps the two histories in the same relation.
     invariant without.is_without(ticket, real)
 
     match step {
@@ -120,6 +121,10 @@ fn withdraw_from_both(
   if not without.has_waiter(other) { return false }
   _ = real.withdraw(other)
   _ = without.withdraw(other)
+
+  // Taking the holder first keeps the search short.
+  prove if real.is_waiting(ticket) { without.has_holder_without(ticket, real) }
+  prove if real.is_waiting(ticket) { without.has_readers_without(ticket, real) }
   true
 }
 
