@@ -6,6 +6,9 @@
   wait in the writers' line.
 - **When does an upgrader arrive as a writer?** A waiting writer can't enter until the upgrader has
   left, so an upgrade can't queue behind it. It counts as arriving when it asked for the right.
+- **Does "leaves no trace" cover what happened while the waiter was still waiting?** A waiting writer
+  holds back readers. One of them may time out meanwhile, or an upgrade may go in without waiting for
+  them. Neither is undone when the writer gives up: the rule is about what happens from then on.
 
 ## Rules that must always hold
 1. A writer is always alone inside.

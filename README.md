@@ -99,27 +99,54 @@ downgrades:
   any other time, nobody is let in ahead of a writer who came earlier and is still waiting.
 - Whoever has the right to write arrived before everyone who's waiting for it, and keeps it until
   they leave or downgrade. After a downgrade they're counted as a reader.
-- A waiter that gives up is out of line, and everyone else keeps their place or is let in.
+- A waiter that gives up is out of line, and everyone else keeps their place or is let in. The lines,
+  the right to write and the number of readers inside are then as if it had never come
+  (proofs/never_came.stet). That holds whoever arrived, left, downgraded or gave up while it waited,
+  unless someone asked to upgrade, or gave up a wait that was only due to it.
 - Nobody is left waiting when it's their turn.
 
-These are proved of single steps of a stripe, and of the desk's record of its stripes:
-- A reader gets in at once only if its stripe is open. A stripe's waiters get in together, when a new
-  notice admits their group. A notice that comes late changes neither its door nor its waiters.
-- Following a notice and handing readers to the desk lose none of them, and a closed stripe has
-  handed over all who are inside.
-- The desk opens the stripes only when no writer is inside or waiting. It keeps a stand-in for their
-  readers until it has a count from after the last were let in, and as many have left as it counted.
+These hold for every gate's desk, after each of its steps:
+- Each stand-in is among the readers inside, and each waiting group is in the readers' line. So no
+  writer is inside while the stripes may hide readers.
+- Its latest notice puts new readers behind every writer that's waiting.
+- It says that a visitor is waiting exactly when the policy has it waiting. Groups never take a place
+  from a writer, or change the count of the readers that came by the desk.
+- However many writers give up, at most 64 groups are waiting.
+
+These hold for a model of the whole gate (proofs/model.stet). It runs the real desk and any number of
+real stripes, one lock's step at a time and in any order, so a notice may come late, twice or never.
+- While a writer is inside, no reader is inside on any stripe.
+- A reader that waits on a stripe sits through at most one writer.
+- Once the desk has taken a tally, it waits for exactly the readers that the stripes let in and that
+  haven't left. A stripe that's shown a notice twice is unchanged the second time.
+- A group that's left behind by one who gave up delays nobody beyond one round. A reader waits on a
+  stripe only behind a writer, or for a notice that's already posted. While a writer waits, the desk
+  either has its count or will take one made with the latest notice, and after that a stand-in stays
+  only while a real reader is inside.
+
+It's also proved that a round which finishes has shown its notice to every stripe, gone back to those
+that had readers, and added up their answers.
+
+The proofs are about calls that return. They don't rule out a panic, or a wait that never ends.
 
 ## What's only tested
-- The locking that joins those parts: that a stand-in keeps writers out, that every notice reaches
-  every stripe and their counts are added up, that each pass leaves once and by the right place, and
-  that waiters are woken or time out. phasegate.tests compares the gate with a plain one that has no
-  stripes, and stops a writer partway round them. tests/ has timed scenes and simulated races, and
-  test/ has real threads, 24,000 waiters, and work that's stopped by a CPU limit.
-- That the gate is then exactly as if a waiter that gave up had never come, when others have only
-  arrived in the meantime. The policy is also compared with a plain model.
+- That the gate takes the model's steps and no others. That's the rest of phasegate.stet, rounds.stet
+  and locks.stet: each pass leaves once and by the right place, nobody goes on before being let in,
+  someone carries each notice round, and a dropped gate's slot is cleared.
+- That waiters are woken or time out, and that a reader finishes a stalled round before it gives up.
+- That with the stripes and their groups, visitors get in just when they would under the policy alone.
 - The trace, and the fairness checker, which shares no logic with the policy. Their shortcuts for
   runs of reads are compared with plain versions.
 
-It's checked on every call that a gate is used under the `with Gates` that it was made in. If it
-isn't, the process ends with a panic.
+phasegate.tests compares the gate with a plain one that has no stripes, and stops or stalls a writer
+partway round them. turns.tests compares the policy with a plain model. races.tests has simulated
+races, traced and untraced, which count the writers that each reader sits through and check the
+writers' order. tests/ has timed scenes, and test/ has real threads, 24,000 waiters, work that's
+stopped by a CPU limit, and gates that stray.
+
+## What's checked on every call
+If one of these fails, the process ends with a panic.
+- A gate is used under the `with Gates` that it was made in.
+- Only the holder of the right to write upgrades or downgrades, and a reader that leaves by the desk
+  doesn't take a stand-in's or a writer's place with it. The desk's proofs rely on these, and only a
+  bug in this package could break them.

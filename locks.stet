@@ -124,7 +124,7 @@ pub Lock is Gates {
   }
 
   fn leave(edit self, _lock: Int, slot: Slot, visit: Visit) -> Notify? uses tasks {
-    // allow(slow-guard): it only searches the line for a reader whose task was stopped as it waited.
+    // allow(slow-guard): it only searches the line for a reader that was stopped as it waited.
     @desks[@index_of(slot)].leave(visit)
   }
 

@@ -82,6 +82,7 @@ internal type Turns {
   // Nobody joins a line except by arriving.
   claim every pub method except [arrive, upgrade] { @has_no_new_waiter_since(old self) }
   claim every pub method { @next_ticket >= old @next_ticket }
+  // A writer's turn ends only by its own step.
   claim every pub method except [release, downgrade] { not @has_ended_turn_since(old self) }
 
 internal fn Turns.new() -> Turns { Turns {} }

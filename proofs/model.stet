@@ -33,6 +33,7 @@ internal type Model {
   claim every pub method {
     @turns_ended == old @turns_ended + Int(@desk.turns.has_ended_turn_since(old @desk.turns))
   }
+  // Each part is as the steps so far could have left it.
   claim @desk.is_valid() and @notices.are_from(@desk.board)
   claim every roster in @rosters { has_followed(roster, @notices, @desk.board) }
   // The desk's totals are the stripes', added up.
@@ -41,6 +42,7 @@ internal type Model {
     @desk.board.handed_over == @rosters.sum(roster => roster.stripe.handed_over)
       and every roster in @rosters { is_quiet(roster, @notices) }
   }
+  // A stand-in stays exactly until its readers have been counted, and have left.
   claim (@desk.board.stand_ins == 0)
     == (@desk.board.is_counted() and @desk.board.left == @desk.board.handed_over)
   claim every roster in @rosters { has_waited_fairly(roster, @desk.board, @turns_ended) }
