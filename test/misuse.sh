@@ -1,0 +1,46 @@
+#!/bin/sh
+# Programs that would break the gate's rules, and that the compiler has to refuse.
+set -eu
+
+mkdir -p tmp
+program=tmp/misuse.stet
+trap 'rm -f "$program"' EXIT
+failures=0
+
+# Checks a program whose main has these lines, under a `with Gates`.
+check() {
+  {
+    echo 'import phasegate { Gate, Gates }'
+    echo 'fn main() {'
+    echo '  with Gates = phasegate.new_locks(stripes: 1) {'
+    printf '    %s\n' "$@"
+    echo '  }'
+    echo '}'
+  } > "$program"
+  verdict=$(stet check "$program" 2>&1)
+}
+
+# The first argument is the code of the error that's expected.
+refused() {
+  code=$1
+  shift
+  if check "$@" || ! echo "$verdict" | grep -q "error: $code:"; then
+    echo "not refused with $code: $*"
+    failures=$((failures + 1))
+  fi
+}
+
+# The stale pass would leave in place of the other gate's writer, which has its slot and its ticket.
+refused borrow-conflict \
+  'var gate = Gate.new()' \
+  'var others = List<Gate>()' \
+  'var passes = List<phasegate.WritePass>()' \
+  'if true {' \
+  '  _stale = gate.write()' \
+  '  gate = Gate.new()' \
+  '  others.push(Gate.new())' \
+  '  passes.push(others[0].write())' \
+  '}' \
+  '_second_writer = others[0].write(0s)'
+
+[ "$failures" -eq 0 ]
