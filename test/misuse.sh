@@ -30,6 +30,14 @@ refused() {
   fi
 }
 
+accepted() {
+  if ! check "$@"; then
+    echo "not accepted: $*"
+    echo "$verdict"
+    failures=$((failures + 1))
+  fi
+}
+
 # The stale pass would leave in place of the other gate's writer, which has its slot and its ticket.
 refused borrow-conflict \
   'var gate = Gate.new()' \
@@ -42,5 +50,24 @@ refused borrow-conflict \
   '  passes.push(others[0].write())' \
   '}' \
   '_second_writer = others[0].write(0s)'
+
+# However a pass was got, its gate can go only once the pass has gone.
+for pass in \
+  'read(0)' \
+  'write()' \
+  'write().downgrade()' \
+  'read_upgradable()' \
+  'read_upgradable().upgrade()' \
+  'read_upgradable().downgrade()'
+do
+  enter="pass = gates[0].$pass"
+  for loss in '_ = take gates' 'gates[0] = Gate.new()' 'gates.clear()'; do
+    refused borrow-conflict 'var gates: List<Gate> = [Gate.new()]' "$enter" "$loss"
+    accepted 'var gates: List<Gate> = [Gate.new()]' "$enter" '_ = take pass' "$loss"
+  done
+
+  refused borrow-escapes '_pass = if true {' '  gate = Gate.new()' "  gate.$pass" '} else { return }'
+  refused borrow-escapes "_pass = Gate.new().$pass"
+done
 
 [ "$failures" -eq 0 ]
