@@ -36,22 +36,25 @@ GaveUp is Shown {
 }
 
 // Its owner is inside with no writer, until it's dropped.
-pub unique type ReadPass { gate: read Gate, stay: Stay }
+pub unique type ReadPass { stay: Stay }
 
 // Its owner is inside with no writer, and is the only one who may upgrade, until it's dropped.
-pub unique type UpgradablePass { gate: read Gate, turn: Turn }
+pub unique type UpgradablePass { turn: Turn }
 
 // Its owner is alone inside, until it's dropped.
-pub unique type WritePass { gate: read Gate, turn: Turn }
+pub unique type WritePass { turn: Turn }
 
 // How an upgrade ended. One that gave up is still reading, and may try again.
 pub type Upgrade = upgraded(WritePass) | gave_up(UpgradablePass, GaveUp)
 
 // A reader's place, inside or waiting. Its cleanup also runs if a panic or a limit stops its owner.
-unique type Stay { slot: Slot, visit: Visit } cleanup leave(slot, visit)
+//
+// The borrow keeps the gate from being dropped before then. It has to be here, as one that's beside
+// this in a pass would end at the pass's last use. A cleanup can't read it, so it has the slot too.
+unique type Stay { gate: read Gate, slot: Slot, visit: Visit } cleanup leave(slot, visit)
 
 // The same for a place in the writers' line, and the right to write that it leads to.
-unique type Turn { gate: GateId, ticket: Ticket } cleanup release(gate, ticket)
+unique type Turn { gate: read Gate, id: GateId, ticket: Ticket } cleanup release(id, ticket)
 
 // A traced gate records everything that happens at it, and its memory grows until `take_trace` is
 // called.
@@ -85,25 +88,25 @@ pub inline fn Gate.read(self, thread: Int, timeout: Duration = forever) -> ReadP
   count = @id.stripe_count
   stripe = 1 + if 0 <= thread < count { thread } else { thread.floor_mod(count) }
   stay = match Gates.enter_stripe(lock_of(stripe), @id.slot, timeout > 0s) {
-    :inside(number) => Stay { slot: @id.slot, visit: Visit { stripe, number } }
+    :inside(number) => Stay { gate: self, slot: @id.slot, visit: Visit { stripe, number } }
     :waiting(number) => @wait_on_stripe(Visit { stripe, number }, timeout)
     :sent_to_desk => @enter_by_desk(stripe, timeout)
   }
 
-  ReadPass { gate: self, stay }
+  ReadPass { stay }
 }
 
 // Enters as a reader that has the right to upgrade. Only one can, so this waits in the writers'
 // line. Plain readers come and go beside it.
 pub fn Gate.read_upgradable(self, timeout: Duration = forever) -> UpgradablePass fails GaveUp
     uses Gates, tasks {
-  UpgradablePass { gate: self, turn: @enter_in_line(:upgradable, timeout) }
+  UpgradablePass { turn: @enter_in_line(:upgradable, timeout) }
 }
 
 // Enters as the only one inside, after the writers that came earlier. With a `timeout` of 0s it
 // doesn't wait at all.
 pub fn Gate.write(self, timeout: Duration = forever) -> WritePass fails GaveUp uses Gates, tasks {
-  WritePass { gate: self, turn: @enter_in_line(:write, timeout) }
+  WritePass { turn: @enter_in_line(:write, timeout) }
 }
 
 // Holds back new readers, and becomes the writer once those inside have left. No other writer gets
@@ -112,29 +115,26 @@ pub fn UpgradablePass.upgrade(take self, timeout: Duration = forever) -> Upgrade
   if not tasks.may_wait() { return :gave_up(self, why_wait_ended()) }
 
   (standing, errand) = closing_stripes_if_needed(
-    @turn.gate,
-    report => Gates.upgrade(desk_lock, @turn.gate, @turn.ticket, timeout > 0s, report),
+    @turn.id,
+    report => Gates.upgrade(desk_lock, @turn.id, @turn.ticket, timeout > 0s, report),
   )
-  run_errand(@turn.gate, errand)
-  if not gets_in(@turn.gate, @turn.ticket, standing, timeout) {
+  run_errand(@turn.id, errand)
+  if not gets_in(@turn.id, @turn.ticket, standing, timeout) {
     return :gave_up(self, why_wait_ended())
   }
 
-  UpgradablePass { gate, turn } = take self
-  :upgraded(WritePass { gate, turn })
+  :upgraded(WritePass { turn: take @turn })
 }
 
 // Gives the right to upgrade to the next in line, and stays inside as a plain reader.
 pub fn UpgradablePass.downgrade(take self) -> ReadPass uses Gates {
-  UpgradablePass { gate, turn } = take self
-  ReadPass { gate, stay: turn.downgrade() }
+  ReadPass { stay: (take @turn).downgrade() }
 }
 
 // Ends the writing turn, and stays inside with the readers that were waiting. No other writer gets
 // in between, so what was written is still there.
 pub fn WritePass.downgrade(take self) -> ReadPass uses Gates {
-  WritePass { gate, turn } = take self
-  ReadPass { gate, stay: turn.downgrade() }
+  ReadPass { stay: (take @turn).downgrade() }
 }
 
 // Leaves now, and not at the end of the block.
@@ -147,7 +147,7 @@ pub fn ReadPass.leave(take self) uses Gates {}
 pub fn WritePass.leave(take self) uses Gates {}
 
 fn Gate.wait_on_stripe(self, visit: Visit, timeout: Duration) -> Stay fails GaveUp {
-  stay = Stay { slot: @id.slot, visit }
+  stay = Stay { gate: self, slot: @id.slot, visit }
   lock = lock_of(visit.stripe)
   if @id.bell.wait_until(timeout, () => not Gates.is_waiting_on_stripe(lock, @id, visit.number)) {
     return stay
@@ -162,7 +162,7 @@ fn Gate.wait_on_stripe(self, visit: Visit, timeout: Duration) -> Stay fails Gave
 // A reader's way in when its stripe can't take it. If no writer is in the way, it opens the stripe.
 fn Gate.enter_by_desk(self, stripe: Int, timeout: Duration) -> Stay fails GaveUp {
   (ticket, standing, opening) = Gates.arrive_to_read(desk_lock, @id, timeout > 0s)
-  stay = Stay { slot: @id.slot, visit: Visit.at_desk(ticket) }
+  stay = Stay { gate: self, slot: @id.slot, visit: Visit.at_desk(ticket) }
   if not gets_in(@id, ticket, standing, timeout) {
     stay.cancel_cleanup()
     catch_up(@id)
@@ -184,18 +184,17 @@ fn Gate.enter_in_line(self, mode: Mode, timeout: Duration) -> Turn fails GaveUp 
     @id,
     report => Gates.arrive(desk_lock, @id, mode, timeout > 0s, report),
   )
-  turn = Turn { gate: @id, ticket }
+  turn = Turn { gate: self, id: @id, ticket }
   run_errand(@id, errand)
   if not gets_in(@id, ticket, standing, timeout) { fail why_wait_ended() }
   turn
 }
 
 fn Turn.downgrade(take self) -> Stay {
-  errand = Gates.downgrade(desk_lock, @gate, @ticket)
-  gate = @gate
-  stay = Stay { slot: gate.slot, visit: Visit.at_desk(@ticket) }
+  errand = Gates.downgrade(desk_lock, @id, @ticket)
+  stay = Stay { gate: @gate, slot: @id.slot, visit: Visit.at_desk(@ticket) }
   @cancel_cleanup()
-  run_errand(gate, errand)
+  run_errand(stay.gate.id, errand)
   stay
 }
 
