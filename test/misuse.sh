@@ -70,4 +70,16 @@ do
   refused borrow-escapes "_pass = Gate.new().$pass"
 done
 
+# A copy of the locks would pass for the gate's own `with`, and let a second writer in.
+refused unmet-trait \
+  'locks = phasegate.new_locks(stripes: 1)' \
+  'with Gates = copy locks {' \
+  '  gate = Gate.new()' \
+  '  _writer = gate.write()' \
+  '  with Gates = copy locks {' \
+  '    _neighbor = Gate.new()' \
+  '    _second_writer = gate.write(0s)' \
+  '  }' \
+  '}'
+
 [ "$failures" -eq 0 ]
