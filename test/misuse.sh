@@ -82,4 +82,12 @@ refused unmet-trait \
   '  }' \
   '}'
 
+# No lock can be copied, even where the compiler would do it unasked. They can still be moved.
+make='locks = phasegate.new_locks(stripes: 1)'
+refused unmet-trait "$make" '_each_threads = List.filled(2, locks)'
+refused unmet-trait "$make" '_some = copy locks[1..]'
+refused unmet-trait "$make" '_one = copy locks[1]'
+refused borrow-conflict "$make" '_both = [locks, locks]'
+accepted "$make" 'with Gates = take locks { Gate.new().write().leave() }'
+
 [ "$failures" -eq 0 ]
