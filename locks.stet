@@ -69,8 +69,11 @@ internal data Slot { owner: Notify, index: Size }
 // `bell` wakes the readers that wait on the stripes.
 internal data GateId { slot: Slot, stripe_count: StripeCount, is_traced: Bool, bell: Notify }
 
+// This is unique so that locks can't be copied, since a copy would accept the original's gates.
+unique type Owner { key: Notify }
+
 pub locked type Lock {
-  owner: Notify,
+  owner: Owner,
   stripe_count: StripeCount,
   desks: List<Desk> = [],
   vacant_slots: List<Size> = [],
@@ -79,11 +82,11 @@ pub locked type Lock {
 }
   claim every desk in @desks { desk.is_valid() }
 
-// Returns the provider of `Gates`. One stripe for each thread is best: with fewer, readers contend,
-// and with more, a writer has more to go round.
+// Returns the provider of `Gates`, which has to be provided whole and in this order. One stripe for
+// each thread is best: with fewer, readers contend, and with more, a writer has more to go round.
 pub fn new_locks(stripes: StripeCount) -> List<Lock> uses tasks {
-  owner = Notify.new()
-  List.filled_by(lock_of(stripes) + 1, _ => Lock { owner, stripe_count: stripes })
+  key = Notify.new()
+  List.filled_by(lock_of(stripes) + 1, _ => Lock { owner: Owner { key }, stripe_count: stripes })
 }
 
 pub Lock is Gates {
@@ -93,7 +96,7 @@ pub Lock is Gates {
     index = @vacant_slots.pop() else @desks.size
     desk = Desk.new(is_traced)
     if index < @desks.size { @desks[index] = desk } else { @desks.push(desk) }
-    slot = Slot { owner: @owner, index }
+    slot = Slot { owner: @owner.key, index }
     GateId { slot, stripe_count: @stripe_count, is_traced, bell: Notify.new() }
   }
 
@@ -215,7 +218,7 @@ pub Lock is Gates {
 }
 
 fn Lock.index_of(self, slot: Slot) -> Size {
-  if slot.owner != @owner {
+  if slot.owner != @owner.key {
     panic("a gate was used outside the `with Gates` that it was made in")
   }
 
