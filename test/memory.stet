@@ -3,24 +3,70 @@
 
 import phasegate { Gate, Gates }
 import tasks
+import phasegate/events
+import phasegate/fairness
 
 const tight = tasks.Limits { memory: 256 << 10 }
 const pairs = 20_000
 
+type Use = read | write | try_write | upgrade | try_upgrade | downgrade | own_gate
+
 fn main() {
-  with Gates = phasegate.new_locks(stripes: 4) { check_stripes_reopen() }
+  with Gates = phasegate.new_locks(stripes: 5) {
+    for use in Use.all { check_fits(use) }
+    check_stopped_taker()
+  }
 }
 
-fn check_stripes_reopen() {
+// Only `take_trace` needs memory for the trace, and the other calls lose none of it.
+fn check_fits(use: Use) {
   gate = gate_with_long_trace()
-  tasks.isolated(limits: tight, () => gate.write().leave()) catch tasks.StopReport(_) {}
+  admitted = tasks.isolated(limits: tight, () => visit(gate, use)) catch tasks.StopReport(_) {
+    panic("a call needed memory for other people's reads")
+  }
 
-  for _ in 0..2 { gate.read(0).leave() }
-  events = gate.take_trace() else panic("it's traced")
-  if events.last()?.visit.stripe != 1 { panic("the stripe didn't open again") }
+  summary = fairness.check(reopen_and_take_trace(gate))
+  if summary.admitted != 4 * 2 * pairs + admitted + 2 { panic("the trace has the wrong visits") }
 }
 
-// Reads that overlap can't be kept as a count, so each stripe has megabytes of them.
+fn check_stopped_taker() {
+  gate = gate_with_long_trace()
+  tasks.isolated(limits: tight, () => _ = gate.take_trace()) catch tasks.StopReport(_) {
+    _ = reopen_and_take_trace(gate)
+    return
+  }
+
+  panic("the trace was too short to stop its taker")
+}
+
+// Returns how many of its requests the gate admitted.
+fn visit(gate: Gate, use: Use) -> Int {
+  match use {
+    :read => gate.read(0).leave()
+    :write => gate.write().leave()
+    :try_write => gate.write(0s).leave()
+    :upgrade => { _outcome = gate.read_upgradable().upgrade() }
+    :try_upgrade => { _outcome = gate.read_upgradable().upgrade(0s) }
+    :downgrade => gate.write().downgrade().leave()
+    :own_gate => {
+      own = gate_with_long_trace()
+      own.write().leave()
+      return 0
+    }
+  }
+
+  if use is :upgrade | :try_upgrade { 2 } else { 1 }
+}
+
+// This makes two reads, of which the second has to be by the last stripe. Nothing else uses that.
+fn reopen_and_take_trace(gate: Gate) -> List<events.Event> {
+  for _ in 0..2 { gate.read(4, 0s).leave() }
+  trace = gate.take_trace() else panic("it's traced")
+  if trace.last()?.visit.stripe != 5 { panic("the stripe didn't open again") }
+  trace
+}
+
+// Reads that overlap can't be kept as a count, so four stripes each have megabytes of them.
 fn gate_with_long_trace() -> Gate {
   gate = Gate.new(is_traced: true)
   for thread in 0..4 {
