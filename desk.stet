@@ -188,7 +188,7 @@ internal fn Desk.count(edit self, take report: Report) -> Notify? {
 
   if not @board.count(report.serial, report.tally) { return none }
 
-  @recorder.append(take report.tally.entries)
+  for batch in report.tally.batches { @recorder.append(batch.value) }
   while @left_early.pop() is some(visit) { @recorder.record(visit, :left) }
   @dismiss_stand_ins()
   @bells.take_due()

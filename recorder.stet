@@ -10,6 +10,10 @@ data Run { first: Visit, events: Size }
 
 internal type Entry = event(Event) | run(Run)
 
+// What a stripe recorded while it was open. It's shared and not copied, as whoever carries it to
+// the desk may have a limit on memory, and so may the cleanup that finishes their round.
+internal type Batch = Frozen<List<Entry>>
+
 internal type Recorder {
   internal readonly is_on: Bool,
   // The latest events, which come after all of `entries`.
@@ -42,9 +46,9 @@ internal fn Recorder.record_exit(edit self, visit: Visit) {
   if @run.is_at(visit, step: 2) { @run.events += 1 } else { @record(visit, :left) }
 }
 
-internal fn Recorder.append(edit self, take entries: List<Entry>) {
+internal fn Recorder.append(edit self, entries: [Entry]) {
   @end_run()
-  @entries.append(entries)
+  @entries.extend(entries)
 }
 
 internal fn Recorder.take_entries(edit self) -> List<Entry> {
@@ -52,8 +56,10 @@ internal fn Recorder.take_entries(edit self) -> List<Entry> {
   replace(edit @entries, [])
 }
 
-internal fn Recorder.entries_so_far(self) -> List<Entry> {
-  if @run.events > 0 { @entries + [:run(@run)] } else { @entries }
+// Returns none if there's nothing to take.
+internal fn Recorder.take_batch(edit self) -> Batch? {
+  entries = @take_entries()
+  if entries.is_empty() { none } else { Frozen.of(entries) }
 }
 
 // Returns the events that the entries stand for.

@@ -6,7 +6,7 @@
 
 import ./events { Visit }
 import ./line { Ticket }
-import ./recorder { Entry, Recorder }
+import ./recorder { Batch, Recorder }
 
 // What a new reader does. When the door is `held`, it waits on its stripe, in a group that has that
 // one ticket in the desk's line. When it's `closed`, it goes to the desk.
@@ -24,13 +24,13 @@ internal spec fn Notice.lets_nobody_in_after(self, earlier: Notice) -> Bool {
 // Each visit has the stripe's next number.
 internal type Arrival = inside(Int) | waiting(Int) | sent_to_desk
 
-// Totals since the gate was made, and the trace since the door was last opened.
-internal data Tally { visits: Int = 0, handed_over: Size = 0, entries: List<Entry> = [] }
+// Totals since the gate was made, and the trace from when the door was last open.
+internal data Tally { visits: Int = 0, handed_over: Size = 0, batches: List<Batch> = [] }
 
 internal fn Tally.add(edit self, take other: Tally) {
   @visits += other.visits
   @handed_over += other.handed_over
-  @entries.append(take other.entries)
+  @batches.append(take other.batches)
 }
 
 internal type Stripe {
@@ -46,6 +46,9 @@ internal type Stripe {
   internal readonly group: Ticket = 0,
   internal readonly serial: Int = 0,
   internal readonly handed_over: Size = 0,
+  // The trace that ended when the door closed. It's kept until the next notice, as several may go
+  // round to collect it, and be stopped.
+  batch: Batch? = none,
 }
   // A closed stripe hides no reader from the desk.
   claim if @door is :closed { @readers == 0 }
@@ -83,8 +86,8 @@ fn Stripe.follow(edit self, notice: Notice, is_traced: Bool) -> Bool {
 
   if notice.serial <= @serial { return false }
 
-  // The last trace is kept until now, as several may go round to collect it, and be stopped.
   if @door is :closed { @recorder = Recorder.new(is_traced) }
+  @batch = if notice.door is :closed { @recorder.take_batch() } else { none }
   admitted = if @group < notice.admitted_before { replace(edit @waiting, 0) } else { 0 }
   if notice.door is :closed {
     @hand_over()
@@ -167,5 +170,6 @@ internal fn Stripe.hand_over(edit self) {
 internal fn Stripe.tally(self) -> Tally {
   claim result.handed_over == @handed_over
 
-  Tally { visits: @next_number, handed_over: @handed_over, entries: @recorder.entries_so_far() }
+  batches: List<Batch> = if @batch is some(batch) { [batch] } else { [] }
+  Tally { visits: @next_number, handed_over: @handed_over, batches }
 }
