@@ -273,6 +273,7 @@ fn Desk.withdraw(edit self, ticket: Ticket) {
   @announce(Visit.at_desk(ticket), :gave_up)
 }
 
+// Each writer that gave up may have left one, so they all go in a single step.
 fn Desk.dismiss_stand_ins(edit self) {
   proved require @is_valid()
   claim @is_valid() and @board.has_only_dismissed_since(old @board)
@@ -280,17 +281,9 @@ fn Desk.dismiss_stand_ins(edit self) {
   claim @turns.has_no_new_waiter_since(old @turns) and not @turns.has_ended_turn_since(old @turns)
 
   count = @board.take_finished_stand_ins()
-  for done in 0..count {
-    invariant @is_valid() and @board.stand_ins + count - done <= @turns.readers_inside
-    invariant @board.has_only_dismissed_since(old @board)
-    invariant @turns.has_no_new_waiter_since(old @turns)
-      and not @turns.has_ended_turn_since(old @turns)
-    invariant @readers() == (old self).readers() + count - done
-      and @turns.keeps_places(old @turns, gone: none)
-
-    @turns.leave_reading()
-    @tell_admitted()
-  }
+  if count == 0 { return }
+  @turns.leave_reading(count)
+  @tell_admitted()
 }
 
 // Records the latest change, and whom it let in.

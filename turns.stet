@@ -144,15 +144,15 @@ internal fn Turns.add_readers(edit self, count: Size) {
   @admit()
 }
 
-internal fn Turns.leave_reading(edit self) {
-  claim @reader_count() == old @reader_count() - 1
+internal fn Turns.leave_reading(edit self, count: Size = 1) {
+  claim @reader_count() == old @reader_count() - count
   claim @waiter_count() + @admitted.size == old @waiter_count()
-  claim @readers_inside == old @readers_inside - 1 + @readers_admitted()
+  claim @readers_inside == old @readers_inside - count + @readers_admitted()
   claim if (old self).is_settled() { @readers_admitted() == 0 }
 
-  if @readers_inside == 0 { panic("a reader left a gate that had none inside") }
+  if @readers_inside < count { panic("more readers left a gate than were inside") }
   @admitted.clear()
-  @readers_inside -= 1
+  @readers_inside -= count
   @admit()
 }
 
