@@ -4,7 +4,7 @@
 import cores
 import tasks
 import ./desk { Report, Standing }
-import ./events { Mode }
+import ./events { Event, Mode }
 import ./fairness
 import ./phasegate { Gate, GateId, Gates, Slot }
 import ./stripe { Arrival, Notice }
@@ -31,9 +31,22 @@ fn Room.writers_gone(self) -> Int { @version - @writers }
 // moment, on the side that can't blame the gate unfairly.
 data Request { asked_at: Int = 0, arrived_at: Int = 0, writers_gone: Int = 0 }
 
-type Logbook { now: Int = 0, requests: Map<Int, Request> = Map(), latest_to_hold: Int = 0 }
+type Logbook {
+  now: Int = 0,
+  requests: Map<Int, Request> = Map(),
+  latest_to_hold: Int = 0,
+  admitted: Int = 0,
+}
 
-locked port Order = Logbook { asks, arrives, begins_waiting, gets_right, gets_to_read }
+locked port Order = Logbook {
+  asks,
+  arrives,
+  begins_waiting,
+  gets_right,
+  gets_to_read,
+  upgrades,
+  admitted_so_far,
+}
 
 fn Logbook.asks(edit self, thread: Int) {
   @now += 1
@@ -49,15 +62,21 @@ fn Logbook.arrives(edit self, thread: Int) {
 fn Logbook.gets_right(edit self, thread: Int) {
   expect @latest_to_hold < @requests[thread].arrived_at
   @latest_to_hold = max(@latest_to_hold, @requests[thread].asked_at)
+  @admitted += 1
 }
 
 fn Logbook.begins_waiting(edit self, thread: Int, writers_gone: Int) {
   @requests[thread] = Request { writers_gone }
 }
 
-fn Logbook.gets_to_read(self, thread: Int, writers_gone: Int) {
+fn Logbook.gets_to_read(edit self, thread: Int, writers_gone: Int) {
   expect writers_gone - @requests[thread].writers_gone <= 1
+  @admitted += 1
 }
+
+fn Logbook.upgrades(edit self) { @admitted += 1 }
+
+fn Logbook.admitted_so_far(self) -> Int { @admitted }
 
 // Notes when its thread reaches a stripe or the desk, which an untraced gate doesn't tell.
 type Spy { thread: Int }
@@ -109,11 +128,17 @@ data Errand { deed: Deed, stays: Span, waits: Span? }
 
 type Errands = List<Errand> where it.size <= 4
 
-// Runs each list on a thread. A lost wake would leave one of them waiting forever.
-fn race(threads: [List<Errand>], is_traced: Bool) {
+// Runs each list on a thread. A lost wake would leave one of them waiting forever. One more thread
+// takes `pieces` of the trace meanwhile.
+fn race(threads: [List<Errand>], is_traced: Bool, pieces: Int = 0) {
   gate = Gate.new(is_traced)
   gate.read(0).leave()  // One stripe starts out open.
-  _ = simulate(only: [], () => cores.map(List.filled_by(threads.size, thread => thread), thread => {
+  numbers = List.filled_by(threads.size + Int(pieces > 0), thread => thread)
+  taken = simulate(only: [], () => cores.map(numbers, thread => {
+    if thread == threads.size {
+      return List.filled_by(pieces, _ => gate.take_trace() else panic("it's traced")).flatten()
+    }
+
     for errand in threads[thread] {
       with Gates = Spy { thread } {
         run(gate, thread, errand) catch why {
@@ -122,11 +147,14 @@ fn race(threads: [List<Errand>], is_traced: Bool) {
       }
     }
 
-    true
+    List<Event>()
   }))
 
-  if gate.take_trace() is some(events) {
-    expect fairness.check(events).writing_turns_ended == Inside.version_now()
+  // The checker can't tell if whole reads are lost or repeated, so they're counted too.
+  if gate.take_trace() is some(rest) {
+    summary = fairness.check(taken.flatten() + rest)
+    expect summary.writing_turns_ended == Inside.version_now()
+    expect summary.admitted == 1 + Order.admitted_so_far()
   }
 
   // Nobody is still counted as inside or in line.
@@ -153,7 +181,10 @@ fn run(gate: Gate, thread: Int, errand: Errand) {
       Order.gets_right(thread)
       seen = stay(errand, upgraders: 1)
       match reading.upgrade(timeout) {
-        :upgraded(_writing) => expect stay(errand, writers: 1) == seen + 1
+        :upgraded(_writing) => {
+          Order.upgrades()
+          expect stay(errand, writers: 1) == seen + 1
+        }
         :gave_up(_reading, why) => {
           expect stay(errand, upgraders: 1) == seen
           fail why
@@ -210,6 +241,12 @@ test "several threads close the stripes at once, while readers leave them and re
     [[reader, reader, reader], [reader, writer, reader], [writer, reader], [upgrader, reader]],
     each(false, true),
   )
+}
+
+test "a trace that's taken during a race has each visit once" {
+  reader = Errand { deed: :read, stays: :instant, waits: each(none, :instant) }
+  writer = Errand { deed: each(:write, :upgrade), stays: :instant, waits: :instant }
+  race([List.filled(4, reader), List.filled(4, reader), [writer]], is_traced: true, pieces: 3)
 }
 
 test "readers wait on their stripes while a line of writers takes turns" {
