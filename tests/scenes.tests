@@ -129,6 +129,15 @@ test "two upgraders take turns, in line with the writers" {
   ]) == ["in at 5", "in at 15", "in at 30", "in at 40"]
 }
 
+// NOTES.md asks the owner about this.
+test "an upgrade that passed a reader stays in, though the writer that held the reader gives up" {
+  upgrader = Plan { mode: :upgrade, arrives: 0 }
+  reader = Plan { mode: :read, arrives: 2 }
+  expect play([upgrader, reader]) == ["in at 12", "in at 2"]
+  expect play([upgrader, reader, Plan { mode: :write, arrives: 1, waits: 6 }])
+    == ["in at 5", "in at 15", "gave up at 7"]
+}
+
 test "a downgrade lets in the waiting readers, and keeps the next writer out" {
   expect play([
     Plan { mode: :downgrade, arrives: 0, stays: 20 },
