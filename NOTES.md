@@ -9,6 +9,12 @@
 - **Does "leaves no trace" cover what happened while the waiter was still waiting?** A waiting writer
   holds back readers. One of them may time out meanwhile, or an upgrade may go in without waiting for
   them. Neither is undone when the writer gives up: the rule is about what happens from then on.
+  The alternative is for an upgrade to let the waiting readers in first, but then one that timed out
+  would have admitted them past a writer.
+- **Should a checker remember a violation?** It doesn't: after `add` has failed, `finish` can still
+  return a summary, of the events before the bad one. It could fail with that violation from then on.
+- **Should the checker refuse a visit that comes again after it has left?** It doesn't, as it keeps
+  nothing about those who've left. So it can't tell that a trace has lost or repeated whole reads.
 
 ## Rules that must always hold
 1. A writer is always alone inside.
@@ -19,6 +25,8 @@
 5. At most one thread holds the right to upgrade, and no other writer gets in between its reading
    and its writing, or between a writer's writing and its reading after a downgrade.
 6. Nobody is left waiting when it's their turn.
+7. A gate outlives its passes, and is only used with the locks that it was made under.
+8. Work that's stopped by a panic or a limit leaves the gate usable, and as quick as before.
 
 ## Other rules that a user would notice
 - A waiting upgrade holds back new readers, as a waiting writer does. Waiting for the right to
@@ -31,5 +39,7 @@
 - If a waiter's turn comes just as it times out or is canceled, it gets in.
 - A task that's already canceled or past its deadline doesn't get in, even if the gate is empty.
 - A negative timeout is the same as 0s, and such a call never makes anyone else wait in line.
+- Only `take_trace` needs memory for the trace. If a limit stops it, the piece that it was taking is
+  lost, and the rest can no longer be checked.
 - Gates under one `with Gates` keep their own turns but share its locks, so a busy gate can slow
   another. A dropped gate's slot is reused, and isn't freed until the `with` ends.

@@ -46,7 +46,8 @@ fn main() {
 
 A timeout is `forever` if it's left out, and with `0s` the call doesn't wait. A call that doesn't get
 in fails with `:timed_out` or `:canceled`. The gate isn't reentrant: someone who's inside and asks
-again can end up waiting for themselves.
+again can end up waiting for themselves. The compiler refuses a program that drops a gate before its
+passes, or copies the locks.
 
 examples/settings.stet is a demo with upgrades and downgrades. Build it with
 `stet build examples/settings.stet -o tmp/settings`, and run tmp/settings.
@@ -87,6 +88,9 @@ bench/main.stet times just entering and leaving:
 | 4 | 4 | 1 in 1,000 | 160 ns |
 | 4 | 4 | 1 in 100 | 340 ns |
 | 4 | 4 | all | 4 to 12 µs, as every turn wakes another thread |
+
+Giving up from the middle of a line takes time in proportion to its length, which begins to show at
+about 100,000 waiters.
 
 package.counts guides the compiler. After changing the busiest code, take it again with
 `stet build bench/settings.stet --profile --for-package -o tmp/counting -- tmp/counting`.
@@ -135,14 +139,17 @@ The proofs are about calls that return. They don't rule out a panic, or a wait t
   someone carries each notice round, and a dropped gate's slot is cleared.
 - That waiters are woken or time out, and that a reader finishes a stalled round before it gives up.
 - That with the stripes and their groups, visitors get in just when they would under the policy alone.
+- That what waiters leave behind costs no more time however many give up. The proofs count rounds.
+- That only `take_trace` needs memory for the trace.
 - The trace, and the fairness checker, which shares no logic with the policy. Their shortcuts for
   runs of reads are compared with plain versions.
 
 phasegate.tests compares the gate with a plain one that has no stripes, and stops or stalls a writer
 partway round them. turns.tests compares the policy with a plain model. races.tests has simulated
-races, traced and untraced, which count the writers that each reader sits through and check the
-writers' order. tests/ has timed scenes, and test/ has real threads, 24,000 waiters, work that's
-stopped by a CPU limit, and gates that stray.
+races, traced and untraced, which count the writers that each reader sits through and the visits in
+the trace, and check the writers' order. tests/ has timed scenes. test/ has real threads, 24,000
+waiters, crowds that give up, limits on CPU time and memory, gates that stray, and programs that
+mustn't compile.
 
 ## What's checked on every call
 If one of these fails, the process ends with a panic.

@@ -4,7 +4,8 @@
 // have to trust this package.
 //
 // A limit stops a task only where it waits or edits a locked value. So whatever an edit leaves to
-// do is either done at once, or put in a value whose cleanup sees it through.
+// do is either done at once, or put in a value whose cleanup sees it through. A cleanup is under
+// the same limit on memory, so a round mustn't copy anything that can be large.
 
 part of phasegate
 
@@ -101,8 +102,8 @@ spec fn second_answers(calls: [CallOf<Gates.hand_over>]) -> Int {
 }
 
 // Makes a request that the desk may refuse until it has counted the stripes. If it does, this
-// closes them and asks again. That's enough, unless a writer gives up meanwhile and lets more
-// readers in.
+// closes them and asks again. That's enough, unless a writer leaves or gives up meanwhile and lets
+// more readers in.
 fn closing_stripes_if_needed<T: Owned>(gate: GateId, request: fn(take Report?) -> T?) -> T {
   if request(none) is some(answer) { return answer }
 
