@@ -1,8 +1,9 @@
 // Calls of `take_trace` that are stopped before they return.
 
-import phasegate { Gate, Gates }
+import phasegate { Gate, Gates, ReadPass }
 import sim
 import tasks
+import phasegate/events { Event }
 import phasegate/fairness { Summary }
 
 with Gates = phasegate.new_locks(stripes: 4)
@@ -13,6 +14,8 @@ fn gate_with_long_trace() -> Gate {
   gate.write().leave()
   gate
 }
+
+fn trace_of(gate: Gate) -> List<Event> { gate.take_trace() else panic("it's traced") }
 
 fn stop_taker(gate: Gate) {
   limits = tasks.Limits { memory: 256 << 10 }
@@ -25,7 +28,7 @@ test "a taker that runs out of memory takes nothing" {
   stop_taker(gate)
   gate.write().leave()
 
-  trace = gate.take_trace() else panic("it's traced")
+  trace = trace_of(gate)
   expect trace.size == 300_006
   expect fairness.check(trace) == Summary { admitted: 100_002, gave_up: 0, writing_turns_ended: 2 }
   expect gate.take_trace() is some([])
@@ -39,7 +42,39 @@ test "nor do three in a row, while a reader stays inside" {
   reading.leave()
   gate.write().leave()
 
-  trace = gate.take_trace() else panic("it's traced")
+  trace = trace_of(gate)
   expect trace.size == 300_009
   expect fairness.check(trace) == Summary { admitted: 100_003, gave_up: 0, writing_turns_ended: 2 }
+}
+
+type Step = read(u8) | enter | leave | write | take_with_kilobytes(u8)
+
+type Steps = List<Step> where it.size <= 30
+
+// Both gates get the same visits, and only the first one's takers have a limit.
+test "whichever takers are stopped, the pieces add up to the whole trace" (steps: Steps) {
+  sim.allow_panics(steps.size)
+  gate = Gate.new(is_traced: true)
+  twin = Gate.new(is_traced: true)
+  var passes = List<(ReadPass, ReadPass)>(), owed = List<Event>()
+  for at, step in steps {
+    match step {
+      :read(count) => for _ in 0..4 * Int(count) { _both = (gate.read(at), twin.read(at)) }
+      :enter => passes.push((gate.read(at), twin.read(at)))
+      :leave => _ = passes.pop()
+      :write => {
+        passes.clear()
+        _both = (gate.write(), twin.write())
+      }
+      :take_with_kilobytes(limit) => {
+        owed.append(trace_of(twin))
+        limits = tasks.Limits { memory: (16 + Int(limit)) << 10 }
+        piece = tasks.isolated(limits, () => trace_of(gate)) catch tasks.StopReport(_) { continue }
+        expect piece == owed
+        owed.clear()
+      }
+    }
+  }
+
+  expect trace_of(gate) == owed + trace_of(twin)
 }
