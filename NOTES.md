@@ -27,6 +27,8 @@
 6. Nobody is left waiting when it's their turn.
 7. A gate outlives its passes, and is only used with the locks that it was made under.
 8. Work that's stopped by a panic or a limit leaves the gate usable, and as quick as before.
+9. The pieces that `take_trace` returns hold every event exactly once, whichever calls to it were
+   stopped. No other call needs memory for the trace.
 
 ## Other rules that a user would notice
 - A waiting upgrade holds back new readers, as a waiting writer does. Waiting for the right to
@@ -39,7 +41,5 @@
 - If a waiter's turn comes just as it times out or is canceled, it gets in.
 - A task that's already canceled or past its deadline doesn't get in, even if the gate is empty.
 - A negative timeout is the same as 0s, and such a call never makes anyone else wait in line.
-- Only `take_trace` needs memory for the trace. If a limit stops it, the piece that it was taking is
-  lost, and the rest can no longer be checked.
 - Gates under one `with Gates` keep their own turns but share its locks, so a busy gate can slow
   another. A dropped gate's slot is reused, and isn't freed until the `with` ends.

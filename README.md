@@ -49,6 +49,11 @@ in fails with `:timed_out` or `:canceled`. The gate isn't reentrant: someone who
 again can end up waiting for themselves. The compiler refuses a program that drops a gate before its
 passes, or copies the locks.
 
+A `take_trace` that's stopped before it returns, as by a limit on memory, takes nothing. The next
+call returns those events and then the later ones, so it needs room for both. Every event is
+returned exactly once, but the pieces are in order only where the calls don't overlap. Once a call
+has returned, the events are its caller's, and are lost if that's stopped before it passes them on.
+
 examples/settings.stet is a demo with upgrades and downgrades. Build it with
 `stet build examples/settings.stet -o tmp/settings`, and run tmp/settings.
 
@@ -140,14 +145,15 @@ The proofs are about calls that return. They don't rule out a panic, or a wait t
 - That waiters are woken or time out, and that a reader finishes a stalled round before it gives up.
 - That with the stripes and their groups, visitors get in just when they would under the policy alone.
 - That what waiters leave behind costs no more time however many give up. The proofs count rounds.
-- That only `take_trace` needs memory for the trace.
+- That only `take_trace` needs memory for the trace, and that it returns each event once, whichever
+  calls are stopped or overlap.
 - The trace, and the fairness checker, which shares no logic with the policy. Their shortcuts for
   runs of reads are compared with plain versions.
 
 phasegate.tests compares the gate with a plain one that has no stripes, and stops or stalls a writer
 partway round them. turns.tests compares the policy with a plain model. races.tests has simulated
 races, traced and untraced, which count the writers that each reader sits through and the visits in
-the trace, and check the writers' order. tests/ has timed scenes. test/ has real threads, 24,000
+the trace, and check the writers' order. tests/ has timed scenes and stopped takers. test/ has real threads, 24,000
 waiters, crowds that give up, limits on CPU time and memory, gates that stray, and programs that
 mustn't compile.
 

@@ -5,7 +5,8 @@ import ./bells { Bells }
 import ./board { Board }
 import ./events { Action, Mode, Visit }
 import ./line { Ticket }
-import ./recorder { Entry, Recorder }
+import ./outbox { Outbox }
+import ./recorder { Recorder }
 import ./stripe { Notice, Tally }
 import ./turns { Turns }
 
@@ -24,6 +25,7 @@ internal type Desk {
   bells: Bells = Bells.new(),
   internal readonly board: Board = Board.new(),
   recorder: Recorder,
+  internal readonly outbox: Outbox = Outbox.new(),
   // Readers from the stripes that left while those were closing, whose entries may be still to
   // come.
   left_early: List<Visit> = [],
@@ -211,11 +213,20 @@ internal fn Desk.end_closing(edit self, take report: Report) {
   if @count(report) is some(bell) { bell.wake_all() }
 }
 
-// Returns none if the stripes have to be closed first.
-internal fn Desk.take_trace(edit self) -> List<Entry>? {
+// Moves the trace so far to the outbox, and returns where it ends there. Returns none if the
+// stripes have to be closed first.
+internal fn Desk.cut_trace(edit self) -> Size? {
   proved require @is_valid()
 
-  if @board.is_counted() { @recorder.take_entries() } else { none }
+  if not @board.is_counted() { return none }
+  if @recorder.take_batch() is some(batch) { @outbox.add(batch) }
+  @outbox.end()
+}
+
+internal fn Desk.remove_trace(edit self, first: Size, count: Size) -> Bool {
+  proved require @is_valid()
+
+  @outbox.remove(first, count)
 }
 
 // A writer usually arrives first, and then has the readers counted. But one that can't wait needs

@@ -28,6 +28,8 @@ pub port Gates {
   internal count(lock: Int, gate: GateId, take report: Report) -> Notify?
   internal begin_closing(lock: Int, gate: GateId) -> Notice
   internal end_closing(lock: Int, gate: GateId, take report: Report)
+  internal peek_trace(lock: Int, gate: GateId, end: Size) -> (Size, List<Batch>)
+  internal remove_trace(lock: Int, gate: GateId, first: Size, count: Size) -> Bool
 
   // These return none if the stripes have to be closed first. With a report, they first do
   // `end_closing` under the same lock, so that no stripe can open in between.
@@ -47,7 +49,7 @@ pub port Gates {
     take report: Report?,
   ) -> (Standing, Errand)?
 
-  internal take_trace(lock: Int, gate: GateId, take report: Report?) -> List<Entry>?
+  internal cut_trace(lock: Int, gate: GateId, take report: Report?) -> Size?
 
   internal enter_stripe(lock: Int, slot: Slot, can_wait: Bool) -> Arrival
   internal leave_stripe(lock: Int, slot: Slot, number: Int) -> Bool
@@ -151,6 +153,14 @@ pub Lock is Gates {
     @desks[@index_of(gate.slot)].end_closing(report)
   }
 
+  fn peek_trace(self, _lock: Int, gate: GateId, end: Size) -> (Size, List<Batch>) {
+    @desks[@index_of(gate.slot)].outbox.peek(end)
+  }
+
+  fn remove_trace(edit self, _lock: Int, gate: GateId, first: Size, count: Size) -> Bool {
+    @desks[@index_of(gate.slot)].remove_trace(first, count)
+  }
+
   fn arrive(
     edit self,
     _lock: Int,
@@ -177,11 +187,10 @@ pub Lock is Gates {
     desk.upgrade(ticket, can_wait)
   }
 
-  fn take_trace(edit self, _lock: Int, gate: GateId, take report: Report?) -> List<Entry>?
-      uses tasks {
+  fn cut_trace(edit self, _lock: Int, gate: GateId, take report: Report?) -> Size? uses tasks {
     edit desk = @desks[@index_of(gate.slot)]
     if take report is some(closed) { desk.end_closing(closed) }
-    desk.take_trace()
+    desk.cut_trace()
   }
 
   fn enter_stripe(edit self, lock: Int, slot: Slot, can_wait: Bool) -> Arrival {

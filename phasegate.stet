@@ -17,7 +17,7 @@ import tasks { Notify }
 import ./desk { Desk, Errand, Report, Standing }
 import ./events { Event, Mode, Visit }
 import ./line { Ticket }
-import ./recorder { Entry }
+import ./recorder { Batch }
 import ./stripe { Arrival, Notice, Stripe, Tally }
 
 // Threads and tasks borrow a gate, and so do its passes.
@@ -63,15 +63,24 @@ pub fn Gate.new(is_traced: Bool = false) -> Gate uses Gates {
 }
 
 // Returns the events since the last call, for phasegate/fairness to check, or none if the gate
-// isn't traced. It can be called while the gate is in use.
+// isn't traced. It can be called while the gate is in use. A call that's stopped before it returns
+// takes nothing, and calls that overlap each get different events.
 //
 // The events are in the order that they happened, except that those of a stripe come in a batch, at
 // some point before the next writer's request.
 pub fn Gate.take_trace(self) -> List<Event>? uses Gates {
   if not @id.is_traced { return none }
 
-  entries = closing_stripes_if_needed(@id, report => Gates.take_trace(desk_lock, @id, report))
-  recorder.spell_out(entries)
+  end = closing_stripes_if_needed(@id, report => Gates.cut_trace(desk_lock, @id, report))
+  loop {
+    (first, batches) = Gates.peek_trace(desk_lock, @id, end)
+    count = batches.size
+    trace = recorder.spell_out(batches)
+
+    // A stop after the removal would lose the events, so not even freeing these is left until then.
+    _ = take batches
+    if count == 0 or Gates.remove_trace(desk_lock, @id, first, count) { return trace }
+  }
 }
 
 // Enters as a reader, after at most one writer. With a `timeout` of 0s it doesn't wait at all.

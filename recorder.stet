@@ -51,28 +51,26 @@ internal fn Recorder.append(edit self, entries: [Entry]) {
   @entries.extend(entries)
 }
 
-internal fn Recorder.take_entries(edit self) -> List<Entry> {
-  @end_run()
-  replace(edit @entries, [])
-}
-
 // Returns none if there's nothing to take.
 internal fn Recorder.take_batch(edit self) -> Batch? {
-  entries = @take_entries()
-  if entries.is_empty() { none } else { Frozen.of(entries) }
+  @end_run()
+  if @entries.is_empty() { none } else { Frozen.of(replace(edit @entries, [])) }
 }
 
-// Returns the events that the entries stand for.
-internal fn spell_out(entries: [Entry]) -> List<Event> {
-  count = entries.sum(entry => if entry is :run(run) { run.events } else { 1 })
+// Returns the events that the batches stand for.
+internal fn spell_out(batches: [Batch]) -> List<Event> {
+  count =
+    batches.sum(batch => batch.value.sum(entry => if entry is :run(run) { run.events } else { 1 }))
 
   // With only a few sizes of block, the next piece of a trace can reuse the last one's memory.
   var events = List<Event>()
   events.reserve(1 << u64(count).bit_width())
-  for entry in entries {
-    match entry {
-      :event(event) => events.push(event)
-      :run(run) => run.spell_out(edit events)
+  for batch in batches {
+    for entry in batch.value {
+      match entry {
+        :event(event) => events.push(event)
+        :run(run) => run.spell_out(edit events)
+      }
     }
   }
 

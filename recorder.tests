@@ -27,12 +27,12 @@ test "a recorder gives back what a plain list of events would" (steps: List<Step
         recorder.record(next, action)
         plain.push(Event { visit: next, action })
       }
-      :pass_on => collector.append(recorder.take_entries())
+      :pass_on => if recorder.take_batch() is some(batch) { collector.append(batch.value) }
     }
   }
 
-  collector.append(recorder.take_entries())
-  expect spell_out(collector.take_entries()) == plain
+  if recorder.take_batch() is some(batch) { collector.append(batch.value) }
+  expect spell_out([collector.take_batch() else Frozen.of([])]) == plain
 }
 
 test "readers that come one after another take one entry" {
@@ -42,6 +42,6 @@ test "readers that come one after another take one entry" {
     recorder.record_exit(Visit { stripe: 1, number })
   }
 
-  entries = recorder.take_entries()
-  expect entries.size == 1 and spell_out(entries).size == 3000
+  batch = recorder.take_batch() else panic("it recorded nothing")
+  expect batch.value.size == 1 and spell_out([batch]).size == 3000
 }

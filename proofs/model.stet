@@ -20,7 +20,8 @@ internal type Request =
   | leave(Ticket)
   | release(Ticket)
   | begin_closing
-  | take_trace
+  | cut_trace
+  | remove_trace(Size, Size)
 
 internal type Model {
   is_traced: Bool,
@@ -121,7 +122,8 @@ internal fn Model.ask_desk(edit self, request: Request) {
     :leave(ticket) => _ = @desk.leave(Visit.at_desk(ticket))
     :release(ticket) => _ = @desk.release(ticket)
     :begin_closing => _ = @desk.begin_closing()
-    :take_trace => _ = @desk.take_trace()
+    :cut_trace => _ = @desk.cut_trace()
+    :remove_trace(first, count) => _ = @desk.remove_trace(first, count)
   }
 
   @notices.note(@desk.board, proof_only(before))

@@ -32,7 +32,8 @@ fn check_fits(use: Use) {
 fn check_stopped_taker() {
   gate = gate_with_long_trace()
   tasks.isolated(limits: tight, () => _ = gate.take_trace()) catch tasks.StopReport(_) {
-    _ = reopen_and_take_trace(gate)
+    summary = fairness.check(reopen_and_take_trace(gate))
+    if summary.admitted != 4 * 2 * pairs + 2 { panic("the stopped taker took some visits") }
     return
   }
 

@@ -1,5 +1,6 @@
-// Calls of `take_trace` that are stopped before they return.
+// Calls of `take_trace` that are stopped before they return, or that overlap.
 
+import cores
 import phasegate { Gate, Gates, ReadPass }
 import sim
 import tasks
@@ -77,4 +78,20 @@ test "whichever takers are stopped, the pieces add up to the whole trace" (steps
   }
 
   expect trace_of(gate) == owed + trace_of(twin)
+}
+
+test "takers that overlap get each event once, and leave none of their own reads behind" {
+  gate = Gate.new(is_traced: true)
+  pieces = simulate(only: [], () => cores.map([0, 1, 2], thread => {
+    List
+      .filled_by(2, _ => {
+        gate.read(thread).leave()
+        trace_of(gate)
+      })
+      .flatten()
+  }))
+
+  trace = pieces.flatten()
+  expect trace.size == 3 * 6 and Set.of(trace).size == trace.size
+  expect trace_of(gate).is_empty()
 }
