@@ -161,3 +161,32 @@ test "the shortcut notices any one wrong event in a run of reads" {
 test "the shortcut takes the highest and lowest numbers" {
   expect_plain_verdict(whole_reads(Visit.at_desk(each(Int.max_value() - 2, Int.min_value())), 3))
 }
+
+test "a checker that has rejected an event gives that violation from then on" {
+  first = Violation { position: 3, visit: Visit.at_desk(2), problem: :writer_not_alone }
+  var checker = Checker.new()
+  expect checker.answer_to(parse("r1 +1 w2 +2")) == first
+  expect checker.verdict() == first
+  expect checker.answer_to([]) == first
+  expect checker.answer_to(parse("-1")) == first
+  expect checker.verdict() == first
+}
+
+test "the next piece can settle what finish alone objected to" {
+  var checker = Checker.new()
+  checker.add(parse("w1"))
+  expect checker.verdict()
+    == Violation { position: 1, visit: Visit.at_desk(1), problem: :left_waiting }
+  checker.add(parse("+1 -1"))
+  expect checker.finish() == Summary { admitted: 1, gave_up: 0, writing_turns_ended: 1 }
+}
+
+fn Checker.answer_to(edit self, piece: [Event]) -> Violation? {
+  @add(piece) catch violation { return violation }
+  none
+}
+
+fn Checker.verdict(self) -> Violation? {
+  _ = @finish() catch violation { return violation }
+  none
+}
