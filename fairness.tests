@@ -190,3 +190,19 @@ fn Checker.verdict(self) -> Violation? {
   _ = @finish() catch violation { return violation }
   none
 }
+
+// A monitor that logs each failure and carries on. `check` stops at the first, so it's the model.
+test "however a trace is cut, each answer is the verdict on all of it so far" (size: u8) {
+  words = "r1 r2 u2 w1 w2 ^2 +1 +2 +1 +2 x1 v2 -1 -2"
+  var checker = Checker.new(), so_far = List<Event>()
+  for _ in 0..size % 12 {
+    piece = List.filled_by(Sim.below(3), _ => sim.one_of(parse(words)))
+    so_far.extend(piece)
+    var whole = Checker.new()
+    expect checker.answer_to(piece) == whole.answer_to(so_far)
+
+    expected = "{check(so_far)}" catch violation { "{violation}" }
+    found = "{checker.finish()}" catch violation { "{violation}" }
+    expect found == expected
+  }
+}
