@@ -11,8 +11,6 @@
   them. Neither is undone when the writer gives up: the rule is about what happens from then on.
   The alternative is for an upgrade to let the waiting readers in first, but then one that timed out
   would have admitted them past a writer.
-- **Should a checker remember a violation?** It doesn't: after `add` has failed, `finish` can still
-  return a summary, of the events before the bad one. It could fail with that violation from then on.
 - **Should the checker refuse a visit that comes again after it has left?** It doesn't, as it keeps
   nothing about those who've left. So it can't tell that a trace has lost or repeated whole reads.
 
@@ -29,6 +27,7 @@
 8. Work that's stopped by a panic or a limit leaves the gate usable, and as quick as before.
 9. The pieces that `take_trace` returns hold every event exactly once, whichever calls to it were
    stopped. No other call needs memory for the trace.
+10. A checker that has rejected an event never reports a fair trace, or any other violation.
 
 ## Other rules that a user would notice
 - A waiting upgrade holds back new readers, as a waiting writer does. Waiting for the right to

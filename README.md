@@ -54,6 +54,9 @@ call returns those events and then the later ones, so it needs room for both. Ev
 returned exactly once, but the pieces are in order only where the calls don't overlap. Once a call
 has returned, the events are its caller's, and are lost if that's stopped before it passes them on.
 
+Once a `Checker`'s `add` has failed, every later `add` and `finish` fails with that same violation.
+A failure of `finish` alone isn't remembered, since the next piece may settle it.
+
 examples/settings.stet is a demo with upgrades and downgrades. Build it with
 `stet build examples/settings.stet -o tmp/settings`, and run tmp/settings.
 
@@ -136,6 +139,9 @@ real stripes, one lock's step at a time and in any order, so a notice may come l
 It's also proved that a round which finishes has shown its notice to every stripe, gone back to those
 that had readers, and added up their answers.
 
+Once a checker's `add` has failed, it's proved that every later `add` and `finish` fails with the
+same violation (proofs/first_violation.stet). Finding that violation is only tested.
+
 The proofs are about calls that return. They don't rule out a panic, or a wait that never ends.
 
 ## What's only tested
@@ -147,7 +153,7 @@ The proofs are about calls that return. They don't rule out a panic, or a wait t
 - That what waiters leave behind costs no more time however many give up. The proofs count rounds.
 - That only `take_trace` needs memory for the trace, and that it returns each event once, whichever
   calls are stopped or overlap.
-- The trace, and the fairness checker, which shares no logic with the policy. Their shortcuts for
+- The trace, and the rest of the checker, which shares no logic with the policy. Their shortcuts for
   runs of reads are compared with plain versions.
 
 phasegate.tests compares the gate with a plain one that has no stripes, and stops or stalls a writer

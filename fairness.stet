@@ -41,6 +41,7 @@ pub fn check(events: [Event]) -> Summary fails Violation {
 pub type Checker {
   position: Size = 0,
   summary: Summary = Summary {},
+  violation: Violation? = none,  // What `add` first failed with.
   waiting: Map<Visit, Request> = Map(),
   inside: Set<Visit> = Set(),
   holder: Visit? = none,  // Whoever is writing, or may upgrade.
@@ -56,8 +57,25 @@ data Request { visit: Visit, mode: Mode?, position: Size, writing_turns_ended: S
 
 pub fn Checker.new() -> Checker { Checker {} }
 
-// Checks the next piece of the trace, and stops at the first event that breaks a rule.
+// Checks the next piece of the trace, and stops at the first event that breaks a rule. Every
+// later `add` and `finish` then fails with that same violation.
 pub fn Checker.add(edit self, events: [Event]) fails Violation {
+  if @violation is some(first) { fail first }
+  @add_events(events) catch violation {
+    @violation = violation
+    fail violation
+  }
+}
+
+// Checks that the trace can end here, though some visitors may still be inside or waiting. A
+// failure isn't remembered, since the next piece may settle it.
+pub fn Checker.finish(self) -> Summary fails Violation {
+  if @violation is some(first) { fail first }
+  @check_nobody_is_due()
+  @summary
+}
+
+fn Checker.add_events(edit self, events: [Event]) fails Violation {
   var at = 0
   while at < events.size {
     decreases events.size - at
@@ -67,12 +85,6 @@ pub fn Checker.add(edit self, events: [Event]) fails Violation {
     if taken == 0 { @add_event(events[at]) }
     at += max(taken, 1)
   }
-}
-
-// Checks that the trace can end here, though some visitors may still be inside or waiting.
-pub fn Checker.finish(self) -> Summary fails Violation {
-  @check_nobody_is_due()
-  @summary
 }
 
 fn Checker.add_event(edit self, event: Event) fails Violation {
