@@ -15,7 +15,7 @@
   nothing about those who've left. So it can't tell that a trace has lost or repeated whole reads.
 
 ## Rules that must always hold
-1. A writer is always alone inside.
+1. A writer is always alone inside, whatever a program does with the locks.
 2. A waiting reader sits through at most one writer. All the waiting readers enter together.
 3. Writers enter in the order that they arrived, and no stream of readers can starve them.
 4. A waiter that times out leaves no trace: those who waited only because of it enter at once, and
@@ -23,7 +23,8 @@
 5. At most one thread holds the right to upgrade, and no other writer gets in between its reading
    and its writing, or between a writer's writing and its reading after a downgrade.
 6. Nobody is left waiting when it's their turn.
-7. A gate outlives its passes, and is only used with the locks that it was made under.
+7. A gate outlives its passes, and is only used with the locks that it was made under. Locks
+   that were split, shortened, reordered or mixed are refused before anyone gets in wrongly.
 8. Work that's stopped by a panic or a limit leaves the gate usable, and as quick as before.
 9. The pieces that `take_trace` returns hold every event exactly once, whichever calls to it were
    stopped. No other call needs memory for the trace.

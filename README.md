@@ -47,7 +47,8 @@ fn main() {
 A timeout is `forever` if it's left out, and with `0s` the call doesn't wait. A call that doesn't get
 in fails with `:timed_out` or `:canceled`. The gate isn't reentrant: someone who's inside and asks
 again can end up waiting for themselves. The compiler refuses a program that drops a gate before its
-passes, or copies the locks.
+passes, or copies the locks. They can be moved, but if they've been split, shortened, reordered or
+mixed with another call's, `Gate.new` panics.
 
 A `take_trace` that's stopped before it returns, as by a limit on memory, takes nothing. The next
 call returns those events and then the later ones, so it needs room for both. Every event is
@@ -164,8 +165,10 @@ waiters, crowds that give up, limits on CPU time and memory, gates that stray, a
 mustn't compile.
 
 ## What's checked on every call
-If one of these fails, the process ends with a panic.
-- A gate is used under the `with Gates` that it was made in.
+If one of these fails, there's a panic, which usually ends the process.
+- A gate is made under all the locks of one `new_locks`, in their order, and no others.
+- Each step of a gate reaches the very lock that it did when the gate was made. So a gate can't be
+  used under another `with Gates`, and nobody gets in wrongly if its locks are rearranged later.
 - Only the holder of the right to write upgrades or downgrades, and a reader that leaves by the desk
   doesn't take a stand-in's or a writer's place with it. The desk's proofs rely on these, and only a
   bug in this package could break them.

@@ -11,10 +11,14 @@ const desk_lock = 1
 
 fn lock_of(stripe: Int) -> Int { desk_lock + stripe }
 
+fn lock_count(stripes: Int) -> Int { lock_of(stripes) + 1 }
+
 // Provide this around the call that starts the threads, with the value from `new_locks`.
 pub port Gates {
   // This is an operation so that leaving a gate needs no port but this one.
   internal ring(lock: Int, bell: Notify)
+
+  internal label(lock: Int) -> Label
 
   internal add_desk(lock: Int, is_traced: Bool) -> GateId
   internal remove_desk(lock: Int, gate: GateId)
@@ -74,8 +78,12 @@ internal data GateId { slot: Slot, stripe_count: StripeCount, is_traced: Bool, b
 // This is unique so that locks can't be copied, since a copy would accept the original's gates.
 unique type Owner { key: Notify }
 
+// Which call of `new_locks` a lock came from, and where it was in the list.
+internal data Label { owner: Notify, stripe_count: StripeCount, position: Size }
+
 pub locked type Lock {
   owner: Owner,
+  position: Size,
   stripe_count: StripeCount,
   desks: List<Desk> = [],
   vacant_slots: List<Size> = [],
@@ -84,15 +92,38 @@ pub locked type Lock {
 }
   claim every desk in @desks { desk.is_valid() }
 
-// Returns the provider of `Gates`, which has to be provided whole and in this order. One stripe for
-// each thread is best: with fewer, readers contend, and with more, a writer has more to go round.
+// Returns the provider of `Gates`. One stripe for each thread is best: with fewer, readers contend,
+// and with more, a writer has more to go round.
+//
+// Provide it whole and in this order, or making a gate panics.
 pub fn new_locks(stripes: StripeCount) -> List<Lock> uses tasks {
   key = Notify.new()
-  List.filled_by(lock_of(stripes) + 1, _ => Lock { owner: Owner { key }, stripe_count: stripes })
+  List.filled_by(lock_count(stripes), position => Lock {
+    owner: Owner { key },
+    position,
+    stripe_count: stripes,
+  })
+}
+
+// The key after the last lock's wraps round to the first, unless the list has been made longer.
+fn check_locks() {
+  first = Gates.label(bell_lock)
+  count = lock_count(first.stripe_count)
+  for lock in 0..=count {
+    if Gates.label(lock) != Label { ..first, position: lock % count } { refuse_locks() }
+  }
+}
+
+fn refuse_locks() -> never {
+  panic("the locks aren't as `new_locks` returned them: provide one call's, whole and in order")
 }
 
 pub Lock is Gates {
   fn ring(self, _lock: Int, bell: Notify) uses tasks { bell.wake_all() }
+
+  fn label(self, _lock: Int) -> Label {
+    Label { owner: @owner.key, stripe_count: @stripe_count, position: @position }
+  }
 
   fn add_desk(edit self, _lock: Int, is_traced: Bool) -> GateId uses tasks {
     index = @vacant_slots.pop() else @desks.size
@@ -102,134 +133,137 @@ pub Lock is Gates {
     GateId { slot, stripe_count: @stripe_count, is_traced, bell: Notify.new() }
   }
 
-  fn remove_desk(edit self, _lock: Int, gate: GateId) {
-    @desks[@index_of(gate.slot)] = Desk.new(is_traced: false)  // This frees its memory.
+  fn remove_desk(edit self, lock: Int, gate: GateId) {
+    @desks[@index_of(lock, gate.slot)] = Desk.new(is_traced: false)  // This frees its memory.
     @vacant_slots.push(gate.slot.index)
   }
 
   fn arrive_to_read(
     edit self,
-    _lock: Int,
+    lock: Int,
     gate: GateId,
     can_wait: Bool,
   ) -> (Ticket, Standing, Notice?) uses tasks {
-    @desks[@index_of(gate.slot)].arrive_to_read(can_wait)
+    @desks[@index_of(lock, gate.slot)].arrive_to_read(can_wait)
   }
 
-  fn downgrade(edit self, _lock: Int, gate: GateId, ticket: Ticket) -> Errand uses tasks {
-    @desks[@index_of(gate.slot)].downgrade(ticket)
+  fn downgrade(edit self, lock: Int, gate: GateId, ticket: Ticket) -> Errand uses tasks {
+    @desks[@index_of(lock, gate.slot)].downgrade(ticket)
   }
 
-  fn is_waiting(self, _lock: Int, gate: GateId, ticket: Ticket) -> Bool {
-    @desks[@index_of(gate.slot)].is_waiting(ticket)
+  fn is_waiting(self, lock: Int, gate: GateId, ticket: Ticket) -> Bool {
+    @desks[@index_of(lock, gate.slot)].is_waiting(ticket)
   }
 
-  fn give_up(edit self, _lock: Int, gate: GateId, ticket: Ticket) -> Errand? uses tasks {
-    @desks[@index_of(gate.slot)].give_up(ticket)
+  fn give_up(edit self, lock: Int, gate: GateId, ticket: Ticket) -> Errand? uses tasks {
+    @desks[@index_of(lock, gate.slot)].give_up(ticket)
   }
 
-  fn leave(edit self, _lock: Int, slot: Slot, visit: Visit) -> Notify? uses tasks {
+  fn leave(edit self, lock: Int, slot: Slot, visit: Visit) -> Notify? uses tasks {
     // allow(slow-guard): it only searches the line for a reader that was stopped as it waited.
-    @desks[@index_of(slot)].leave(visit)
+    @desks[@index_of(lock, slot)].leave(visit)
   }
 
-  fn release(edit self, _lock: Int, gate: GateId, ticket: Ticket) -> Errand uses tasks {
-    @desks[@index_of(gate.slot)].release(ticket)
+  fn release(edit self, lock: Int, gate: GateId, ticket: Ticket) -> Errand uses tasks {
+    @desks[@index_of(lock, gate.slot)].release(ticket)
   }
 
-  fn unfinished_notice(self, _lock: Int, gate: GateId) -> Notice? {
-    @desks[@index_of(gate.slot)].unfinished_notice()
+  fn unfinished_notice(self, lock: Int, gate: GateId) -> Notice? {
+    @desks[@index_of(lock, gate.slot)].unfinished_notice()
   }
 
-  fn count(edit self, _lock: Int, gate: GateId, take report: Report) -> Notify? uses tasks {
-    @desks[@index_of(gate.slot)].count(report)
+  fn count(edit self, lock: Int, gate: GateId, take report: Report) -> Notify? uses tasks {
+    @desks[@index_of(lock, gate.slot)].count(report)
   }
 
-  fn begin_closing(edit self, _lock: Int, gate: GateId) -> Notice {
-    @desks[@index_of(gate.slot)].begin_closing()
+  fn begin_closing(edit self, lock: Int, gate: GateId) -> Notice {
+    @desks[@index_of(lock, gate.slot)].begin_closing()
   }
 
-  fn end_closing(edit self, _lock: Int, gate: GateId, take report: Report) uses tasks {
-    @desks[@index_of(gate.slot)].end_closing(report)
+  fn end_closing(edit self, lock: Int, gate: GateId, take report: Report) uses tasks {
+    @desks[@index_of(lock, gate.slot)].end_closing(report)
   }
 
-  fn peek_trace(self, _lock: Int, gate: GateId, end: Size) -> (Size, List<Batch>) {
-    @desks[@index_of(gate.slot)].outbox.peek(end)
+  fn peek_trace(self, lock: Int, gate: GateId, end: Size) -> (Size, List<Batch>) {
+    @desks[@index_of(lock, gate.slot)].outbox.peek(end)
   }
 
-  fn remove_trace(edit self, _lock: Int, gate: GateId, first: Size, count: Size) -> Bool {
-    @desks[@index_of(gate.slot)].remove_trace(first, count)
+  fn remove_trace(edit self, lock: Int, gate: GateId, first: Size, count: Size) -> Bool {
+    @desks[@index_of(lock, gate.slot)].remove_trace(first, count)
   }
 
   fn arrive(
     edit self,
-    _lock: Int,
+    lock: Int,
     gate: GateId,
     mode: Mode,
     can_wait: Bool,
     take report: Report?,
   ) -> (Ticket, Standing, Errand)? uses tasks {
-    edit desk = @desks[@index_of(gate.slot)]
+    edit desk = @desks[@index_of(lock, gate.slot)]
     if take report is some(closed) { desk.end_closing(closed) }
     desk.arrive(mode, can_wait)
   }
 
   fn upgrade(
     edit self,
-    _lock: Int,
+    lock: Int,
     gate: GateId,
     ticket: Ticket,
     can_wait: Bool,
     take report: Report?,
   ) -> (Standing, Errand)? uses tasks {
-    edit desk = @desks[@index_of(gate.slot)]
+    edit desk = @desks[@index_of(lock, gate.slot)]
     if take report is some(closed) { desk.end_closing(closed) }
     desk.upgrade(ticket, can_wait)
   }
 
-  fn cut_trace(edit self, _lock: Int, gate: GateId, take report: Report?) -> Size? uses tasks {
-    edit desk = @desks[@index_of(gate.slot)]
+  fn cut_trace(edit self, lock: Int, gate: GateId, take report: Report?) -> Size? uses tasks {
+    edit desk = @desks[@index_of(lock, gate.slot)]
     if take report is some(closed) { desk.end_closing(closed) }
     desk.cut_trace()
   }
 
   fn enter_stripe(edit self, lock: Int, slot: Slot, can_wait: Bool) -> Arrival {
-    edit stripe = @stripes.get(@index_of(slot)) else return :sent_to_desk
+    edit stripe = @stripes.get(@index_of(lock, slot)) else return :sent_to_desk
     stripe.enter(lock - desk_lock, can_wait)
   }
 
   fn leave_stripe(edit self, lock: Int, slot: Slot, number: Int) -> Bool {
-    @stripes[@index_of(slot)].leave(Visit { stripe: lock - desk_lock, number })
+    @stripes[@index_of(lock, slot)].leave(Visit { stripe: lock - desk_lock, number })
   }
 
-  fn is_waiting_on_stripe(self, _lock: Int, gate: GateId, number: Int) -> Bool {
-    @stripes[@index_of(gate.slot)].is_waiting(number)
+  fn is_waiting_on_stripe(self, lock: Int, gate: GateId, number: Int) -> Bool {
+    @stripes[@index_of(lock, gate.slot)].is_waiting(number)
   }
 
-  fn give_up_on_stripe(edit self, _lock: Int, gate: GateId, number: Int) -> Bool {
-    @stripes[@index_of(gate.slot)].give_up(number)
+  fn give_up_on_stripe(edit self, lock: Int, gate: GateId, number: Int) -> Bool {
+    @stripes[@index_of(lock, gate.slot)].give_up(number)
   }
 
-  fn follow(edit self, _lock: Int, gate: GateId, notice: Notice) -> (Tally?, Bool) {
+  fn follow(edit self, lock: Int, gate: GateId, notice: Notice) -> (Tally?, Bool) {
     @stripes.grow_to(gate.slot.index + 1, Stripe.new())
-    @stripes[@index_of(gate.slot)].answer(notice, gate.is_traced)
+    @stripes[@index_of(lock, gate.slot)].answer(notice, gate.is_traced)
   }
 
-  fn hand_over(edit self, _lock: Int, gate: GateId) -> Tally {
-    edit stripe = @stripes[@index_of(gate.slot)]
+  fn hand_over(edit self, lock: Int, gate: GateId) -> Tally {
+    edit stripe = @stripes[@index_of(lock, gate.slot)]
     stripe.hand_over()
     stripe.tally()
   }
 
-  fn reset_stripe(edit self, _lock: Int, gate: GateId) {
-    if edit @stripes.get(@index_of(gate.slot)) is some(stripe) { stripe = Stripe.new() }
+  fn reset_stripe(edit self, lock: Int, gate: GateId) {
+    if edit @stripes.get(@index_of(lock, gate.slot)) is some(stripe) { stripe = Stripe.new() }
   }
 }
 
-fn Lock.index_of(self, slot: Slot) -> Size {
+// A gate can outlive its `with`, and the locks may have been rearranged since `check_locks`. So
+// each operation checks that it has reached the one lock that it was meant for.
+fn Lock.index_of(self, lock: Int, slot: Slot) -> Size {
   if slot.owner != @owner.key {
-    panic("a gate was used outside the `with Gates` that it was made in")
+    panic("a gate was used outside the `with Gates` that it was made in, or its locks were mixed")
   }
 
+  if lock != @position { refuse_locks() }
   slot.index
 }

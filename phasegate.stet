@@ -59,6 +59,7 @@ unique type Turn { gate: read Gate, id: GateId, ticket: Ticket } cleanup release
 // A traced gate records everything that happens at it, and its memory grows until `take_trace` is
 // called.
 pub fn Gate.new(is_traced: Bool = false) -> Gate uses Gates {
+  check_locks()
   Gate { id: Gates.add_desk(desk_lock, is_traced) }
 }
 
