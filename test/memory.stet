@@ -14,7 +14,7 @@ type Use = read | write | try_write | upgrade | try_upgrade | downgrade | own_ga
 fn main() {
   with Gates = phasegate.new_locks(stripes: 5) {
     for use in Use.all { check_fits(use) }
-    check_stopped_taker()
+    for is_writer in [false, true] { check_stopped_taker(is_writer) }
   }
 }
 
@@ -29,11 +29,18 @@ fn check_fits(use: Use) {
   if summary.admitted != 4 * 2 * pairs + admitted + 2 { panic("the trace has the wrong visits") }
 }
 
-fn check_stopped_taker() {
+// The trace that it was taking mustn't count against the cleanup of its pass.
+fn check_stopped_taker(is_writer: Bool) {
   gate = gate_with_long_trace()
-  tasks.isolated(limits: tight, () => _ = gate.take_trace()) catch tasks.StopReport(_) {
+  tasks.isolated(limits: tight, () => {
+    _writing = if is_writer { some(gate.write()) } else { none }
+    _ = gate.take_trace()
+  }) catch tasks.StopReport(_) {
     summary = fairness.check(reopen_and_take_trace(gate))
-    if summary.admitted != 4 * 2 * pairs + 2 { panic("the stopped taker took some visits") }
+    if summary.admitted != 4 * 2 * pairs + Int(is_writer) + 2 {
+      panic("the stopped taker took some visits")
+    }
+
     return
   }
 
