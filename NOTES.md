@@ -1,25 +1,14 @@
 # Notes
 
-## Open questions about the spec
-- **Is someone who waits for the right to upgrade a reader or a writer?** If three wait and each
-  upgrades, the last has to sit through two writers, so the readers' promise can't cover them. They
-  wait in the writers' line.
-- **When does an upgrader arrive as a writer?** A waiting writer can't enter until the upgrader has
-  left, so an upgrade can't queue behind it. It counts as arriving when it asked for the right.
-- **Does "leaves no trace" cover what happened while the waiter was still waiting?** A waiting writer
-  holds back readers. One of them may time out meanwhile, or an upgrade may go in without waiting for
-  them. Neither is undone when the writer gives up: the rule is about what happens from then on.
-  The alternative is for an upgrade to let the waiting readers in first, but then one that timed out
-  would have admitted them past a writer.
-- **Should the checker refuse a visit that comes again after it has left?** It doesn't, as it keeps
-  nothing about those who've left. So it can't tell that a trace has lost or repeated whole reads.
-
 ## Rules that must always hold
 1. A writer is always alone inside, whatever a program does with the locks.
 2. A waiting reader sits through at most one writer. All the waiting readers enter together.
-3. Writers enter in the order that they arrived, and no stream of readers can starve them.
+3. Writers enter in the order that they arrived, and no stream of readers can starve them. Whoever
+   waits for the right to upgrade stands in the writers' line, and an upgrade counts as arriving when
+   that right was asked for.
 4. A waiter that times out leaves no trace: those who waited only because of it enter at once, and
-   nobody else does.
+   nobody else does. That's about what happens after it gives up. What happened while it waited
+   stands, such as a reader that timed out behind it, or an upgrade that passed one.
 5. At most one thread holds the right to upgrade, and no other writer gets in between its reading
    and its writing, or between a writer's writing and its reading after a downgrade.
 6. Nobody is left waiting when it's their turn.
@@ -30,6 +19,7 @@
 9. The pieces that `take_trace` returns hold every event exactly once, whichever calls to it were
    stopped. No other call needs memory for the trace.
 10. A checker that has rejected an event never reports a fair trace, or any other violation.
+11. The checker keeps nothing about visits that have left.
 
 ## Other rules that a user would notice
 - A waiting upgrade holds back new readers, as a waiting writer does. Waiting for the right to

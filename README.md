@@ -55,12 +55,13 @@ call returns those events and then the later ones, so it needs room for both. Ev
 returned exactly once, but the pieces are in order only where the calls don't overlap. Once a call
 has returned, the events are its caller's, and are lost if that's stopped before it passes them on.
 
-The gate doesn't work under a memory limit of just a few kilobytes, as its own cleanup can be stopped
-and leave it shut. The least that's been found safe is 6 KB with up to 64 stripes, 8 KB with 256 and
+The gate doesn't work under a memory limit of a few kilobytes, as its own cleanup can be stopped and
+leave it shut. The least that's been found safe is 6 KB with up to 64 stripes, 8 KB with 256 and
 16 KB with 1,000. Those leave little to spare: 5 KB fails with one stripe, and 8 KB with 300.
 
 Once a `Checker`'s `add` has failed, every later `add` and `finish` fails with that same violation.
-A failure of `finish` alone isn't remembered, since the next piece may settle it.
+A failure of `finish` alone isn't remembered, since the next piece may settle it. The checker keeps
+nothing about visits that have left, so it can't notice whole visits that you drop or repeat.
 
 examples/settings.stet is a demo with upgrades and downgrades. Build it with
 `stet build examples/settings.stet -o tmp/settings`, and run tmp/settings.
@@ -75,6 +76,9 @@ inside, and one that leaves lets the waiting ones in.
 The stripes can also be closed, which sends readers to the desk one by one. That's done for a writer
 that can't wait, when the stripes are idle or the line is long, and for every writer on a traced
 gate, whose events need one order. So a trace doesn't show readers waiting on their stripes.
+
+`take_trace` leaves a piece at the desk (outbox.stet) until it has spelled the events out, and
+removes it as its last step.
 
 ## Speed
 bench/settings.stet has threads share settings, with a change on 1 visit in 1,000. On a virtual
@@ -164,9 +168,9 @@ The proofs are about calls that return. They don't rule out a panic, or a wait t
 phasegate.tests compares the gate with a plain one that has no stripes, and stops or stalls a writer
 partway round them. turns.tests compares the policy with a plain model. races.tests has simulated
 races, traced and untraced, which count the writers that each reader sits through and the visits in
-the trace, and check the writers' order. tests/ has timed scenes and stopped takers. test/ has real threads, 24,000
-waiters, crowds that give up, limits on CPU time and memory, gates that stray, and programs that
-mustn't compile.
+the trace, and check the writers' order. tests/ has timed scenes and stopped takers. test/ has real
+threads, 24,000 waiters, crowds that give up, limits on CPU time and memory, gates that stray,
+rearranged locks, and programs that mustn't compile.
 
 ## What's checked on every call
 If one of these fails, there's a panic, which usually ends the process.
