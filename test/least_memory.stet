@@ -67,5 +67,7 @@ fn Trial.visit(self, gate: Gate, edit ballast: List<u8>) {
 }
 
 fn Trial.stay<T>(self, _held: T, edit ballast: List<u8>) {
-  while @sixteenths % 2 == 1 { ballast.push(1) }
+  if @sixteenths % 2 == 1 {
+    for _ in 0..4 * @limit { ballast.push(1) }
+  }
 }
