@@ -20,6 +20,11 @@
    stopped. No other call needs memory for the trace.
 10. A checker that has rejected an event never reports a fair trace, or any other violation.
 11. The checker keeps nothing about visits that have left.
+12. Callers never deadlock, whatever gates they list and in whatever order, so long as each holds no
+    other pass when it asks, and those inside leave in the end. That includes the single-gate calls
+    and their upgrades. So `enter_all` goes from the earliest gate made to the latest, each once.
+13. `enter_all` either gets into every gate that it listed, or ends up holding none and waiting at
+    none. At each gate it's an ordinary reader or writer, under all of the rules above.
 
 ## Other rules that a user would notice
 - A waiting upgrade holds back new readers, as a waiting writer does. Waiting for the right to
@@ -34,3 +39,8 @@
 - A negative timeout is the same as 0s, and such a call never makes anyone else wait in line.
 - Gates under one `with Gates` keep their own turns but share its locks, so a busy gate can slow
   another. A dropped gate's slot is reused, and isn't freed until the `with` ends.
+- A task that's canceled or past its deadline fails `enter_all` at the next gate that it would have
+  arrived at, and the failure has that gate's place. At the start, that's the earliest gate made.
+- `enter_all` refuses a gate under other locks when it arrives there, so not if it gives up sooner.
+  A `JointPass` that's asked to leave or downgrade such a gate says that it didn't hold it.
+- A gate that a `JointPass` has left early still can't be dropped before the pass.
