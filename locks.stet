@@ -20,7 +20,7 @@ pub port Gates {
 
   internal label(lock: Int) -> Label
 
-  internal add_desk(lock: Int, is_traced: Bool) -> GateId
+  internal add_desk(lock: Int, is_traced: Bool) -> (GateId, Rank)
   internal remove_desk(lock: Int, gate: GateId)
   internal arrive_to_read(lock: Int, gate: GateId, can_wait: Bool) -> (Ticket, Standing, Notice?)
   internal downgrade(lock: Int, gate: GateId, ticket: Ticket) -> Errand
@@ -87,6 +87,7 @@ pub locked type Lock {
   stripe_count: StripeCount,
   desks: List<Desk> = [],
   vacant_slots: List<Size> = [],
+  gates_made: Int = 0,
   // This grows when a stripe first gets a notice. One that's missing counts as closed.
   stripes: List<Stripe> = [],
 }
@@ -125,12 +126,14 @@ pub Lock is Gates {
     Label { owner: @owner.key, stripe_count: @stripe_count, position: @position }
   }
 
-  fn add_desk(edit self, _lock: Int, is_traced: Bool) -> GateId uses tasks {
+  fn add_desk(edit self, _lock: Int, is_traced: Bool) -> (GateId, Rank) uses tasks {
     index = @vacant_slots.pop() else @desks.size
     desk = Desk.new(is_traced)
     if index < @desks.size { @desks[index] = desk } else { @desks.push(desk) }
     slot = Slot { owner: @owner.key, index }
-    GateId { slot, stripe_count: @stripe_count, is_traced, bell: Notify.new() }
+    rank = Rank { owner: @owner.key, serial: @gates_made }
+    @gates_made += 1
+    (GateId { slot, stripe_count: @stripe_count, is_traced, bell: Notify.new() }, rank)
   }
 
   fn remove_desk(edit self, lock: Int, gate: GateId) {

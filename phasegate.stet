@@ -18,10 +18,11 @@ import ./desk { Desk, Errand, Report, Standing }
 import ./events { Event, Mode, Visit }
 import ./line { Ticket }
 import ./recorder { Batch }
+import ./route { Rank }
 import ./stripe { Arrival, Notice, Stripe, Tally }
 
 // Threads and tasks borrow a gate, and so do its passes.
-pub unique type Gate { id: GateId } cleanup remove_gate(id)
+pub unique type Gate { id: GateId, rank: Rank } cleanup remove_gate(id)
 
 // Why a waiter didn't get in. `timed_out` covers both its own timeout and its task's deadline.
 pub type GaveUp = timed_out | canceled
@@ -60,7 +61,8 @@ unique type Turn { gate: read Gate, id: GateId, ticket: Ticket } cleanup release
 // called.
 pub fn Gate.new(is_traced: Bool = false) -> Gate uses Gates {
   check_locks()
-  Gate { id: Gates.add_desk(desk_lock, is_traced) }
+  (id, rank) = Gates.add_desk(desk_lock, is_traced)
+  Gate { id, rank }
 }
 
 // Returns the events since the last call, for phasegate/fairness to check, or none if the gate

@@ -341,3 +341,12 @@ test "whoever lets a stripe's waiter in wakes it, even if they didn't end the wr
   expect Gates.enter_stripe.calls.last()?.result is some(:inside(_))
   writing.leave()
 }
+
+test "a gate that reuses a slot still ranks after those made before it" {
+  dropped = Gate.new()
+  earlier = Gate.new()
+  _ = take dropped
+  later = Gate.new()
+  expect later.id.slot.index < earlier.id.slot.index
+  expect later.rank.serial > earlier.rank.serial
+}
