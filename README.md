@@ -41,6 +41,7 @@ fn main() {
 | `pass.upgrade(timeout)` | Returns `:upgraded(write_pass)`, or `:gave_up(pass, why)` with the pass still held. |
 | `pass.downgrade()` | Turns a write pass or an upgradable one into a `ReadPass`, without leaving. |
 | `pass.leave()` | Leaves early. A pass also leaves when it's dropped, or when a panic or a limit stops its owner. |
+| `enter_all(requests, thread, timeout)` | Returns one `JointPass` for a list of `gate.to_read()` and `gate.to_write()`. |
 | `gate.take_trace()` | Returns the events since the last call, or none if the gate isn't traced. |
 | `fairness.check(events)` | Checks a whole trace, and fails at the first rule that's broken. `fairness.Checker` takes one in pieces. |
 

@@ -11,14 +11,14 @@
 
 pub module
 
-part locks, rounds
+part joint, locks, rounds
 
 import tasks { Notify }
 import ./desk { Desk, Errand, Report, Standing }
 import ./events { Event, Mode, Visit }
 import ./line { Ticket }
 import ./recorder { Batch }
-import ./route { Rank }
+import ./route { Mention, Rank }
 import ./stripe { Arrival, Notice, Stripe, Tally }
 
 // Threads and tasks borrow a gate, and so do its passes.

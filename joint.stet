@@ -1,0 +1,72 @@
+// Entering several gates together. At each one, the caller makes an ordinary visit.
+
+part of phasegate
+
+// One item of the list that `enter_all` takes.
+pub type Request { gate: read Gate, is_write: Bool }
+
+// Why `enter_all` didn't get in. `place` is where the gate that held it up was first listed,
+// counting from 0, or none if the list was empty.
+pub data HeldUp { why: GaveUp, place: Size? }
+
+HeldUp is Shown {
+  fn text(self) -> Text {
+    if @place is some(place) { "{@why} at place {place} in the list" } else { "{@why}" }
+  }
+}
+
+// Its owner is inside each gate that it listed, until it's dropped.
+pub unique type JointPass { holds: List<Hold> }
+
+type Hold = reading(ReadPass) | writing(WritePass)
+
+// Marks this gate to be read, in a list for `enter_all`.
+pub fn Gate.to_read(self) -> Request uses nothing { Request { gate: self, is_write: false } }
+
+// Marks this gate to be written, in a list for `enter_all`.
+pub fn Gate.to_write(self) -> Request uses nothing { Request { gate: self, is_write: true } }
+
+// Enters all of these gates, or fails and holds none. It goes from the earliest made to the latest,
+// however they're listed. A gate that's listed twice is entered once, to write if either says so.
+//
+// `thread` is as for `read`. `timeout` covers the whole call, and once it's used up, each remaining
+// gate is tried without waiting.
+//
+// Careful: this is only sure not to deadlock if nobody asks while they hold another pass.
+pub fn enter_all(
+  take requests: List<Request>,
+  thread: Int,
+  timeout: Duration = forever,
+) -> JointPass fails HeldUp uses Gates, tasks, Clock {
+  if requests.is_empty() and not tasks.may_wait() {
+    fail HeldUp { why: why_wait_ended(), place: none }
+  }
+
+  // Reading the clock takes about as long as entering a gate, so it's only done if it matters.
+  deadline = if 0s < timeout < forever { some(Clock.monotonic() + timeout) } else { none }
+  stops = route.plan(List.filled_by(requests.size, place => Mention {
+    rank: requests[place].gate.rank,
+    place,
+    is_write: requests[place].is_write,
+  }))
+
+  var holds = List<Hold>()
+  holds.reserve(stops.size)
+  for stop in stops {
+    time_left = if deadline is some(end) { end - Clock.monotonic() } else { timeout }
+    hold = requests[stop.place].gate.hold(stop.is_write, thread, time_left) catch why {
+      fail HeldUp { why, place: stop.place }
+    }
+
+    holds.push(hold)
+  }
+
+  JointPass { holds }
+}
+
+// Leaves every gate now, and not at the end of the block.
+pub fn JointPass.leave(take self) uses Gates {}
+
+fn Gate.hold(self, is_write: Bool, thread: Int, timeout: Duration) -> Hold fails GaveUp {
+  if is_write { :writing(@write(timeout)) } else { :reading(@read(thread, timeout)) }
+}

@@ -1,0 +1,220 @@
+// Callers of `enter_all` that come and go at set times, on a simulated clock.
+
+import phasegate { Gate, Gates, HeldUp, Request }
+import sim
+import tasks
+import phasegate/events { Event }
+import phasegate/fairness { Summary }
+
+with Gates = phasegate.new_locks(stripes: 2)
+
+// A gate's number says when it was made.
+const a = 0
+const b = 1
+
+data Want { gate: Size, is_write: Bool }
+
+fn reads(gate: Size) -> Want { Want { gate, is_write: false } }
+
+fn writes(gate: Size) -> Want { Want { gate, is_write: true } }
+
+// `one` uses the single-gate calls.
+type Call = one(Want) | all(List<Want>)
+
+// The times are in milliseconds.
+data Plan { call: Call, arrives: Int, stays: Int = 10, waits: Duration = forever }
+
+fn new_gates(count: Size) -> List<Gate> {
+  sim.set_max_delay(0ms)
+  is_traced = [each(false, true), each(false, true)]
+  gates = List.filled_by(count, at => Gate.new(is_traced[at % 2]))
+  if each(false, true) { open_stripes(gates) }
+  gates
+}
+
+fn open_stripes(gates: [Gate]) {
+  for gate in gates {
+    for thread in 0..2 { gate.read(thread).leave() }
+  }
+}
+
+fn requests(gates: [Gate], wants: [Want]) -> List<Request> {
+  from gates
+
+  wants.map(want => if want.is_write {
+    gates[want.gate].to_write()
+  } else {
+    gates[want.gate].to_read()
+  })
+}
+
+// Runs each plan in a task, and returns when each got in or gave up, as in "in at 10".
+fn play(gates: [Gate], plans: [Plan]) -> List<Text> {
+  start = Clock.monotonic()
+  tasks.map(plans, plan => {
+    pause(plan.arrives)
+    entered = follow(gates, plan) catch e {
+      return match e {
+        HeldUp(held_up) => "at {ms_since(start)}, {held_up}"
+        phasegate.GaveUp(_) => "gave up at {ms_since(start)}"
+      }
+    }
+
+    "in at {(entered - start).ms()}"
+  })
+}
+
+fn try_text(place: Size?) -> Text {
+  if place is some(at) { "{at}" } else { "none" }
+}
+
+fn follow(gates: [Gate], plan: Plan) -> MonotonicTime {
+  match plan.call {
+    :one(want) if want.is_write => stay(gates[want.gate].write(plan.waits), plan.stays)
+    :one(want) => stay(gates[want.gate].read(plan.arrives, plan.waits), plan.stays)
+    :all(wants) =>
+      stay(phasegate.enter_all(requests(gates, wants), plan.arrives, plan.waits), plan.stays)
+  }
+}
+
+// Returns when the stay began.
+fn stay<Pass>(_pass: Pass, ms: Int) -> MonotonicTime {
+  began = Clock.monotonic()
+  pause(ms)
+  began
+}
+
+fn pause(ms: Int) { _ = tasks.sleep(Duration.from_ms(ms)) }
+
+fn ms_since(start: MonotonicTime) -> Int { (Clock.monotonic() - start).ms() }
+
+fn trace_of(gate: Gate) -> List<Event> { gate.take_trace() else panic("it isn't traced") }
+
+fn expect_fair_and_empty(gates: [Gate]) {
+  for gate in gates {
+    expect gate.write(0s) succeeds
+    if gate.take_trace() is some(events) { expect fairness.check(events) succeeds }
+  }
+}
+
+test "readers that list two gates in opposite orders don't deadlock with waiting writers" {
+  gates = new_gates(2)
+  expect play(gates, [
+    Plan { call: :one(writes(a)), arrives: 0, stays: 30 },
+    Plan { call: :one(writes(b)), arrives: 0, stays: 40 },
+    Plan { call: :all([reads(a), reads(b)]), arrives: 10 },
+    Plan { call: :all([reads(b), reads(a)]), arrives: 11 },
+    Plan { call: :one(writes(a)), arrives: 20 },
+    Plan { call: :one(writes(b)), arrives: 21 },
+  ]) == ["in at 0", "in at 0", "in at 40", "in at 40", "in at 50", "in at 50"]
+  expect_fair_and_empty(gates)
+}
+
+test "a gate that reuses a dropped one's slot is still entered after those made before it" {
+  var gates = new_gates(2)
+  _ = gates.remove(0)
+  gates.push(Gate.new(is_traced: true))
+  (earlier, later) = (0, 1)
+  expect play(gates, [
+    Plan { call: :one(writes(later)), arrives: 0, stays: 50 },
+    Plan { call: :all([writes(later), writes(earlier)]), arrives: 10 },
+    Plan { call: :one(reads(earlier)), arrives: 20, waits: 0s },
+  ]) == ["in at 0", "in at 50", "gave up at 20"]
+  expect_fair_and_empty(gates)
+}
+
+test "one timeout covers the call, and giving up ends a writing turn at the gate that it held" {
+  sim.set_max_delay(0ms)
+  gates = List.filled_by(2, _ => Gate.new(is_traced: true))
+  expect play(gates, [
+    Plan { call: :one(writes(a)), arrives: 0, stays: 30 },
+    Plan { call: :one(writes(b)), arrives: 0, stays: 100 },
+    Plan { call: :all([writes(b), writes(a)]), arrives: 10, waits: 50ms },
+    Plan { call: :one(writes(a)), arrives: 40 },
+    Plan { call: :one(reads(a)), arrives: 45 },
+  ])
+    == [
+      "in at 0",
+      "in at 0",
+      "at 60, timed out waiting at the gate at place 0 in the list",
+      "in at 70",
+      "in at 60",
+    ]
+  expect fairness.check(trace_of(gates[a]))
+    == Summary { admitted: 4, gave_up: 0, writing_turns_ended: 3 }
+  expect fairness.check(trace_of(gates[b]))
+    == Summary { admitted: 1, gave_up: 1, writing_turns_ended: 1 }
+}
+
+test "a gate that's listed twice is entered once, to write if either mention says so" {
+  gates = List.filled_by(2, _ => Gate.new(is_traced: true))
+  start = Clock.monotonic()
+  pass = phasegate.enter_all(requests(gates, [reads(a), reads(b), writes(a)]), 0)
+  expect Clock.monotonic() == start
+  so_far = trace_of(gates[a])
+  expect so_far.map(event => event.action) == [:asked(:write), :admitted]
+  expect gates[a].read(0, 0s) fails :timed_out
+  expect gates[b].read(0, 0s) succeeds
+
+  pass.leave()
+  expect fairness.check(so_far + trace_of(gates[a])) succeeds
+  expect_fair_and_empty(gates[b..])
+}
+
+test "an empty list gets a pass at once" {
+  start = Clock.monotonic()
+  expect phasegate.enter_all([], 0, each(forever, 1s, 0s, -1s)) succeeds
+  expect Clock.monotonic() == start
+}
+
+test "a caller that's canceled as it waits leaves the gate that it had entered" {
+  gates = new_gates(2)
+  start = Clock.monotonic()
+  writing = gates[b].write()
+  pause(10)
+  expect tasks.cancel_when(
+    () => phasegate.enter_all(requests(gates, [writes(a), writes(b)]), 0).leave(),
+    () => pause(20),
+  ) fails HeldUp { why: :canceled, place: some(1) }
+  expect ms_since(start) == 30
+
+  pause(1)
+  expect gates[a].write(0s) succeeds
+  pause(69)
+  writing.leave()
+  expect_fair_and_empty(gates)
+}
+
+test "a task that's already canceled or past its deadline arrives nowhere, whatever the list" {
+  gates = List.filled_by(2, _ => Gate.new(is_traced: true))
+  list = requests(gates, [reads(b), writes(a), reads(a)][..each(0..=3)])
+  place: Size? = if list.is_empty() { none } else { min(list.size - 1, 1) }
+  timeout = each(forever, 1s, 0s)
+  expect tasks.limit_waits(0s, () => phasegate.enter_all(list, 0, timeout).leave()) fails HeldUp {
+    why: :timed_out,
+    place: (place),
+  }
+
+  expect tasks.cancel_when(
+    () => {
+      pause(10)
+      phasegate.enter_all(list, 0, timeout).leave()
+    },
+    () => pause(5),
+  ) fails HeldUp { why: :canceled, place: (place) }
+  for gate in gates { expect trace_of(gate).is_empty() }
+}
+
+test "a failure with no place is shown as a single call's is" {
+  expect "{HeldUp { why: :canceled, place: none }}" == "canceled while waiting at the gate"
+}
+
+test "10,000 gates are all entered, or all left" {
+  gates = List.filled_by(10_000, _ => Gate.new())
+  list = gates.map(gate => gate.to_write()).reversed()
+  expect phasegate.enter_all(list, 0, 0s) succeeds
+
+  _reading = gates[9_999].read(0)
+  expect phasegate.enter_all(list, 0, 0s) fails HeldUp { why: :timed_out, place: some(0) }
+  for gate in gates[..9_999] { expect gate.write(0s) succeeds }
+}
