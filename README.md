@@ -42,6 +42,7 @@ fn main() {
 | `pass.downgrade()` | Turns a write pass or an upgradable one into a `ReadPass`, without leaving. |
 | `pass.leave()` | Leaves early. A pass also leaves when it's dropped, or when a panic or a limit stops its owner. |
 | `enter_all(requests, thread, timeout)` | Returns one `JointPass` for a list of `gate.to_read()` and `gate.to_write()`. |
+| `joint.leave_gate(gate)`, `joint.downgrade(gate)` | Leaves or downgrades one of a `JointPass`'s gates, and returns whether it held that gate. |
 | `gate.take_trace()` | Returns the events since the last call, or none if the gate isn't traced. |
 | `fairness.check(events)` | Checks a whole trace, and fails at the first rule that's broken. `fairness.Checker` takes one in pieces. |
 

@@ -15,10 +15,10 @@ HeldUp is Shown {
   }
 }
 
-// Its owner is inside each gate that it listed, until it's dropped.
-pub unique type JointPass { holds: List<Hold> }
+// Its owner is inside each gate that it listed, until it leaves that gate or the pass is dropped.
+pub unique type JointPass { stops: List<Mention>, holds: List<Hold> } where holds.size == stops.size
 
-type Hold = reading(ReadPass) | writing(WritePass)
+type Hold = reading(ReadPass) | writing(WritePass) | left
 
 // Marks this gate to be read, in a list for `enter_all`.
 pub fn Gate.to_read(self) -> Request uses nothing { Request { gate: self, is_write: false } }
@@ -61,11 +61,35 @@ pub fn enter_all(
     holds.push(hold)
   }
 
-  JointPass { holds }
+  JointPass { stops, holds }
 }
 
 // Leaves every gate now, and not at the end of the block.
 pub fn JointPass.leave(take self) uses Gates {}
+
+// Leaves one gate, and keeps the others. Returns false if the pass didn't hold it.
+pub fn JointPass.leave_gate(edit self, gate: Gate) -> Bool uses Gates {
+  at = @find_held(gate) else return false
+  @holds[at] = :left
+  true
+}
+
+// Downgrades one gate as `WritePass.downgrade` does, unless it's already held to read. Returns
+// false if the pass didn't hold it.
+pub fn JointPass.downgrade(edit self, gate: Gate) -> Bool uses Gates {
+  at = @find_held(gate) else return false
+  @holds[at] = match replace(edit @holds[at], :left) {
+    :writing(pass) => :reading(pass.downgrade())
+    unchanged => unchanged
+  }
+
+  true
+}
+
+fn JointPass.find_held(self, gate: Gate) -> Size? {
+  at = try route.find(@stops, gate.rank)
+  if @holds[at] is :left { none } else { at }
+}
 
 fn Gate.hold(self, is_write: Bool, thread: Int, timeout: Duration) -> Hold fails GaveUp {
   if is_write { :writing(@write(timeout)) } else { :reading(@read(thread, timeout)) }

@@ -28,3 +28,9 @@ internal fn plan(take mentions: List<Mention>) -> List<Mention> {
 
   stops
 }
+
+// Returns where a gate is among the stops that `plan` returned for gates under one set of locks.
+internal fn find(stops: [Mention], rank: Rank) -> Size? {
+  at = stops.partition_point(stop => stop.rank.serial < rank.serial)
+  if stops.get(at)?.rank == rank { at } else { none }
+}

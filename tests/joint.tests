@@ -218,3 +218,91 @@ test "10,000 gates are all entered, or all left" {
   expect phasegate.enter_all(list, 0, 0s) fails HeldUp { why: :timed_out, place: some(0) }
   for gate in gates[..9_999] { expect gate.write(0s) succeeds }
 }
+
+test "a pass downgrades one gate and leaves another, and keeps the rest" {
+  gates = new_gates(2)
+  (_, outcomes) = tasks.all(
+    () => {
+      var pass = phasegate.enter_all(requests(gates, [writes(a), writes(b)]), 0)
+      pause(10)
+      expect pass.downgrade(gates[a])
+      pause(15)
+      expect pass.leave_gate(gates[b])
+      pause(1)
+      expect not pass.leave_gate(gates[b]) and not pass.downgrade(gates[b])
+      expect gates[b].read(0, 0s) fails :timed_out
+      pause(14)
+    },
+    () => play(gates, [
+      Plan { call: :one(writes(a)), arrives: 5 },
+      Plan { call: :one(reads(a)), arrives: 6 },
+      Plan { call: :one(writes(b)), arrives: 7 },
+    ]),
+  )
+
+  expect outcomes == ["in at 40", "in at 10", "in at 25"]
+  expect_fair_and_empty(gates)
+}
+
+type Number = Int where 0 <= it < 4
+type Step = leave(Number) | downgrade(Number)
+type Held = nothing | to_read | to_write
+
+// Finds out how a gate is held by trying to get in.
+fn probe(gate: Gate) -> Held {
+  gate.read(1, 0s).leave() catch _ { return :to_write }
+  gate.write(0s).leave() catch _ { return :to_read }
+  :nothing
+}
+
+test "a pass holds just what was listed, less what it has left or downgraded" (
+  listed: List<(Number, Bool)>,
+  steps: List<Step>,
+) {
+  gates = new_gates(4)
+  var expected = List.filled(4, Held.nothing)
+  for (gate, is_write) in listed {
+    if expected[gate] is not :to_write {
+      expected[gate] = if is_write { :to_write } else { :to_read }
+    }
+  }
+
+  wants = listed.map(((gate, is_write)) => Want { gate, is_write })
+  var pass = phasegate.enter_all(requests(gates, wants), 0)
+  expect gates.map(probe) == expected
+  for step in steps {
+    match step {
+      :leave(gate) => {
+        expect pass.leave_gate(gates[gate]) == (expected[gate] is not :nothing)
+        expected[gate] = :nothing
+      }
+      :downgrade(gate) => {
+        expect pass.downgrade(gates[gate]) == (expected[gate] is not :nothing)
+        if expected[gate] is :to_write { expected[gate] = :to_read }
+      }
+    }
+
+    expect gates.map(probe) == expected
+  }
+
+  pass.leave()
+  expect_fair_and_empty(gates)
+}
+
+test "downgrading a gate that's held to read leaves no mark in its trace" {
+  gate = Gate.new(is_traced: true)
+  var pass = phasegate.enter_all([gate.to_read()], 0)
+  expect pass.downgrade(gate)
+  pass.leave()
+  expect trace_of(gate).map(event => event.action) == [:asked(:read), :admitted, :left]
+}
+
+test "a pass doesn't take a gate under other locks for its own" {
+  gate = Gate.new()
+  with Gates = phasegate.new_locks(stripes: 2) {
+    own = Gate.new()
+    var pass = phasegate.enter_all([own.to_write()], 0)
+    expect not pass.leave_gate(gate) and not pass.downgrade(gate)
+    expect probe(own) == :to_write
+  }
+}
