@@ -70,6 +70,26 @@ do
   refused borrow-escapes "_pass = Gate.new().$pass"
 done
 
+# A joint pass keeps all of its gates, even one that it has left, but not the list that named them.
+two='var a = Gate.new(), b = Gate.new()'
+for mark in to_read to_write; do
+  enter="var pass = phasegate.enter_all([a.$mark(), b.to_write()], 0)"
+  for loss in '_ = take a' 'a = Gate.new()'; do
+    refused borrow-conflict "$two" "$enter" "$loss" '_ = pass.downgrade(b)'
+    refused borrow-conflict "$two" "$enter" "$loss"
+    refused borrow-conflict "$two" "$enter" '_ = pass.leave_gate(a)' "$loss"
+    accepted "$two" "$enter" '_ = pass.downgrade(b)' 'pass.leave()' "$loss"
+  done
+
+  refused borrow-escapes "_pass = phasegate.enter_all([Gate.new().$mark()], 0)"
+done
+
+some='var gates: List<Gate> = [Gate.new()]'
+list='var list = gates.map(gate => gate.to_write())'
+refused borrow-conflict "$some" "$list" '_pass = phasegate.enter_all(list, 0)' 'gates.clear()'
+refused borrow-conflict "$some" "$list" 'gates.clear()' '_pass = phasegate.enter_all(list, 0)'
+accepted "$some" "$list" '_pass = phasegate.enter_all(list, 0)' 'list.clear()'
+
 # A copy of the locks would pass for the gate's own `with`, and let a second writer in.
 refused unmet-trait \
   'locks = phasegate.new_locks(stripes: 1)' \

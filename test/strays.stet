@@ -15,6 +15,9 @@ type Use =
   | leave_reading
   | take_trace
   | drop
+  | enter_all
+  | leave_gate
+  | downgrade_gate
 
 fn main() {
   if Env.args() is [name] {
@@ -44,8 +47,11 @@ fn stray(use: Use) {
       none
     }
 
+    is_held = use is :leave_gate | :downgrade_gate
+    var joint = phasegate.enter_all(if is_held { [gate.to_write()] } else { [] }, 0)
+
     with Gates = phasegate.new_locks(stripes: 1) {
-      _neighbors = [Gate.new(), Gate.new()]
+      neighbors = [Gate.new(), Gate.new()]
       Log.line("ready")
       match use {
         :read => gate.read(0).leave()
@@ -57,6 +63,9 @@ fn stray(use: Use) {
         :leave_reading => _ = reading.take()
         :take_trace => _ = gate.take_trace()
         :drop => _ = spare.take()
+        :enter_all => phasegate.enter_all([neighbors[0].to_read(), gate.to_read()], 0).leave()
+        :leave_gate => _ = joint.leave_gate(gate)
+        :downgrade_gate => _ = joint.downgrade(gate)
       }
 
       Log.line("carried on")
