@@ -5,7 +5,16 @@ import phasegate { Gate, Gates, ReadPass }
 import tasks
 import phasegate/fairness
 
-type Use = read | write | try_write | upgrade | try_upgrade | downgrade | own_gate | take_trace
+type Use =
+  | read
+  | write
+  | try_write
+  | upgrade
+  | try_upgrade
+  | downgrade
+  | own_gate
+  | take_trace
+  | enter_all
 
 // `sixteenths` of the limit are used up before the visit. If that's odd, the rest goes during it.
 data Trial { use: Use, limit: Int, sixteenths: Int }
@@ -38,7 +47,7 @@ fn Trial.check(self, stripes: Int, is_traced: Bool, is_busy: Bool) {
     var ballast = List.filled(@limit * @sixteenths / 16, u8(1))
     @visit(gate, edit ballast) catch :timed_out {}
   }) catch tasks.StopReport(_) {
-    if @sixteenths == 0 and @use is not :take_trace { panic("{@use} didn't fit by itself") }
+    if @sixteenths == 0 and @should_fit() { panic("{@use} didn't fit by itself") }
   }
 
   // Nobody is still inside, in line or closing the stripes.
@@ -50,6 +59,15 @@ fn Trial.check(self, stripes: Int, is_traced: Bool, is_busy: Bool) {
   if @use is not :take_trace { _ = fairness.check(trace) }
 }
 
+// `take_trace` also needs memory for the events, and `enter_all` for its lists.
+fn Trial.should_fit(self) -> Bool {
+  match @use {
+    :take_trace => false
+    :enter_all => @limit >= 8 << 10
+    else => true
+  }
+}
+
 fn Trial.visit(self, gate: Gate, edit ballast: List<u8>) {
   match @use {
     :read => @stay(gate.read(0), edit ballast)
@@ -59,6 +77,11 @@ fn Trial.visit(self, gate: Gate, edit ballast: List<u8>) {
     :try_upgrade => @stay(gate.read_upgradable().upgrade(0s), edit ballast)
     :downgrade => @stay(gate.write(50us).downgrade(), edit ballast)
     :own_gate => @stay(Gate.new(is_traced: true), edit ballast)
+    :enter_all => {
+      own = Gate.new(is_traced: true)
+      pass = phasegate.enter_all([own.to_read(), gate.to_write()], 0, 50us) catch e { fail e.why }
+      @stay(pass, edit ballast)
+    }
     :take_trace => {
       _pass = gate.read_upgradable()
       @stay(gate.take_trace(), edit ballast)

@@ -306,3 +306,34 @@ test "a pass doesn't take a gate under other locks for its own" {
     expect probe(own) == :to_write
   }
 }
+
+test "a caller that's stopped by a limit while it holds two gates leaves both" {
+  sim.allow_panics(1)
+  gates = new_gates(2)
+  expect tasks.isolated(tasks.Limits { memory: 256 << 10 }, () => {
+    _pass = phasegate.enter_all(requests(gates, [writes(a), writes(b)]), 0)
+    expect gates.map(probe) == [:to_write, :to_write]
+    var ballast = List<Int>()
+    for number in 0..1_000_000 { ballast.push(number) }
+    pause(ballast.size)
+  }) fails tasks.StopReport { reason: :memory, .. }
+
+  expect_fair_and_empty(gates)
+}
+
+test "a caller that's stopped as it waits at its second gate leaves the first, and the line" {
+  sim.allow_panics(1)
+  gates = new_gates(3)
+  writing = gates[b].write()
+  is_write = each(false, true)
+  expect tasks.isolated(() => tasks.each_index(2, task => {
+    pause(10 * task)
+    if task == 1 { panic("on purpose") }
+    wants = List.filled_by(3, gate => Want { gate, is_write })
+    phasegate.enter_all(requests(gates, wants), 0).leave()
+  })) fails tasks.StopReport { .. }
+
+  expect gates.map(probe) == [:nothing, :to_write, :nothing]
+  writing.leave()
+  expect_fair_and_empty(gates)
+}
