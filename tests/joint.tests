@@ -337,3 +337,91 @@ test "a caller that's stopped as it waits at its second gate leaves the first, a
   writing.leave()
   expect_fair_and_empty(gates)
 }
+
+// Someone is inside a gate from the start, for this many tens of milliseconds.
+data Blocker { is_write: Bool, tens: Number }
+
+// A timeout ends at 5 ms past a ten, so it never ties with a blocker's leaving.
+test "a call arrives at each gate once it's inside the last, until one outlasts its timeout" (
+  blockers: [Blocker?; 4],
+  listed: List<(Number, Bool)>,
+  timeout_tens: Number,
+  patience: Patience,
+) {
+  sim.set_max_delay(0ms)
+  gates = List.filled_by(4, _ => Gate.new(is_traced: true))
+  timeout = match patience {
+    :negative => -5
+    :zero => 0
+    :limited => timeout_tens * 10 + 5
+    :endless => forever.ms()
+  }
+
+  // The call is made at 10.
+  var now = 10, failure: Text? = none, visits = List.filled(4, 0), plans = List<Plan>()
+  for gate, blocker in blockers {
+    if blocker is some(other) {
+      call = Call.one(Want { gate, is_write: other.is_write })
+      plans.push(Plan { call, arrives: 0, stays: 20 + other.tens * 10 })
+      visits[gate] += 1
+    }
+
+    place = listed.find_where(item => item.0 == gate) else continue
+    if failure is not none { continue }
+    visits[gate] += 1
+    other = blocker else continue
+    if not other.is_write and not listed.has((gate, true)) { continue }
+    now = max(now, 20 + other.tens * 10)
+    if now > 10 + timeout {
+      failure = "at {10 + max(timeout, 0)}, {HeldUp { why: :timed_out, place }}"
+    }
+  }
+
+  wants = listed.map(((gate, is_write)) => Want { gate, is_write })
+  plans.push(Plan { call: :all(wants), arrives: 10, waits: Duration.from_ms(timeout) })
+  expect play(gates, plans).last() == (failure else "in at {now}")
+  for at, gate in gates {
+    summary = fairness.check(trace_of(gate))
+    expect summary.admitted + summary.gave_up == visits[at]
+    expect probe(gate) == :nothing
+  }
+}
+
+type Patience = negative | zero | limited | endless
+
+// A second goes by between its readings, as it might on a busy machine.
+shared type SlowClock { start: MonotonicTime, readings: Int = 0 }
+
+SlowClock is Clock {
+  forward now, monotonic_micros
+
+  fn monotonic(edit self) -> MonotonicTime {
+    @readings += 1
+    @start + 1s * @readings
+  }
+}
+
+test "once its timeout is used up, a call still gets into the gates that are free" {
+  gates = new_gates(3)
+  start = Clock.monotonic()
+  list = requests(gates, [writes(2), reads(b), writes(a)])
+  timeout = each(500ms, 1s, 1500ms, 2500ms)
+  with Clock = SlowClock { start } {
+    expect phasegate.enter_all(list, 0, timeout) succeeds
+    _reading = gates[2].read(0)
+    expect phasegate.enter_all(list, 0, timeout) fails HeldUp { why: :timed_out, place: some(0) }
+  }
+
+  expect ms_since(start) == 0
+  expect_fair_and_empty(gates)
+}
+
+test "threads that read the same gates together touch only their own stripes" {
+  gates = new_gates(2)
+  open_stripes(gates)
+  list = requests(gates, [reads(a), reads(b)])
+  before = Gates.arrive_to_read.calls.size
+  for thread in 0..2 { phasegate.enter_all(list, thread).leave() }
+  expect Gates.arrive_to_read.calls.size == before and Gates.leave.calls.size == before
+  expect Gates.enter_stripe.calls.last_items(4).map(call => call.args.lock) == [2, 2, 3, 3]
+}
