@@ -38,21 +38,51 @@ pub fn enter_all(
   thread: Int,
   timeout: Duration = forever,
 ) -> JointPass fails HeldUp uses Gates, tasks, Clock {
+  // It only asks at a gate if all those that it has entered were made earlier.
+  claim before Gate.hold(next) {
+    if is_under_one_set_of_locks(old requests) {
+      every Gate.hold(held) returned _ { held.rank.serial < next.rank.serial }
+    }
+  }
+
+  // After one gate has kept it out, it asks at no other, and returns no pass.
+  claim before Gate.hold(_) { not Gate.hold failed _ }
+  claim if succeeds { Gate.hold never failed _ }
+
+  // With a pass, it has got into every gate that was listed, to write if that was asked for.
+  claim if succeeds {
+    every request in old requests { has_entered(request.gate.rank, request.is_write) }
+  }
+
   if requests.is_empty() and not tasks.may_wait() {
     fail HeldUp { why: why_wait_ended(), place: none }
   }
 
   // Reading the clock takes about as long as entering a gate, so it's only done if it matters.
   deadline = if 0s < timeout < forever { some(Clock.monotonic() + timeout) } else { none }
-  stops = route.plan(List.filled_by(requests.size, place => Mention {
+  mentions = List.filled_by(requests.size, place => Mention {
     rank: requests[place].gate.rank,
     place,
     is_write: requests[place].is_write,
-  }))
+  })
+
+  spec listed = mentions
+  stops = route.plan(mentions)
+  prove every stop in stops {
+    stop.place < requests.size and requests[stop.place].gate.rank == stop.rank
+  }
+
+  prove every place in 0..requests.size {
+    any stop in stops {
+      stop.rank == listed[place].rank and (stop.is_write or not listed[place].is_write)
+    }
+  }
 
   var holds = List<Hold>()
   holds.reserve(stops.size)
-  for stop in stops {
+  for at, stop in stops {
+    invariant every done in stops[..at] { has_entered(done.rank, done.is_write) }
+
     time_left = if deadline is some(end) { end - Clock.monotonic() } else { timeout }
     hold = requests[stop.place].gate.hold(stop.is_write, thread, time_left) catch why {
       fail HeldUp { why, place: stop.place }
@@ -93,4 +123,14 @@ fn JointPass.find_held(self, gate: Gate) -> Size? {
 
 fn Gate.hold(self, is_write: Bool, thread: Int, timeout: Duration) -> Hold fails GaveUp {
   if is_write { :writing(@write(timeout)) } else { :reading(@read(thread, timeout)) }
+}
+
+spec fn is_under_one_set_of_locks(requests: [Request]) -> Bool {
+  every request in requests { request.gate.rank.owner == requests[0].gate.rank.owner }
+}
+
+spec fn has_entered(rank: Rank, needs_to_write: Bool) -> Bool {
+  any Gate.hold(gate, is_write) returned _ {
+    gate.rank == rank and (is_write or not needs_to_write)
+  }
 }
