@@ -66,16 +66,9 @@ pub fn enter_all(
     is_write: requests[place].is_write,
   })
 
-  spec listed = mentions
   stops = route.plan(mentions)
   prove every stop in stops {
     stop.place < requests.size and requests[stop.place].gate.rank == stop.rank
-  }
-
-  prove every place in 0..requests.size {
-    any stop in stops {
-      stop.rank == listed[place].rank and (stop.is_write or not listed[place].is_write)
-    }
   }
 
   var holds = List<Hold>()

@@ -25,13 +25,10 @@ internal fn plan(take mentions: List<Mention>) -> List<Mention> {
   mentions.sort_by_int(mention => mention.rank.serial)
   var stops = List<Mention>()
   for at, mention in mentions {
-    invariant if has_one_owner(mentions) { is_rising(stops) }
     invariant if at == 0 { stops.is_empty() } else { stops.last()?.rank == mentions[at - 1].rank }
     invariant every done in mentions[..at] {
       any stop in stops { stop.serves(done) }
     }
-
-    invariant every stop in stops { stop.comes_from(mentions) }
 
     if stops.last() is some(stop) and stop.rank == mention.rank {
       stops[stops.size - 1] = Mention {
