@@ -108,6 +108,16 @@ bench/main.stet times just entering and leaving:
 | 4 | 4 | 1 in 100 | 340 ns |
 | 4 | 4 | all | 4 to 12 µs, as every turn wakes another thread |
 
+bench/joint.stet times reading two gates, with a stripe for each thread:
+
+| Threads | Two nested reads | `enter_all` | `enter_all` with a timeout |
+|-|-|-|-|
+| 1 | 120 ns | 300 ns | 330 ns |
+| 4 | 250 ns | 470 ns | 600 ns |
+
+The extra time goes on the call's own lists and on reading the clock, and takes no more of the gates'
+locks. Writing 10,000 idle gates and leaving them takes 4 ms, and a million take 0.3 s.
+
 Giving up from the middle of a line takes time in proportion to its length, which begins to show at
 about 100,000 waiters.
 
