@@ -36,7 +36,8 @@
   open stripes before it gets the ticket. Calls that overlap before then may arrive in either order.
 - If a waiter's turn comes just as it times out or is canceled, it gets in.
 - A task that's already canceled or past its deadline doesn't get in, even if the gate is empty.
-- A negative timeout is the same as 0s, and such a call never makes anyone else wait in line.
+- A negative timeout is the same as 0s, and such a call never makes anyone else wait in line. But
+  `enter_all` is inside its earlier gates while it tries the later ones, and others may wait for that.
 - Gates under one `with Gates` keep their own turns but share its locks, so a busy gate can slow
   another. A dropped gate's slot is reused, and isn't freed until the `with` ends.
 - A task that's canceled or past its deadline fails `enter_all` at the next gate that it would have

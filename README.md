@@ -5,7 +5,7 @@ separately locked stripes, one of them at a time may hold the right to upgrade, 
 time out. The gate holds no data: it guards whatever you do while you hold a pass, waits included.
 
 Add it to a program with `stet add PATH/TO/phasegate local/phasegate`, and put `may use tasks` under
-its entry in package.stet.
+its entry in package.stet. A program that calls `enter_all` needs `may use tasks, Clock`.
 
 ```stet
 import cores
@@ -68,6 +68,50 @@ nothing about visits that have left, so it can't notice whole visits that you dr
 examples/settings.stet is a demo with upgrades and downgrades. Build it with
 `stet build examples/settings.stet -o tmp/settings`, and run tmp/settings.
 
+## Several gates together
+Nested calls can deadlock, even if they only read. `enter_all` takes a list of gates, of any length
+and in any order, and returns one pass for them all.
+
+```stet
+import local/phasegate { Gate, Gates }
+
+fn main() {
+  with Gates = phasegate.new_locks(stripes: 4) {
+    colors = Gate.new()
+    fonts = Gate.new()
+    wanted = [fonts.to_write(), colors.to_read()]
+    var pass = phasegate.enter_all(wanted, thread: 0, timeout: 1s) catch held_up {
+      Log.line("{held_up}")  // Such as "timed out waiting at the gate at place 0 in the list".
+      return
+    }
+
+    Console.print("changing the fonts to suit the colors")
+    _ = pass.leave_gate(colors)
+    _ = pass.downgrade(fonts)
+    Console.print("reading the fonts")
+  }
+}
+```
+
+It enters the gates one at a time, from the earliest made to the latest, and is an ordinary reader or
+writer at each. A gate that's listed more than once is entered once, to write if any mention says so.
+An empty list gives a pass that holds nothing. The pass has no right to upgrade.
+
+The timeout covers the whole call, and once it's used up, each remaining gate is tried without
+waiting. A call that doesn't get into a gate leaves those that it entered, which ends a writing turn
+where it was the writer, and never arrives at the later ones. It fails with a `HeldUp`, whose `why` is
+`:timed_out` or `:canceled`, and whose `place` is that gate's first mention in the list, from 0. There's
+no place if the list was empty. The call needs memory for its list: allow 8 KB, and 600 bytes a gate.
+
+Callers never deadlock, so long as each holds no other pass when it asks, and those inside leave in
+the end. That includes callers of the single-gate calls, and their upgrades.
+
+**If you already hold a pass when you ask,** of any kind, that promise is gone, for you and for those
+who wait behind you. The call doesn't know about your pass, so you can wait for yourself, or for
+someone who's waiting for you. The rest still holds: every gate keeps its rules, a timeout or a cancel
+ends the wait, and a call that fails holds nothing new and leaves your pass as it was. To add a gate
+safely, leave first, and then ask for them all.
+
 ## How it works
 turns.stet is the policy, a plain value with no locks. Each gate's desk (desk.stet) keeps one behind
 a lock. Readers enter, wait and leave on their own stripes (stripe.stet), and the policy sees all
@@ -81,6 +125,9 @@ gate, whose events need one order. So a trace doesn't show readers waiting on th
 
 `take_trace` leaves a piece at the desk (outbox.stet) until it has spelled the events out, and
 removes it as its last step.
+
+`enter_all` (joint.stet) sorts its list by when the gates were made (route.stet), and makes the
+ordinary calls. Nobody then waits at a gate while holding a later one, so no circle of waiters forms.
 
 ## Speed
 bench/settings.stet has threads share settings, with a change on 1 visit in 1,000. On a virtual
@@ -160,6 +207,15 @@ real stripes, one lock's step at a time and in any order, so a notice may come l
 It's also proved that a round which finishes has shown its notice to every stripe, gone back to those
 that had readers, and added up their answers.
 
+These hold for `enter_all`:
+- Given gates under one set of locks, it only asks at a gate if all those that it has entered were
+  made earlier. So it enters none twice.
+- If it returns a pass, it has got into every gate that was listed, and asked to write wherever a
+  mention said so. Once a gate has kept it out, it asks at no other, and returns no pass.
+- The route that it plans has only gates that were listed, and writes only where a mention said so.
+
+That callers never deadlock is argued from that order, and is only tested.
+
 Once a checker's `add` has failed, it's proved that every later `add` and `finish` fails with the
 same violation (proofs/first_violation.stet). Finding that violation is only tested.
 
@@ -174,15 +230,19 @@ The proofs are about calls that return. They don't rule out a panic, or a wait t
 - That what waiters leave behind costs no more time however many give up. The proofs count rounds.
 - That only `take_trace` needs memory for the trace, and that it returns each event once, whichever
   calls are stopped or overlap.
+- The rest of `enter_all`: that gates are numbered as they're made, that each is read or written as
+  it asks, that one timeout covers the call, the place in a failure, and that a call which fails or
+  is stopped holds nothing. So are its pass's `leave_gate` and `downgrade`.
 - The trace, and the rest of the checker, which shares no logic with the policy. Their shortcuts for
   runs of reads are compared with plain versions.
 
 phasegate.tests compares the gate with a plain one that has no stripes, and stops or stalls a writer
 partway round them. turns.tests compares the policy with a plain model. races.tests has simulated
 races, traced and untraced, which count the writers that each reader sits through and the visits in
-the trace, and check the writers' order. tests/ has timed scenes and stopped takers. test/ has real
-threads, 24,000 waiters, crowds that give up, limits on CPU time and memory, gates that stray,
-rearranged locks, and programs that mustn't compile.
+the trace, and check the writers' order. tests/ has timed scenes and stopped takers, and for
+`enter_all`, scenes, plain models and races. test/ has real threads, 24,000 waiters, crowds that give
+up, limits on CPU time and memory, gates that stray, rearranged locks, and programs that mustn't
+compile.
 
 ## What's checked on every call
 If one of these fails, there's a panic, which usually ends the process.

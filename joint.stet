@@ -32,6 +32,8 @@ pub fn Gate.to_write(self) -> Request uses nothing { Request { gate: self, is_wr
 // `thread` is as for `read`. `timeout` covers the whole call, and once it's used up, each remaining
 // gate is tried without waiting.
 //
+// It takes the list, so that the pass borrows only the gates, and can outlive it.
+//
 // Careful: this is only sure not to deadlock if nobody asks while they hold another pass.
 pub fn enter_all(
   take requests: List<Request>,

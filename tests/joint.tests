@@ -425,3 +425,16 @@ test "threads that read the same gates together touch only their own stripes" {
   expect Gates.arrive_to_read.calls.size == before and Gates.leave.calls.size == before
   expect Gates.enter_stripe.calls.last_items(4).map(call => call.args.lock) == [2, 2, 3, 3]
 }
+
+test "someone who already holds a listed gate times out, and keeps just the pass that they had" {
+  gates = new_gates(3)
+  reading = gates[b].read(0)
+  expect phasegate.enter_all(
+    requests(gates, [writes(2), writes(b), writes(a)]),
+    0,
+    5ms,
+  ) fails HeldUp { why: :timed_out, place: some(1) }
+  expect gates.map(probe) == [:nothing, :to_read, :nothing]
+  reading.leave()
+  expect_fair_and_empty(gates)
+}
