@@ -1,16 +1,24 @@
 # Notes
 
+## Open questions about the spec
+- **Should a plain reader's upgrade pass someone who asked to write before it?** The ticket has it
+  wait for those inside and then write. But an earlier writer or upgrade is waiting for this reader to
+  leave. Passing it would break rule 3 or 5, and waiting for it would break rule 12. So the upgrade
+  gives up at once as `:writer_ahead`, whatever its timeout. Where writers are often waiting, most
+  such upgrades give up.
+
 ## Rules that must always hold
 1. A writer is always alone inside, whatever a program does with the locks.
 2. A waiting reader sits through at most one writer. All the waiting readers enter together.
 3. Writers enter in the order that they arrived, and no stream of readers can starve them. Whoever
    waits for the right to upgrade stands in the writers' line, and an upgrade counts as arriving when
-   that right was asked for.
+   that right was asked for. A plain reader's upgrade arrives when it's called.
 4. A waiter that times out leaves no trace: those who waited only because of it enter at once, and
    nobody else does. That's about what happens after it gives up. What happened while it waited
    stands, such as a reader that timed out behind it, or an upgrade that passed one.
 5. At most one thread holds the right to upgrade, and no other writer gets in between its reading
-   and its writing, or between a writer's writing and its reading after a downgrade.
+   and its writing, or between a writer's writing and its reading after a downgrade. Nor does one
+   get in between a plain reader's reading and the writing that its upgrade leads to.
 6. Nobody is left waiting when it's their turn.
 7. A gate outlives its passes, and is only used with the locks that it was made under. Locks
    that were split, shortened, reordered or mixed are refused before anyone gets in wrongly.
@@ -25,15 +33,24 @@
     and their upgrades. So `enter_all` goes from the earliest gate made to the latest, each once.
 13. `enter_all` either gets into every gate that it listed, or ends up holding none and waiting at
     none. At each gate it's an ordinary reader or writer, under all of the rules above.
+14. A reader whose upgrade gives up is still inside, and still reading.
 
 ## Other rules that a user would notice
 - A waiting upgrade holds back new readers, as a waiting writer does. Waiting for the right to
   upgrade holds back none, but a writer behind it does.
+- A plain reader's upgrade stands in the writers' line, so it waits for anyone who has the right to
+  upgrade, or asked for it earlier. If one of them asks to upgrade, the plain reader's gives up then
+  as `:writer_ahead`, unless theirs has a timeout of 0s, which just times out.
+- A plain reader's upgrade that's behind a writer says `:writer_ahead` even with a timeout of 0s. A
+  task that's already canceled or past its deadline says that instead.
+- In a trace, a plain reader keeps its visit through its upgrades. One that's behind a writer shows as
+  asking and giving up.
 - A downgrade ends the writer's turn, and always gives a plain read pass. Keeping the right to
   upgrade would let one thread write again ahead of the line.
 - A writer takes its place in line when the desk gives it a ticket, and holds back a stripe's readers
-  from when it reaches that stripe. On a traced gate, or with a timeout of 0s, it goes once around any
-  open stripes before it gets the ticket. Calls that overlap before then may arrive in either order.
+  from when it reaches that stripe. On a traced gate, with a timeout of 0s, or as a plain reader's
+  upgrade, it goes once around any open stripes before it gets the ticket. Calls that overlap before
+  then may arrive in either order.
 - If a waiter's turn comes just as it times out or is canceled, it gets in.
 - A task that's already canceled or past its deadline doesn't get in, even if the gate is empty.
 - A negative timeout is the same as 0s, and such a call never makes anyone else wait in line. But
