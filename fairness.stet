@@ -52,7 +52,7 @@ pub type Checker {
   writers_and_upgrades: Deque<Request> = Deque(),
 }
 
-// `mode` is none for an upgrade.
+// `mode` is none for an upgrade by whoever has the right to one.
 data Request { visit: Visit, mode: Mode?, position: Size, writing_turns_ended: Size }
 
 pub fn Checker.new() -> Checker { Checker {} }
@@ -160,8 +160,9 @@ fn Checker.apply(edit self, event: Event) fails Problem {
   is_idle_inside = @inside.has(visit) and not @waiting.has(visit)
   match event.action {
     :asked(mode) if not @inside.has(visit) and not @waiting.has(visit) => @ask(visit, mode)
-    :asked_to_upgrade if is_idle_inside and @holder == visit and not @is_writing =>
-      @ask(visit, none)
+    // A plain reader has no place in the writers' line yet, so it takes one as a writer would.
+    :asked_to_upgrade if is_idle_inside and not @is_writing =>
+      @ask(visit, if @holder == visit { none } else { :write })
     :admitted if @waiting.get(visit) is some(request) => @admit(request)
     :gave_up if @waiting.has(visit) => {
       @waiting.swap_remove(visit)

@@ -65,12 +65,40 @@ test verdict {
   "u1 +1 u2 v1"          => "left_waiting at 4 by 2"
 }
 
+// Plain readers that upgrade.
+test verdict {
+  "r1 +1 ^1 +1 v1 ^1 +1 -1"             => "fair"
+  "r1 +1 r2 +2 ^1 w3 r4 -2 +1 -1 +4"    => "fair"
+  "r1 +1 r2 +2 ^1 r3 x1 +3 -2 -3 ^1 +1" => "fair"
+  "r1 +1 r2 +2 ^1 ^2 x2 -2 +1"          => "fair"
+  "r1 +1 w2 ^1 x1 -1 +2"                => "fair"
+  "r1 +1 u2 +2 u3 ^1 -2 +3 -3 +1"       => "fair"
+  "r1 +1 u2 +2 ^1 x1 ^2 -1 +2"          => "fair"
+  "r1 +1 r2 +2 ^1 +1"                   => "writer_not_alone at 5 by 1"
+  "r1 +1 u2 +2 ^1 +1"                   => "writer_not_alone at 5 by 1"
+  "r1 +1 u2 +2 ^1 ^2 +2"                => "writer_not_alone at 6 by 2"
+  "r1 +1 r2 +2 ^1 x1 w3 -2 +3"          => "writer_not_alone at 8 by 3"
+  "r1 +1 w2 ^1 +1"                      => "out_of_order at 4 by 1"
+  "r1 +1 r2 +2 ^1 u3 +3"                => "out_of_order at 6 by 3"
+  "r1 +1 r2 +2 ^1 r3 +3"                => "writer_passed_over at 6 by 3"
+  "r1 +1 ^1"                            => "left_waiting at 3 by 1"
+  "r1 +1 r2 +2 ^1 r3 x1"                => "left_waiting at 7 by 3"
+}
+
+test "a plain reader's upgrade counts as a request, and its writing as a turn" {
+  expect check(parse("r1 +1 r2 +2 ^1 x1 -2 ^1 +1 -1"))
+    == Summary { admitted: 3, gave_up: 1, writing_turns_ended: 1 }
+}
+
 // Traces that no gate could write.
 test verdict {
   "+1"                => "impossible_event at 0 by 1"
   "r1 +1 r1"          => "impossible_event at 2 by 1"
   "r1 +1 x1"          => "impossible_event at 2 by 1"
-  "r1 +1 ^1"          => "impossible_event at 2 by 1"
+  "^1"                => "impossible_event at 0 by 1"
+  "w1 +1 r2 ^2"       => "impossible_event at 3 by 2"
+  "r1 +1 r2 +2 ^1 ^1" => "impossible_event at 5 by 1"
+  "r1 +1 r2 +2 ^1 -1" => "impossible_event at 5 by 1"
   "w1 +1 ^1"          => "impossible_event at 2 by 1"
   "r1 +1 v1"          => "impossible_event at 2 by 1"
   "r1 +1 -1 -1"       => "impossible_event at 3 by 1"
