@@ -19,7 +19,9 @@ internal fn Holder.ticket(self) -> Ticket? {
 internal type Turns {
   internal readonly next_ticket: Ticket = 0,
   internal readonly holder: Holder = :nobody,
-  internal readonly readers_inside: Size = 0,  // This leaves out the holder.
+  // A plain reader that's waiting to upgrade. It's still inside, and stands in `writers` too.
+  internal readonly upgrading_reader: Ticket? = none,
+  internal readonly readers_inside: Size = 0,  // This leaves out those two.
   internal readonly readers: Line = Line.new(),
   // These two are served as one line, by ticket. They're apart as only writers hold readers back.
   upgraders: Line = Line.new(),
@@ -183,7 +185,10 @@ internal fn Turns.downgrade(edit self) {
 }
 
 // The upgradable holder asks to write. It's in `admitted` if no other reader is inside.
+//
+// An upgrading reader has to be withdrawn first, or each would wait for the other to leave.
 internal fn Turns.upgrade(edit self) {
+  require @upgrading_reader is none
   claim @holder is :upgrading(_, _) | :writing(_)
   claim (@holder is :writing(_)) == (@holder.ticket() is some(ticket) and @admitted.has(ticket))
   claim @has_lines_within(old self)
@@ -197,6 +202,21 @@ internal fn Turns.upgrade(edit self) {
   @holder = :upgrading(ticket, @next_ticket)
   @next_ticket += 1
   @admit()
+}
+
+// One of the plain readers inside asks to write. Returns its new ticket, which is in `admitted` if
+// nobody else is inside. It can't stand behind a writer, who would be waiting for it to leave.
+internal fn Turns.upgrade_reader(edit self) -> Ticket {
+  require @is_free_to_read() and @readers_inside > 0
+
+  @admitted.clear()
+  ticket = @next_ticket
+  @next_ticket += 1
+  @writers.join(ticket)
+  @upgrading_reader = ticket
+  @readers_inside -= 1
+  @admit()
+  ticket
 }
 
 // Takes a waiter out of its line or calls off its upgrade, and lets in those who were only waiting
@@ -231,6 +251,11 @@ internal fn Turns.withdraw(edit self, ticket: Ticket) -> Bool {
   claim if old @holder is :writing(_) { @holder == old @holder and @admitted.is_empty() }
 
   @admitted.clear()
+  if @upgrading_reader == ticket {
+    @upgrading_reader = none
+    @readers_inside += 1
+  }
+
   was_waiting = @call_off_upgrade(ticket)
     or @readers.remove(ticket)
     or @upgraders.remove(ticket)
@@ -270,6 +295,7 @@ fn Turns.admit(edit self) {
       @admitted.push(ticket)
     } else if @readers_inside == 0 and @writers.first() is some(ticket) {
       @writers.remove_first()
+      @upgrading_reader = none  // If there was one, this is it.
       @holder = :writing(ticket)
       @admitted.push(ticket)
     }

@@ -145,13 +145,37 @@ test "a downgrade lets the waiting readers in, and not the next writer" {
   expect turns.admitted == []
 }
 
+test "a plain reader's upgrade waits for the others, and goes before later readers and writers" {
+  var turns = Turns.new()
+  expect turns.enters(:read) and turns.enters(:read)
+  upgrade = turns.upgrade_reader()
+  expect not turns.enters(:write) and not turns.enters(:upgradable)
+  reader = turns.arrive(:read)
+  turns.leave_reading()
+  expect turns.admitted == [upgrade]
+  turns.release()
+  expect turns.admitted == [reader]
+}
+
+test "a plain reader whose upgrade is withdrawn still keeps the next writer out" {
+  var turns = Turns.new()
+  expect turns.enters(:read) and turns.enters(:upgradable)
+  upgrade = turns.upgrade_reader()
+  writer = turns.arrive(:write)
+  expect turns.withdraw(upgrade)
+  turns.release()
+  expect turns.admitted == []
+  turns.leave_reading()
+  expect turns.admitted == [writer]
+}
+
 fn Turns.enters(edit self, mode: Mode) -> Bool {
   ticket = @arrive(mode)
   @admitted.has(ticket)
 }
 
 // The number picks one of the visitors that can take the step.
-type Step = arrive(Mode) | leave(u8) | give_up(u8) | upgrade | downgrade
+type Step = arrive(Mode) | leave(u8) | give_up(u8) | upgrade | upgrade_reader(u8) | downgrade
 
 test "the turns agree with a plain list of visitors" (steps: List<Step>) {
   var turns = Turns.new(), model = Model {}
@@ -160,6 +184,7 @@ test "the turns agree with a plain list of visitors" (steps: List<Step>) {
       :arrive(mode) => model.visitors.push(Visitor { ticket: turns.arrive(mode), mode })
       :leave(choice) => {
         at = model.pick(choice, visitor => visitor.is_inside) else continue
+        if model.visitors[at].is_upgrading_reader() { model.withdraw_upgrade(edit turns, at) }
         if model.visitors[at].mode is :read { turns.leave_reading() } else { turns.release() }
         model.stop_writing(at)
         model.visitors.remove(at)
@@ -177,7 +202,19 @@ test "the turns agree with a plain list of visitors" (steps: List<Step>) {
       :upgrade => {
         at = model.holder() else continue
         if model.visitors[at].mode is :write or model.visitors[at].is_upgrading { continue }
+        if model.visitors.find_where(visitor => visitor.is_upgrading_reader()) is some(rival) {
+          model.withdraw_upgrade(edit turns, rival)
+        }
+
         turns.upgrade()
+        model.start_upgrade(at)
+      }
+      :upgrade_reader(choice) => {
+        at = model.pick(choice, visitor => visitor.is_inside and visitor.mode is :read)
+          else continue
+        expect turns.is_free_to_read() == not model.visitors.any(other => other.wants_to_write())
+        if not turns.is_free_to_read() { continue }
+        model.visitors[at].ticket = turns.upgrade_reader()
         model.start_upgrade(at)
       }
       :downgrade => {
@@ -204,6 +241,10 @@ type Visitor {
   has_seen_writer: Bool = false,
 }
 
+fn Visitor.is_upgrading_reader(self) -> Bool { @mode is :read and @is_upgrading }
+
+fn Visitor.wants_to_write(self) -> Bool { @mode is :write or @is_upgrading }
+
 fn Model.pick(self, choice: u8, fits: fn(Visitor) -> Bool) -> Int? {
   places = List.filled_by(@visitors.size, at => at).filter(at => fits(@visitors[at]))
   if places.is_empty() { none } else { places[Int(choice) % places.size] }
@@ -216,6 +257,12 @@ fn Model.holder(self) -> Int? {
 fn Model.start_upgrade(edit self, at: Int) {
   visitor = @visitors.remove(at)
   @visitors.push(Visitor { ..visitor, is_upgrading: true })
+}
+
+fn Model.withdraw_upgrade(edit self, edit turns: Turns, at: Int) {
+  expect turns.withdraw(@visitors[at].ticket)
+  @stop_writing(at)
+  expect turns.admitted.sorted() == @admit()
 }
 
 // The visitor ends its writing, or its wait to upgrade, if it has either.
@@ -250,10 +297,10 @@ fn Model.may_enter(self, at: Int) -> Bool {
   if inside.any(other => other.mode is :write) { return false }
 
   earlier = @visitors[..at]
-  is_next_to_hold = @holder() is none and earlier.all(other => other.mode is :read)
+  is_next_to_hold =
+    @holder() is none and earlier.all(other => other.mode is :read and not other.is_upgrading)
   match visitor.mode {
-    :read => visitor.has_seen_writer
-      or not earlier.any(other => other.mode is :write or other.is_upgrading)
+    :read => visitor.has_seen_writer or not earlier.any(other => other.wants_to_write())
     :upgradable => is_next_to_hold
     :write => is_next_to_hold and inside.is_empty()
   }
