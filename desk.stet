@@ -5,6 +5,7 @@ import ./bells { Bells }
 import ./board { Board }
 import ./events { Action, Mode, Visit }
 import ./line { Ticket }
+import ./names { Names }
 import ./outbox { Outbox }
 import ./recorder { Recorder }
 import ./stripe { Notice, Tally }
@@ -17,6 +18,10 @@ internal type Standing = inside | waiting(Notify) | turned_away
 // and to ring a bell.
 internal data Errand { notice: Notice?, bell: Notify? }
 
+// The answer to a plain reader that asks to upgrade. One that took a place in line has that ticket
+// from then on, even if it ends up still reading.
+internal type UpgradeAnswer = took_place(Ticket, Standing, Errand) | writer_ahead
+
 // What someone found by carrying the notice with this serial round the stripes.
 internal data Report { serial: Int, tally: Tally }
 
@@ -25,6 +30,7 @@ internal type Desk {
   bells: Bells = Bells.new(),
   internal readonly board: Board = Board.new(),
   recorder: Recorder,
+  names: Names = Names.new(),
   internal readonly outbox: Outbox = Outbox.new(),
   // Readers from the stripes that left while those were closing, whose entries may be still to
   // come.
@@ -94,10 +100,47 @@ internal fn Desk.upgrade(edit self, ticket: Ticket, can_wait: Bool) -> (Standing
 
   if @needs_closing(can_wait) { return none }
 
+  // An upgrading reader asked later, so it has to give way, though not to one who can't wait.
+  if @turns.upgrading_reader is some(rival) {
+    if not can_wait {
+      @record_refused_upgrade(Visit.at_desk(ticket))
+      return (:turned_away, @errand())
+    }
+
+    @bells.admit(rival)  // It wakes, and finds that it isn't writing.
+    @withdraw(rival)
+  }
+
   @turns.upgrade()
   @announce(Visit.at_desk(ticket), :asked_to_upgrade)
   standing = @standing(ticket, :write, can_wait)
   (standing, @errand(has_new_writer: standing is not :turned_away))
+}
+
+// Moves a plain reader that's inside to the writers' line. Returns none if the stripes have to be
+// closed first, which also makes sure that its own has handed it over.
+internal fn Desk.upgrade_reader(edit self, visit: Visit, can_wait: Bool) -> UpgradeAnswer? {
+  require not visit.is_at_desk() or @turns.readers_inside > @board.stand_ins
+  proved require @is_valid()
+
+  if not @turns.is_free_to_read() {
+    @record_refused_upgrade(visit)
+    return :writer_ahead
+  }
+
+  if not @board.is_counted() { return none }
+
+  if not visit.is_at_desk() {
+    @turns.add_readers(1)
+    @board.leave()
+    @dismiss_stand_ins()
+  }
+
+  ticket = @turns.upgrade_reader()
+  if @recorder.is_on { @names.pass_on(visit, ticket) }
+  @announce(Visit.at_desk(ticket), :asked_to_upgrade)
+  standing = @standing(ticket, :write, can_wait)
+  :took_place(ticket, standing, @errand(has_new_writer: standing is not :turned_away))
 }
 
 internal fn Desk.downgrade(edit self, ticket: Ticket) -> Errand {
@@ -302,7 +345,7 @@ fn Desk.announce(edit self, visit: Visit, action: Action) {
   proved require @is_due_to_tell()
   claim @is_steady() and @has_told_since(old self)
 
-  @recorder.record(visit, action)
+  @record(visit, action)
   @tell_admitted()
 }
 
@@ -316,9 +359,23 @@ fn Desk.tell_admitted(edit self) {
       @bells.has(other) == ((old @bells).has(other) and not @turns.admitted[..at].has(other))
     }
 
-    @recorder.record(Visit.at_desk(ticket), :admitted)
+    if @recorder.is_on {
+      @recorder.record(@names.of(Visit.at_desk(ticket)), :admitted)
+    }
+
     @bells.admit(ticket)
   }
+}
+
+fn Desk.record(edit self, visit: Visit, action: Action) {
+  if not @recorder.is_on { return }
+  @recorder.record(@names.of(visit), action)
+  if action is :left { @names.forget(visit) }
+}
+
+fn Desk.record_refused_upgrade(edit self, visit: Visit) {
+  @record(visit, :asked_to_upgrade)
+  @record(visit, :gave_up)
 }
 
 fn Desk.errand(edit self, has_new_writer: Bool = false) -> Errand {

@@ -25,6 +25,7 @@ pub port Gates {
   internal arrive_to_read(lock: Int, gate: GateId, can_wait: Bool) -> (Ticket, Standing, Notice?)
   internal downgrade(lock: Int, gate: GateId, ticket: Ticket) -> Errand
   internal is_waiting(lock: Int, gate: GateId, ticket: Ticket) -> Bool
+  internal is_held_by(lock: Int, gate: GateId, ticket: Ticket) -> Bool
   internal give_up(lock: Int, gate: GateId, ticket: Ticket) -> Errand?
   internal leave(lock: Int, slot: Slot, visit: Visit) -> Notify?
   internal release(lock: Int, gate: GateId, ticket: Ticket) -> Errand
@@ -52,6 +53,14 @@ pub port Gates {
     can_wait: Bool,
     take report: Report?,
   ) -> (Standing, Errand)?
+
+  internal upgrade_reader(
+    lock: Int,
+    gate: GateId,
+    visit: Visit,
+    can_wait: Bool,
+    take report: Report?,
+  ) -> UpgradeAnswer?
 
   internal cut_trace(lock: Int, gate: GateId, take report: Report?) -> Size?
 
@@ -158,6 +167,10 @@ pub Lock is Gates {
     @desks[@index_of(lock, gate.slot)].is_waiting(ticket)
   }
 
+  fn is_held_by(self, lock: Int, gate: GateId, ticket: Ticket) -> Bool {
+    @desks[@index_of(lock, gate.slot)].turns.is_held_by(ticket)
+  }
+
   fn give_up(edit self, lock: Int, gate: GateId, ticket: Ticket) -> Errand? uses tasks {
     @desks[@index_of(lock, gate.slot)].give_up(ticket)
   }
@@ -219,6 +232,19 @@ pub Lock is Gates {
     edit desk = @desks[@index_of(lock, gate.slot)]
     if take report is some(closed) { desk.end_closing(closed) }
     desk.upgrade(ticket, can_wait)
+  }
+
+  fn upgrade_reader(
+    edit self,
+    lock: Int,
+    gate: GateId,
+    visit: Visit,
+    can_wait: Bool,
+    take report: Report?,
+  ) -> UpgradeAnswer? uses tasks {
+    edit desk = @desks[@index_of(lock, gate.slot)]
+    if take report is some(closed) { desk.end_closing(closed) }
+    desk.upgrade_reader(visit, can_wait)
   }
 
   fn cut_trace(edit self, lock: Int, gate: GateId, take report: Report?) -> Size? uses tasks {

@@ -14,7 +14,7 @@ pub module
 part joint, locks, rounds
 
 import tasks { Notify }
-import ./desk { Desk, Errand, Report, Standing }
+import ./desk { Desk, Errand, Report, Standing, UpgradeAnswer }
 import ./events { Event, Mode, Visit }
 import ./line { Ticket }
 import ./recorder { Batch }
@@ -48,6 +48,23 @@ pub unique type WritePass { turn: Turn }
 // How an upgrade ended. One that gave up is still reading, and may try again.
 pub type Upgrade = upgraded(WritePass) | gave_up(UpgradablePass, GaveUp)
 
+// How a plain reader's upgrade ended. One that gave up is still reading, and may try again.
+pub type ReadUpgrade = upgraded(WritePass) | gave_up(ReadPass, NotUpgraded)
+
+// Why a plain reader didn't get to write. The first two are as in `GaveUp`. With `writer_ahead`, a
+// writer or another upgrade goes first, and is waiting for this reader to leave.
+pub type NotUpgraded = timed_out | canceled | writer_ahead
+
+NotUpgraded is Shown {
+  fn text(self) -> Text {
+    match self {
+      :timed_out => "{GaveUp.timed_out}"
+      :canceled => "{GaveUp.canceled}"
+      :writer_ahead => "another writer is waiting for this reader to leave the gate"
+    }
+  }
+}
+
 // A reader's place, inside or waiting. Its cleanup also runs if a panic or a limit stops its owner.
 //
 // The borrow keeps the gate from being dropped before then. It has to be here, as one that's beside
@@ -56,6 +73,10 @@ unique type Stay { gate: read Gate, slot: Slot, visit: Visit } cleanup leave(slo
 
 // The same for a place in the writers' line, and the right to write that it leads to.
 unique type Turn { gate: read Gate, id: GateId, ticket: Ticket } cleanup release(id, ticket)
+
+// A plain reader's upgrade that's under way. If its owner is stopped, this makes it a plain reader
+// again, so that its `Stay` can leave.
+unique type Attempt { id: GateId, ticket: Ticket } cleanup go_back_to_reading(id, ticket)
 
 // A traced gate records everything that happens at it, and its memory grows until `take_trace` is
 // called.
@@ -138,6 +159,39 @@ pub fn UpgradablePass.upgrade(take self, timeout: Duration = forever) -> Upgrade
   :upgraded(WritePass { turn: take @turn })
 }
 
+// Holds back new readers, and becomes the writer once the others inside have left. It stays inside
+// throughout, so what was read under this pass is still true.
+//
+// Careful: this can give up as `:writer_ahead` even with no timeout. That writer can't go on until
+// this reader has left, so don't just ask again. Leave, ask to write, and read afresh.
+pub fn ReadPass.upgrade(take self, timeout: Duration = forever) -> ReadUpgrade uses Gates, tasks {
+  if not tasks.may_wait() { return :gave_up(self, why_upgrade_ended()) }
+
+  gate = @stay.gate
+  answer = closing_stripes_if_needed(
+    gate.id,
+    report => Gates.upgrade_reader(desk_lock, gate.id, @stay.visit, timeout > 0s, report),
+  )
+  :took_place(ticket, standing, errand) = answer else return :gave_up(self, :writer_ahead)
+
+  stay = (take @stay).move_to_desk(ticket)
+  attempt = Attempt { id: gate.id, ticket }
+  run_errand(gate.id, errand)
+  is_answered = gets_in(gate.id, ticket, standing, timeout)
+  is_writing = is_answered and Gates.is_held_by(desk_lock, gate.id, ticket)
+  attempt.cancel_cleanup()
+  if not is_writing {
+    return :gave_up(
+      ReadPass { stay },
+      if is_answered { :writer_ahead } else { why_upgrade_ended() },
+    )
+  }
+
+  turn = Turn { gate: stay.gate, id: gate.id, ticket }
+  stay.cancel_cleanup()
+  :upgraded(WritePass { turn })
+}
+
 // Gives the right to upgrade to the next in line, and stays inside as a plain reader.
 pub fn UpgradablePass.downgrade(take self) -> ReadPass uses Gates {
   ReadPass { stay: (take @turn).downgrade() }
@@ -210,6 +264,12 @@ fn Turn.downgrade(take self) -> Stay {
   stay
 }
 
+fn Stay.move_to_desk(take self, ticket: Ticket) -> Stay {
+  moved = Stay { gate: @gate, slot: @slot, visit: Visit.at_desk(ticket) }
+  @cancel_cleanup()
+  moved
+}
+
 // Waits for a request to be granted. If this returns false, the request has been withdrawn.
 fn gets_in(gate: GateId, ticket: Ticket, standing: Standing, timeout: Duration) -> Bool {
   match standing {
@@ -232,5 +292,12 @@ fn why_wait_ended() -> GaveUp {
   match tasks.cancel_reason() {
     none | some(:timed_out) => :timed_out
     some(:disconnected | :shutdown | :by_sibling) => :canceled
+  }
+}
+
+fn why_upgrade_ended() -> NotUpgraded {
+  match why_wait_ended() {
+    :timed_out => :timed_out
+    :canceled => :canceled
   }
 }

@@ -132,6 +132,13 @@ fn release(gate: GateId, ticket: Ticket) {
   run_errand(gate, Gates.release(desk_lock, gate, ticket))
 }
 
+// This is safe to repeat, as each step does nothing once it has been taken.
+fn go_back_to_reading(gate: GateId, ticket: Ticket) {
+  if not give_up(gate, ticket) and Gates.is_held_by(desk_lock, gate, ticket) {
+    run_errand(gate, Gates.downgrade(desk_lock, gate, ticket))
+  }
+}
+
 fn remove_gate(gate: GateId) {
   for stripe in 1..=gate.stripe_count { Gates.reset_stripe(lock_of(stripe), gate) }
   Gates.remove_desk(desk_lock, gate)
