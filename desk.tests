@@ -2,7 +2,12 @@
 
 import sim
 
-type Misuse = leave_twice | leave_as_waiting_writer | upgrade_anothers | downgrade_anothers
+type Misuse =
+  | leave_twice
+  | leave_as_waiting_writer
+  | upgrade_anothers
+  | downgrade_anothers
+  | upgrade_after_leaving
 
 test "a ticket that's used for the wrong thing is refused" {
   sim.allow_panics(1)
@@ -20,6 +25,21 @@ test "the same tickets can be used for the right things" {
   _ = desk.leave(Visit.at_desk(upgrader))
 }
 
+test "a traced desk keeps no name for a reader that has upgraded and left" {
+  var desk = Desk.new(is_traced: true)
+  _ = desk.begin_closing()  // This keeps the stripes out of it.
+  var ticket = desk.arrive_to_read(can_wait: true).0
+  for _ in 0..2 {
+    some(:took_place(next, :inside, _)) =
+      desk.upgrade_reader(Visit.at_desk(ticket), can_wait: true) else panic("it was alone")
+    ticket = next
+    _ = desk.downgrade(ticket)
+  }
+
+  _ = desk.leave(Visit.at_desk(ticket))
+  expect desk.names == Names.new()
+}
+
 fn commit(misuse: Misuse) {
   var desk = Desk.new(is_traced: false)
   (reader, _, writer) = desk.line_up()
@@ -28,6 +48,7 @@ fn commit(misuse: Misuse) {
     :leave_as_waiting_writer => _ = desk.leave(Visit.at_desk(writer))
     :upgrade_anothers => _ = desk.upgrade(writer, can_wait: true)
     :downgrade_anothers => _ = desk.downgrade(reader)
+    :upgrade_after_leaving => _ = desk.upgrade_reader(Visit.at_desk(reader), can_wait: true)
   }
 }
 

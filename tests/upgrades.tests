@@ -3,6 +3,7 @@
 import phasegate { Gate, Gates, ReadPass, ReadUpgrade }
 import sim
 import tasks
+import phasegate/events { Action, Visit }
 import phasegate/fairness
 
 with Gates = phasegate.new_locks(stripes: 2)
@@ -17,6 +18,8 @@ type Role =
   | upgrader(List<Try>)
   // A writer that enters at 0, downgrades at this time, and then does the same.
   | downgrader(Int, List<Try>)
+  // Asks for the right to upgrade at this time, and uses it or doesn't.
+  | holder(Int, Try?)
 
 data Try { at: Int, timeout: Duration = forever, canceled_at: Int? = none }
 
@@ -64,6 +67,16 @@ fn Actor.play(self, gate: Gate, role: Role) -> Text fails phasegate.GaveUp {
       writing = gate.write()
       @sleep_until(at)
       @try_upgrades(writing.downgrade(), tries)
+    }
+    :holder(at, plan) => {
+      @sleep_until(at)
+      reading = gate.read_upgradable()
+      next = plan else return @stay("holds")
+      @sleep_until(next.at)
+      match reading.upgrade(next.timeout) {
+        :upgraded(_writing) => @stay("writes")
+        :gave_up(_reading, why) => @stay(why.name)
+      }
     }
   }
 }
@@ -151,4 +164,145 @@ test "an upgrade that can't wait or is canceled hands back a read pass" {
 test "a pass that came from a downgrade can upgrade" {
   expect play([:downgrader(10, [Try { at: 15 }]), :reader(5, forever)], writing_turns: 2)
     == ["writes at 20", "reads at 10"]
+}
+
+test "of two readers that upgrade, the later gives up at once, and is still inside" {
+  second = Try { at: 6, timeout: each(forever, 1s, 0s) }
+  expect play([:upgrader([Try { at: 5 }]), :upgrader([second])], writing_turns: 1)
+    == ["writes at 16", "writer_ahead at 6, leaves at 16"]
+}
+
+test "an upgrade doesn't pass a writer who's already waiting, or free the readers behind it" {
+  expect play([:upgrader([Try { at: 10 }]), :writer(5, forever), :reader(6, forever)], 1)
+    == ["writer_ahead at 10, leaves at 20", "writes at 20", "reads at 30"]
+}
+
+test "it can try again once that writer has given up" {
+  expect play([:upgrader([Try { at: 10 }, Try { at: 16 }]), :writer(5, 10ms)], writing_turns: 1)
+    == ["writer_ahead at 10, writes at 16", "timed_out at 15"]
+}
+
+test "an upgrade waits for those who have or await the right to upgrade, and not for later ones" {
+  roles: List<Role> = [
+    :upgrader([Try { at: 5 }]),
+    :holder(1, none),
+    :holder(2, none),
+    :holder(6, none),
+    :reader(7, forever),
+  ]
+  expect play(roles, writing_turns: 1)
+    == ["writes at 21", "holds at 1", "holds at 11", "holds at 31", "reads at 31"]
+}
+
+test "it gives way to the holder's upgrade, whichever is asked for first" {
+  expect play([:upgrader([Try { at: 10 }]), :holder(1, Try { at: 5 })], writing_turns: 1)
+    == ["writer_ahead at 10, leaves at 20", "writes at 20"]
+
+  // The reader that only waited for it gets in, and a later one waits for the holder.
+  roles: List<Role> = [
+    :upgrader([Try { at: 5 }]),
+    :holder(1, Try { at: 10 }),
+    :reader(6, 1s),
+    :reader(11, 1s),
+  ]
+  expect play(roles, writing_turns: 1)
+    == ["writer_ahead at 10, leaves at 20", "writes at 20", "reads at 10", "reads at 30"]
+}
+
+test "it doesn't give way to a holder's upgrade that can't wait" {
+  expect play([:upgrader([Try { at: 5 }]), :holder(1, Try { at: 10, timeout: 0s })], 1)
+    == ["writes at 20", "timed_out at 10"]
+}
+
+test "the writer behind an upgrade that gives up still waits for that reader" {
+  tries = [Try { at: 5, timeout: 10ms }, Try { at: 25 }]
+  expect play([:upgrader(tries), :lingerer(20), :writer(6, forever)], writing_turns: 1)
+    == ["timed_out at 15, writer_ahead at 25, leaves at 35", "leaves at 20", "writes at 35"]
+}
+
+test "readers that keep upgrading can't starve a writer" {
+  sim.set_max_delay(0ms)
+  gate = Gate.new(is_traced: each(false, true))
+  tasks.each_index(4, task => {
+    _ = tasks.sleep(1ms * task)
+    if task == 3 {
+      expect gate.write(10ms) succeeds
+      return
+    }
+
+    for _ in 0..20 {
+      _outcome = gate.read(task).upgrade()
+      _ = tasks.sleep(5ms)
+    }
+  })
+}
+
+test "a task that's past its deadline or canceled doesn't upgrade, even if it could at once" {
+  gate = Gate.new()
+  is_canceled = each(false, true)
+  why = if is_canceled {
+    tasks.cancel_when(() => upgrade_late(gate), () => _ = tasks.sleep(5ms))
+  } else {
+    tasks.limit_waits(5ms, () => upgrade_late(gate))
+  }
+
+  expect why
+    == if is_canceled {
+      "canceled while waiting at the gate"
+    } else {
+      "timed out waiting at the gate"
+    }
+
+  expect gate.write(0s) succeeds
+}
+
+fn upgrade_late(gate: Gate) -> Text {
+  reading = gate.read(0)
+  _ = tasks.sleep(10ms)
+  :gave_up(_reading, why) = reading.upgrade() else panic("it upgraded too late")
+  "{why}"
+}
+
+test "work that panics while its upgrade waits gives up the wait, and leaves" {
+  sim.allow_panics(1)
+  gate = Gate.new(is_traced: each(false, true))
+  reading = gate.read(0)
+  expect tasks.isolated(() => tasks.each_index(2, task => {
+    _ = tasks.sleep(100ms * task)
+    if task == 1 { panic("on purpose") }
+    _ = gate.read(0).upgrade()
+  })) fails tasks.StopReport { .. }
+
+  expect gate.read(0, 0s) succeeds
+  expect gate.write(0s) fails :timed_out
+  reading.leave()
+  expect gate.write(0s) succeeds
+  if gate.take_trace() is some(events) { expect fairness.check(events) succeeds }
+}
+
+test "in a trace, a reader keeps its visit through its upgrades and downgrades" {
+  gate = Gate.new(is_traced: true)
+  other = gate.read(0)
+  :gave_up(reading, _) = gate.read(0).upgrade(0s) else panic("it upgraded beside a reader")
+  other.leave()
+  :upgraded(writing) = reading.upgrade() else panic("it was alone")
+  :upgraded(writing_again) = writing.downgrade().upgrade() else panic("it was alone")
+  writing_again.leave()
+
+  events = gate.take_trace() else panic("it's traced")
+  actions: List<Action> = [
+    :asked(:read),
+    :admitted,
+    :asked_to_upgrade,
+    :gave_up,
+    :asked_to_upgrade,
+    :admitted,
+    :downgraded,
+    :asked_to_upgrade,
+    :admitted,
+    :left,
+  ]
+  visit = Visit { stripe: 1, number: 0 }
+  expect events.filter(event => event.visit == visit).map(event => event.action) == actions
+  expect events.size == actions.size + 3
 }
