@@ -7,7 +7,17 @@ import ./turns { Turns }
 
 type PlainGate { turns: Turns = Turns.new(), waiting: Set<Int> = Set(), bell: Notify }
 
-locked port Plain = PlainGate { arrive, upgrade, downgrade, leave, give_up, is_waiting, get_bell }
+locked port Plain = PlainGate {
+  arrive,
+  upgrade,
+  upgrade_reader,
+  downgrade,
+  leave,
+  give_up,
+  is_waiting,
+  is_held_by,
+  get_bell,
+}
 
 fn PlainGate.arrive(edit self, mode: Mode) -> Int {
   ticket = @turns.arrive(mode)
@@ -16,10 +26,26 @@ fn PlainGate.arrive(edit self, mode: Mode) -> Int {
   ticket
 }
 
-fn PlainGate.upgrade(edit self, ticket: Int) {
+// Returns false if it's turned away.
+fn PlainGate.upgrade(edit self, ticket: Int, can_wait: Bool) -> Bool {
+  if @turns.upgrading_reader is some(rival) {
+    if not can_wait { return false }
+    _ = @give_up(rival)
+    @waiting.swap_remove(rival)
+  }
+
   @turns.upgrade()
   _ = @waiting.add(ticket)
   @announce()
+  true
+}
+
+fn PlainGate.upgrade_reader(edit self) -> Int? {
+  if not @turns.is_free_to_read() { return none }
+  ticket = @turns.upgrade_reader()
+  _ = @waiting.add(ticket)
+  @announce()
+  ticket
 }
 
 fn PlainGate.downgrade(edit self) {
@@ -40,6 +66,8 @@ fn PlainGate.give_up(edit self, ticket: Int) -> Bool {
 
 fn PlainGate.is_waiting(self, ticket: Int) -> Bool { @waiting.has(ticket) }
 
+fn PlainGate.is_held_by(self, ticket: Int) -> Bool { @turns.is_held_by(ticket) }
+
 fn PlainGate.get_bell(self) -> Notify { @bell }
 
 fn PlainGate.announce(edit self) {
@@ -49,7 +77,7 @@ fn PlainGate.announce(edit self) {
 
 with Gates = new_locks(stripes: 3), Plain = PlainGate { bell: Notify.new() }
 
-type Deed = read | write | upgrade | write_then_read | give_up_right
+type Deed = read | write | upgrade | write_then_read | give_up_right | read_then_write
 
 // A visitor does something only at its own millisecond of each second, so that no two act at once
 // and there's just one right outcome. Its times are in seconds.
@@ -74,7 +102,7 @@ fn Visitor.timeout(self) -> Duration {
 
 fn Visitor.mode(self) -> Mode {
   match @deed {
-    :read => :read
+    :read | :read_then_write => :read
     :write | :write_then_read => :write
     :upgrade | :give_up_right => :upgradable
   }
@@ -82,7 +110,7 @@ fn Visitor.mode(self) -> Mode {
 
 fn Visitor.visit_plain(self, beat: Beat) -> Text {
   var story = ""
-  ticket = Plain.arrive(@mode())
+  var ticket = Plain.arrive(@mode())
   is_in = @gets_in_plain(ticket)
   @stay(beat, edit story, is_in)
   if not is_in { return story }
@@ -90,8 +118,22 @@ fn Visitor.visit_plain(self, beat: Beat) -> Text {
   match @deed {
     :read | :write => {}
     :upgrade => {
-      Plain.upgrade(ticket)
-      @stay(beat, edit story, @gets_in_plain(ticket))
+      is_writing = Plain.upgrade(ticket, @timeout() > 0s) and @gets_in_plain(ticket)
+      @stay(beat, edit story, is_writing)
+    }
+    :read_then_write => for _ in 0..2 {
+      ticket = Plain.upgrade_reader() else {
+        @give_way(beat, edit story)
+        continue
+      }
+
+      is_answered = @gets_in_plain(ticket)
+      if is_answered and not Plain.is_held_by(ticket) {
+        @give_way(beat, edit story)
+      } else {
+        @stay(beat, edit story, is_answered)
+        if is_answered { Plain.downgrade() }
+      }
     }
     :write_then_read | :give_up_right => {
       Plain.downgrade()
@@ -144,7 +186,33 @@ fn Visitor.visit_or_fail(self, gate: Gate, beat: Beat, edit story: Text) {
       _reading = upgradable.downgrade()
       @stay(beat, edit story, true)
     }
+    :read_then_write => {
+      var reading = gate.read(@thread, @timeout())
+      @stay(beat, edit story, true)
+      for _ in 0..2 {
+        reading = match reading.upgrade(@timeout()) {
+          :upgraded(writing) => {
+            @stay(beat, edit story, true)
+            writing.downgrade()
+          }
+          :gave_up(still_reading, why) => {
+            if why is :writer_ahead {
+              @give_way(beat, edit story)
+            } else {
+              @stay(beat, edit story, false)
+            }
+
+            still_reading
+          }
+        }
+      }
+    }
   }
+}
+
+fn Visitor.give_way(self, beat: Beat, edit story: Text) {
+  beat.note(edit story, "gave way")
+  beat.pause(@stays)
 }
 
 fn Visitor.stay(self, beat: Beat, edit story: Text, is_in: Bool) {
@@ -178,6 +246,16 @@ test "any visitors get in or give up just when they would at a plain gate" (coun
     deed: if Sim.below(2) == 0 { :read } else { sim.one_of(Deed.all) },
     thread: Sim.below(3),
     arrives: Sim.below(1 + span % 60),
+    stays: Sim.below(4),
+    waits: if Sim.below(3) == 0 { none } else { Sim.below(6) },
+  }))
+}
+
+test "so do readers that upgrade, among holders of the right to" (count: u8) {
+  compare(List.filled_by(count % 16, _ => Visitor {
+    deed: sim.one_of([:read, :read_then_write, :read_then_write, :upgrade, :give_up_right]),
+    thread: Sim.below(3),
+    arrives: Sim.below(20),
     stays: Sim.below(4),
     waits: if Sim.below(3) == 0 { none } else { Sim.below(6) },
   }))
@@ -269,6 +347,45 @@ test "a writer that's stopped partway round the stripes leaves nobody waiting" {
   }
 
   expect Clock.monotonic() - start < 20ms
+  expect gate.write(0s) succeeds
+}
+
+test "a reader that's stopped as its upgrade closes the stripes leaves, once" {
+  sim.allow_panics(1)
+  gate = gate_with_open_stripes()
+  other = gate.read(1)
+  with Fuse = Countdown { steps: each(0..3) }, Gates = Trap {} {
+    expect tasks.isolated(() => _ = gate.read(0).upgrade(each(0s, 5ms))) fails tasks.StopReport {
+      ..,
+    }
+  }
+
+  expect gate.read(0, 0s) succeeds
+  expect gate.write(0s) fails :timed_out
+  other.leave()
+  expect gate.write(0s) succeeds
+}
+
+type Fate = waiting | writing | gave_way
+
+test "an upgrade's cleanup leaves a plain reader inside, however far it got, and can be repeated" {
+  fate = each(Fate.all)
+  gate = Gate.new()
+  var holder = if fate is :writing { none } else { some(gate.read_upgradable()) }
+  reading = gate.read(0)
+  :took_place(ticket, _, errand) = closing_stripes_if_needed(
+    gate.id,
+    report => Gates.upgrade_reader(desk_lock, gate.id, reading.stay.visit, true, report),
+  ) else panic("no writer was ahead")
+  stay = (take reading.stay).move_to_desk(ticket)
+  run_errand(gate.id, errand)
+  if fate is :gave_way and holder.take() is some(pass) { _ = pass.upgrade(1ms) }
+
+  for _ in 0..each(1, 2) { go_back_to_reading(gate.id, ticket) }
+  _ = take holder
+  expect gate.read(0, 0s) succeeds
+  expect gate.write(0s) fails :timed_out
+  _ = take stay
   expect gate.write(0s) succeeds
 }
 

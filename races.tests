@@ -3,8 +3,8 @@
 
 import cores
 import tasks
-import ./desk { Report, Standing }
-import ./events { Event, Mode }
+import ./desk { Report, Standing, UpgradeAnswer }
+import ./events { Event, Mode, Visit }
 import ./fairness
 import ./phasegate { Gate, GateId, Gates, Slot }
 import ./stripe { Arrival, Notice }
@@ -85,7 +85,7 @@ Spy is Gates {
   forward ring, add_desk, remove_desk, downgrade, is_waiting, give_up, leave, release
   forward unfinished_notice, count, begin_closing, end_closing, upgrade, cut_trace, leave_stripe
   forward is_waiting_on_stripe, give_up_on_stripe, follow, hand_over, reset_stripe
-  forward peek_trace, remove_trace, label, upgrade_reader, is_held_by
+  forward peek_trace, remove_trace, label, is_held_by
 
   fn enter_stripe(self, lock: Int, slot: Slot, can_wait: Bool) -> Arrival {
     arrival = Gates.enter_stripe(lock, slot, can_wait)
@@ -112,11 +112,25 @@ Spy is Gates {
     Order.arrives(@thread)
     answer
   }
+
+  fn upgrade_reader(
+    self,
+    lock: Int,
+    gate: GateId,
+    visit: Visit,
+    can_wait: Bool,
+    take report: Report?,
+  ) -> UpgradeAnswer? {
+    Order.asks(@thread)
+    answer = Gates.upgrade_reader(lock, gate, visit, can_wait, report)
+    Order.arrives(@thread)
+    answer
+  }
 }
 
 with Gates = phasegate.new_locks(stripes: 2), Inside = Room {}, Order = Logbook {}
 
-type Deed = read | write | upgrade | write_then_read | give_up_right
+type Deed = read | write | upgrade | write_then_read | give_up_right | read_then_write
 
 // A wait of 1 ms can end at the same moment as a stay of 1 ms.
 table Span | time: Duration {
@@ -206,6 +220,27 @@ fn run(gate: Gate, thread: Int, errand: Errand) {
       _reading = upgradable.downgrade()
       expect stay(errand, readers: 1) == seen
     }
+    :read_then_write => {
+      var reading = gate.read(thread, timeout)
+      Order.gets_to_read(thread, Inside.writers_gone())
+      var seen = stay(errand, readers: 1)
+      for _ in 0..2 {
+        reading = match reading.upgrade(timeout) {
+          :upgraded(writing) => {
+            Order.gets_right(thread)
+            seen += 1
+            expect stay(errand, writers: 1) == seen
+            writing.downgrade()
+          }
+          :gave_up(still_reading, why) => {
+            expect why is :writer_ahead or (why is :timed_out and errand.waits is not none)
+            still_reading
+          }
+        }
+
+        expect stay(errand, readers: 1) == seen
+      }
+    }
   }
 }
 
@@ -282,6 +317,26 @@ test "a reader that's turned away finishes a round, while others close and open 
   reader = Errand { deed: :read, stays: :instant, waits: :instant }
   writer = Errand { deed: :write, stays: :instant, waits: none }
   race([List.filled(4, reader), List.filled(4, reader), List.filled(3, writer)], each(false, true))
+}
+
+test "plain readers upgrade against each other, and against a writer or a holder" {
+  reader = Errand { deed: :read, stays: :instant, waits: none }
+  upgrader = Errand { deed: :read_then_write, stays: each(:instant, :short), waits: none }
+  rival = Errand { ..upgrader, deed: each(:write, :upgrade, :give_up_right) }
+  race([[reader, reader], [upgrader, upgrader], [upgrader], [rival, rival]], each(false, true))
+}
+
+test "a plain reader's upgrade times out just as its turn comes, or as it has to give way" {
+  impatient = Errand { deed: :read_then_write, stays: :instant, waits: each(:instant, :short) }
+  other = Errand { deed: each(:read, :upgrade), stays: :short, waits: none }
+  writer = Errand { deed: :write, stays: :instant, waits: :short }
+  race([[impatient, impatient], [other, other], [writer]], each(false, true))
+}
+
+test "a trace that's taken while plain readers upgrade has each visit once" {
+  upgrader = Errand { deed: :read_then_write, stays: :instant, waits: each(none, :instant) }
+  reader = Errand { ..upgrader, deed: :read }
+  race([[reader, upgrader], [upgrader, reader], [reader, reader]], is_traced: true, pieces: 3)
 }
 
 test "once a waiting writer has kept a reader out, no later reader gets in ahead of it" {

@@ -30,7 +30,7 @@ type Wants = List<Want> where it.size <= 4
 
 // A joint pass may leave or downgrade one gate halfway through its stay.
 type Change = leave(Number) | downgrade(Number)
-type Deed = joint(Wants, Change?) | single(Want) | upgrade(Number)
+type Deed = joint(Wants, Change?) | single(Want) | upgrade(Number) | read_then_write(Number)
 
 // A wait of 1 ms can end at the same moment as a stay of 1 ms.
 table Span | time: Duration {
@@ -106,6 +106,12 @@ fn run(gates: [Gate], thread: Int, errand: Errand) fails phasegate.GaveUp {
         :upgraded(_writing) => stay(errand, [Want { gate, is_write: true }])
         :gave_up(_reading, why) => fail why
       }
+    }
+    :read_then_write(gate) => {
+      reading = gates[gate].read(thread, timeout)
+      stay(errand, [Want { gate, is_write: false }])
+      outcome = reading.upgrade(timeout)
+      stay(errand, [Want { gate, is_write: outcome is :upgraded(_) }])
     }
   }
 }
