@@ -11,6 +11,8 @@ type Use =
   | try_write
   | upgrade
   | try_upgrade
+  | upgrade_reader
+  | try_upgrade_reader
   | downgrade
   | own_gate
   | take_trace
@@ -75,6 +77,8 @@ fn Trial.visit(self, gate: Gate, edit ballast: List<u8>) {
     :try_write => @stay(gate.write(0s), edit ballast)
     :upgrade => @stay(gate.read_upgradable().upgrade(50us), edit ballast)
     :try_upgrade => @stay(gate.read_upgradable().upgrade(0s), edit ballast)
+    :upgrade_reader => @stay(gate.read(0).upgrade(50us), edit ballast)
+    :try_upgrade_reader => @stay(gate.read(0).upgrade(0s), edit ballast)
     :downgrade => @stay(gate.write(50us).downgrade(), edit ballast)
     :own_gate => @stay(Gate.new(is_traced: true), edit ballast)
     :enter_all => {

@@ -10,14 +10,20 @@ const tries_each = 100
 // The calls that are timed take a few microseconds, so this is only 1 ns for each try.
 const most_delay = 200us
 
-type Waiter = writer_behind_reader | upgrade_behind_reader | reader | upgrader | writer
+type Waiter =
+  | writer_behind_reader
+  | upgrade_behind_reader
+  | upgrading_reader
+  | reader
+  | upgrader
+  | writer
 
 fn main() {
   with Gates = phasegate.new_locks(stripes: 2) {
     for waiter in Waiter.all {
       for timeout in [0s, 1us] {
         // Upgrades wait one at a time, and this many real waits would take minutes.
-        if waiter is :upgrade_behind_reader and timeout > 0s { continue }
+        if waiter is :upgrade_behind_reader | :upgrading_reader and timeout > 0s { continue }
 
         // A busy machine can slow any one run.
         if not any _ in 0..5 { delay_after(waiter, timeout) <= most_delay } {
@@ -33,7 +39,7 @@ fn main() {
 fn delay_after(waiter: Waiter, timeout: Duration) -> Duration {
   gate = Gate.new()
   gate.read(0).leave()  // This opens the stripe.
-  is_behind_reader = waiter is :writer_behind_reader | :upgrade_behind_reader
+  is_behind_reader = waiter is :writer_behind_reader | :upgrade_behind_reader | :upgrading_reader
   reading = if is_behind_reader { some(gate.read(0)) } else { none }
   writing = if is_behind_reader { none } else { some(gate.write()) }
   tasks.each_index(crowd, _ => {
@@ -58,6 +64,7 @@ fn try_to_enter(gate: Gate, waiter: Waiter, timeout: Duration) -> Bool {
     :upgrader => gate.read_upgradable(timeout).leave()
     :writer | :writer_behind_reader => gate.write(timeout).leave()
     :upgrade_behind_reader => return gate.read_upgradable().upgrade(timeout) is :upgraded(_)
+    :upgrading_reader => return gate.read(1, timeout).upgrade(timeout) is :upgraded(_)
   }
 
   true

@@ -9,7 +9,7 @@ import phasegate/fairness
 const tight = tasks.Limits { memory: 256 << 10 }
 const pairs = 20_000
 
-type Use = read | write | try_write | upgrade | try_upgrade | downgrade | own_gate
+type Use = read | write | try_write | upgrade | try_upgrade | upgrade_reader | downgrade | own_gate
 
 fn main() {
   with Gates = phasegate.new_locks(stripes: 5) {
@@ -55,6 +55,7 @@ fn visit(gate: Gate, use: Use) -> Int {
     :try_write => gate.write(0s).leave()
     :upgrade => { _outcome = gate.read_upgradable().upgrade() }
     :try_upgrade => { _outcome = gate.read_upgradable().upgrade(0s) }
+    :upgrade_reader => { _outcome = gate.read(0).upgrade() }
     :downgrade => gate.write().downgrade().leave()
     :own_gate => {
       own = gate_with_long_trace()
@@ -63,7 +64,7 @@ fn visit(gate: Gate, use: Use) -> Int {
     }
   }
 
-  if use is :upgrade | :try_upgrade { 2 } else { 1 }
+  if use is :upgrade | :try_upgrade | :upgrade_reader { 2 } else { 1 }
 }
 
 // This makes two reads, of which the second has to be by the last stripe. Nothing else uses that.

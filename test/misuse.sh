@@ -54,6 +54,7 @@ refused borrow-conflict \
 # However a pass was got, its gate can go only once the pass has gone.
 for pass in \
   'read(0)' \
+  'read(0).upgrade()' \
   'write()' \
   'write().downgrade()' \
   'read_upgradable()' \
@@ -89,6 +90,15 @@ list='var list = gates.map(gate => gate.to_write())'
 refused borrow-conflict "$some" "$list" '_pass = phasegate.enter_all(list, 0)' 'gates.clear()'
 refused borrow-conflict "$some" "$list" 'gates.clear()' '_pass = phasegate.enter_all(list, 0)'
 accepted "$some" "$list" '_pass = phasegate.enter_all(list, 0)' 'list.clear()'
+
+# A pass for several gates has no upgrade.
+refused unknown-member "$two" '_outcome = phasegate.enter_all([a.to_read()], 0).upgrade()'
+
+# A plain reader's upgrade has its own reasons, so a match on the older ones still covers them all.
+accepted 'gate = Gate.new()' \
+  'match gate.read_upgradable().upgrade() {' \
+  '  :upgraded(_) | :gave_up(_, :timed_out | :canceled) => {}' \
+  '}'
 
 # A copy of the locks would pass for the gate's own `with`, and let a second writer in.
 refused unmet-trait \

@@ -10,6 +10,7 @@ type Use =
   | write
   | read_upgradable
   | upgrade
+  | upgrade_reader
   | downgrade
   | release
   | leave_reading
@@ -40,7 +41,7 @@ fn stray(use: Use) {
     gate = Gate.new(is_traced: true)
     var spare = some(Gate.new())
     gate.read(0).leave()  // This opens the stripe.
-    var reading = if use is :leave_reading { some(gate.read(0)) } else { none }
+    var reading = if use is :leave_reading | :upgrade_reader { some(gate.read(0)) } else { none }
     var right = if use is :upgrade | :downgrade | :release {
       some(gate.read_upgradable())
     } else {
@@ -58,6 +59,7 @@ fn stray(use: Use) {
         :write => gate.write().leave()
         :read_upgradable => gate.read_upgradable().leave()
         :upgrade => if right.take() is some(pass) { _outcome = pass.upgrade() }
+        :upgrade_reader => if reading.take() is some(pass) { _outcome = pass.upgrade() }
         :downgrade => if right.take() is some(pass) { pass.downgrade().leave() }
         :release => _ = right.take()
         :leave_reading => _ = reading.take()

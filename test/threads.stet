@@ -64,6 +64,14 @@ fn visit(gate: Gate, thread: Int, kind: Int, timeout: Duration) {
       seen = look()
       if reading.upgrade(timeout) is :upgraded(_writing) { _ = write_after(seen) }
     }
+    2 => {
+      reading = gate.read(thread, timeout)
+      seen = look()
+      match reading.upgrade(timeout) {
+        :upgraded(_writing) => _ = write_after(seen)
+        :gave_up(_reading, _) => if look() != seen { panic("a writer got in beside a reader") }
+      }
+    }
     else => {
       _reading = gate.read(thread, timeout)
       _ = look()
