@@ -74,7 +74,7 @@ fn visit_forever(gate: Gate, task: Int) {
     gate.read(task).leave()
     gate.read(task).leave()
     gate.write().downgrade().leave()
-    if gate.read(task).upgrade() is :upgraded(writing) { _ = writing.downgrade().upgrade(0s) }
+    if gate.read(task).upgrade() is :upgraded(writing) { _again = writing.downgrade().upgrade(0s) }
 
     // With its own reader inside, this upgrade closes the stripes and then gives up.
     upgradable = gate.read_upgradable()
