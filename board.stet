@@ -4,6 +4,7 @@
 // group, with a stand-in that waits in line as one reader. The stand-ins leave once every stripe
 // has been counted, and the readers that it handed over have left.
 
+import ./events { Visit }
 import ./line { Line, Ticket }
 import ./stripe { Door, Notice, Tally }
 import ./turns { Turns }
@@ -319,6 +320,15 @@ internal spec fn Board.has_taken(self, serial: Int, handed_over: Int, before: Bo
         and @has_same_count_as(before)
         and @stand_ins == before.stand_ins
     }
+}
+
+// The count is as it was, except that this visit is no longer in it, if it came by a stripe.
+internal spec fn Board.has_seen_off(self, visit: Visit, before: Board) -> Bool {
+  @left == before.left + Int(not visit.is_at_desk())
+    and @handed_over == before.handed_over
+    and @uncounted_since == before.uncounted_since
+    and @stand_ins
+      == if visit.is_at_desk() { before.stand_ins } else { @still_needed(before.stand_ins) }
 }
 
 // The stand-ins all leave when their readers have been counted, and have all left.

@@ -45,16 +45,25 @@ internal type Desk {
   // A writer's turn ends only by its own step.
   claim every pub method except [release, downgrade] { not @turns.has_ended_turn_since(old @turns) }
   // Groups come and go without touching the count of the desk's own readers, or anyone's place.
-  claim every pub method except [arrive_to_read, arrive, downgrade, give_up, leave, release] {
-    @readers() == (old self).readers()
-  }
-  claim every pub method except [downgrade, give_up, release] {
+  claim every pub method except [
+    arrive_to_read,
+    arrive,
+    upgrade,
+    upgrade_reader,
+    downgrade,
+    give_up,
+    leave,
+    release,
+  ] { @readers() == (old self).readers() }
+  claim every pub method except [upgrade, downgrade, give_up, release] {
     @turns.keeps_places(old @turns, gone: none)
   }
-  // Each step posts at most one notice, and only a tally or a reader that leaves can end a
-  // stand-in.
+  // Each step posts at most one notice, and only a tally or a reader that leaves or upgrades can
+  // end a stand-in.
   claim every pub method { @board.is_next_after(old @board) }
-  claim every pub method except [leave, count, end_closing] { @board.has_same_count_as(old @board) }
+  claim every pub method except [upgrade_reader, leave, count, end_closing] {
+    @board.has_same_count_as(old @board)
+  }
 
 internal fn Desk.new(is_traced: Bool) -> Desk {
   claim result.is_valid()
@@ -96,7 +105,11 @@ internal fn Desk.arrive(edit self, mode: Mode, can_wait: Bool) -> (Ticket, Stand
 internal fn Desk.upgrade(edit self, ticket: Ticket, can_wait: Bool) -> (Standing, Errand)? {
   require @turns.is_held_by(ticket)
   proved require @is_valid()
+  spec displaced = if can_wait and result is not none { old @turns.upgrading_reader } else { none }
   claim if result is some((standing, _)) { @has_answered(ticket, :write, standing) }
+  claim @readers() == (old self).readers() + Int(displaced is not none)
+  claim @turns.keeps_places(old @turns, gone: displaced)
+  claim if displaced is not none { @turns.holder is not :writing(_) }
 
   if @needs_closing(can_wait) { return none }
 
@@ -122,6 +135,19 @@ internal fn Desk.upgrade(edit self, ticket: Ticket, can_wait: Bool) -> (Standing
 internal fn Desk.upgrade_reader(edit self, visit: Visit, can_wait: Bool) -> UpgradeAnswer? {
   require not visit.is_at_desk() or @turns.readers_inside > @board.stand_ins
   proved require @is_valid()
+  claim (result is some(:writer_ahead)) == not (old @turns).is_free_to_read()
+  claim if (old @board).is_counted() { result is not none }
+  claim if result is some(:took_place(ticket, standing, _)) {
+    @has_answered(ticket, :write, standing)
+      and (standing is :turned_away or @turns.is_upgrading_or_writing(ticket))
+      and (standing is not :turned_away or (not can_wait and @turns.holder is not :writing(_)))
+      and @readers() + Int(standing is not :turned_away)
+        == (old self).readers() + Int(not visit.is_at_desk())
+      and (old @board).is_counted()
+      and @board.has_seen_off(visit, old @board)
+  } else {
+    identical(@turns, old @turns) and identical(@board, old @board)
+  }
 
   if not @turns.is_free_to_read() {
     @record_refused_upgrade(visit)
@@ -160,8 +186,9 @@ internal fn Desk.is_waiting(self, ticket: Ticket) -> Bool { @bells.has(ticket) }
 internal fn Desk.give_up(edit self, ticket: Ticket) -> Errand? {
   proved require @is_valid()
   claim (result is not none) == (old self).is_waiting(ticket) and not @is_waiting(ticket)
-  claim @readers() == (old self).readers() - Int((old self).is_reader_waiting(ticket))
+  claim @readers() == (old self).readers_without(ticket)
   claim @turns.keeps_places(old @turns, gone: if result is none { none } else { ticket })
+  claim if old @turns.upgrading_reader == ticket { @turns.holder is not :writing(_) }
 
   if not @is_waiting(ticket) { return none }
   @withdraw(ticket)
@@ -174,15 +201,7 @@ internal fn Desk.leave(edit self, visit: Visit) -> Notify? {
   require not visit.is_at_desk() or @may_have_reader(visit.number)
   proved require @is_valid()
   claim @readers() == (old self).readers() - Int(visit.is_at_desk())
-  claim @board.left == old @board.left + Int(not visit.is_at_desk())
-  claim @board.handed_over == old @board.handed_over
-  claim @board.uncounted_since == old @board.uncounted_since
-  claim @board.stand_ins
-    == if visit.is_at_desk() {
-      old @board.stand_ins
-    } else {
-      @board.still_needed(old @board.stand_ins)
-    }
+  claim @board.has_seen_off(visit, old @board)
 
   if not visit.is_at_desk() {
     is_closing = @board.notice.door is :closed and not @board.is_counted()
@@ -206,7 +225,7 @@ internal fn Desk.leave(edit self, visit: Visit) -> Notify? {
 // Gives up a place in the writers' line, and the right to write. It's safe to repeat.
 internal fn Desk.release(edit self, ticket: Ticket) -> Errand {
   proved require @is_valid()
-  claim @readers() == (old self).readers() - Int((old self).is_reader_waiting(ticket))
+  claim @readers() == (old self).readers_without(ticket)
   claim @turns.keeps_places(old @turns, gone: ticket)
   claim if @turns.has_ended_turn_since(old @turns) { @board.has_admitted_all_of(old @board) }
 
@@ -299,7 +318,16 @@ fn Desk.standing(edit self, ticket: Ticket, mode: Mode, can_wait: Bool) -> Stand
   claim old @turns.holder is :nobody or @turns.holder.ticket() == old @turns.holder.ticket()
   claim @turns.keeps_places(old @turns, gone: ticket)
   claim @readers()
-    == (old self).readers() - Int(result is :turned_away and (old @turns).is_in_line(ticket, :read))
+    == if result is :turned_away {
+      (old self).readers_without(ticket)
+    } else {
+      (old self).readers()
+    }
+
+  claim if result is :turned_away and old @turns.upgrading_reader == ticket {
+    @turns.holder is not :writing(_)
+  }
+
   claim (result is :inside) == (old @turns.admitted).has(ticket)
   claim (result is :waiting(_)) == @turns.is_waiting(ticket)
   claim if result is :turned_away { not can_wait } else { identical(@turns, old @turns) }
@@ -317,7 +345,8 @@ fn Desk.withdraw(edit self, ticket: Ticket) {
   proved require @is_steady() and @has_bells_except_for(ticket) and @is_visitor_waiting(ticket)
   claim @is_steady() and @has_bells() and @board.has_only_admitted_since(old @board)
   claim not @turns.is_waiting(ticket) and @turns.keeps_places(old @turns, gone: ticket)
-  claim @readers() == (old self).readers() - Int((old @turns).is_in_line(ticket, :read))
+  claim @readers() == (old self).readers_without(ticket)
+  claim if old @turns.upgrading_reader == ticket { @turns.readers_inside > 0 }
   claim @turns.has_no_new_waiter_since(old @turns) and not @turns.has_ended_turn_since(old @turns)
   claim old @turns.holder is :nobody or @turns.holder.ticket() == old @turns.holder.ticket()
   claim if (old @turns).is_in_line(ticket, :read) { @board.stand_ins == old @board.stand_ins }
@@ -401,8 +430,10 @@ internal spec fn Desk.is_valid(self) -> Bool { @board.agrees_with(@turns) and @h
 
 spec fn Desk.readers(self) -> Int { @board.other_readers(@turns) }
 
-spec fn Desk.is_reader_waiting(self, ticket: Ticket) -> Bool {
-  @is_waiting(ticket) and @turns.is_in_line(ticket, :read)
+// What that comes to if this ticket's wait is withdrawn. An upgrading reader is a reader again.
+spec fn Desk.readers_without(self, ticket: Ticket) -> Int {
+  is_reader_waiting = @is_visitor_waiting(ticket) and @turns.is_in_line(ticket, :read)
+  @readers() - Int(is_reader_waiting) + Int(@turns.upgrading_reader == ticket)
 }
 
 // One who isn't turned away has its place, and has a bell if it has to wait.

@@ -49,6 +49,15 @@ internal type Turns {
   claim every pub method except [release, downgrade] {
     if old @holder is not :nobody { @holder.ticket() == old @holder.ticket() }
   }
+  // An upgrading reader is the first writer in line, and no other writes or upgrades beside it.
+  claim if @upgrading_reader is some(ticket) {
+    @writers.all().has(ticket)
+      and @writers.has_none_before(ticket)
+      and @holder is :nobody | :upgradable(_)
+  }
+  claim every pub method except [upgrade_reader] {
+    @upgrading_reader is none or @upgrading_reader == old @upgrading_reader
+  }
   // Nobody loses their place in line, except by getting what they asked for.
   claim every pub method except [withdraw] {
     every ticket: Ticket, mode: Mode {
@@ -82,7 +91,9 @@ internal type Turns {
     every ticket in @admitted { not @is_waiting(ticket) }
   }
   // Nobody joins a line except by arriving.
-  claim every pub method except [arrive, upgrade] { @has_no_new_waiter_since(old self) }
+  claim every pub method except [arrive, upgrade, upgrade_reader] {
+    @has_no_new_waiter_since(old self)
+  }
   claim every pub method { @next_ticket >= old @next_ticket }
   // A writer's turn ends only by its own step.
   claim every pub method except [release, downgrade] { not @has_ended_turn_since(old self) }
@@ -188,7 +199,7 @@ internal fn Turns.downgrade(edit self) {
 //
 // An upgrading reader has to be withdrawn first, or each would wait for the other to leave.
 internal fn Turns.upgrade(edit self) {
-  require @upgrading_reader is none
+  proved require @upgrading_reader is none
   claim @holder is :upgrading(_, _) | :writing(_)
   claim (@holder is :writing(_)) == (@holder.ticket() is some(ticket) and @admitted.has(ticket))
   claim @has_lines_within(old self)
@@ -207,7 +218,26 @@ internal fn Turns.upgrade(edit self) {
 // One of the plain readers inside asks to write. Returns its new ticket, which is in `admitted` if
 // nobody else is inside. It can't stand behind a writer, who would be waiting for it to leave.
 internal fn Turns.upgrade_reader(edit self) -> Ticket {
-  require @is_free_to_read() and @readers_inside > 0
+  proved require @is_free_to_read() and @readers_inside > 0
+  claim result == old @next_ticket and @next_ticket == result + 1
+  claim @is_in_line_or_admitted(result, :write) and @is_upgrading_or_writing(result)
+  claim @reader_count() == old @reader_count() - 1
+  claim @waiter_count() + @admitted.size == old @waiter_count() + 1
+  claim @readers_inside == old @readers_inside - 1 + @readers_admitted()
+  claim every other: Ticket, line: Mode {
+    if @is_in_line(other, line) {
+      (old self).is_in_line(other, line) or (other == result and line is :write)
+    }
+  }
+
+  // It lets nobody else in, and writes at once exactly when it's alone.
+  claim if (old self).is_settled() {
+    if old @readers_inside == 1 and old @holder is :nobody {
+      @admitted == [result]
+    } else {
+      @admitted == [] and @holder == old @holder
+    }
+  }
 
   @admitted.clear()
   ticket = @next_ticket
@@ -222,9 +252,10 @@ internal fn Turns.upgrade_reader(edit self) -> Ticket {
 // Takes a waiter out of its line or calls off its upgrade, and lets in those who were only waiting
 // because of it. Returns false if it isn't waiting, as when it has just been let in.
 internal fn Turns.withdraw(edit self, ticket: Ticket) -> Bool {
+  spec reads_again = Int(old @upgrading_reader == ticket)
   claim result == (old self).is_waiting(ticket)
   claim not @is_waiting(ticket)
-  claim @reader_count() == old @reader_count() - Int((old @readers.all()).has(ticket))
+  claim @reader_count() == old @reader_count() - Int((old @readers.all()).has(ticket)) + reads_again
   claim @waiter_count() + @admitted.size == old @waiter_count() - Int(result)
 
   // Everyone else keeps their place, or is let in.
@@ -247,7 +278,8 @@ internal fn Turns.withdraw(edit self, ticket: Ticket) -> Bool {
   claim if (old self).is_settled() and (old self).is_in_line(ticket, :read) { @admitted.is_empty() }
 
   // Nobody who's inside is put out, and nobody joins a writer.
-  claim @readers_inside == old @readers_inside + @readers_admitted()
+  claim @readers_inside == old @readers_inside + reads_again + @readers_admitted()
+  claim if old @upgrading_reader == ticket { @readers_inside > 0 and @holder is not :writing(_) }
   claim if old @holder is :writing(_) { @holder == old @holder and @admitted.is_empty() }
 
   @admitted.clear()
@@ -363,6 +395,7 @@ spec fn Turns.is_outcome_of(self, before: Turns, holder: Holder, gone: Ticket?) 
   }
 
   is_empty = before.readers_inside == 0
+    and (before.upgrading_reader is none or before.upgrading_reader != gone)
     and every reader in before.readers.all() { reader == gone or reader >= (limit else reader) }
 
   next_holder = match holder {
@@ -443,7 +476,9 @@ internal spec fn Turns.is_waiting(self, ticket: Ticket) -> Bool {
 }
 
 internal spec fn Turns.has_no_new_waiter_since(self, before: Turns) -> Bool {
-  @has_lines_within(before) and (@holder is not :upgrading(_, _) or @holder == before.holder)
+  @has_lines_within(before)
+    and (@holder is not :upgrading(_, _) or @holder == before.holder)
+    and (@upgrading_reader is none or @upgrading_reader == before.upgrading_reader)
 }
 
 spec fn Turns.has_lines_within(self, other: Turns) -> Bool {
@@ -463,12 +498,18 @@ internal spec fn Turns.has_place(self, ticket: Ticket, mode: Mode) -> Bool {
   }
 }
 
-// All who had such a place still do, apart from any that's `gone`.
+internal spec fn Turns.is_upgrading_or_writing(self, ticket: Ticket) -> Bool {
+  @upgrading_reader == ticket or @holder == :writing(ticket)
+}
+
+// All who had such a place still do, apart from any that's `gone`. An upgrading reader stays inside
+// until it writes, so no other writer comes between its reading and its writing.
 internal spec fn Turns.keeps_places(self, before: Turns, gone: Ticket?) -> Bool {
   every ticket: Ticket {
     keeps_write = @has_place(ticket, :write) or not before.has_place(ticket, :write)
     keeps_right = @has_place(ticket, :upgradable) or not before.has_place(ticket, :upgradable)
-    ticket == gone or (keeps_write and keeps_right)
+    stays_inside = @is_upgrading_or_writing(ticket) or before.upgrading_reader != ticket
+    ticket == gone or (keeps_write and keeps_right and stays_inside)
   }
 }
 

@@ -88,6 +88,14 @@ test "the proof of that covers others who come, leave and give up in the meantim
   expect after.holder == :upgradable(6)
 }
 
+test "it covers a plain reader's upgrade too" {
+  var turns = Turns.new()
+  expect turns.enters(:read) and turns.enters(:read) and turns.enters(:read)
+  steps: List<Meanwhile> = [:arrive(:read), :arrive(:write), :leave_reading]
+  (real, _) = with_and_without_readers_upgrade(turns, steps) else panic("it's covered")
+  expect real.readers_inside == 3
+}
+
 test "an upgrade doesn't wait for a reader that's held back by a writer who later gives up" {
   var turns = Turns.new()
   expect turns.enters(:upgradable)

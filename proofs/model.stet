@@ -15,6 +15,7 @@ internal type Request =
   | arrive_to_read(Bool)
   | arrive(Mode, Bool)
   | upgrade(Ticket, Bool)
+  | upgrade_reader(Ticket, Bool)
   | downgrade(Ticket)
   | give_up(Ticket)
   | leave(Ticket)
@@ -116,6 +117,7 @@ internal fn Model.ask_desk(edit self, request: Request) {
     :arrive_to_read(can_wait) => _ = @desk.arrive_to_read(can_wait)
     :arrive(mode, can_wait) => _ = @desk.arrive(mode, can_wait)
     :upgrade(ticket, can_wait) => _ = @desk.upgrade(ticket, can_wait)
+    :upgrade_reader(ticket, can_wait) => _ = @desk.upgrade_reader(Visit.at_desk(ticket), can_wait)
     :downgrade(ticket) => _ = @desk.downgrade(ticket)
     :give_up(ticket) => _ = @desk.give_up(ticket)
     // allow(slow-guard): the model isn't part of any build.
@@ -144,6 +146,25 @@ internal fn Model.leave(edit self, stripe: Size, reader: Size) { @rosters[stripe
 internal fn Model.reach_desk(edit self, stripe: Size, number: Int) {
   @rosters[stripe].reach_desk()
   _ = @desk.leave(Visit { stripe: stripe + 1, number })
+}
+
+// A reader that a stripe let in asks the desk to upgrade. The stripe isn't told.
+internal fn Model.upgrade(edit self, stripe: Size, reader: Size, can_wait: Bool) {
+  require not @rosters[stripe].stripe.is_waiting(@rosters[stripe].readers[reader].number)
+
+  // The reader has a stand-in. Saying this first keeps the search short.
+  prove @rosters[stripe].still_in() > 0
+  prove if @desk.board.is_counted() { @desk.board.stand_ins > 0 } by {
+    stand_ins_stay_only_for_readers(self)
+  }
+
+  spec before = @desk.board
+  visit = Visit { stripe: stripe + 1, number: @rosters[stripe].readers[reader].number }
+  if @desk.upgrade_reader(visit, can_wait) is some(:took_place(_, _, _)) {
+    @rosters[stripe].move_to_desk(reader)
+  }
+
+  @notices.note(@desk.board, proof_only(before))
 }
 
 internal fn Model.follow(edit self, stripe: Size, serial: Size) {

@@ -26,6 +26,24 @@ test "a writer gets in once the stripes are counted, and their readers get in af
   expect model.rosters[0].stripe.readers == 1 and model.rosters[0].stripe.waiting == 0
 }
 
+test "a stripe's reader upgrades once the stripes are counted, and writes when the other has left" {
+  var model = Model.new(stripes: 2, is_traced: false)
+  model.ask_desk(:arrive_to_read(true))
+  model.ask_desk(:leave(0))
+  model.go_round()
+  for stripe in 0..2 { model.enter(stripe, can_wait: true) }
+  model.upgrade(stripe: 0, reader: 0, can_wait: true)
+  expect model.desk.turns.upgrading_reader is none
+
+  model.ask_desk(:begin_closing)
+  model.go_round()
+  model.upgrade(stripe: 0, reader: 0, can_wait: true)
+  expect model.desk.turns.upgrading_reader is not none
+  model.leave(1, reader: 0)
+  model.reach_desk(1, number: 0)
+  expect model.desk.turns.holder is :writing(_)
+}
+
 // Carries the latest notice round, with nothing else happening.
 fn Model.go_round(edit self) {
   notice = @desk.board.notice

@@ -21,7 +21,7 @@ internal fn with_and_without(turns: Turns, mode: Mode, steps: [Meanwhile]) -> (T
 
 // The same for a holder that waits to upgrade.
 internal fn with_and_without_upgrade(turns: Turns, steps: [Meanwhile]) -> (Turns, Turns)? {
-  proved require turns.is_settled()
+  proved require turns.is_settled() and turns.upgrading_reader is none
   claim if result is some((real, without)) { real.stands_as(without) }
 
   var real = copy turns
@@ -30,9 +30,21 @@ internal fn with_and_without_upgrade(turns: Turns, steps: [Meanwhile]) -> (Turns
   give_up_after(steps, ticket, real, turns.with_ticket_skipped())
 }
 
+// The same for a plain reader that waits to upgrade, and in the other history just keeps reading.
+internal fn with_and_without_readers_upgrade(turns: Turns, steps: [Meanwhile]) -> (Turns, Turns)? {
+  proved require turns.is_settled() and turns.is_free_to_read() and turns.readers_inside > 0
+  claim if result is some((real, without)) { real.stands_as(without) }
+
+  var real = copy turns
+  ticket = real.upgrade_reader()
+  if real.admitted.has(ticket) { return none }
+  give_up_after(steps, ticket, real, turns.with_ticket_skipped())
+}
+
 // The same visitors are inside, and the same ones are waiting in the same order.
 spec fn Turns.stands_as(self, other: Turns) -> Bool {
   @holder == other.holder
+    and @upgrading_reader == other.upgrading_reader
     and @readers_inside == other.readers_inside
     and @readers.all() == other.readers.all()
     and @upgraders.all() == other.upgraders.all()
@@ -152,11 +164,13 @@ fn Turns.has_waiter(self, ticket: Ticket) -> Bool {
 // Any extra readers inside are those whom the waiter is holding back.
 proof fn compare_readers(real: Turns, without: Turns, ticket: Ticket) {
   require without.has_readers_without(ticket, real)
-  claim without.readers_inside >= real.readers_inside
+
+  spec inside = real.readers_inside + Int(real.upgrading_reader == ticket)
+  claim without.readers_inside >= inside
   claim if every other in real.readers.all() {
     other == ticket or without.readers.all().has(other)
   } {
-    without.readers_inside == real.readers_inside
+    without.readers_inside == inside
   }
 
   kept = real.readers.all().filter(other => other != ticket)
@@ -173,6 +187,8 @@ spec fn Turns.is_without(self, ticket: Ticket, real: Turns) -> Bool {
     and @is_settled()
     and real.is_settled()
     and real.is_waiting(ticket)
+    and @upgrading_reader
+      == (if real.upgrading_reader == ticket { none } else { real.upgrading_reader })
     and @has_readers_without(ticket, real)
     and @has_holder_without(ticket, real)
     and every other: Ticket {
@@ -183,7 +199,10 @@ spec fn Turns.is_without(self, ticket: Ticket, real: Turns) -> Bool {
 }
 
 spec fn Turns.has_readers_without(self, ticket: Ticket, real: Turns) -> Bool {
-  @reader_count() == real.reader_count() - Int(real.readers.all().has(ticket))
+  @reader_count()
+      == real.reader_count()
+        - Int(real.readers.all().has(ticket))
+        + Int(real.upgrading_reader == ticket)
     and every other: Ticket {
       must_wait = real.holder is :writing(_) or other >= @first_writer()
       @readers.all().has(other) == (real.readers.all().has(other) and other != ticket and must_wait)

@@ -70,6 +70,15 @@ internal fn Roster.reach_desk(edit self) {
   @left += 1
 }
 
+// The desk takes over a reader that's inside, which is only right if the stripe has handed it over.
+internal fn Roster.move_to_desk(edit self, at: Size) {
+  proved require at < @readers.size and not @stripe.is_waiting(@readers[at].number)
+  proved require @stripe.readers == 0
+
+  @readers.remove(at)
+  @left += 1
+}
+
 internal fn Roster.follow(edit self, notice: Notice, is_traced: Bool) {
   proved require if notice.door is :open
       and notice.serial > @stripe.serial
