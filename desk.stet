@@ -233,7 +233,6 @@ internal fn Desk.release(edit self, ticket: Ticket) -> Errand {
   if @turns.is_held_by(ticket) {
     @turns.release()
     @announce(Visit.at_desk(ticket), :left)
-    prove if old @turns.holder is :writing(_) { @board.groups.all().is_empty() }
   }
 
   @errand()

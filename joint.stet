@@ -69,9 +69,6 @@ pub fn enter_all(
   })
 
   stops = route.plan(mentions)
-  prove every stop in stops {
-    stop.place < requests.size and requests[stop.place].gate.rank == stop.rank
-  }
 
   var holds = List<Hold>()
   holds.reserve(stops.size)

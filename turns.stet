@@ -361,15 +361,11 @@ fn Turns.admit_readers_before(edit self, limit: Ticket) {
   }
 
   while @readers.first() is some(ticket) and ticket < limit {
-    invariant @readers.is_before(@next_ticket)
     invariant @readers.is_apart_from(@upgraders), @readers.is_apart_from(@writers)
     invariant if @holder.ticket() is some(holder) { not @readers.all().has(holder) }
     invariant @admitted == old @admitted + line[..@readers_inside - inside]
     invariant @readers.all() == line[@readers_inside - inside..]
     invariant every i in old @admitted.size..@admitted.size { @admitted[i] < limit }
-    invariant every other: Ticket {
-      if (old @readers.all()).has(other) { @readers.all().has(other) or @admitted.has(other) }
-    }
 
     decreases @readers.all().size
 

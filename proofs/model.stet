@@ -154,9 +154,7 @@ internal fn Model.upgrade(edit self, stripe: Size, reader: Size, can_wait: Bool)
 
   // The reader has a stand-in. Saying this first keeps the search short.
   prove @rosters[stripe].still_in() > 0
-  prove if @desk.board.is_counted() { @desk.board.stand_ins > 0 } by {
-    stand_ins_stay_only_for_readers(self)
-  }
+  prove if @desk.board.is_counted() { @desk.board.stand_ins > 0 }
 
   spec before = @desk.board
   visit = Visit { stripe: stripe + 1, number: @rosters[stripe].readers[reader].number }
