@@ -377,7 +377,7 @@ fn Desk.announce(edit self, visit: Visit, action: Action) {
   @tell_admitted()
 }
 
-fn Desk.tell_admitted(edit self) {
+inline fn Desk.tell_admitted(edit self) {
   proved require @is_due_to_tell()
   claim @is_steady() and @has_told_since(old self)
 
