@@ -1,5 +1,5 @@
 // Lines up a crowd of tasks behind one writer, and has a third of them time out from all over the
-// line.
+// line. Then it has a crowd of readers all upgrade.
 
 import phasegate { Gate, Gates }
 import tasks
@@ -17,6 +17,7 @@ fn Tally.get(self) -> Int { @finished }
 fn main() {
   check_traced()
   check_untraced()
+  for is_traced in [false, true] { check_upgrades(is_traced) }
 }
 
 fn check_traced() {
@@ -69,6 +70,29 @@ fn check_untraced() {
 
     for task, is_in in outcomes {
       if is_in == (task % 3 == 0) { panic("the wrong ones got in") }
+    }
+
+    gate.write(0s).leave()
+  }
+}
+
+// They're all inside before the first one asks, so it writes, and the rest give way to it.
+fn check_upgrades(is_traced: Bool) {
+  with Gates = phasegate.new_locks(stripes: 4), Count = Tally {} {
+    gate = Gate.new(is_traced)
+    has_written = tasks.map_index(crowd, task => {
+      reading = gate.read(task)
+      Count.add()
+      while Count.get() < crowd {
+        if tasks.sleep(10ms) is not :woke { panic("the check was canceled") }
+      }
+
+      reading.upgrade() is :upgraded(_)
+    })
+
+    if has_written.count(is_writer => is_writer) != 1 { panic("the wrong number wrote") }
+    if gate.take_trace() is some(events) and fairness.check(events).gave_up != crowd - 1 {
+      panic("the trace lost upgrades")
     }
 
     gate.write(0s).leave()
