@@ -1,8 +1,9 @@
 # phasegate
 A reader-writer gate for threads and tasks. It admits them in alternating phases, all the waiting
 readers together and then one writer, so neither side can starve the other. Readers register on
-separately locked stripes, one of them at a time may hold the right to upgrade, and every wait can
-time out. The gate holds no data: it guards whatever you do while you hold a pass, waits included.
+separately locked stripes and may try to upgrade, one of them at a time may hold the right to, and
+every wait can time out. The gate holds no data: it guards whatever you do while you hold a pass,
+waits included.
 
 Add it to a program with `stet add PATH/TO/phasegate local/phasegate`, and put `may use tasks` under
 its entry in package.stet. A program that calls `enter_all` needs `may use tasks, Clock`.
@@ -38,7 +39,7 @@ fn main() {
 | `gate.read(thread, timeout)` | Returns a `ReadPass`, after at most one writer. |
 | `gate.write(timeout)` | Returns a `WritePass`, in order of arrival. |
 | `gate.read_upgradable(timeout)` | Returns an `UpgradablePass`. It reads beside plain readers, but waits in the writers' line. |
-| `pass.upgrade(timeout)` | Returns `:upgraded(write_pass)`, or `:gave_up(pass, why)` with the pass still held. |
+| `pass.upgrade(timeout)` | On a `ReadPass` or an `UpgradablePass`, returns `:upgraded(write_pass)`, or `:gave_up(pass, why)` with the same kind of pass still held. |
 | `pass.downgrade()` | Turns a write pass or an upgradable one into a `ReadPass`, without leaving. |
 | `pass.leave()` | Leaves early. A pass also leaves when it's dropped, or when a panic or a limit stops its owner. |
 | `enter_all(requests, thread, timeout)` | Returns one `JointPass` for a list of `gate.to_read()` and `gate.to_write()`. |
@@ -67,6 +68,55 @@ nothing about visits that have left, so it can't notice whole visits that you dr
 
 examples/settings.stet is a demo with upgrades and downgrades. Build it with
 `stet build examples/settings.stet -o tmp/settings`, and run tmp/settings.
+
+## Upgrading a plain read
+A reader that finds it has to write can upgrade. That holds back new readers, and waits for the
+others inside to leave. The caller stays inside throughout, so what it read is still true.
+
+```stet
+import local/phasegate { Gate, Gates }
+
+type Setting { is_fresh: Bool = false }
+
+locked port Cache = Setting { is_stale, refresh }
+
+fn Setting.is_stale(self) -> Bool { not @is_fresh }
+fn Setting.refresh(edit self) { @is_fresh = true }
+
+fn refresh_if_stale(gate: Gate, thread: Int) {
+  reading = gate.read(thread)
+  if not Cache.is_stale() { return }
+
+  match reading.upgrade(1s) {
+    :upgraded(_writing) => Cache.refresh()  // It's still stale, as no other writer got in.
+    :gave_up(still_reading, :writer_ahead) => {
+      still_reading.leave()  // That writer is waiting for this.
+      _writing = gate.write(1s)
+      if Cache.is_stale() { Cache.refresh() }  // Others have been in, so it has to look again.
+    }
+    :gave_up(_still_reading, why) => fail why
+  }
+}
+
+fn main() {
+  with Gates = phasegate.new_locks(stripes: 4), Cache = Setting {} {
+    refresh_if_stale(Gate.new(), thread: 0)
+  }
+}
+```
+
+It returns a `ReadUpgrade`. One that gives up is still reading, and may try again. Its `why` is a
+`NotUpgraded`, which is `:timed_out`, `:canceled` or `:writer_ahead`.
+
+**It can give up as `:writer_ahead` even with no timeout.** That happens at once if a writer or
+another upgrade is already waiting, and later if someone with the right to upgrade uses it. They came
+first, and they can't write until you've left. So don't keep asking while you hold the pass. Leave,
+and then either write as above or let the next visit see to it.
+
+| Choose | When |
+|-|-|
+| `read`, and upgrade if need be | Few visits write, and you can start again or skip the write if another writer is ahead. The visits that don't write are plain reads. |
+| `read_upgradable` at the start | Most visits write, writers are often waiting, or the reading is too costly to repeat. Its upgrade never gives way to another writer, but such visits go one at a time. |
 
 ## Several gates together
 Nested calls can deadlock, even if they only read. `enter_all` takes a list of gates, of any length
@@ -123,6 +173,10 @@ The stripes can also be closed, which sends readers to the desk one by one. That
 that can't wait, when the stripes are idle or the line is long, and for every writer on a traced
 gate, whose events need one order. So a trace doesn't show readers waiting on their stripes.
 
+A plain reader's upgrade closes them too, so that the desk can take that reader over. It then stands
+first among the writers, and counts as a reader again if it gives up. The trace keeps its visit's
+name (names.stet).
+
 `take_trace` leaves a piece at the desk (outbox.stet) until it has spelled the events out, and
 removes it as its last step.
 
@@ -155,6 +209,15 @@ bench/main.stet times just entering and leaving:
 | 4 | 4 | 1 in 100 | 340 ns |
 | 4 | 4 | all | 4 to 12 µs, as every turn wakes another thread |
 
+bench/upgrades.stet times a visit on four threads that only learns whether to write once it's
+reading. An upgrade that gives way leaves and writes:
+
+| Writes | `read` and upgrade | Upgrades that gave way | `read_upgradable` |
+|-|-|-|-|
+| 1 in 100,000 | 135 ns | none | 38 µs |
+| 1 in 1,000 | 210 ns | 6% | 38 µs |
+| 1 in 100 | 850 ns | 30% | 38 µs |
+
 bench/joint.stet times reading two gates, with a stripe for each thread:
 
 | Threads | Two nested reads | `enter_all` | `enter_all` with a timeout |
@@ -179,10 +242,13 @@ downgrades:
   any other time, nobody is let in ahead of a writer who came earlier and is still waiting.
 - Whoever has the right to write arrived before everyone who's waiting for it, and keeps it until
   they leave or downgrade. After a downgrade they're counted as a reader.
+- A plain reader that's waiting to upgrade is first among the writers, and no other writer is inside
+  or upgrading. It stays there until it writes, or gives up and is counted as a reader inside again.
 - A waiter that gives up is out of line, and everyone else keeps their place or is let in. The lines,
   the right to write and the number of readers inside are then as if it had never come
   (proofs/never_came.stet). That holds whoever arrived, left, downgraded or gave up while it waited,
-  unless someone asked to upgrade, or gave up a wait that was only due to it.
+  unless someone asked to upgrade, or gave up a wait that was only due to it. A plain reader's
+  upgrade that had to give way to it isn't brought back.
 - Nobody is left waiting when it's their turn.
 
 These hold for every gate's desk, after each of its steps:
@@ -191,10 +257,14 @@ These hold for every gate's desk, after each of its steps:
 - Its latest notice puts new readers behind every writer that's waiting.
 - It says that a visitor is waiting exactly when the policy has it waiting. Groups never take a place
   from a writer, or change the count of the readers that came by the desk.
+- It refuses a plain reader's upgrade exactly when a writer or an upgrade is waiting or writing, and
+  that changes no turns. One that has a place loses it only by its own step, or to an upgrade that
+  can wait, by whoever has the right to one.
 - However many writers give up, at most 64 groups are waiting.
 
 These hold for a model of the whole gate (proofs/model.stet). It runs the real desk and any number of
 real stripes, one lock's step at a time and in any order, so a notice may come late, twice or never.
+Any reader inside may ask to upgrade.
 - While a writer is inside, no reader is inside on any stripe.
 - A reader that waits on a stripe sits through at most one writer.
 - Once the desk has taken a tally, it waits for exactly the readers that the stripes let in and that
@@ -225,6 +295,8 @@ The proofs are about calls that return. They don't rule out a panic, or a wait t
 - That the gate takes the model's steps and no others. That's the rest of phasegate.stet, rounds.stet
   and locks.stet: each pass leaves once and by the right place, nobody goes on before being let in,
   someone carries each notice round, and a dropped gate's slot is cleared.
+- The rest of a plain reader's upgrade: that it gets the pass and the reason that fit the desk's
+  answer, that it leaves once wherever it's stopped, and that upgrades never deadlock.
 - That waiters are woken or time out, and that a reader finishes a stalled round before it gives up.
 - That with the stripes and their groups, visitors get in just when they would under the policy alone.
 - That what waiters leave behind costs no more time however many give up. The proofs count rounds.
@@ -240,15 +312,15 @@ phasegate.tests compares the gate with a plain one that has no stripes, and stop
 partway round them. turns.tests compares the policy with a plain model. races.tests has simulated
 races, traced and untraced, which count the writers that each reader sits through and the visits in
 the trace, and check the writers' order. tests/ has timed scenes and stopped takers, and for
-`enter_all`, scenes, plain models and races. test/ has real threads, 24,000 waiters, crowds that give
-up, limits on CPU time and memory, gates that stray, rearranged locks, and programs that mustn't
-compile.
+`enter_all`, scenes, plain models and races. test/ has real threads, 24,000 waiters or upgrades,
+crowds that give up, limits on CPU time and memory, gates that stray, rearranged locks, and programs
+that mustn't compile.
 
 ## What's checked on every call
 If one of these fails, there's a panic, which usually ends the process.
 - A gate is made under all the locks of one `new_locks`, in their order, and no others.
 - Each step of a gate reaches the very lock that it did when the gate was made. So a gate can't be
   used under another `with Gates`, and nobody gets in wrongly if its locks are rearranged later.
-- Only the holder of the right to write upgrades or downgrades, and a reader that leaves by the desk
-  doesn't take a stand-in's or a writer's place with it. The desk's proofs rely on these, and only a
-  bug in this package could break them.
+- Only the holder of the right to write uses it or downgrades, a reader that leaves by the desk
+  doesn't take a stand-in's or a writer's place with it, and one that upgrades there doesn't take a
+  stand-in's. The desk's proofs rely on these, and only a bug in this package could break them.
