@@ -177,6 +177,17 @@ test "a plain reader whose upgrade is withdrawn still keeps the next writer out"
   expect turns.admitted == [writer]
 }
 
+test "a plain reader's upgrade doesn't pass someone who asked for the right earlier" {
+  var turns = Turns.new()
+  expect turns.enters(:upgradable) and turns.enters(:read)
+  earlier = turns.arrive(:upgradable)
+  upgrade = turns.upgrade_reader()
+  turns.release()
+  expect turns.admitted == [earlier]
+  turns.release()
+  expect turns.admitted == [upgrade]
+}
+
 fn Turns.enters(edit self, mode: Mode) -> Bool {
   ticket = @arrive(mode)
   @admitted.has(ticket)
@@ -301,12 +312,15 @@ fn Model.admit(edit self) -> List<Int> {
 fn Model.may_enter(self, at: Int) -> Bool {
   visitor = @visitors[at]
   inside = @visitors.filter(other => other.is_inside)
-  if visitor.is_inside { return visitor.is_upgrading and inside.size == 1 }
-  if inside.any(other => other.mode is :write) { return false }
-
   earlier = @visitors[..at]
   is_next_to_hold =
     @holder() is none and earlier.all(other => other.mode is :read and not other.is_upgrading)
+  if visitor.is_inside {
+    return visitor.is_upgrading and inside.size == 1 and (@holder() == at or is_next_to_hold)
+  }
+
+  if inside.any(other => other.mode is :write) { return false }
+
   match visitor.mode {
     :read => visitor.has_seen_writer or not earlier.any(other => other.wants_to_write())
     :upgradable => is_next_to_hold
