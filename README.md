@@ -235,61 +235,52 @@ package.counts guides the compiler. After changing the busiest code, take it aga
 `stet build bench/settings.stet --profile --for-package -o tmp/counting -- tmp/counting`.
 
 ## What's proved
-These hold for the policy, after any sequence of arrivals, departures, timeouts, upgrades and
-downgrades:
-- While a writer is inside, it counts nobody else inside.
-- The end of a writer's turn lets in every waiting reader, so none sits through a second writer. At
-  any other time, nobody is let in ahead of a writer who came earlier and is still waiting.
-- Whoever has the right to write arrived before everyone who's waiting for it, and keeps it until
-  they leave or downgrade. After a downgrade they're counted as a reader.
-- A plain reader that's waiting to upgrade is first among the writers, and no other writer is inside
-  or upgrading. It stays there until it writes, or gives up and is counted as a reader inside again.
-- A waiter that gives up is out of line, and everyone else keeps their place or is let in. The lines,
-  the right to write and the number of readers inside are then as if it had never come
-  (proofs/never_came.stet). That holds whoever arrived, left, downgraded or gave up while it waited,
-  unless someone asked to upgrade, or gave up a wait that was only due to it. A plain reader's
-  upgrade that had to give way to it isn't brought back.
-- Nobody is left waiting when it's their turn.
+The proofs are about the code that decides who gets in: the policy, the desk and the stripes. A model
+(proofs/model.stet) runs that real code with any number of stripes, one lock's step at a time and in
+any order, so a notice may come late, twice or never.
 
-These hold for every gate's desk, after each of its steps:
-- Each stand-in is among the readers inside, and each waiting group is in the readers' line. So no
-  writer is inside while the stripes may hide readers.
-- Its latest notice puts new readers behind every writer that's waiting.
-- It says that a visitor is waiting exactly when the policy has it waiting. Groups never take a place
-  from a writer, or change the count of the readers that came by the desk.
-- It refuses a plain reader's upgrade exactly when a writer or an upgrade is waiting or writing, and
-  that changes no turns. One that has a place loses it only by its own step, or to an upgrade that
-  can wait, by whoever has the right to one.
-- However many writers give up, at most 64 groups are waiting.
+All of these rules share two gaps. It's only tested that the calls you make take just those steps,
+and that a waiter is woken once it's let in. And the proofs are about calls that return, so they
+don't rule out a panic, or a wait that never ends.
 
-These hold for a model of the whole gate (proofs/model.stet). It runs the real desk and any number of
-real stripes, one lock's step at a time and in any order, so a notice may come late, twice or never.
-Any reader inside may ask to upgrade.
-- While a writer is inside, no reader is inside on any stripe.
-- A reader that waits on a stripe sits through at most one writer.
-- Once the desk has taken a tally, it waits for exactly the readers that the stripes let in and that
-  haven't left. A stripe that's shown a notice twice is unchanged the second time.
-- A group that's left behind by one who gave up delays nobody beyond one round. A reader waits on a
-  stripe only behind a writer, or for a notice that's already posted. While a writer waits, the desk
-  either has its count or will take one made with the latest notice, and after that a stand-in stays
-  only while a real reader is inside.
+After any sequence of arrivals, departures, timeouts, upgrades and downgrades:
+- A writer is alone inside, whichever stripes the readers use.
+- A waiting reader sits through at most one writer, as the end of a writer's turn lets them all in.
+- At any other time, the desk lets nobody in ahead of a waiting writer who came earlier. Its latest
+  notice tells the stripes to do the same, but a stripe admits readers until that reaches it.
+- Writers, and those who ask for the right to upgrade, get in in the order that they reached the
+  desk. Whoever has that right keeps it until they leave or downgrade.
+- No other writer gets in between a read and the write that it upgrades to, or between a write and
+  the read that it downgrades to.
+- A plain reader whose upgrade gives up is still counted as a reader inside.
+- A plain reader's upgrade gives way in only two cases. It's refused at once, with nobody's turn
+  changed, exactly when a writer or another upgrade is already there. And it loses its place if the
+  holder of the right to upgrade then asks to, with a timeout above zero.
+- Nobody is left waiting at the desk when it's their turn. A reader waits on a stripe only behind a
+  writer, or for a notice that's already posted.
+- One trip round the stripes with the latest notice is enough to count their readers for a waiting
+  writer, however many earlier waiters gave up. The count is exact: it has just those whom the
+  stripes let in and who haven't left.
+- When a waiter gives up, everyone else keeps their place or is let in.
 
-It's also proved that a round which finishes has shown its notice to every stripe, gone back to those
-that had readers, and added up their answers.
+"A waiter that times out leaves no trace" is proved for the policy, which doesn't see the stripes
+(proofs/never_came.stet). Once the waiter has given up, the lines, the right to write and the number
+of readers inside are as if it had never come. Others may arrive, leave, downgrade or give up while
+it waits, but the proof leaves out three cases:
+- Someone asked to upgrade while it waited.
+- Someone gave up who was only waiting because of it.
+- It was an upgrade, and a plain reader's upgrade had to give way to it. That isn't brought back.
 
-These hold for `enter_all`:
-- Given gates under one set of locks, it only asks at a gate if all those that it has entered were
-  made earlier. So it enters none twice.
-- If it returns a pass, it has got into every gate that was listed, and asked to write wherever a
-  mention said so. Once a gate has kept it out, it asks at no other, and returns no pass.
-- The route that it plans has only gates that were listed, and writes only where a mention said so.
+For `enter_all`, given gates under one set of locks:
+- It asks at the gates from the earliest made to the latest, and enters none twice. That callers
+  never deadlock is argued from this order, and is only tested.
+- If it returns a pass, it has got into every gate that was listed, and asked to write wherever the
+  list said so.
+- Once a gate has kept it out, it asks at no other, and returns no pass.
+- The route that it plans has no gate, and no write, that the list didn't ask for.
 
-That callers never deadlock is argued from that order, and is only tested.
-
-Once a checker's `add` has failed, it's proved that every later `add` and `finish` fails with the
-same violation (proofs/first_violation.stet). Finding that violation is only tested.
-
-The proofs are about calls that return. They don't rule out a panic, or a wait that never ends.
+Once a checker's `add` has failed, every later `add` and `finish` fails with the same violation
+(proofs/first_violation.stet). Finding that violation is only tested.
 
 ## What's only tested
 - That the gate takes the model's steps and no others. That's the rest of phasegate.stet, rounds.stet
@@ -299,12 +290,14 @@ The proofs are about calls that return. They don't rule out a panic, or a wait t
   answer, that it leaves once wherever it's stopped, and that upgrades never deadlock.
 - That waiters are woken or time out, and that a reader finishes a stalled round before it gives up.
 - That with the stripes and their groups, visitors get in just when they would under the policy alone.
-- That what waiters leave behind costs no more time however many give up. The proofs count rounds.
+- That what waiters leave behind costs no more time however many give up. The proofs count trips
+  round the stripes.
 - That only `take_trace` needs memory for the trace, and that it returns each event once, whichever
   calls are stopped or overlap.
 - The rest of `enter_all`: that gates are numbered as they're made, that each is read or written as
-  it asks, that one timeout covers the call, the place in a failure, and that a call which fails or
-  is stopped holds nothing. So are its pass's `leave_gate` and `downgrade`.
+  it asks, that its pass goes on holding them, that one timeout covers the call, the place in a
+  failure, and that a call which fails or is stopped holds nothing. So are its pass's `leave_gate`
+  and `downgrade`.
 - The trace, and the rest of the checker, which shares no logic with the policy. Their shortcuts for
   runs of reads are compared with plain versions.
 
