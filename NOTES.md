@@ -1,12 +1,5 @@
 # Notes
 
-## Open questions about the spec
-- **Should a plain reader's upgrade pass someone who asked to write before it?** The ticket has it
-  wait for those inside and then write. But an earlier writer or upgrade is waiting for this reader to
-  leave. Passing it would break rule 3 or 5, and waiting for it would break rule 12. So the upgrade
-  gives up at once as `:writer_ahead`, whatever its timeout. Where writers are often waiting, most
-  such upgrades give up.
-
 ## Rules that must always hold
 1. A writer is always alone inside, whatever a program does with the locks.
 2. A waiting reader sits through at most one writer. All the waiting readers enter together.
@@ -34,6 +27,8 @@
 13. `enter_all` either gets into every gate that it listed, or ends up holding none and waiting at
     none. At each gate it's an ordinary reader or writer, under all of the rules above.
 14. A reader whose upgrade gives up is still inside, and still reading.
+15. A plain reader's upgrade never passes an earlier writer or upgrade. It gives up as
+    `:writer_ahead`, whatever its timeout, and isn't brought back if that one then times out.
 
 ## Other rules that a user would notice
 - A waiting upgrade holds back new readers, as a waiting writer does. Waiting for the right to
