@@ -234,3 +234,42 @@ test "however a trace is cut, each answer is the verdict on all of it so far" (s
     expect found == expected
   }
 }
+
+type Who = Int where 0 <= it < 3
+
+type Deeds = List<(Who, Action)> where it.size <= 12
+
+// Adds the event if it's fair, and then admits whoever's turn that makes it.
+fn Checker.act(edit self, edit trace: List<Event>, event: Event) {
+  var trial = copy self
+  if trial.answer_to([event]) is not none { return }
+  self = trial
+  trace.push(event)
+  if @verdict() is some(due) {
+    @act(edit trace, Event { visit: due.visit, action: :admitted })
+  }
+}
+
+// Three visitors stay as `scene` leaves them, and the rest come and go three at a time.
+test "the checker needs memory only for those at the gate" (scene: Deeds, passing: Deeds) {
+  var author = Checker.new(), trace = List<Event>()
+  for who in 0..3 {
+    author.act(edit trace, Event {
+      visit: Visit.at_desk(who),
+      action: :asked(sim.one_of(Mode.all)),
+    })
+  }
+
+  for (who, action) in scene {
+    author.act(edit trace, Event { visit: Visit.at_desk(who), action })
+  }
+
+  endings = List.filled_by(6, at => (Who(at % 3), if at < 3 { Action.gave_up } else { :left }))
+  for round in 1..=150 {
+    for (who, action) in passing + endings {
+      author.act(edit trace, Event { visit: Visit.at_desk(3 * round + who), action })
+    }
+  }
+
+  expect sim.bytes_allocated(() => _ = check(trace)) <= 4 << 10
+}
