@@ -6,6 +6,7 @@
 pub module
 
 import ./events { Event, Mode, Visit }
+import ./waitlist { Waitlist }
 
 pub table Problem    | description: Str {
   writer_not_alone   | "a writer was inside with someone else"
@@ -37,23 +38,26 @@ pub fn check(events: [Event]) -> Summary fails Violation {
   checker.finish()
 }
 
-// Checks a trace that comes in pieces, and keeps none of the events.
+// Checks a trace that comes in pieces. It needs memory only for the visits that are at the gate.
 pub type Checker {
   position: Size = 0,
   summary: Summary = Summary {},
   violation: Violation? = none,  // What `add` first failed with.
-  waiting: Map<Visit, Request> = Map(),
+  waiting: Map<Visit, Waiter> = Map(),
   inside: Set<Visit> = Set(),
   holder: Visit? = none,  // Whoever is writing, or may upgrade.
   is_writing: Bool = false,
-  // These are in order of arrival. A request that has ended is dropped when it reaches the front.
-  readers: Deque<Request> = Deque(),
-  writers_and_upgraders: Deque<Request> = Deque(),
-  writers_and_upgrades: Deque<Request> = Deque(),
+  // These are in order of arrival.
+  readers: Waitlist<Request> = Waitlist.new(),
+  writers_and_upgraders: Waitlist<Request> = Waitlist.new(),
+  writers_and_upgrades: Waitlist<Request> = Waitlist.new(),
 }
 
 // `mode` is none for an upgrade by whoever has the right to one.
 data Request { visit: Visit, mode: Mode?, position: Size, writing_turns_ended: Size }
+
+// A request that's waiting, and its place in each line that it stands in.
+data Waiter { request: Request, as_reader: Size?, for_right: Size?, to_write: Size? }
 
 pub fn Checker.new() -> Checker { Checker {} }
 
@@ -94,9 +98,6 @@ fn Checker.add_event(edit self, event: Event) fails Violation {
     fail Violation { position: @position, visit: event.visit, problem }
   }
 
-  drop_ended(edit @readers, @waiting)
-  drop_ended(edit @writers_and_upgraders, @waiting)
-  drop_ended(edit @writers_and_upgrades, @waiting)
   @position += 1
 }
 
@@ -163,9 +164,9 @@ fn Checker.apply(edit self, event: Event) fails Problem {
     // A plain reader has no place in the writers' line yet, so it takes one as a writer would.
     :asked_to_upgrade if is_idle_inside and not @is_writing =>
       @ask(visit, if @holder == visit { none } else { :write })
-    :admitted if @waiting.get(visit) is some(request) => @admit(request)
+    :admitted if @waiting.get(visit) is some(waiter) => @admit(waiter.request)
     :gave_up if @waiting.has(visit) => {
-      @waiting.swap_remove(visit)
+      @end_wait(visit)
       @summary.gave_up += 1
     }
     :downgraded if is_idle_inside and @holder == visit => @let_go()
@@ -185,16 +186,26 @@ fn Checker.ask(edit self, visit: Visit, mode: Mode?) {
     writing_turns_ended: @summary.writing_turns_ended,
   }
 
-  @waiting[visit] = request
-  if mode is some(:read) { @readers.push_back(request) }
-  if mode is some(:upgradable | :write) { @writers_and_upgraders.push_back(request) }
-  if request.is_to_write() { @writers_and_upgrades.push_back(request) }
+  is_for_right = mode is some(:upgradable | :write)
+  @waiting[visit] = Waiter {
+    request,
+    as_reader: if mode is some(:read) { @readers.join(request) } else { none },
+    for_right: if is_for_right { @writers_and_upgraders.join(request) } else { none },
+    to_write: if request.is_to_write() { @writers_and_upgrades.join(request) } else { none },
+  }
+}
+
+fn Checker.end_wait(edit self, visit: Visit) {
+  waiter = @waiting.swap_remove(visit) else panic("it wasn't waiting")
+  if waiter.as_reader is some(place) { @readers.remove(place) }
+  if waiter.for_right is some(place) { @writers_and_upgraders.remove(place) }
+  if waiter.to_write is some(place) { @writers_and_upgrades.remove(place) }
 }
 
 fn Checker.admit(edit self, request: Request) fails Problem {
   if @objection_to(request) is some(problem) { fail problem }
 
-  @waiting.swap_remove(request.visit)
+  @end_wait(request.visit)
   _ = @inside.add(request.visit)
   if request.mode is not some(:read) { @holder = request.visit }
   @is_writing = request.is_to_write()
@@ -234,7 +245,7 @@ fn Checker.has_waited_enough(self, reader: Request) -> Bool {
 
 fn Checker.check_nobody_is_due(self) fails Violation {
   // If anyone's turn has come, so has that of one of these.
-  upgrade = if @holder is some(holder) { @waiting.get(holder) } else { none }
+  upgrade = if @holder is some(holder) { @waiting.get(holder)?.request } else { none }
   for candidate in [@readers.first(), @writers_and_upgraders.first(), upgrade] {
     if candidate is some(request) and @objection_to(request) is none {
       fail Violation { position: @position, visit: request.visit, problem: :left_waiting }
@@ -243,11 +254,3 @@ fn Checker.check_nobody_is_due(self) fails Violation {
 }
 
 fn Request.is_to_write(self) -> Bool { @mode is some(:write) | none }
-
-fn drop_ended(edit requests: Deque<Request>, waiting: Map<Visit, Request>) {
-  while requests.first() is some(request) and waiting.get(request.visit) != request {
-    decreases requests.size
-
-    requests.pop_front()
-  }
-}
