@@ -1,10 +1,13 @@
 // Calls that are given just the memory that README.md allows them.
 
-import phasegate { Gate, Gates }
+import phasegate { Gate, Gates, Request }
 import tasks
 
 const base = 8 << 10
 const bytes_per_request = 64
+const bytes_per_gate = 600
+
+type Shape = reads | overlapping_reads | writes | upgrades | reads_between_stopped_takers
 
 fn main() {
   with Gates = phasegate.new_locks(stripes: 4) {
@@ -12,7 +15,72 @@ fn main() {
     for reads in [1, 100_000, 349_000, 350_000, 1_000_000] {
       expect_trace(gate_with_reads(reads), 3 * reads, memory: base + bytes_per_request * reads)
     }
+
+    for shape in Shape.all {
+      for count in sizes_up_to(if shape is :reads { 1_000_000 } else { 20_000 }) {
+        check_trace(shape, count)
+      }
+    }
+
+    for count in sizes_up_to(5000, steps: 100) { check_list(count) }
   }
+}
+
+// Each size is one part in `steps` more than the last, as the worst ones come just after a list has
+// had to grow.
+fn sizes_up_to(most: Int, steps: Int = 16) -> List<Int> {
+  var sizes = List<Int>(), size = 0
+  while size <= most {
+    sizes.push(size)
+    size += 1 + size / steps
+  }
+
+  sizes
+}
+
+fn check_trace(shape: Shape, count: Int) {
+  gate = Gate.new(is_traced: true)
+  var requests = count, events = 3 * count
+  match shape {
+    :reads => for at in 0..count { gate.read(at).leave() }
+    :overlapping_reads => { _passes = List.filled_by(count, at => gate.read(at)) }
+    :writes => for _ in 0..count { gate.write().leave() }
+    :upgrades => {
+      for _ in 0..count {
+        if gate.read(0).upgrade() is :upgraded(writing) { writing.downgrade().leave() }
+      }
+
+      requests *= 2
+      events *= 2
+    }
+    :reads_between_stopped_takers => for at in 0..count {
+      gate.read(0).leave()
+      if at >= 1000 { stop_taker(gate) }
+    }
+  }
+
+  expect_trace(gate, events, memory: base + bytes_per_request * requests)
+}
+
+fn stop_taker(gate: Gate) {
+  limits = tasks.Limits { memory: base }
+  tasks.isolated(limits, () => _ = gate.take_trace()) catch tasks.StopReport(_) { return }
+  panic("the trace was too short to stop its taker")
+}
+
+// The caller grows its list under the same limit, and goes on to downgrade every gate.
+fn check_list(count: Int) {
+  gates = List.filled_by(count, at => Gate.new(is_traced: at % 2 == 0))
+  for gate in gates {
+    for at in 0..8 { gate.read(at).leave() }
+  }
+
+  tasks.isolated(tasks.Limits { memory: base + bytes_per_gate * count }, () => {
+    var list = List<Request>()
+    while list.size < count { list.push(gates[list.size].to_write()) }
+    var pass = phasegate.enter_all(list, 0)
+    for gate in gates { _ = pass.downgrade(gate) }
+  })
 }
 
 fn gate_with_reads(count: Int) -> Gate {
