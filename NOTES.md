@@ -20,7 +20,8 @@
 9. The pieces that `take_trace` returns hold every event exactly once, whichever calls to it were
    stopped. No other call needs memory for the trace.
 10. A checker that has rejected an event never reports a fair trace, or any other violation.
-11. The checker keeps nothing about visits that have left.
+11. The checker keeps nothing about visits that have left. Its memory depends only on how many are
+    at the gate at once.
 12. Callers never deadlock, whatever gates they list and in whatever order, so long as each holds no
     other pass when it asks, and those inside leave in the end. That includes the single-gate calls
     and their upgrades. So `enter_all` goes from the earliest gate made to the latest, each once.
@@ -29,6 +30,7 @@
 14. A reader whose upgrade gives up is still inside, and still reading.
 15. A plain reader's upgrade never passes an earlier writer or upgrade. It gives up as
     `:writer_ahead`, whatever its timeout, and isn't brought back if that one then times out.
+16. Every allowance of memory that README.md gives is enough, at every length.
 
 ## Other rules that a user would notice
 - A waiting upgrade holds back new readers, as a waiting writer does. Waiting for the right to

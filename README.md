@@ -53,6 +53,9 @@ again can end up waiting for themselves. The compiler refuses a program that dro
 passes, or copies the locks. They can be moved, but if they've been split, shortened, reordered or
 mixed with another call's, `Gate.new` panics.
 
+`take_trace` needs memory for the events that it returns: allow 8 KB, and 64 bytes for each read,
+write or upgrade that has an event among them. A downgrade takes 24 more.
+
 A `take_trace` that's stopped before it returns, as by a limit on memory, takes nothing. The next
 call returns those events and then the later ones, so it needs room for both. Every event is
 returned exactly once, but the pieces are in order only where the calls don't overlap. Once a call
@@ -151,7 +154,7 @@ The timeout covers the whole call, and once it's used up, each remaining gate is
 waiting. A call that doesn't get into a gate leaves those that it entered, which ends a writing turn
 where it was the writer, and never arrives at the later ones. It fails with a `HeldUp`, whose `why` is
 `:timed_out` or `:canceled`, and whose `place` is that gate's first mention in the list, from 0. There's
-no place if the list was empty. The call needs memory for its list: allow 8 KB, and 600 bytes a gate.
+no place if the list was empty. The call needs memory for its list: allow 8 KB, and 600 bytes an item.
 
 Callers never deadlock, so long as each holds no other pass when it asks, and those inside leave in
 the end. That includes callers of the single-gate calls, and their upgrades.
@@ -194,8 +197,7 @@ machine with four cores, whose speed varies by a quarter from run to run:
 | 4 threads, 2 million each, traced and checked | 0.6 s | 16 MB |
 
 Most of a read's time is spent taking its stripe's lock twice. With more threads than cores, most of
-them also sleep once for each writer. A trace is kept compactly until it's taken, and then needs 54
-bytes for a read, so take it often.
+them also sleep once for each writer. A trace is kept compactly until it's taken, so take it often.
 
 bench/main.stet times just entering and leaving:
 

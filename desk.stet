@@ -251,7 +251,7 @@ internal fn Desk.count(edit self, take report: Report) -> Notify? {
 
   if not @board.count(report.serial, report.tally) { return none }
 
-  for batch in report.tally.batches { @recorder.append(batch.value) }
+  for batch in report.tally.batches { @recorder.append(batch) }
   while @left_early.pop() is some(visit) { @recorder.record(visit, :left) }
   @dismiss_stand_ins()
   @bells.take_due()

@@ -71,7 +71,7 @@ pub fn enter_all(
   stops = route.plan(mentions)
 
   var holds = List<Hold>()
-  holds.reserve(stops.size)
+  holds.reserve_exact(stops.size)
   for at, stop in stops {
     invariant every done in stops[..at] { has_entered(done.rank, done.is_write) }
 

@@ -33,7 +33,8 @@ pub port Gates {
   internal count(lock: Int, gate: GateId, take report: Report) -> Notify?
   internal begin_closing(lock: Int, gate: GateId) -> Notice
   internal end_closing(lock: Int, gate: GateId, take report: Report)
-  internal peek_trace(lock: Int, gate: GateId, end: Size) -> (Size, List<Batch>)
+  internal measure_trace(lock: Int, gate: GateId, end: Size) -> (Size, Size)
+  internal peek_trace(lock: Int, gate: GateId, number: Size) -> Batch?
   internal remove_trace(lock: Int, gate: GateId, first: Size, count: Size) -> Bool
 
   // These return none if the stripes have to be closed first. With a report, they first do
@@ -200,8 +201,12 @@ pub Lock is Gates {
     @desks[@index_of(lock, gate.slot)].end_closing(report)
   }
 
-  fn peek_trace(self, lock: Int, gate: GateId, end: Size) -> (Size, List<Batch>) {
-    @desks[@index_of(lock, gate.slot)].outbox.peek(end)
+  fn measure_trace(self, lock: Int, gate: GateId, end: Size) -> (Size, Size) {
+    @desks[@index_of(lock, gate.slot)].outbox.measure(end)
+  }
+
+  fn peek_trace(self, lock: Int, gate: GateId, number: Size) -> Batch? {
+    @desks[@index_of(lock, gate.slot)].outbox.peek(number)
   }
 
   fn remove_trace(edit self, lock: Int, gate: GateId, first: Size, count: Size) -> Bool {

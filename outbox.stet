@@ -14,10 +14,14 @@ internal fn Outbox.add(edit self, take batch: Batch) { @batches.push(batch) }
 // The number that the next batch will get.
 internal fn Outbox.end(self) -> Size { @removed + @batches.size }
 
-// Returns the batches that are still here and come before `end`, and the number of the first.
-internal fn Outbox.peek(self, end: Size) -> (Size, List<Batch>) {
-  (@removed, copy @batches[..max(end - @removed, 0)])
+// Returns the number of the first batch that's still here, and how many events are in those that
+// come before `end`.
+internal fn Outbox.measure(self, end: Size) -> (Size, Size) {
+  (@removed, @batches[..max(end - @removed, 0)].sum(batch => batch.event_count))
 }
+
+// Returns none if another taker has removed it.
+internal fn Outbox.peek(self, number: Size) -> Batch? { @batches.get(number - @removed) }
 
 // Returns false, and removes nothing, if another taker has removed the first of these.
 internal fn Outbox.remove(edit self, first: Size, count: Size) -> Bool {

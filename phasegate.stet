@@ -97,13 +97,16 @@ pub fn Gate.take_trace(self) -> List<Event>? uses Gates {
 
   end = closing_stripes_if_needed(@id, report => Gates.cut_trace(desk_lock, @id, report))
   loop {
-    (first, batches) = Gates.peek_trace(desk_lock, @id, end)
-    count = batches.size
-    trace = recorder.spell_out(batches)
+    (first, event_count) = Gates.measure_trace(desk_lock, @id, end)
+    var trace = recorder.list_with_room(event_count)
 
-    // A stop after the removal would lose the events, so not even freeing these is left until then.
-    _ = take batches
-    if count == 0 or Gates.remove_trace(desk_lock, @id, first, count) { return trace }
+    // The batches come one at a time, so that only the events need memory.
+    for number in first..end {
+      if Gates.peek_trace(desk_lock, @id, number) is some(batch) { batch.spell_out(edit trace) }
+    }
+
+    // A stop after the removal would lose the events, so nothing is left to do by then.
+    if first >= end or Gates.remove_trace(desk_lock, @id, first, end - first) { return trace }
   }
 }
 

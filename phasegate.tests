@@ -310,7 +310,7 @@ Trap is Gates {
   forward ring, add_desk, remove_desk, arrive_to_read, downgrade, is_waiting, give_up, leave
   forward release, unfinished_notice, count, begin_closing, end_closing, arrive, upgrade, cut_trace
   forward enter_stripe, leave_stripe, is_waiting_on_stripe, give_up_on_stripe, hand_over
-  forward reset_stripe, peek_trace, remove_trace, label, upgrade_reader, is_held_by
+  forward reset_stripe, measure_trace, peek_trace, remove_trace, label, upgrade_reader, is_held_by
 
   fn follow(self, lock: Int, gate: GateId, notice: Notice) -> (Tally?, Bool) {
     if Fuse.burn() { panic("on purpose") }

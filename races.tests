@@ -85,7 +85,7 @@ Spy is Gates {
   forward ring, add_desk, remove_desk, downgrade, is_waiting, give_up, leave, release
   forward unfinished_notice, count, begin_closing, end_closing, upgrade, cut_trace, leave_stripe
   forward is_waiting_on_stripe, give_up_on_stripe, follow, hand_over, reset_stripe
-  forward peek_trace, remove_trace, label, is_held_by
+  forward measure_trace, peek_trace, remove_trace, label, is_held_by
 
   fn enter_stripe(self, lock: Int, slot: Slot, can_wait: Bool) -> Arrival {
     arrival = Gates.enter_stripe(lock, slot, can_wait)

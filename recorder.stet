@@ -8,17 +8,19 @@ import ./events { Action, Event, Visit }
 // Readers with rising numbers that each ask, are admitted and leave, cut off after `events` events.
 data Run { first: Visit, events: Size }
 
-internal type Entry = event(Event) | run(Run)
+type Entry = event(Event) | run(Run)
+
+internal type Record { entries: List<Entry> = [], internal readonly event_count: Size = 0 }
 
 // What a stripe recorded while it was open. It's shared and not copied, as whoever carries it to
 // the desk may have a limit on memory, and so may the cleanup that finishes their round.
-internal type Batch = Frozen<List<Entry>>
+internal type Batch = Frozen<Record>
 
 internal type Recorder {
   internal readonly is_on: Bool,
-  // The latest events, which come after all of `entries`.
+  // The latest events, which come after all of `earlier`.
   run: Run = Run { first: Visit.at_desk(0), events: 0 },
-  entries: List<Entry> = [],
+  earlier: Record = Record {},
 }
 
 internal fn Recorder.new(is_on: Bool) -> Recorder { Recorder { is_on } }
@@ -26,7 +28,7 @@ internal fn Recorder.new(is_on: Bool) -> Recorder { Recorder { is_on } }
 internal fn Recorder.record(edit self, visit: Visit, action: Action) {
   if not @is_on { return }
   @end_run()
-  @entries.push(:event(Event { visit, action }))
+  @earlier.add(:event(Event { visit, action }))
 }
 
 // Records that a reader asked, and was admitted at once.
@@ -46,39 +48,42 @@ internal fn Recorder.record_exit(edit self, visit: Visit) {
   if @run.is_at(visit, step: 2) { @run.events += 1 } else { @record(visit, :left) }
 }
 
-internal fn Recorder.append(edit self, entries: [Entry]) {
+internal fn Recorder.append(edit self, batch: Batch) {
   @end_run()
-  @entries.extend(entries)
+  for entry in batch.entries { @earlier.add(entry) }
 }
 
 // Returns none if there's nothing to take.
 internal fn Recorder.take_batch(edit self) -> Batch? {
   @end_run()
-  if @entries.is_empty() { none } else { Frozen.of(replace(edit @entries, [])) }
+  if @earlier.event_count == 0 { none } else { Frozen.of(replace(edit @earlier, Record {})) }
 }
 
-// Returns the events that the batches stand for.
-internal fn spell_out(batches: [Batch]) -> List<Event> {
-  count =
-    batches.sum(batch => batch.value.sum(entry => if entry is :run(run) { run.events } else { 1 }))
-
-  // With only a few sizes of block, the next piece of a trace can reuse the last one's memory.
+// With only a few sizes of block, the next piece of a trace can reuse the last one's memory. They
+// waste at most an eighth, which README.md's allowance includes.
+internal fn list_with_room(event_count: Size) -> List<Event> {
   var events = List<Event>()
-  events.reserve(1 << u64(count).bit_width())
-  for batch in batches {
-    for entry in batch.value {
-      match entry {
-        :event(event) => events.push(event)
-        :run(run) => run.spell_out(edit events)
-      }
-    }
-  }
-
+  events.reserve_exact(event_count.round_up(1 << u64(event_count / 16).bit_width()))
   events
 }
 
+// Adds the events that it stands for.
+internal fn Record.spell_out(self, edit events: List<Event>) {
+  for entry in @entries {
+    match entry {
+      :event(event) => events.push(event)
+      :run(run) => run.spell_out(edit events)
+    }
+  }
+}
+
+fn Record.add(edit self, take entry: Entry) {
+  @event_count += if entry is :run(run) { run.events } else { 1 }
+  @entries.push(entry)
+}
+
 fn Recorder.end_run(edit self) {
-  if @run.events > 0 { @entries.push(:run(@run)) }
+  if @run.events > 0 { @earlier.add(:run(@run)) }
   @run.events = 0
 }
 

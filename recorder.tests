@@ -1,5 +1,12 @@
 type Step = visit | enter | exit(u8) | skip | change_stripe | other(Action) | pass_on
 
+fn events_of(batch: Batch) -> List<Event> {
+  var events = List<Event>()
+  batch.spell_out(edit events)
+  expect events.size == batch.event_count
+  events
+}
+
 test "a recorder gives back what a plain list of events would" (steps: List<Step>) {
   var recorder = Recorder.new(is_on: true), collector = Recorder.new(is_on: true)
   var plain = List<Event>(), next = Visit { stripe: 1, number: 0 }
@@ -27,12 +34,12 @@ test "a recorder gives back what a plain list of events would" (steps: List<Step
         recorder.record(next, action)
         plain.push(Event { visit: next, action })
       }
-      :pass_on => if recorder.take_batch() is some(batch) { collector.append(batch.value) }
+      :pass_on => if recorder.take_batch() is some(batch) { collector.append(batch) }
     }
   }
 
-  if recorder.take_batch() is some(batch) { collector.append(batch.value) }
-  expect spell_out([collector.take_batch() else Frozen.of([])]) == plain
+  if recorder.take_batch() is some(batch) { collector.append(batch) }
+  expect events_of(collector.take_batch() else Frozen.of(Record {})) == plain
 }
 
 test "readers that come one after another take one entry" {
@@ -43,5 +50,5 @@ test "readers that come one after another take one entry" {
   }
 
   batch = recorder.take_batch() else panic("it recorded nothing")
-  expect batch.value.size == 1 and spell_out([batch]).size == 3000
+  expect batch.entries.size == 1 and events_of(batch).size == 3000
 }

@@ -24,6 +24,7 @@ internal fn plan(take mentions: List<Mention>) -> List<Mention> {
 
   mentions.sort_by_int(mention => mention.rank.serial)
   var stops = List<Mention>()
+  stops.reserve_exact(mentions.size)
   for at, mention in mentions {
     invariant if at == 0 { stops.is_empty() } else { stops.last()?.rank == mentions[at - 1].rank }
     invariant every done in mentions[..at] {
