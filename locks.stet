@@ -98,8 +98,8 @@ pub locked type Lock {
   desks: List<Desk> = [],
   vacant_slots: List<Size> = [],
   gates_made: Int = 0,
-  // This grows when a stripe first gets a notice. One that's missing counts as closed.
-  stripes: List<Stripe> = [],
+  // By slot. A stripe is made when it first gets a notice, and one that's missing counts as closed.
+  stripes: Map<Size, Stripe> = Map(),
 }
   claim every desk in @desks { desk.is_valid() }
 
@@ -276,8 +276,7 @@ pub Lock is Gates {
   }
 
   fn follow(edit self, lock: Int, gate: GateId, notice: Notice) -> (Tally?, Bool) {
-    @stripes.grow_to(gate.slot.index + 1, Stripe.new())
-    @stripes[@index_of(lock, gate.slot)].answer(notice, gate.is_traced)
+    @stripes.get_or_insert(@index_of(lock, gate.slot), Stripe.new()).answer(notice, gate.is_traced)
   }
 
   fn hand_over(edit self, lock: Int, gate: GateId) -> Tally {
@@ -287,7 +286,7 @@ pub Lock is Gates {
   }
 
   fn reset_stripe(edit self, lock: Int, gate: GateId) {
-    if edit @stripes.get(@index_of(lock, gate.slot)) is some(stripe) { stripe = Stripe.new() }
+    @stripes.swap_remove(@index_of(lock, gate.slot))
   }
 }
 
