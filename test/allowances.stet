@@ -24,6 +24,13 @@ fn main() {
 
     for count in sizes_up_to(5000, steps: 100) { check_list(count) }
   }
+
+  for stripes in [300, 10_000] {
+    with Gates = phasegate.new_locks(stripes) {
+      check_trace(:reads, 2 * stripes)
+      for count in [1, 2, 5] { check_list(count, stripes) }
+    }
+  }
 }
 
 // Each size is one part in `steps` more than the last, as the worst ones come just after a list has
@@ -69,10 +76,10 @@ fn stop_taker(gate: Gate) {
 }
 
 // The caller grows its list under the same limit, and goes on to downgrade every gate.
-fn check_list(count: Int) {
+fn check_list(count: Int, stripes: Int = 4) {
   gates = List.filled_by(count, at => Gate.new(is_traced: at % 2 == 0))
   for gate in gates {
-    for at in 0..8 { gate.read(at).leave() }
+    for at in 0..2 * stripes { gate.read(at).leave() }
   }
 
   tasks.isolated(tasks.Limits { memory: base + bytes_per_gate * count }, () => {

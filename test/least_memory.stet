@@ -1,5 +1,5 @@
-// Under the least limits on memory that README.md gives, work may be stopped anywhere, and its
-// cleanups still have to fit.
+// Under the least limit on memory that README.md gives, work may be stopped anywhere, and its
+// cleanups still have to fit, however many stripes they go round.
 
 import phasegate { Gate, Gates, ReadPass }
 import tasks
@@ -22,7 +22,15 @@ type Use =
 data Trial { use: Use, limit: Int, sixteenths: Int }
 
 fn main() {
-  for (stripes, kilobytes) in [(1, 6), (64, 6), (256, 8), (1000, 16)] {
+  for (stripes, kilobytes) in [
+    (1, 6),
+    (64, 6),
+    (65, 6),
+    (256, 8),
+    (1000, 6),
+    (1000, 16),
+    (5000, 6),
+  ] {
     with Gates = phasegate.new_locks(stripes) {
       for use in Use.all {
         for sixteenths in 0..=16 {
