@@ -16,7 +16,7 @@
 7. A gate outlives its passes, and is only used with the locks that it was made under. Locks
    that were split, shortened, reordered or mixed are refused before anyone gets in wrongly.
 8. Work that's stopped by a panic or a limit leaves the gate usable, and as quick as before. The gate
-   needn't work under a memory limit of a few kilobytes.
+   needn't work under a limit on memory below the least that README.md gives.
 9. The pieces that `take_trace` returns hold every event exactly once, whichever calls to it were
    stopped. No other call needs memory for the trace.
 10. A checker that has rejected an event never reports a fair trace, or any other violation.

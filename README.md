@@ -61,9 +61,8 @@ call returns those events and then the later ones, so it needs room for both. Ev
 returned exactly once, but the pieces are in order only where the calls don't overlap. Once a call
 has returned, the events are its caller's, and are lost if that's stopped before it passes them on.
 
-The gate doesn't work under a memory limit of a few kilobytes, as its own cleanup can be stopped and
-leave it shut. The least that's been found safe is 6 KB with up to 64 stripes, 8 KB with 256 and
-16 KB with 1,000. Those leave little to spare: 5 KB fails with one stripe, and 8 KB with 300.
+The least limit on memory that's safe is 6 KB, with any number of stripes. Below that, the gate's own
+cleanup can be stopped and leave it shut.
 
 Once a `Checker`'s `add` has failed, every later `add` and `finish` fails with that same violation.
 A failure of `finish` alone isn't remembered, since the next piece may settle it. The checker keeps

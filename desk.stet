@@ -7,7 +7,7 @@ import ./events { Action, Mode, Visit }
 import ./line { Ticket }
 import ./names { Names }
 import ./outbox { Outbox }
-import ./recorder { Recorder }
+import ./recorder { Batch, Recorder }
 import ./stripe { Notice, Tally }
 import ./turns { Turns }
 
@@ -32,6 +32,8 @@ internal type Desk {
   recorder: Recorder,
   names: Names = Names.new(),
   internal readonly outbox: Outbox = Outbox.new(),
+  // The notice's serial and the stripe of the last batch that was collected.
+  collected: (Int, Int) = (0, 0),
   // Readers from the stripes that left while those were closing, whose entries may be still to
   // come.
   left_early: List<Visit> = [],
@@ -243,15 +245,26 @@ internal fn Desk.unfinished_notice(self) -> Notice? {
   if @board.is_counted() { none } else { @board.notice }
 }
 
-// Takes over the readers of the stripes, and returns a bell to ring. Their events are recorded
-// late, but no writer came or went in the meantime, so they could have happened in this order.
-internal fn Desk.count(edit self, take report: Report) -> Notify? {
+// Takes the trace that a stripe gave to the round with this serial. Its events are recorded late,
+// but no writer came or went in the meantime, so they could have happened in this order.
+//
+// Several rounds may bring the same batch. Each takes the stripes in order, so whatever isn't
+// beyond the last one has been collected already.
+internal fn Desk.collect(edit self, serial: Int, stripe: Int, take batch: Batch) {
   proved require @is_valid()
-  claim @board.has_taken(old report.serial, old report.tally.handed_over, old @board)
+
+  if serial != @board.notice.serial or (serial, stripe) <= @collected { return }
+  @collected = (serial, stripe)
+  @recorder.append(batch)
+}
+
+// Takes over the readers of the stripes, and returns a bell to ring.
+internal fn Desk.count(edit self, report: Report) -> Notify? {
+  proved require @is_valid()
+  claim @board.has_taken(report.serial, report.tally.handed_over, old @board)
 
   if not @board.count(report.serial, report.tally) { return none }
 
-  for batch in report.tally.batches { @recorder.append(batch) }
   while @left_early.pop() is some(visit) { @recorder.record(visit, :left) }
   @dismiss_stand_ins()
   @bells.take_due()
@@ -266,9 +279,9 @@ internal fn Desk.begin_closing(edit self) -> Notice {
 }
 
 // A closer seldom finds anyone waiting, so this rings under the lock.
-internal fn Desk.end_closing(edit self, take report: Report) {
+internal fn Desk.end_closing(edit self, report: Report) {
   proved require @is_valid()
-  claim @board.has_taken(old report.serial, old report.tally.handed_over, old @board)
+  claim @board.has_taken(report.serial, report.tally.handed_over, old @board)
 
   @board.end_closing()
   if @count(report) is some(bell) { bell.wake_all() }

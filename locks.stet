@@ -30,9 +30,10 @@ pub port Gates {
   internal leave(lock: Int, slot: Slot, visit: Visit) -> Notify?
   internal release(lock: Int, gate: GateId, ticket: Ticket) -> Errand
   internal unfinished_notice(lock: Int, gate: GateId) -> Notice?
-  internal count(lock: Int, gate: GateId, take report: Report) -> Notify?
+  internal collect(lock: Int, gate: GateId, serial: Int, stripe: Int, take batch: Batch)
+  internal count(lock: Int, gate: GateId, report: Report) -> Notify?
   internal begin_closing(lock: Int, gate: GateId) -> Notice
-  internal end_closing(lock: Int, gate: GateId, take report: Report)
+  internal end_closing(lock: Int, gate: GateId, report: Report)
   internal measure_trace(lock: Int, gate: GateId, end: Size) -> (Size, Size)
   internal peek_trace(lock: Int, gate: GateId, number: Size) -> Batch?
   internal remove_trace(lock: Int, gate: GateId, first: Size, count: Size) -> Bool
@@ -44,7 +45,7 @@ pub port Gates {
     gate: GateId,
     mode: Mode,
     can_wait: Bool,
-    take report: Report?,
+    report: Report?,
   ) -> (Ticket, Standing, Errand)?
 
   internal upgrade(
@@ -52,7 +53,7 @@ pub port Gates {
     gate: GateId,
     ticket: Ticket,
     can_wait: Bool,
-    take report: Report?,
+    report: Report?,
   ) -> (Standing, Errand)?
 
   internal upgrade_reader(
@@ -60,10 +61,10 @@ pub port Gates {
     gate: GateId,
     visit: Visit,
     can_wait: Bool,
-    take report: Report?,
+    report: Report?,
   ) -> UpgradeAnswer?
 
-  internal cut_trace(lock: Int, gate: GateId, take report: Report?) -> Size?
+  internal cut_trace(lock: Int, gate: GateId, report: Report?) -> Size?
 
   internal enter_stripe(lock: Int, slot: Slot, can_wait: Bool) -> Arrival
   internal leave_stripe(lock: Int, slot: Slot, number: Int) -> Bool
@@ -71,7 +72,8 @@ pub port Gates {
   internal give_up_on_stripe(lock: Int, gate: GateId, number: Int) -> Bool
 
   // Returns whether it let waiters in. There's no tally if it has readers for `hand_over` to take.
-  internal follow(lock: Int, gate: GateId, notice: Notice) -> (Tally?, Bool)
+  // A stripe that has closed also gives its trace, for `collect`.
+  internal follow(lock: Int, gate: GateId, notice: Notice) -> (Tally?, Bool, Batch?)
   internal hand_over(lock: Int, gate: GateId) -> Tally
   internal reset_stripe(lock: Int, gate: GateId)
 }
@@ -189,7 +191,11 @@ pub Lock is Gates {
     @desks[@index_of(lock, gate.slot)].unfinished_notice()
   }
 
-  fn count(edit self, lock: Int, gate: GateId, take report: Report) -> Notify? uses tasks {
+  fn collect(edit self, lock: Int, gate: GateId, serial: Int, stripe: Int, take batch: Batch) {
+    @desks[@index_of(lock, gate.slot)].collect(serial, stripe, batch)
+  }
+
+  fn count(edit self, lock: Int, gate: GateId, report: Report) -> Notify? uses tasks {
     @desks[@index_of(lock, gate.slot)].count(report)
   }
 
@@ -197,7 +203,7 @@ pub Lock is Gates {
     @desks[@index_of(lock, gate.slot)].begin_closing()
   }
 
-  fn end_closing(edit self, lock: Int, gate: GateId, take report: Report) uses tasks {
+  fn end_closing(edit self, lock: Int, gate: GateId, report: Report) uses tasks {
     @desks[@index_of(lock, gate.slot)].end_closing(report)
   }
 
@@ -219,10 +225,10 @@ pub Lock is Gates {
     gate: GateId,
     mode: Mode,
     can_wait: Bool,
-    take report: Report?,
+    report: Report?,
   ) -> (Ticket, Standing, Errand)? uses tasks {
     edit desk = @desks[@index_of(lock, gate.slot)]
-    if take report is some(closed) { desk.end_closing(closed) }
+    if report is some(closed) { desk.end_closing(closed) }
     desk.arrive(mode, can_wait)
   }
 
@@ -232,10 +238,10 @@ pub Lock is Gates {
     gate: GateId,
     ticket: Ticket,
     can_wait: Bool,
-    take report: Report?,
+    report: Report?,
   ) -> (Standing, Errand)? uses tasks {
     edit desk = @desks[@index_of(lock, gate.slot)]
-    if take report is some(closed) { desk.end_closing(closed) }
+    if report is some(closed) { desk.end_closing(closed) }
     desk.upgrade(ticket, can_wait)
   }
 
@@ -245,16 +251,16 @@ pub Lock is Gates {
     gate: GateId,
     visit: Visit,
     can_wait: Bool,
-    take report: Report?,
+    report: Report?,
   ) -> UpgradeAnswer? uses tasks {
     edit desk = @desks[@index_of(lock, gate.slot)]
-    if take report is some(closed) { desk.end_closing(closed) }
+    if report is some(closed) { desk.end_closing(closed) }
     desk.upgrade_reader(visit, can_wait)
   }
 
-  fn cut_trace(edit self, lock: Int, gate: GateId, take report: Report?) -> Size? uses tasks {
+  fn cut_trace(edit self, lock: Int, gate: GateId, report: Report?) -> Size? uses tasks {
     edit desk = @desks[@index_of(lock, gate.slot)]
-    if take report is some(closed) { desk.end_closing(closed) }
+    if report is some(closed) { desk.end_closing(closed) }
     desk.cut_trace()
   }
 
@@ -275,8 +281,10 @@ pub Lock is Gates {
     @stripes[@index_of(lock, gate.slot)].give_up(number)
   }
 
-  fn follow(edit self, lock: Int, gate: GateId, notice: Notice) -> (Tally?, Bool) {
-    @stripes.get_or_insert(@index_of(lock, gate.slot), Stripe.new()).answer(notice, gate.is_traced)
+  fn follow(edit self, lock: Int, gate: GateId, notice: Notice) -> (Tally?, Bool, Batch?) {
+    edit stripe = @stripes.get_or_insert(@index_of(lock, gate.slot), Stripe.new())
+    (tally, has_admitted) = stripe.answer(notice, gate.is_traced)
+    (tally, has_admitted, stripe.batch)
   }
 
   fn hand_over(edit self, lock: Int, gate: GateId) -> Tally {

@@ -239,7 +239,7 @@ fn Gate.enter_by_desk(self, stripe: Int, timeout: Duration) -> Stay fails GaveUp
   }
 
   if opening is some(notice) {
-    (_, has_admitted) = Gates.follow(lock_of(stripe), @id, notice)
+    (_, has_admitted, _) = Gates.follow(lock_of(stripe), @id, notice)
     if has_admitted { ring(@id.bell) }
   }
 

@@ -311,8 +311,9 @@ Trap is Gates {
   forward release, unfinished_notice, count, begin_closing, end_closing, arrive, upgrade, cut_trace
   forward enter_stripe, leave_stripe, is_waiting_on_stripe, give_up_on_stripe, hand_over
   forward reset_stripe, measure_trace, peek_trace, remove_trace, label, upgrade_reader, is_held_by
+  forward collect
 
-  fn follow(self, lock: Int, gate: GateId, notice: Notice) -> (Tally?, Bool) {
+  fn follow(self, lock: Int, gate: GateId, notice: Notice) -> (Tally?, Bool, Batch?) {
     if Fuse.burn() { panic("on purpose") }
     Gates.follow(lock, gate, notice)
   }

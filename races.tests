@@ -85,7 +85,7 @@ Spy is Gates {
   forward ring, add_desk, remove_desk, downgrade, is_waiting, give_up, leave, release
   forward unfinished_notice, count, begin_closing, end_closing, upgrade, cut_trace, leave_stripe
   forward is_waiting_on_stripe, give_up_on_stripe, follow, hand_over, reset_stripe
-  forward measure_trace, peek_trace, remove_trace, label, is_held_by
+  forward measure_trace, peek_trace, remove_trace, label, is_held_by, collect
 
   fn enter_stripe(self, lock: Int, slot: Slot, can_wait: Bool) -> Arrival {
     arrival = Gates.enter_stripe(lock, slot, can_wait)
@@ -105,7 +105,7 @@ Spy is Gates {
     gate: GateId,
     mode: Mode,
     can_wait: Bool,
-    take report: Report?,
+    report: Report?,
   ) -> (Int, Standing, desk.Errand)? {
     Order.asks(@thread)
     answer = Gates.arrive(lock, gate, mode, can_wait, report)
@@ -119,7 +119,7 @@ Spy is Gates {
     gate: GateId,
     visit: Visit,
     can_wait: Bool,
-    take report: Report?,
+    report: Report?,
   ) -> UpgradeAnswer? {
     Order.asks(@thread)
     answer = Gates.upgrade_reader(lock, gate, visit, can_wait, report)

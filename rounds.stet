@@ -5,9 +5,13 @@
 //
 // A limit stops a task only where it waits or edits a locked value. So whatever an edit leaves to
 // do is either done at once, or put in a value whose cleanup sees it through. A cleanup is under
-// the same limit on memory, so a round mustn't copy anything that can be large.
+// the same limit on memory, so a round mustn't keep anything that grows with the trace or with the
+// number of stripes.
 
 part of phasegate
+
+// A round goes back to the stripes that had readers inside whenever it has found this many.
+const most_busy = 32
 
 unique type Relay { gate: GateId, notice: Notice, bell: Notify? }
   cleanup finish_relay(gate, notice, bell)
@@ -66,35 +70,43 @@ fn go_round(gate: GateId, notice: Notice) -> Report {
   for stripe in 1..=gate.stripe_count {
     invariant Gates.follow.calls.map(call => call.args.lock)
       == range_list(1, stripe).map(done => desk_lock + done)
-    invariant busy.map(done => desk_lock + done) == busy_locks(Gates.follow.calls)
-    invariant total.handed_over == first_answers(Gates.follow.calls)
-
-    (tally, admitted) = Gates.follow(lock_of(stripe), gate, notice)
-    has_admitted = has_admitted or admitted
-    if take tally is some(final) { total.add(final) } else { busy.push(stripe) }
-  }
-
-  if has_admitted { ring(gate.bell) }
-
-  // A stay is usually short, so most of these readers have left by now, and needn't use the desk.
-  for at, stripe in busy {
-    invariant Gates.hand_over.calls.map(call => call.args.lock)
-      == busy[..at].map(done => desk_lock + done)
+    invariant Gates.hand_over.calls.map(call => call.args.lock) + busy.map(done => desk_lock + done)
+      == busy_locks(Gates.follow.calls)
     invariant total.handed_over
       == first_answers(Gates.follow.calls) + second_answers(Gates.hand_over.calls)
+    invariant if stripe > gate.stripe_count { busy.is_empty() }
 
-    total.add(Gates.hand_over(lock_of(stripe), gate))
+    (tally, admitted, trace) = Gates.follow(lock_of(stripe), gate, notice)
+    has_admitted = has_admitted or admitted
+    if trace is some(batch) { Gates.collect(desk_lock, gate, notice.serial, stripe, batch) }
+    if tally is some(final) { total.add(final) } else { busy.push(stripe) }
+    if busy.size < most_busy and stripe < gate.stripe_count { continue }
+
+    if replace(edit has_admitted, false) { ring(gate.bell) }
+
+    // A stay is usually short, so most of these readers have left by now, and needn't use the desk.
+    for at, next in busy {
+      invariant Gates.hand_over.calls.map(call => call.args.lock)
+          + busy[at..].map(done => desk_lock + done)
+        == busy_locks(Gates.follow.calls)
+      invariant total.handed_over
+        == first_answers(Gates.follow.calls) + second_answers(Gates.hand_over.calls)
+
+      total.add(Gates.hand_over(lock_of(next), gate))
+    }
+
+    busy.clear()
   }
 
   Report { serial: notice.serial, tally: total }
 }
 
 spec fn busy_locks(calls: [CallOf<Gates.follow>]) -> [Int] {
-  calls.filter(call => call.result is some((none, _))).map(call => call.args.lock)
+  calls.filter(call => call.result is some((none, _, _))).map(call => call.args.lock)
 }
 
 spec fn first_answers(calls: [CallOf<Gates.follow>]) -> Int {
-  calls.sum(call => if call.result is some((some(tally), _)) { tally.handed_over } else { 0 })
+  calls.sum(call => if call.result is some((some(tally), _, _)) { tally.handed_over } else { 0 })
 }
 
 spec fn second_answers(calls: [CallOf<Gates.hand_over>]) -> Int {
@@ -104,7 +116,7 @@ spec fn second_answers(calls: [CallOf<Gates.hand_over>]) -> Int {
 // Makes a request that the desk may refuse until it has counted the stripes. If it does, this
 // closes them and asks again. That's enough, unless a writer leaves or gives up meanwhile and lets
 // more readers in.
-fn closing_stripes_if_needed<T: Owned>(gate: GateId, request: fn(take Report?) -> T?) -> T {
+fn closing_stripes_if_needed<T: Owned>(gate: GateId, request: fn(Report?) -> T?) -> T {
   if request(none) is some(answer) { return answer }
 
   loop {

@@ -24,13 +24,12 @@ internal spec fn Notice.lets_nobody_in_after(self, earlier: Notice) -> Bool {
 // Each visit has the stripe's next number.
 internal type Arrival = inside(Int) | waiting(Int) | sent_to_desk
 
-// Totals since the gate was made, and the trace from when the door was last open.
-internal data Tally { visits: Int = 0, handed_over: Size = 0, batches: List<Batch> = [] }
+// Totals since the gate was made.
+internal data Tally { visits: Int = 0, handed_over: Size = 0 }
 
-internal fn Tally.add(edit self, take other: Tally) {
+internal fn Tally.add(edit self, other: Tally) {
   @visits += other.visits
   @handed_over += other.handed_over
-  @batches.append(take other.batches)
 }
 
 internal type Stripe {
@@ -48,7 +47,7 @@ internal type Stripe {
   internal readonly handed_over: Size = 0,
   // The trace that ended when the door closed. It's kept until the next notice, as several may go
   // round to collect it, and be stopped.
-  batch: Batch? = none,
+  internal readonly batch: Batch? = none,
 }
   // A closed stripe hides no reader from the desk.
   claim if @door is :closed { @readers == 0 }
@@ -170,6 +169,5 @@ internal fn Stripe.hand_over(edit self) {
 internal fn Stripe.tally(self) -> Tally {
   claim result.handed_over == @handed_over
 
-  batches: List<Batch> = if @batch is some(batch) { [batch] } else { [] }
-  Tally { visits: @next_number, handed_over: @handed_over, batches }
+  Tally { visits: @next_number, handed_over: @handed_over }
 }

@@ -7,6 +7,7 @@ import ../board { Board }
 import ../desk { Desk, Report }
 import ../events { Mode, Visit }
 import ../line { Ticket }
+import ../recorder { Batch }
 import ./notices { Notices }
 import ./roster { Answer, Roster }
 
@@ -21,6 +22,7 @@ internal type Request =
   | leave(Ticket)
   | release(Ticket)
   | begin_closing
+  | collect(Int, Int, Batch)
   | cut_trace
   | remove_trace(Size, Size)
 
@@ -124,6 +126,7 @@ internal fn Model.ask_desk(edit self, request: Request) {
     :leave(ticket) => _ = @desk.leave(Visit.at_desk(ticket))
     :release(ticket) => _ = @desk.release(ticket)
     :begin_closing => _ = @desk.begin_closing()
+    :collect(serial, stripe, batch) => @desk.collect(serial, stripe, batch)
     :cut_trace => _ = @desk.cut_trace()
     :remove_trace(first, count) => _ = @desk.remove_trace(first, count)
   }
