@@ -9,7 +9,7 @@ trap 'rm -f "$program" "$log"' EXIT
 stet build test/programs/near_limit.stet -o "$program" > "$log" 2>&1 || { cat "$log"; exit 1; }
 failures=0
 
-# The first argument is the kind of work, and the rest are the sizes of other data to try, in MiB.
+# The first argument is the kind of work, and the rest are the sizes to try, in MiB.
 try() {
   work=$1
   shift
@@ -23,6 +23,7 @@ try() {
 }
 
 try writes 380 395 400 410 425 435 445
-for work in overlapping_reads upgrades joint_writes; do try "$work" 380 395 410 425; done
+for work in overlapping_reads upgrades joint_writes reads_and_writes; do try "$work" 380 395 410 425; done
+for work in on_stripes handed_over waiters own_gates many_stripes; do try "$work" 420 440 470; done
 
 [ "$failures" -eq 0 ]
