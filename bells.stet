@@ -26,6 +26,8 @@ internal fn Bells.add(edit self, ticket: Ticket, mode: Mode) -> Notify {
   bell
 }
 
+internal fn Bells.waiter_count(self) -> Size { @waiters.size }
+
 internal fn Bells.has(self, ticket: Ticket) -> Bool { @waiters.has(ticket) }
 
 internal fn Bells.remove(edit self, ticket: Ticket) {

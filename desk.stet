@@ -80,6 +80,7 @@ internal fn Desk.arrive_to_read(edit self, can_wait: Bool) -> (Ticket, Standing,
   claim (result.1 is :inside) == (old @turns).is_free_to_read()
   claim (result.1 is :waiting(_)) == @is_waiting(result.0)
 
+  @make_room()
   ticket = @turns.arrive(:read)
   @announce(Visit.at_desk(ticket), :asked(:read))
   standing = @standing(ticket, :read, can_wait)
@@ -97,6 +98,7 @@ internal fn Desk.arrive(edit self, mode: Mode, can_wait: Bool) -> (Ticket, Stand
 
   if mode is :write and @needs_closing(can_wait) { return none }
 
+  @make_room()
   ticket = @turns.arrive(mode)
   @announce(Visit.at_desk(ticket), :asked(mode))
   standing = @standing(ticket, mode, can_wait)
@@ -114,6 +116,8 @@ internal fn Desk.upgrade(edit self, ticket: Ticket, can_wait: Bool) -> (Standing
   claim if displaced is not none { @turns.holder is not :writing(_) }
 
   if @needs_closing(can_wait) { return none }
+
+  @make_room()
 
   // An upgrading reader asked later, so it has to give way, though not to one who can't wait.
   if @turns.upgrading_reader is some(rival) {
@@ -151,6 +155,7 @@ internal fn Desk.upgrade_reader(edit self, visit: Visit, can_wait: Bool) -> Upgr
     identical(@turns, old @turns) and identical(@board, old @board)
   }
 
+  @make_room()
   if not @turns.is_free_to_read() {
     @record_refused_upgrade(visit)
     return :writer_ahead
@@ -293,7 +298,7 @@ internal fn Desk.cut_trace(edit self) -> Size? {
   proved require @is_valid()
 
   if not @board.is_counted() { return none }
-  if @recorder.take_batch() is some(batch) { @outbox.add(batch) }
+  if @recorder.cut(@events_to_come()) is some(batch) { @outbox.add(batch) }
   @outbox.end()
 }
 
@@ -309,6 +314,16 @@ internal fn Desk.remove_trace(edit self, first: Size, count: Size) -> Bool {
 fn Desk.needs_closing(self, can_wait: Bool) -> Bool {
   (@recorder.is_on or not can_wait) and not @board.is_counted()
 }
+
+// Call this before each request, so that the rest of its visit can be recorded without allocating.
+fn Desk.make_room(edit self) {
+  if not @recorder.is_on { return }
+  @recorder.make_room(@events_to_come() + 4)  // It asks, and may then be a waiter.
+}
+
+// The most that can be recorded before the next request. A waiter may be admitted, downgrade and
+// leave, the holder may do the last two, and a reader can only leave.
+fn Desk.events_to_come(self) -> Int { 3 * @bells.waiter_count() + 2 + @turns.readers_inside }
 
 // A reader that left twice could otherwise take a stand-in's place with it.
 fn Desk.may_have_reader(self, ticket: Ticket) -> Bool {

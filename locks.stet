@@ -13,6 +13,10 @@ fn lock_of(stripe: Int) -> Int { desk_lock + stripe }
 
 fn lock_count(stripes: Int) -> Int { lock_of(stripes) + 1 }
 
+// Near the process's limit on memory, the runtime refuses the operations that have made the locks
+// grow. So none that a cleanup uses may allocate, whoever calls it. The memory that it takes to
+// leave is set aside on the way in, where a refusal does no harm.
+
 // Provide this around the call that starts the threads, with the value from `new_locks`.
 pub port Gates {
   // This is an operation so that leaving a gate needs no port but this one.
@@ -142,6 +146,7 @@ pub Lock is Gates {
     index = @vacant_slots.pop() else @desks.size
     desk = Desk.new(is_traced)
     if index < @desks.size { @desks[index] = desk } else { @desks.push(desk) }
+    @vacant_slots.reserve(@desks.size - @vacant_slots.size)
     slot = Slot { owner: @owner.key, index }
     rank = Rank { owner: @owner.key, serial: @gates_made }
     @gates_made += 1

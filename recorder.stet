@@ -2,18 +2,21 @@
 //
 // Nearly all of a trace is readers that come and go one after another on a stripe, so a run of
 // those is kept as a count. It's only spelled out when the trace is taken, with no lock held.
+//
+// Whoever arrives makes room for the events that their visit may still have, so that no later step
+// of it allocates. locks.stet says why.
 
 import ./events { Action, Event, Visit }
 
 // Readers with rising numbers that each ask, are admitted and leave, cut off after `events` events.
 data Run { first: Visit, events: Size }
 
-type Entry = event(Event) | run(Run)
+type Entry = event(Event) | run(Run) | batch(Batch)
 
 internal type Record { entries: List<Entry> = [], internal readonly event_count: Size = 0 }
 
-// What a stripe recorded while it was open. It's shared and not copied, as whoever carries it to
-// the desk may have a limit on memory, and so may the cleanup that finishes their round.
+// What a stripe recorded while it was open, or the desk between two takers. It's shared and never
+// copied, as it may be a cleanup that carries it to the desk.
 internal type Batch = Frozen<Record>
 
 internal type Recorder {
@@ -21,9 +24,18 @@ internal type Recorder {
   // The latest events, which come after all of `earlier`.
   run: Run = Run { first: Visit.at_desk(0), events: 0 },
   earlier: Record = Record {},
+  // An empty batch, for `take_batch` to fill.
+  next_batch: Batch? = none,
 }
 
 internal fn Recorder.new(is_on: Bool) -> Recorder { Recorder { is_on } }
+
+// Makes room for this many more events or batches, and for taking them all.
+internal fn Recorder.make_room(edit self, count: Int) {
+  if not @is_on { return }
+  @earlier.entries.reserve(count + 1)  // The run may have to end first.
+  if @next_batch is none { @next_batch = Frozen.of(Record {}) }
+}
 
 internal fn Recorder.record(edit self, visit: Visit, action: Action) {
   if not @is_on { return }
@@ -48,15 +60,35 @@ internal fn Recorder.record_exit(edit self, visit: Visit) {
   if @run.is_at(visit, step: 2) { @run.events += 1 } else { @record(visit, :left) }
 }
 
-internal fn Recorder.append(edit self, batch: Batch) {
+internal fn Recorder.append(edit self, take batch: Batch) {
   @end_run()
-  for entry in batch.entries { @earlier.add(entry) }
+  @earlier.add(:batch(batch))
 }
 
-// Returns none if there's nothing to take.
+// Returns none if there's nothing to take. Any spare room goes with it.
 internal fn Recorder.take_batch(edit self) -> Batch? {
   @end_run()
-  if @earlier.event_count == 0 { none } else { Frozen.of(replace(edit @earlier, Record {})) }
+  if @earlier.event_count == 0 { return none }
+
+  var batch = @next_batch.take() else Frozen.of(Record {})
+  batch.edit_value(record => swap(edit record, edit @earlier))
+  batch
+}
+
+// The same, but it's left with room for `count` more. A short record is copied out of its room, or
+// every taker that's stopped would leave that much in the outbox.
+internal fn Recorder.cut(edit self, count: Int) -> Batch? {
+  @end_run()
+  if 0 < @earlier.entries.size < count {
+    short = Frozen.of(copy @earlier)
+    @earlier.entries.clear()
+    @earlier.event_count = 0
+    return short
+  }
+
+  batch = @take_batch()
+  @make_room(count)
+  batch
 }
 
 // With only a few sizes of block, the next piece of a trace can reuse the last one's memory. They
@@ -73,12 +105,18 @@ internal fn Record.spell_out(self, edit events: List<Event>) {
     match entry {
       :event(event) => events.push(event)
       :run(run) => run.spell_out(edit events)
+      :batch(batch) => batch.spell_out(edit events)
     }
   }
 }
 
 fn Record.add(edit self, take entry: Entry) {
-  @event_count += if entry is :run(run) { run.events } else { 1 }
+  @event_count += match entry {
+    :event(_) => 1
+    :run(run) => run.events
+    :batch(batch) => batch.event_count
+  }
+
   @entries.push(entry)
 }
 

@@ -1,4 +1,6 @@
-type Step = visit | enter | exit(u8) | skip | change_stripe | other(Action) | pass_on
+import sim
+
+type Step = visit | enter | exit(u8) | skip | change_stripe | other(Action) | pass_on | cut(u8)
 
 fn events_of(batch: Batch) -> List<Event> {
   var events = List<Event>()
@@ -35,6 +37,7 @@ test "a recorder gives back what a plain list of events would" (steps: List<Step
         plain.push(Event { visit: next, action })
       }
       :pass_on => if recorder.take_batch() is some(batch) { collector.append(batch) }
+      :cut(room) => if recorder.cut(room) is some(batch) { collector.append(batch) }
     }
   }
 
@@ -51,4 +54,11 @@ test "readers that come one after another take one entry" {
 
   batch = recorder.take_batch() else panic("it recorded nothing")
   expect batch.entries.size == 1 and events_of(batch).size == 3000
+}
+
+test "a short record that's cut leaves its room behind" {
+  var recorder = Recorder.new(is_on: true)
+  recorder.make_room(10_000)
+  recorder.record(Visit.at_desk(0), :left)
+  expect sim.bytes_allocated(() => _ = recorder.cut(10_000)) < 1000
 }

@@ -125,7 +125,9 @@ internal fn Turns.arrive(edit self, mode: Mode) -> Ticket {
 
   claim if mode is :read { @admitted.has(result) == (old self).is_free_to_read() }
 
+  // Letting the waiters in mustn't allocate, and it may be all the readers and one more at once.
   @admitted.clear()
+  @admitted.reserve(@readers.size() + 2)
   ticket = @next_ticket
   @next_ticket += 1
   match mode {
