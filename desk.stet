@@ -34,6 +34,8 @@ internal type Desk {
   internal readonly outbox: Outbox = Outbox.new(),
   // The notice's serial and the stripe of the last batch that was collected.
   collected: (Int, Int) = (0, 0),
+  // How many readers the stripes may hand over, in all, if the gate is traced.
+  seats: Size = 0,
   // Readers from the stripes that left while those were closing, whose entries may be still to
   // come.
   left_early: List<Visit> = [],
@@ -86,6 +88,15 @@ internal fn Desk.arrive_to_read(edit self, can_wait: Bool) -> (Ticket, Standing,
   standing = @standing(ticket, :read, can_wait)
   is_open = @board.open(edit @turns)
   (ticket, standing, if is_open { @board.notice } else { none })
+}
+
+// Makes room for a stripe to hand over `count` more readers, and returns the latest notice.
+internal fn Desk.book_seats(edit self, count: Size) -> Notice {
+  proved require @is_valid()
+
+  if @recorder.is_on { @seats += count }
+  @make_room()
+  @board.notice
 }
 
 // Joins the writers' line. Returns none if the stripes have to be closed first.
@@ -212,7 +223,12 @@ internal fn Desk.leave(edit self, visit: Visit) -> Notify? {
 
   if not visit.is_at_desk() {
     is_closing = @board.notice.door is :closed and not @board.is_counted()
-    if is_closing { @left_early.push(visit) } else { @recorder.record(visit, :left) }
+    if is_closing and @recorder.is_on {
+      @left_early.push(visit)
+    } else {
+      @recorder.record(visit, :left)
+    }
+
     @board.leave()
     @dismiss_stand_ins()
   } else if @is_waiting(visit.number) {
@@ -319,11 +335,16 @@ fn Desk.needs_closing(self, can_wait: Bool) -> Bool {
 fn Desk.make_room(edit self) {
   if not @recorder.is_on { return }
   @recorder.make_room(@events_to_come() + 4)  // It asks, and may then be a waiter.
+  @left_early.reserve(@seats - @board.left)
 }
 
 // The most that can be recorded before the next request. A waiter may be admitted, downgrade and
-// leave, the holder may do the last two, and a reader can only leave.
-fn Desk.events_to_come(self) -> Int { 3 * @bells.waiter_count() + 2 + @turns.readers_inside }
+// leave, the holder may do the last two, and a reader can only leave. So can whoever has a seat on
+// a stripe, and that stripe may also have a batch to collect.
+fn Desk.events_to_come(self) -> Int {
+  seats_in_use = @seats - @board.left + @left_early.size
+  3 * @bells.waiter_count() + 2 + @turns.readers_inside + 2 * seats_in_use
+}
 
 // A reader that left twice could otherwise take a stand-in's place with it.
 fn Desk.may_have_reader(self, ticket: Ticket) -> Bool {

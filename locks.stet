@@ -27,6 +27,7 @@ pub port Gates {
   internal add_desk(lock: Int, is_traced: Bool) -> (GateId, Rank)
   internal remove_desk(lock: Int, gate: GateId)
   internal arrive_to_read(lock: Int, gate: GateId, can_wait: Bool) -> (Ticket, Standing, Notice?)
+  internal book_seats(lock: Int, gate: GateId, count: Size) -> Notice
   internal downgrade(lock: Int, gate: GateId, ticket: Ticket) -> Errand
   internal is_waiting(lock: Int, gate: GateId, ticket: Ticket) -> Bool
   internal is_held_by(lock: Int, gate: GateId, ticket: Ticket) -> Bool
@@ -71,6 +72,7 @@ pub port Gates {
   internal cut_trace(lock: Int, gate: GateId, report: Report?) -> Size?
 
   internal enter_stripe(lock: Int, slot: Slot, can_wait: Bool) -> Arrival
+  internal add_seats(lock: Int, gate: GateId, count: Size)
   internal leave_stripe(lock: Int, slot: Slot, number: Int) -> Bool
   internal is_waiting_on_stripe(lock: Int, gate: GateId, number: Int) -> Bool
   internal give_up_on_stripe(lock: Int, gate: GateId, number: Int) -> Bool
@@ -104,7 +106,7 @@ pub locked type Lock {
   desks: List<Desk> = [],
   vacant_slots: List<Size> = [],
   gates_made: Int = 0,
-  // By slot. A stripe is made when it first gets a notice, and one that's missing counts as closed.
+  // By slot. A stripe is made by its first reader, and one that's missing counts as closed.
   stripes: Map<Size, Stripe> = Map(),
 }
   claim every desk in @desks { desk.is_valid() }
@@ -165,6 +167,10 @@ pub Lock is Gates {
     can_wait: Bool,
   ) -> (Ticket, Standing, Notice?) uses tasks {
     @desks[@index_of(lock, gate.slot)].arrive_to_read(can_wait)
+  }
+
+  fn book_seats(edit self, lock: Int, gate: GateId, count: Size) -> Notice {
+    @desks[@index_of(lock, gate.slot)].book_seats(count)
   }
 
   fn downgrade(edit self, lock: Int, gate: GateId, ticket: Ticket) -> Errand uses tasks {
@@ -270,8 +276,18 @@ pub Lock is Gates {
   }
 
   fn enter_stripe(edit self, lock: Int, slot: Slot, can_wait: Bool) -> Arrival {
-    edit stripe = @stripes.get(@index_of(lock, slot)) else return :sent_to_desk
+    index = @index_of(lock, slot)
+    edit stripe = @stripes.get(index) else {
+      @stripes[index] = Stripe.new()
+      return :made_stripe
+    }
+
+    if stripe.seats_needed() is some(count) { return :needs_seats(count) }
     stripe.enter(lock - desk_lock, can_wait)
+  }
+
+  fn add_seats(edit self, lock: Int, gate: GateId, count: Size) {
+    @stripes[@index_of(lock, gate.slot)].add_seats(count, gate.is_traced)
   }
 
   fn leave_stripe(edit self, lock: Int, slot: Slot, number: Int) -> Bool {
@@ -287,7 +303,7 @@ pub Lock is Gates {
   }
 
   fn follow(edit self, lock: Int, gate: GateId, notice: Notice) -> (Tally?, Bool, Batch?) {
-    edit stripe = @stripes.get_or_insert(@index_of(lock, gate.slot), Stripe.new())
+    edit stripe = @stripes.get(@index_of(lock, gate.slot)) else return (Tally {}, false, none)
     (tally, has_admitted) = stripe.answer(notice, gate.is_traced)
     (tally, has_admitted, stripe.batch)
   }

@@ -19,7 +19,7 @@ import ./events { Event, Mode, Visit }
 import ./line { Ticket }
 import ./recorder { Batch }
 import ./route { Mention, Rank }
-import ./stripe { Arrival, Notice, Stripe, Tally }
+import ./stripe { Arrival, Notice, Stripe, Tally, least_booking }
 
 // Threads and tasks borrow a gate, and so do its passes.
 pub unique type Gate { id: GateId, rank: Rank } cleanup remove_gate(id)
@@ -123,13 +123,23 @@ pub inline fn Gate.read(self, thread: Int, timeout: Duration = forever) -> ReadP
 
   count = @id.stripe_count
   stripe = 1 + if 0 <= thread < count { thread } else { thread.floor_mod(count) }
-  stay = match Gates.enter_stripe(lock_of(stripe), @id.slot, timeout > 0s) {
-    :inside(number) => Stay { gate: self, slot: @id.slot, visit: Visit { stripe, number } }
-    :waiting(number) => @wait_on_stripe(Visit { stripe, number }, timeout)
-    :sent_to_desk => @enter_by_desk(stripe, timeout)
-  }
+  loop {
+    stay = match Gates.enter_stripe(lock_of(stripe), @id.slot, timeout > 0s) {
+      :inside(number) => Stay { gate: self, slot: @id.slot, visit: Visit { stripe, number } }
+      :waiting(number) => @wait_on_stripe(Visit { stripe, number }, timeout)
+      :sent_to_desk => @enter_by_desk(stripe, timeout)
+      :made_stripe => {
+        book_seats(@id, stripe, least_booking)
+        @enter_by_desk(stripe, timeout)
+      }
+      :needs_seats(wanted) => {
+        book_seats(@id, stripe, wanted)
+        continue
+      }
+    }
 
-  ReadPass { stay }
+    return ReadPass { stay }
+  }
 }
 
 // Enters as a reader that has the right to upgrade. Only one can, so this waits in the writers'
@@ -238,11 +248,7 @@ fn Gate.enter_by_desk(self, stripe: Int, timeout: Duration) -> Stay fails GaveUp
     fail why_wait_ended()
   }
 
-  if opening is some(notice) {
-    (_, has_admitted, _) = Gates.follow(lock_of(stripe), @id, notice)
-    if has_admitted { ring(@id.bell) }
-  }
-
+  if opening is some(notice) { show(@id, stripe, notice) }
   stay
 }
 

@@ -294,6 +294,8 @@ test "so does a long line of writers that give up, with readers between them" {
 // This calls the locks directly, as the test runner allocates for each call of a port.
 shared type Meter { locks: List<Lock> }
 
+const batch_header_bytes = 40
+
 fn without_allocating<T: Owned>(operation: fn() -> T) -> T {
   var outcome: T? = none
   expect sim.bytes_allocated(() => { outcome = operation() }) == 0
@@ -337,8 +339,12 @@ Meter is Gates {
     without_allocating(() => @locks[lock].leave_stripe(lock, slot, number))
   }
 
+  // A test's build fills a batch by freeing its header and taking another, which is no growth.
   fn follow(edit self, lock: Int, gate: GateId, notice: Notice) -> (Tally?, Bool, Batch?) {
-    without_allocating(() => @locks[lock].follow(lock, gate, notice))
+    var answer: (Tally?, Bool, Batch?) = (none, false, none)
+    bytes = sim.bytes_allocated(() => { answer = @locks[lock].follow(lock, gate, notice) })
+    expect bytes == 0 or (answer.2 is not none and bytes == batch_header_bytes)
+    answer
   }
 
   fn hand_over(edit self, lock: Int, gate: GateId) -> Tally {
@@ -365,6 +371,10 @@ Meter is Gates {
     can_wait: Bool,
   ) -> (Ticket, Standing, Notice?) {
     @locks[lock].arrive_to_read(lock, gate, can_wait)
+  }
+
+  fn book_seats(edit self, lock: Int, gate: GateId, count: Size) -> Notice {
+    @locks[lock].book_seats(lock, gate, count)
   }
 
   fn is_waiting(self, lock: Int, gate: GateId, ticket: Ticket) -> Bool {
@@ -434,6 +444,10 @@ Meter is Gates {
 
   fn enter_stripe(edit self, lock: Int, slot: Slot, can_wait: Bool) -> Arrival {
     @locks[lock].enter_stripe(lock, slot, can_wait)
+  }
+
+  fn add_seats(edit self, lock: Int, gate: GateId, count: Size) {
+    @locks[lock].add_seats(lock, gate, count)
   }
 
   fn is_waiting_on_stripe(self, lock: Int, gate: GateId, number: Int) -> Bool {
@@ -510,7 +524,7 @@ Trap is Gates {
   forward release, unfinished_notice, count, begin_closing, end_closing, arrive, upgrade, cut_trace
   forward enter_stripe, leave_stripe, is_waiting_on_stripe, give_up_on_stripe, hand_over
   forward reset_stripe, measure_trace, peek_trace, remove_trace, label, upgrade_reader, is_held_by
-  forward collect
+  forward collect, book_seats, add_seats
 
   fn follow(self, lock: Int, gate: GateId, notice: Notice) -> (Tally?, Bool, Batch?) {
     if Fuse.burn() { panic("on purpose") }
@@ -624,6 +638,27 @@ test "once a reader has timed out on its stripe, none gets in on a stripe that's
   release(gate.id, ticket)
   reading.leave()
   expect gate.write(0s) succeeds
+}
+
+test "a late notice can't open a stripe that the writer's round passed over" {
+  gate = Gate.new(is_traced: each(false, true))
+  gate.read(0).leave()
+  late = Gates.unfinished_notice(desk_lock, gate.id) else panic("the door was open")
+  writing = gate.write()
+
+  // The reader that makes the stripe may stall before it has booked any seats.
+  if each(false, true) {
+    expect Gates.enter_stripe(lock_of(2), gate.id.slot, false) is :made_stripe
+  }
+
+  for _ in 0..2 {
+    show(gate.id, stripe: 2, late)
+    expect gate.read(1, 0s) fails :timed_out
+  }
+
+  writing.leave()
+  for _ in 0..2 { gate.read(1, 0s).leave() }
+  expect Gates.enter_stripe.calls.last()?.result is some(:inside(_))
 }
 
 type Helper = reader | stopped_closer

@@ -85,11 +85,12 @@ Spy is Gates {
   forward ring, add_desk, remove_desk, downgrade, is_waiting, give_up, leave, release
   forward unfinished_notice, count, begin_closing, end_closing, upgrade, cut_trace, leave_stripe
   forward is_waiting_on_stripe, give_up_on_stripe, follow, hand_over, reset_stripe
-  forward measure_trace, peek_trace, remove_trace, label, is_held_by, collect
+  forward measure_trace, peek_trace, remove_trace, label, is_held_by, collect, book_seats
+  forward add_seats
 
   fn enter_stripe(self, lock: Int, slot: Slot, can_wait: Bool) -> Arrival {
     arrival = Gates.enter_stripe(lock, slot, can_wait)
-    if arrival is not :sent_to_desk { Order.begins_waiting(@thread, Inside.writers_gone()) }
+    if arrival is :inside(_) | :waiting(_) { Order.begins_waiting(@thread, Inside.writers_gone()) }
     arrival
   }
 

@@ -47,6 +47,19 @@ fn deliver(gate: GateId, notice: Notice) {
   if notice.door is not :open { ring(Gates.count(desk_lock, gate, report)) }
 }
 
+// Shows a notice to just one stripe, for a reader that wants to use it.
+fn show(gate: GateId, stripe: Int, notice: Notice) {
+  (_, has_admitted, _) = Gates.follow(lock_of(stripe), gate, notice)
+  if has_admitted { ring(gate.bell) }
+}
+
+// Rounds pass over a stripe that isn't made yet, and a late one could then open it past a writer.
+// So it's shown the latest notice, which is from after it was made, before it has any seats.
+fn book_seats(gate: GateId, stripe: Int, count: Size) {
+  show(gate, stripe, Gates.book_seats(desk_lock, gate, count))
+  Gates.add_seats(lock_of(stripe), gate, count)
+}
+
 // Finishes a round that someone else has begun. A reader does this before it gives up, so that it
 // doesn't miss a turn that has come, and no later one gets in past the writer that kept it out.
 fn catch_up(gate: GateId) {

@@ -21,8 +21,11 @@ internal spec fn Notice.lets_nobody_in_after(self, earlier: Notice) -> Bool {
     and (@door is :closed or earlier.door is not :closed)
 }
 
-// Each visit has the stripe's next number.
-internal type Arrival = inside(Int) | waiting(Int) | sent_to_desk
+// Each visit has the stripe's next number. The last two are for a reader that has to book seats
+// first. It then tries again, except that the one who made the stripe goes on to the desk.
+internal type Arrival = inside(Int) | waiting(Int) | sent_to_desk | needs_seats(Size) | made_stripe
+
+internal const least_booking = 4
 
 // Totals since the gate was made.
 internal data Tally { visits: Int = 0, handed_over: Size = 0 }
@@ -45,6 +48,9 @@ internal type Stripe {
   internal readonly group: Ticket = 0,
   internal readonly serial: Int = 0,
   internal readonly handed_over: Size = 0,
+  // How many readers it may have inside or handed over, in all. The desk of a traced gate keeps
+  // room to record that each has left. A new stripe has none, as it may have missed some notices.
+  seats: Int = 0,
   // The trace that ended when the door closed. It's kept until the next notice, as several may go
   // round to collect it, and be stopped.
   internal readonly batch: Batch? = none,
@@ -100,6 +106,16 @@ fn Stripe.follow(edit self, notice: Notice, is_traced: Bool) -> Bool {
   admitted > 0
 }
 
+// Returns how many seats to book, if it has none for another reader.
+internal inline fn Stripe.seats_needed(self) -> Size? {
+  if @readers < @seats - @handed_over { none } else { max(@readers, least_booking) }
+}
+
+// It has to have followed the notice that the desk gave with these seats.
+internal fn Stripe.add_seats(edit self, count: Size, is_traced: Bool) {
+  @seats = if is_traced { @seats + count } else { Int.max_value() }
+}
+
 // `stripe` is this one's number, for the trace.
 internal inline fn Stripe.enter(edit self, stripe: Int, can_wait: Bool) -> Arrival {
   // Nobody gets in at once unless the door is open, and everyone who stays is counted.
@@ -113,6 +129,7 @@ internal inline fn Stripe.enter(edit self, stripe: Int, can_wait: Bool) -> Arriv
   if @door is :open {
     @readers += 1
     @next_number += 1
+    @recorder.make_room(@readers + 1)  // For each to leave, and for the run that this may end.
     @recorder.record_entry(Visit { stripe, number })
     return :inside(number)
   }

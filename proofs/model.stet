@@ -14,6 +14,7 @@ import ./roster { Answer, Roster }
 // What a visitor may ask of the desk, with any ticket.
 internal type Request =
   | arrive_to_read(Bool)
+  | book_seats(Size)
   | arrive(Mode, Bool)
   | upgrade(Ticket, Bool)
   | upgrade_reader(Ticket, Bool)
@@ -117,6 +118,7 @@ internal fn Model.ask_desk(edit self, request: Request) {
   holder = copy @desk.turns.holder
   match request {
     :arrive_to_read(can_wait) => _ = @desk.arrive_to_read(can_wait)
+    :book_seats(count) => _ = @desk.book_seats(count)
     :arrive(mode, can_wait) => _ = @desk.arrive(mode, can_wait)
     :upgrade(ticket, can_wait) => _ = @desk.upgrade(ticket, can_wait)
     :upgrade_reader(ticket, can_wait) => _ = @desk.upgrade_reader(Visit.at_desk(ticket), can_wait)

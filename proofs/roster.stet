@@ -52,7 +52,7 @@ internal fn Roster.new() -> Roster { Roster {} }
 internal fn Roster.enter(edit self, can_wait: Bool, turns_ended: Int) {
   match @stripe.enter(1, can_wait) {
     :inside(number) | :waiting(number) => @readers.push(Reader { number, turns_ended })
-    :sent_to_desk => {}
+    :sent_to_desk | :needs_seats(_) | :made_stripe => {}
   }
 }
 
