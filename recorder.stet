@@ -60,9 +60,10 @@ internal fn Recorder.record_exit(edit self, visit: Visit) {
   if @run.is_at(visit, step: 2) { @run.events += 1 } else { @record(visit, :left) }
 }
 
+// A batch takes the room of one event. It's often just one run, which is kept without the batch.
 internal fn Recorder.append(edit self, take batch: Batch) {
   @end_run()
-  @earlier.add(:batch(batch))
+  @earlier.add(if batch.entries is [only] { only } else { :batch(batch) })
 }
 
 // Returns none if there's nothing to take. Any spare room goes with it.
