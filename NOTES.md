@@ -15,8 +15,9 @@
 6. Nobody is left waiting when it's their turn.
 7. A gate outlives its passes, and is only used with the locks that it was made under. Locks
    that were split, shortened, reordered or mixed are refused before anyone gets in wrongly.
-8. Work that's stopped by a panic or a limit leaves the gate usable, and as quick as before. The gate
-   needn't work under a limit on memory below the least that README.md gives.
+8. Work that's stopped by a panic or a limit leaves the gate usable, and as quick as before. That
+   includes the process's limit on memory, however near it is, so no operation that a cleanup uses
+   may make the locks grow. The one exception is a limit below the least that README.md gives.
 9. The pieces that `take_trace` returns hold every event exactly once, whichever calls to it were
    stopped. No other call needs memory for the trace.
 10. A checker that has rejected an event never reports a fair trace, or any other violation.
@@ -31,6 +32,7 @@
 15. A plain reader's upgrade never passes an earlier writer or upgrade. It gives up as
     `:writer_ahead`, whatever its timeout, and isn't brought back if that one then times out.
 16. Every allowance of memory that README.md gives is enough, at every length.
+17. A call costs about the same whichever gate it's at, however many were made before it.
 
 ## Other rules that a user would notice
 - A waiting upgrade holds back new readers, as a waiting writer does. Waiting for the right to

@@ -61,8 +61,10 @@ call returns those events and then the later ones, so it needs room for both. Ev
 returned exactly once, but the pieces are in order only where the calls don't overlap. Once a call
 has returned, the events are its caller's, and are lost if that's stopped before it passes them on.
 
-The least limit on memory that's safe is 6 KB, with any number of stripes. Below that, the gate's own
-cleanup can be stopped and leave it shut.
+Work that's stopped for lack of memory, its own or the process's, leaves its gates and ends its
+waits. The least limit on memory that's safe is 6 KB, with any number of stripes. Below that, the
+gate's own cleanup can be stopped and leave it shut. Near the process's limit, a trace that keeps
+growing can get new calls stopped at any gate under the same locks, until there's room again.
 
 Once a `Checker`'s `add` has failed, every later `add` and `finish` fails with that same violation.
 A failure of `finish` alone isn't remembered, since the next piece may settle it. The checker keeps
@@ -151,9 +153,10 @@ An empty list gives a pass that holds nothing. The pass has no right to upgrade.
 
 The timeout covers the whole call, and once it's used up, each remaining gate is tried without
 waiting. A call that doesn't get into a gate leaves those that it entered, which ends a writing turn
-where it was the writer, and never arrives at the later ones. It fails with a `HeldUp`, whose `why` is
-`:timed_out` or `:canceled`, and whose `place` is that gate's first mention in the list, from 0. There's
-no place if the list was empty. The call needs memory for its list: allow 8 KB, and 600 bytes an item.
+where it was the writer, and never arrives at the later ones. It fails with a `HeldUp`, whose `why`
+is `:timed_out` or `:canceled`, and whose `place` is that gate's first mention in the list, from 0.
+There's no place if the list was empty. The call needs memory for its list: allow 8 KB, and 600
+bytes an item.
 
 Callers never deadlock, so long as each holds no other pass when it asks, and those inside leave in
 the end. That includes callers of the single-gate calls, and their upgrades.
@@ -182,6 +185,10 @@ name (names.stet).
 `take_trace` leaves a piece at the desk (outbox.stet) until it has spelled the events out, and
 removes it as its last step.
 
+Leaving takes no memory under a lock, since near the process's limit the runtime refuses operations
+that do. So a visitor sets aside on the way in what it will take to leave. A gate's stripe is made
+by its first reader, and books seats at the desk, a few at a time, for those who may leave there.
+
 `enter_all` (joint.stet) sorts its list by when the gates were made (route.stet), and makes the
 ordinary calls. Nobody then waits at a gate while holding a later one, so no circle of waiters forms.
 
@@ -193,7 +200,7 @@ machine with four cores, whose speed varies by a quarter from run to run:
 |-|-|-|
 | 4 threads, 20 million visits each | 3.3 s | 1.8 MB |
 | 16 threads, 1 million each | 1.6 s | 3.7 MB |
-| 4 threads, 2 million each, traced and checked | 0.6 s | 16 MB |
+| 4 threads, 2 million each, traced and checked | 0.7 s | 25 MB |
 
 Most of a read's time is spent taking its stripe's lock twice. With more threads than cores, most of
 them also sleep once for each writer. A trace is kept compactly until it's taken, so take it often.
@@ -291,6 +298,10 @@ Once a checker's `add` has failed, every later `add` and `finish` fails with the
   answer, that it leaves once wherever it's stopped, and that upgrades never deadlock.
 - That waiters are woken or time out, and that a reader finishes a stalled round before it gives up.
 - That with the stripes and their groups, visitors get in just when they would under the policy alone.
+- That a stripe which is made late, after rounds have passed it over, lets nobody in until it has
+  followed the latest notice. The model has all of its stripes from the start.
+- All that's said of memory: the allowances, the least limit, that leaving takes none under a lock,
+  that a gate costs the same however many came before it, and that the checker doesn't grow.
 - That what waiters leave behind costs no more time however many give up. The proofs count trips
   round the stripes.
 - That only `take_trace` needs memory for the trace, and that it returns each event once, whichever
@@ -302,13 +313,13 @@ Once a checker's `add` has failed, every later `add` and `finish` fails with the
 - The trace, and the rest of the checker, which shares no logic with the policy. Their shortcuts for
   runs of reads are compared with plain versions.
 
-phasegate.tests compares the gate with a plain one that has no stripes, and stops or stalls a writer
-partway round them. turns.tests compares the policy with a plain model. races.tests has simulated
-races, traced and untraced, which count the writers that each reader sits through and the visits in
-the trace, and check the writers' order. tests/ has timed scenes and stopped takers, and for
-`enter_all`, scenes, plain models and races. test/ has real threads, 24,000 waiters or upgrades,
-crowds that give up, limits on CPU time and memory, gates that stray, rearranged locks, and programs
-that mustn't compile.
+phasegate.tests compares the gate with a plain one that has no stripes, stops or stalls a writer
+partway round them, and meters what cleanups allocate. turns.tests compares the policy with a plain
+model. races.tests has simulated races, traced and untraced, which count the writers that each
+reader sits through and the visits in the trace, and check the writers' order. tests/ has timed
+scenes and stopped takers, and for `enter_all`, scenes, plain models and races. test/ has real
+threads, 24,000 waiters or upgrades, crowds that give up, limits on CPU time and memory, a process
+near its limit, gates that stray, rearranged locks, and programs that mustn't compile.
 
 ## What's checked on every call
 If one of these fails, there's a panic, which usually ends the process.
