@@ -1,5 +1,10 @@
 # Notes
 
+## Open questions about the spec
+- **Does `take_trace`'s ceiling of 64 bytes a read cover builds that aren't optimized?** Those pad an
+  event from 18 bytes to 24, so a read's three take 72. Only narrowing the public `Visit`, which would
+  limit its numbers, could make them fit. So README.md gives 64, and a third more for such builds.
+
 ## Rules that must always hold
 1. A writer is always alone inside, whatever a program does with the locks.
 2. A waiting reader sits through at most one writer. All the waiting readers enter together.

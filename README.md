@@ -54,7 +54,8 @@ passes, or copies the locks. They can be moved, but if they've been split, short
 mixed with another call's, `Gate.new` panics.
 
 `take_trace` needs memory for the events that it returns: allow 8 KB, and 64 bytes for each read,
-write or upgrade that has an event among them. A downgrade takes 24 more.
+write or upgrade that has an event among them. A downgrade takes 24 more. A build that isn't optimized,
+as from `stet run` or `stet test`, pads its values, so there add a third to every allowance.
 
 A `take_trace` that's stopped before it returns, as by a limit on memory, takes nothing. The next
 call returns those events and then the later ones, so it needs room for both. Every event is

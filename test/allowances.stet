@@ -1,6 +1,8 @@
-// Calls that are given just the memory that README.md allows them.
+// Calls that are given just the memory that README.md allows them. allowances.sh runs this again in
+// an optimized build, which lays values out differently.
 
 import phasegate { Gate, Gates, Request }
+import runtime
 import tasks
 
 const base = 8 << 10
@@ -13,7 +15,7 @@ fn main() {
   with Gates = phasegate.new_locks(stripes: 4) {
     expect_trace(gate_with_reads(350_000), events: 1_050_000, memory: 32_000_000)
     for reads in [1, 100_000, 349_000, 350_000, 1_000_000] {
-      expect_trace(gate_with_reads(reads), 3 * reads, memory: base + bytes_per_request * reads)
+      expect_trace(gate_with_reads(reads), 3 * reads, memory: allowance(bytes_per_request * reads))
     }
 
     for shape in Shape.all {
@@ -31,6 +33,10 @@ fn main() {
       for count in [1, 2, 5] { check_list(count, stripes) }
     }
   }
+}
+
+fn allowance(bytes: Int) -> Int {
+  base + if runtime.read(:development_build) == 1 { bytes + bytes / 3 } else { bytes }
 }
 
 // Each size is one part in `steps` more than the last, as the worst ones come just after a list has
@@ -66,7 +72,7 @@ fn check_trace(shape: Shape, count: Int) {
     }
   }
 
-  expect_trace(gate, events, memory: base + bytes_per_request * requests)
+  expect_trace(gate, events, memory: allowance(bytes_per_request * requests))
 }
 
 fn stop_taker(gate: Gate) {
@@ -82,7 +88,7 @@ fn check_list(count: Int, stripes: Int = 4) {
     for at in 0..2 * stripes { gate.read(at).leave() }
   }
 
-  tasks.isolated(tasks.Limits { memory: base + bytes_per_gate * count }, () => {
+  tasks.isolated(tasks.Limits { memory: allowance(bytes_per_gate * count) }, () => {
     var list = List<Request>()
     while list.size < count { list.push(gates[list.size].to_write()) }
     var pass = phasegate.enter_all(list, 0)

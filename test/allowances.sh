@@ -1,0 +1,9 @@
+#!/bin/sh
+# README.md's allowances are tighter for an optimized build than for the one that a script gets.
+set -eu
+
+mkdir -p tmp
+program=tmp/allowances
+trap 'rm -f "$program"' EXIT
+stet build test/allowances.stet -o "$program"
+"$program"
