@@ -120,6 +120,17 @@ test "a violation says what went wrong" {
   expect message == "at event 3, visit 0.2: a writer was inside with someone else"
 }
 
+test "a violation's text has its event's position, its visit and its problem" {
+  (script, expected) = each(
+    ("u7 +7 u8 +8", "at event 3, visit 2.8: two visitors had the right to upgrade"),
+    ("w7", "at event 1, visit 2.7: a visitor was left waiting when it was their turn"),
+    ("-7", "at event 0, visit 2.7: the event doesn't follow from that visit's earlier ones"),
+  )
+  events = parse(script).map(event => Event { ..event, visit: Visit { ..event.visit, stripe: 2 } })
+  message = "{check(events)}" catch violation { "{violation}" }
+  expect message == expected
+}
+
 test "any events at all get a verdict" (steps: List<(Action, Bool)>) {
   events =
     steps.map(((action, is_second)) => Event { visit: Visit.at_desk(Int(is_second)), action })

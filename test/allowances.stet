@@ -7,6 +7,7 @@ import tasks
 
 const base = 8 << 10
 const bytes_per_request = 64
+const bytes_per_downgrade = 24
 const bytes_per_gate = 600
 
 type Shape = reads | overlapping_reads | writes | upgrades | reads_between_stopped_takers
@@ -18,6 +19,7 @@ fn main() {
       expect_trace(gate_with_reads(reads), 3 * reads, memory: allowance(bytes_per_request * reads))
     }
 
+    check_downgrades(100_000)
     for shape in Shape.all {
       for count in sizes_up_to(if shape is :reads { 1_000_000 } else { 20_000 }) {
         check_trace(shape, count)
@@ -73,6 +75,13 @@ fn check_trace(shape: Shape, count: Int) {
   }
 
   expect_trace(gate, events, memory: allowance(bytes_per_request * requests))
+}
+
+fn check_downgrades(count: Int) {
+  gate = Gate.new(is_traced: true)
+  for _ in 0..count { gate.write().downgrade().leave() }
+  bytes = (bytes_per_request + bytes_per_downgrade) * count
+  expect_trace(gate, events: 4 * count, memory: allowance(bytes))
 }
 
 fn stop_taker(gate: Gate) {

@@ -342,3 +342,46 @@ test "a task that's past its deadline doesn't write or upgrade, even if it could
     expect gate.write() fails :timed_out
   })
 }
+
+test "a first read goes by the desk, and the second by the stripe that its thread's number picks" {
+  (thread, stripe) = each((-1, 4), (4, 1), (6, 3), (-7, 2))
+  with Gates = phasegate.new_locks(stripes: 4) {
+    gate = Gate.new(is_traced: true)
+    for _ in 0..2 { gate.read(thread).leave() }
+    expect trace_of(gate).map(event => (event.visit.stripe, event.visit.number))
+      == List.filled(3, (0, 0)) + List.filled(3, (stripe, 0))
+  }
+}
+
+test "a closed stripe that has run out of seats learns that the door is open as it books more" {
+  gate = Gate.new(is_traced: true)
+  gate.read(0).leave()
+  passes = List.filled_by(4, _ => gate.read(0))
+  expect gate.write(0s) fails :timed_out
+  _ = take passes
+  gate.read(1).leave()  // This opens the door, and shows only its own stripe.
+  gate.read(0).leave()
+  expect trace_of(gate).last()?.visit == events.Visit { stripe: 1, number: 4 }
+}
+
+test "a reader can read again while it's inside, but not once a writer is waiting for it" {
+  sim.set_max_delay(0ms)
+  with Gates = phasegate.new_locks(stripes: 4) {
+    gate = Gate.new(is_traced: each(false, true))
+    start = Clock.monotonic()
+    tasks.each_index(2, task => {
+      if task == 0 {
+        _first = gate.read(0)
+        gate.read(0, 0s).leave()
+        pause(10)
+        expect gate.read(0, 5ms) fails :timed_out
+        expect Clock.monotonic() - start == 15ms
+        pause(5)
+      } else {
+        pause(5)
+        _writing = gate.write()
+        expect Clock.monotonic() - start == 20ms
+      }
+    })
+  }
+}

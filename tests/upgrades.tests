@@ -4,7 +4,7 @@ import phasegate { Gate, Gates, ReadPass, ReadUpgrade }
 import sim
 import tasks
 import phasegate/events { Action, Visit }
-import phasegate/fairness
+import phasegate/fairness { Summary }
 
 with Gates = phasegate.new_locks(stripes: 2)
 
@@ -110,6 +110,12 @@ fn Actor.upgrade(self, take reading: ReadPass, next: Try) -> ReadUpgrade {
 fn Actor.stay(self, what: Str) -> Text {
   began = @note(what)
   _ = tasks.sleep(10ms)
+  began
+}
+
+fn Actor.stay_until(self, ms: Int, what: Str) -> Text {
+  began = @note(what)
+  @sleep_until(ms)
   began
 }
 
@@ -305,4 +311,88 @@ test "in a trace, a reader keeps its visit through its upgrades and downgrades" 
   visit = Visit { stripe: 1, number: 0 }
   expect events.filter(event => event.visit == visit).map(event => event.action) == actions
   expect events.size == actions.size + 3
+}
+
+// Runs a reader beside a writer that asks at 5. Returns when the writer got in, and the trace.
+fn beside_writer(reader: concurrent fn(Gate)) -> (Duration, List<events.Event>) {
+  sim.set_max_delay(0ms)
+  gate = Gate.new(is_traced: true)
+  start = Clock.monotonic()
+  (_, wrote_at) = tasks.all(
+    () => reader(gate),
+    () => {
+      _ = tasks.sleep(5ms)
+      _writing = gate.write()
+      Clock.monotonic() - start
+    },
+  )
+
+  (wrote_at, gate.take_trace() else panic("it's traced"))
+}
+
+test "an upgrade behind a writer says why it gave up, and is traced as asking and giving up" {
+  with Gates = phasegate.new_locks(stripes: 4) {
+    (wrote_at, trace) = beside_writer(gate => {
+      reading = gate.read(0)
+      _ = tasks.sleep(10ms)
+      :gave_up(_still_reading, why) = reading.upgrade() else panic("it passed the writer")
+      expect "{why}" == "another writer is waiting for this reader to leave the gate"
+      _ = tasks.sleep(10ms)
+    })
+
+    expect wrote_at == 20ms
+    expect trace.filter(event => event.visit == trace[0].visit).map(event => event.action)
+      == [:asked(:read), :admitted, :asked_to_upgrade, :gave_up, :left]
+    expect fairness.check(trace) == Summary { admitted: 2, gave_up: 1, writing_turns_ended: 1 }
+  }
+}
+
+test "a task that's canceled or past its deadline says so, even with a writer ahead" {
+  is_canceled = each(false, true)
+  with Gates = phasegate.new_locks(stripes: 4) {
+    (wrote_at, trace) = beside_writer(gate => {
+      if is_canceled {
+        expect tasks.cancel_when(() => upgrade_late(gate), () => _ = tasks.sleep(8ms))
+          == "{phasegate.NotUpgraded.canceled}"
+      } else {
+        expect tasks.limit_waits(8ms, () => upgrade_late(gate))
+          == "{phasegate.NotUpgraded.timed_out}"
+      }
+    })
+
+    expect wrote_at == 8ms
+    expect fairness.check(trace) == Summary { admitted: 2, gave_up: 0, writing_turns_ended: 1 }
+  }
+}
+
+test "an upgrade that gave way to the holder's isn't brought back when that one times out" {
+  sim.set_max_delay(0ms)
+  with Gates = phasegate.new_locks(stripes: 4) {
+    gate = Gate.new(is_traced: each(false, true))
+    start = Clock.monotonic()
+    stories = tasks.map_index(4, thread => {
+      actor = Actor { thread, start }
+      match thread {
+        0 => {
+          reading = gate.read(thread)
+          actor.sleep_until(5)
+          :gave_up(_reading, why) = reading.upgrade() else panic("the plain reader wrote")
+          actor.stay_until(30, why.name)
+        }
+        1 => {
+          actor.sleep_until(1)
+          holding = gate.read_upgradable()
+          actor.sleep_until(10)
+          :gave_up(_holding, why) = holding.upgrade(5ms) else panic("the holder wrote")
+          actor.stay_until(20, why.name)
+        }
+        else => actor.play(gate, :reader(if thread == 2 { 6 } else { 12 }, forever))
+      }
+    })
+
+    expect stories == ["writer_ahead at 10", "timed_out at 15", "reads at 10", "reads at 15"]
+    if gate.take_trace() is some(trace) {
+      expect fairness.check(trace) == Summary { admitted: 4, gave_up: 2, writing_turns_ended: 0 }
+    }
+  }
 }
