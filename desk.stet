@@ -90,13 +90,12 @@ internal fn Desk.arrive_to_read(edit self, can_wait: Bool) -> (Ticket, Standing,
   (ticket, standing, if is_open { @board.notice } else { none })
 }
 
-// Makes room for a stripe to hand over `count` more readers, and returns the latest notice.
-internal fn Desk.book_seats(edit self, count: Size) -> Notice {
+// Makes room in the trace for a stripe to hand over `count` more readers.
+internal fn Desk.book_seats(edit self, count: Size) {
   proved require @is_valid()
 
-  if @recorder.is_on { @seats += count }
+  @seats += count
   @make_room()
-  @board.notice
 }
 
 // Joins the writers' line. Returns none if the stripes have to be closed first.

@@ -27,7 +27,8 @@ pub port Gates {
   internal add_desk(lock: Int, is_traced: Bool) -> (GateId, Rank)
   internal remove_desk(lock: Int, gate: GateId)
   internal arrive_to_read(lock: Int, gate: GateId, can_wait: Bool) -> (Ticket, Standing, Notice?)
-  internal book_seats(lock: Int, gate: GateId, count: Size) -> Notice
+  internal book_seats(lock: Int, gate: GateId, count: Size)
+  internal latest_notice(lock: Int, gate: GateId) -> Notice
   internal downgrade(lock: Int, gate: GateId, ticket: Ticket) -> Errand
   internal is_waiting(lock: Int, gate: GateId, ticket: Ticket) -> Bool
   internal is_held_by(lock: Int, gate: GateId, ticket: Ticket) -> Bool
@@ -71,7 +72,8 @@ pub port Gates {
 
   internal cut_trace(lock: Int, gate: GateId, report: Report?) -> Size?
 
-  internal enter_stripe(lock: Int, slot: Slot, can_wait: Bool) -> Arrival
+  internal enter_stripe(lock: Int, slot: Slot, is_traced: Bool, can_wait: Bool) -> Approach
+  internal catch_up(lock: Int, gate: GateId, latest: Notice) -> Bool
   internal add_seats(lock: Int, gate: GateId, count: Size)
   internal leave_stripe(lock: Int, slot: Slot, number: Int) -> Bool
   internal is_waiting_on_stripe(lock: Int, gate: GateId, number: Int) -> Bool
@@ -83,6 +85,12 @@ pub port Gates {
   internal hand_over(lock: Int, gate: GateId) -> Tally
   internal reset_stripe(lock: Int, gate: GateId)
 }
+
+// What comes of going to a stripe. One that isn't ready hasn't been asked to let the reader in.
+internal type Approach = arrived(Arrival) | unready(Unready)
+
+// `is_new` is true for the reader that has just made the stripe.
+internal data Unready { is_new: Bool, seats_wanted: Size }
 
 pub type StripeCount = Int where 1 <= it < Size.largest()
 
@@ -169,8 +177,12 @@ pub Lock is Gates {
     @desks[@index_of(lock, gate.slot)].arrive_to_read(can_wait)
   }
 
-  fn book_seats(edit self, lock: Int, gate: GateId, count: Size) -> Notice {
+  fn book_seats(edit self, lock: Int, gate: GateId, count: Size) {
     @desks[@index_of(lock, gate.slot)].book_seats(count)
+  }
+
+  fn latest_notice(self, lock: Int, gate: GateId) -> Notice {
+    @desks[@index_of(lock, gate.slot)].board.notice
   }
 
   fn downgrade(edit self, lock: Int, gate: GateId, ticket: Ticket) -> Errand uses tasks {
@@ -275,19 +287,22 @@ pub Lock is Gates {
     desk.cut_trace()
   }
 
-  fn enter_stripe(edit self, lock: Int, slot: Slot, can_wait: Bool) -> Arrival {
+  fn enter_stripe(edit self, lock: Int, slot: Slot, is_traced: Bool, can_wait: Bool) -> Approach {
     index = @index_of(lock, slot)
-    edit stripe = @stripes.get(index) else {
-      @stripes[index] = Stripe.new()
-      return :made_stripe
+    edit stripe = @stripes.get(index) else return :unready(@make_stripe(index, is_traced))
+    if not stripe.is_ready() {
+      return :unready(Unready { is_new: false, seats_wanted: stripe.seats_wanted() })
     }
 
-    if stripe.seats_needed() is some(count) { return :needs_seats(count) }
-    stripe.enter(lock - desk_lock, can_wait)
+    :arrived(stripe.enter(lock - desk_lock, can_wait))
+  }
+
+  fn catch_up(edit self, lock: Int, gate: GateId, latest: Notice) -> Bool {
+    @stripes[@index_of(lock, gate.slot)].catch_up(latest)
   }
 
   fn add_seats(edit self, lock: Int, gate: GateId, count: Size) {
-    @stripes[@index_of(lock, gate.slot)].add_seats(count, gate.is_traced)
+    @stripes[@index_of(lock, gate.slot)].add_seats(count)
   }
 
   fn leave_stripe(edit self, lock: Int, slot: Slot, number: Int) -> Bool {
@@ -304,7 +319,7 @@ pub Lock is Gates {
 
   fn follow(edit self, lock: Int, gate: GateId, notice: Notice) -> (Tally?, Bool, Batch?) {
     edit stripe = @stripes.get(@index_of(lock, gate.slot)) else return (Tally {}, false, none)
-    (tally, has_admitted) = stripe.answer(notice, gate.is_traced)
+    (tally, has_admitted) = stripe.answer(notice)
     (tally, has_admitted, stripe.batch)
   }
 
@@ -317,6 +332,13 @@ pub Lock is Gates {
   fn reset_stripe(edit self, lock: Int, gate: GateId) {
     @stripes.swap_remove(@index_of(lock, gate.slot))
   }
+}
+
+fn Lock.make_stripe(edit self, index: Size, is_traced: Bool) -> Unready {
+  stripe = Stripe.new(is_traced)
+  seats_wanted = stripe.seats_wanted()
+  @stripes[index] = stripe
+  Unready { is_new: true, seats_wanted }
 }
 
 // A gate can outlive its `with`, and the locks may have been rearranged since `check_locks`. So

@@ -19,7 +19,7 @@ import ./events { Event, Mode, Visit }
 import ./line { Ticket }
 import ./recorder { Batch }
 import ./route { Mention, Rank }
-import ./stripe { Arrival, Notice, Stripe, Tally, least_booking }
+import ./stripe { Arrival, Notice, Stripe, Tally }
 
 // Threads and tasks borrow a gate, and so do its passes.
 pub unique type Gate { id: GateId, rank: Rank } cleanup remove_gate(id)
@@ -124,17 +124,18 @@ pub inline fn Gate.read(self, thread: Int, timeout: Duration = forever) -> ReadP
   count = @id.stripe_count
   stripe = 1 + if 0 <= thread < count { thread } else { thread.floor_mod(count) }
   loop {
-    stay = match Gates.enter_stripe(lock_of(stripe), @id.slot, timeout > 0s) {
-      :inside(number) => Stay { gate: self, slot: @id.slot, visit: Visit { stripe, number } }
-      :waiting(number) => @wait_on_stripe(Visit { stripe, number }, timeout)
-      :sent_to_desk => @enter_by_desk(stripe, timeout)
-      :made_stripe => {
-        book_seats(@id, stripe, least_booking)
-        @enter_by_desk(stripe, timeout)
+    stay = match Gates.enter_stripe(lock_of(stripe), @id.slot, @id.is_traced, timeout > 0s) {
+      :arrived(:inside(number)) => Stay {
+        gate: self,
+        slot: @id.slot,
+        visit: Visit { stripe, number },
       }
-      :needs_seats(wanted) => {
-        book_seats(@id, stripe, wanted)
-        continue
+      :arrived(:waiting(number)) => @wait_on_stripe(Visit { stripe, number }, timeout)
+      :arrived(:sent_to_desk) => @enter_by_desk(stripe, timeout)
+      :unready(unready) => {
+        prepare_stripe(@id, stripe, unready.seats_wanted)
+        if not unready.is_new { continue }
+        @enter_by_desk(stripe, timeout)  // A stripe's first reader always does.
       }
     }
 
@@ -232,7 +233,7 @@ fn Gate.wait_on_stripe(self, visit: Visit, timeout: Duration) -> Stay fails Gave
     return stay
   }
 
-  catch_up(@id)
+  finish_round(@id)
   if not Gates.give_up_on_stripe(lock, @id, visit.number) { return stay }
   stay.cancel_cleanup()
   fail why_wait_ended()
@@ -244,7 +245,7 @@ fn Gate.enter_by_desk(self, stripe: Int, timeout: Duration) -> Stay fails GaveUp
   stay = Stay { gate: self, slot: @id.slot, visit: Visit.at_desk(ticket) }
   if not gets_in(@id, ticket, standing, timeout) {
     stay.cancel_cleanup()
-    catch_up(@id)
+    finish_round(@id)
     fail why_wait_ended()
   }
 

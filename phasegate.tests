@@ -373,8 +373,12 @@ Meter is Gates {
     @locks[lock].arrive_to_read(lock, gate, can_wait)
   }
 
-  fn book_seats(edit self, lock: Int, gate: GateId, count: Size) -> Notice {
+  fn book_seats(edit self, lock: Int, gate: GateId, count: Size) {
     @locks[lock].book_seats(lock, gate, count)
+  }
+
+  fn latest_notice(self, lock: Int, gate: GateId) -> Notice {
+    @locks[lock].latest_notice(lock, gate)
   }
 
   fn is_waiting(self, lock: Int, gate: GateId, ticket: Ticket) -> Bool {
@@ -442,8 +446,12 @@ Meter is Gates {
     @locks[lock].cut_trace(lock, gate, report)
   }
 
-  fn enter_stripe(edit self, lock: Int, slot: Slot, can_wait: Bool) -> Arrival {
-    @locks[lock].enter_stripe(lock, slot, can_wait)
+  fn enter_stripe(edit self, lock: Int, slot: Slot, is_traced: Bool, can_wait: Bool) -> Approach {
+    @locks[lock].enter_stripe(lock, slot, is_traced, can_wait)
+  }
+
+  fn catch_up(edit self, lock: Int, gate: GateId, latest: Notice) -> Bool {
+    @locks[lock].catch_up(lock, gate, latest)
   }
 
   fn add_seats(edit self, lock: Int, gate: GateId, count: Size) {
@@ -524,7 +532,7 @@ Trap is Gates {
   forward release, unfinished_notice, count, begin_closing, end_closing, arrive, upgrade, cut_trace
   forward enter_stripe, leave_stripe, is_waiting_on_stripe, give_up_on_stripe, hand_over
   forward reset_stripe, measure_trace, peek_trace, remove_trace, label, upgrade_reader, is_held_by
-  forward collect, book_seats, add_seats
+  forward collect, book_seats, add_seats, latest_notice, catch_up
 
   fn follow(self, lock: Int, gate: GateId, notice: Notice) -> (Tally?, Bool, Batch?) {
     if Fuse.burn() { panic("on purpose") }
@@ -619,7 +627,7 @@ test "a reader whose turn has come gets in, even if it times out before the noti
     }
   })
 
-  expect Gates.enter_stripe.calls.last()?.result is some(:waiting(_))
+  expect Gates.enter_stripe.calls.last()?.result is some(:arrived(:waiting(_)))
   writing.leave()
   expect gate.write(0s) succeeds
 }
@@ -632,7 +640,7 @@ test "once a reader has timed out on its stripe, none gets in on a stripe that's
   _ = Gates.follow(lock_of(1), gate.id, errand.notice else panic("the door was open"))
 
   expect gate.read(0, 10ms) fails :timed_out
-  expect Gates.enter_stripe.calls.last()?.result is some(:waiting(_))
+  expect Gates.enter_stripe.calls.last()?.result is some(:arrived(:waiting(_)))
   expect gate.read(2, 0s) fails :timed_out
 
   release(gate.id, ticket)
@@ -646,9 +654,10 @@ test "a late notice can't open a stripe that the writer's round passed over" {
   late = Gates.unfinished_notice(desk_lock, gate.id) else panic("the door was open")
   writing = gate.write()
 
-  // The reader that makes the stripe may stall before it has booked any seats.
+  // The reader that makes the stripe may stall before it has caught it up.
   if each(false, true) {
-    expect Gates.enter_stripe(lock_of(2), gate.id.slot, false) is :made_stripe
+    expect Gates.enter_stripe(lock_of(2), gate.id.slot, gate.id.is_traced, false)
+      is :unready(Unready { is_new: true, .. })
   }
 
   for _ in 0..2 {
@@ -658,7 +667,7 @@ test "a late notice can't open a stripe that the writer's round passed over" {
 
   writing.leave()
   for _ in 0..2 { gate.read(1, 0s).leave() }
-  expect Gates.enter_stripe.calls.last()?.result is some(:inside(_))
+  expect Gates.enter_stripe.calls.last()?.result is some(:arrived(:inside(_)))
 }
 
 type Helper = reader | stopped_closer
@@ -690,7 +699,7 @@ test "whoever lets a stripe's waiter in wakes it, even if they didn't end the wr
 
   // The stripes can open again.
   for _ in 0..2 { gate.read(0).leave() }
-  expect Gates.enter_stripe.calls.last()?.result is some(:inside(_))
+  expect Gates.enter_stripe.calls.last()?.result is some(:arrived(:inside(_)))
   writing.leave()
 }
 

@@ -6,8 +6,8 @@ import tasks
 import ./desk { Report, Standing, UpgradeAnswer }
 import ./events { Event, Mode, Visit }
 import ./fairness
-import ./phasegate { Gate, GateId, Gates, Slot }
-import ./stripe { Arrival, Notice }
+import ./phasegate { Approach, Gate, GateId, Gates, Slot }
+import ./stripe { Notice }
 
 // What the threads themselves see inside the gate. `version` counts the writes.
 type Room { readers: Int = 0, upgraders: Int = 0, writers: Int = 0, version: Int = 0 }
@@ -86,12 +86,15 @@ Spy is Gates {
   forward unfinished_notice, count, begin_closing, end_closing, upgrade, cut_trace, leave_stripe
   forward is_waiting_on_stripe, give_up_on_stripe, follow, hand_over, reset_stripe
   forward measure_trace, peek_trace, remove_trace, label, is_held_by, collect, book_seats
-  forward add_seats
+  forward add_seats, latest_notice, catch_up
 
-  fn enter_stripe(self, lock: Int, slot: Slot, can_wait: Bool) -> Arrival {
-    arrival = Gates.enter_stripe(lock, slot, can_wait)
-    if arrival is :inside(_) | :waiting(_) { Order.begins_waiting(@thread, Inside.writers_gone()) }
-    arrival
+  fn enter_stripe(self, lock: Int, slot: Slot, is_traced: Bool, can_wait: Bool) -> Approach {
+    approach = Gates.enter_stripe(lock, slot, is_traced, can_wait)
+    if approach is :arrived(:inside(_) | :waiting(_)) {
+      Order.begins_waiting(@thread, Inside.writers_gone())
+    }
+
+    approach
   }
 
   fn arrive_to_read(self, lock: Int, gate: GateId, can_wait: Bool) -> (Int, Standing, Notice?) {

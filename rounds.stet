@@ -53,16 +53,28 @@ fn show(gate: GateId, stripe: Int, notice: Notice) {
   if has_admitted { ring(gate.bell) }
 }
 
-// Rounds pass over a stripe that isn't made yet, and a late one could then open it past a writer.
-// So it's shown the latest notice, which is from after it was made, before it has any seats.
+// Gets a stripe ready for readers. It's caught up even if it only needed seats, since the door may
+// have opened, and then its reader needn't go by the desk.
+fn prepare_stripe(gate: GateId, stripe: Int, seats_wanted: Size) {
+  if seats_wanted > 0 { book_seats(gate, stripe, seats_wanted) }
+  catch_up(gate, stripe)
+}
+
+// Sets aside the memory that a traced stripe's readers will take if they have to leave by the desk.
 fn book_seats(gate: GateId, stripe: Int, count: Size) {
-  show(gate, stripe, Gates.book_seats(desk_lock, gate, count))
+  Gates.book_seats(desk_lock, gate, count)
   Gates.add_seats(lock_of(stripe), gate, count)
+}
+
+// Shows a stripe the latest notice, after which no late one can open it past a writer.
+fn catch_up(gate: GateId, stripe: Int) {
+  has_admitted = Gates.catch_up(lock_of(stripe), gate, Gates.latest_notice(desk_lock, gate))
+  if has_admitted { ring(gate.bell) }
 }
 
 // Finishes a round that someone else has begun. A reader does this before it gives up, so that it
 // doesn't miss a turn that has come, and no later one gets in past the writer that kept it out.
-fn catch_up(gate: GateId) {
+fn finish_round(gate: GateId) {
   run_errand(gate, Errand { notice: Gates.unfinished_notice(desk_lock, gate), bell: none })
 }
 

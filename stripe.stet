@@ -21,11 +21,11 @@ internal spec fn Notice.lets_nobody_in_after(self, earlier: Notice) -> Bool {
     and (@door is :closed or earlier.door is not :closed)
 }
 
-// Each visit has the stripe's next number. The last two are for a reader that has to book seats
-// first. It then tries again, except that the one who made the stripe goes on to the desk.
-internal type Arrival = inside(Int) | waiting(Int) | sent_to_desk | needs_seats(Size) | made_stripe
+// Each visit has the stripe's next number.
+internal type Arrival = inside(Int) | waiting(Int) | sent_to_desk
 
-internal const least_booking = 4
+// A stripe books at least this many seats at a time.
+const least_booking = 4
 
 // Totals since the gate was made.
 internal data Tally { visits: Int = 0, handed_over: Size = 0 }
@@ -43,14 +43,17 @@ internal type Stripe {
   internal readonly readers: Size = 0,
   // Those who are waiting are all in one group, and have the highest numbers.
   internal readonly waiting: Size = 0,
-  recorder: Recorder = Recorder.new(false),
+  recorder: Recorder,
   internal readonly first_waiting: Int = 0,
   internal readonly group: Ticket = 0,
   internal readonly serial: Int = 0,
   internal readonly handed_over: Size = 0,
-  // How many readers it may have inside or handed over, in all. The desk of a traced gate keeps
-  // room to record that each has left. A new stripe has none, as it may have missed some notices.
-  seats: Int = 0,
+  // Rounds pass over a stripe that isn't made yet, and a late one could then open it past a writer.
+  // So it takes no readers until it has followed a notice that was the latest after it was made.
+  is_caught_up: Bool = false,
+  // How many readers it may have inside or handed over, in all, if the gate is traced. The desk
+  // keeps room to record that each has left.
+  seats: Size = 0,
   // The trace that ended when the door closed. It's kept until the next notice, as several may go
   // round to collect it, and be stopped.
   internal readonly batch: Batch? = none,
@@ -58,27 +61,49 @@ internal type Stripe {
   // A closed stripe hides no reader from the desk.
   claim if @door is :closed { @readers == 0 }
 
-internal fn Stripe.new() -> Stripe {
+internal fn Stripe.new(is_traced: Bool) -> Stripe {
   claim result.door is :closed
 
-  Stripe {}
+  Stripe { recorder: Recorder.new(is_traced) }
+}
+
+// Whether it can be asked to let another reader in.
+internal inline fn Stripe.is_ready(self) -> Bool { @is_caught_up and not @is_out_of_seats() }
+
+// Follows a notice that the desk gave after this stripe was made. Returns whether that let waiters
+// in.
+internal fn Stripe.catch_up(edit self, latest: Notice) -> Bool {
+  @is_caught_up = true
+  @follow(latest)
+}
+
+// Returns how many seats to book, or 0 if it can do without.
+internal fn Stripe.seats_wanted(self) -> Size {
+  if @is_out_of_seats() { max(@readers, least_booking) } else { 0 }
+}
+
+// The desk has to have booked them first.
+internal fn Stripe.add_seats(edit self, count: Size) { @seats += count }
+
+inline fn Stripe.is_out_of_seats(self) -> Bool {
+  @recorder.is_on and @readers + @handed_over >= @seats
 }
 
 // Follows a notice, and returns whether that let waiters in. There's no tally if it has readers for
 // `hand_over` to take.
-internal fn Stripe.answer(edit self, notice: Notice, is_traced: Bool) -> (Tally?, Bool) {
+internal fn Stripe.answer(edit self, notice: Notice) -> (Tally?, Bool) {
   // A notice that comes twice changes nothing, so closing a stripe again reports the same.
   claim if notice.serial <= old @serial { identical(self, old self) }
   claim if result.0 is some(tally) { tally.handed_over == @handed_over }
   claim (result.0 is none) == (notice.door is :held(_) and @readers > 0)
 
-  has_admitted = @follow(notice, is_traced)
+  has_admitted = @follow(notice)
   is_busy = notice.door is :held(_) and @readers > 0
   (if is_busy { none } else { @tally() }, has_admitted)
 }
 
 // Returns whether it let any waiters in.
-fn Stripe.follow(edit self, notice: Notice, is_traced: Bool) -> Bool {
+fn Stripe.follow(edit self, notice: Notice) -> Bool {
   // A notice that comes late can't undo a later one.
   claim @door == if notice.serial > old @serial { notice.door } else { old @door }
   claim @serial == max(notice.serial, old @serial)
@@ -91,7 +116,7 @@ fn Stripe.follow(edit self, notice: Notice, is_traced: Bool) -> Bool {
 
   if notice.serial <= @serial { return false }
 
-  if @door is :closed { @recorder = Recorder.new(is_traced) }
+  if @door is :closed { @recorder = Recorder.new(@recorder.is_on) }  // This frees its room.
   @batch = if notice.door is :closed { @recorder.take_batch() } else { none }
   admitted = if @group < notice.admitted_before { replace(edit @waiting, 0) } else { 0 }
   if notice.door is :closed {
@@ -104,16 +129,6 @@ fn Stripe.follow(edit self, notice: Notice, is_traced: Bool) -> Bool {
   @serial = notice.serial
   @door = notice.door
   admitted > 0
-}
-
-// Returns how many seats to book, if it has none for another reader.
-internal inline fn Stripe.seats_needed(self) -> Size? {
-  if @readers < @seats - @handed_over { none } else { max(@readers, least_booking) }
-}
-
-// It has to have followed the notice that the desk gave with these seats.
-internal fn Stripe.add_seats(edit self, count: Size, is_traced: Bool) {
-  @seats = if is_traced { @seats + count } else { Int.max_value() }
 }
 
 // `stripe` is this one's number, for the trace.

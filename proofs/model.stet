@@ -28,7 +28,6 @@ internal type Request =
   | remove_trace(Size, Size)
 
 internal type Model {
-  is_traced: Bool,
   desk: Desk,
   rosters: List<Roster>,
   notices: Notices = Notices.new(),
@@ -110,7 +109,7 @@ internal proof fn stand_ins_stay_only_for_readers(model: Model) {
 }
 
 internal fn Model.new(stripes: Size, is_traced: Bool) -> Model {
-  Model { is_traced, desk: Desk.new(is_traced), rosters: List.filled(stripes, Roster.new()) }
+  Model { desk: Desk.new(is_traced), rosters: List.filled(stripes, Roster.new(is_traced)) }
 }
 
 internal fn Model.ask_desk(edit self, request: Request) {
@@ -118,7 +117,7 @@ internal fn Model.ask_desk(edit self, request: Request) {
   holder = copy @desk.turns.holder
   match request {
     :arrive_to_read(can_wait) => _ = @desk.arrive_to_read(can_wait)
-    :book_seats(count) => _ = @desk.book_seats(count)
+    :book_seats(count) => @desk.book_seats(count)
     :arrive(mode, can_wait) => _ = @desk.arrive(mode, can_wait)
     :upgrade(ticket, can_wait) => _ = @desk.upgrade(ticket, can_wait)
     :upgrade_reader(ticket, can_wait) => _ = @desk.upgrade_reader(Visit.at_desk(ticket), can_wait)
@@ -171,7 +170,7 @@ internal fn Model.upgrade(edit self, stripe: Size, reader: Size, can_wait: Bool)
 }
 
 internal fn Model.follow(edit self, stripe: Size, serial: Size) {
-  @rosters[stripe].follow(@notices.posted[serial], @is_traced)
+  @rosters[stripe].follow(@notices.posted[serial])
 }
 
 // A round comes back to a stripe that has followed its notice.

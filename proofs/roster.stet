@@ -11,7 +11,7 @@ internal data Reader { number: Int, turns_ended: Int }
 internal data Answer { serial: Int, handed_over: Size }
 
 internal type Roster {
-  internal readonly stripe: Stripe = Stripe.new(),
+  internal readonly stripe: Stripe,
   internal readonly readers: List<Reader> = [],  // Both those inside and those waiting.
   // The readers that the stripe has told to leave by the desk, before and after they get there.
   internal readonly leaving: Size = 0,
@@ -47,12 +47,12 @@ spec fn leaves_by(stripe: Stripe, number: Int) -> Bool {
   number >= stripe.first_number and not stripe.is_waiting(number)
 }
 
-internal fn Roster.new() -> Roster { Roster {} }
+internal fn Roster.new(is_traced: Bool) -> Roster { Roster { stripe: Stripe.new(is_traced) } }
 
 internal fn Roster.enter(edit self, can_wait: Bool, turns_ended: Int) {
   match @stripe.enter(1, can_wait) {
     :inside(number) | :waiting(number) => @readers.push(Reader { number, turns_ended })
-    :sent_to_desk | :needs_seats(_) | :made_stripe => {}
+    :sent_to_desk => {}
   }
 }
 
@@ -79,14 +79,14 @@ internal fn Roster.move_to_desk(edit self, at: Size) {
   @left += 1
 }
 
-internal fn Roster.follow(edit self, notice: Notice, is_traced: Bool) {
+internal fn Roster.follow(edit self, notice: Notice) {
   proved require if notice.door is :open
       and notice.serial > @stripe.serial
       and @stripe.waiting > 0 {
     @stripe.group < notice.admitted_before
   }
 
-  (tally, _) = @stripe.answer(notice, is_traced)
+  (tally, _) = @stripe.answer(notice)
   if tally is some(final) and notice.door is not :open {
     @answers.push(Answer { serial: notice.serial, handed_over: final.handed_over })
   }
