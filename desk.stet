@@ -4,10 +4,9 @@ import tasks { Notify }
 import ./bells { Bells }
 import ./board { Board }
 import ./events { Action, Mode, Visit }
+import ./journal { Headcount, Journal, Source }
 import ./line { Ticket }
-import ./names { Names }
-import ./outbox { Outbox }
-import ./recorder { Batch, Recorder }
+import ./recorder { Batch }
 import ./stripe { Notice, Tally }
 import ./turns { Turns }
 
@@ -29,16 +28,7 @@ internal type Desk {
   internal readonly turns: Turns = Turns.new(),
   bells: Bells = Bells.new(),
   internal readonly board: Board = Board.new(),
-  recorder: Recorder,
-  names: Names = Names.new(),
-  internal readonly outbox: Outbox = Outbox.new(),
-  // The notice's serial and the stripe of the last batch that was collected.
-  collected: (Int, Int) = (0, 0),
-  // How many readers the stripes may hand over, in all, if the gate is traced.
-  seats: Size = 0,
-  // Readers from the stripes that left while those were closing, whose entries may be still to
-  // come.
-  left_early: List<Visit> = [],
+  internal readonly journal: Journal,
 }
   // The stand-ins keep writers out, and the bells are those of the turns' waiters.
   claim every pub method { @is_valid() }
@@ -72,7 +62,7 @@ internal type Desk {
 internal fn Desk.new(is_traced: Bool) -> Desk {
   claim result.is_valid()
 
-  Desk { recorder: Recorder.new(is_traced) }
+  Desk { journal: Journal.new(is_traced) }
 }
 
 // The notice is for the reader's own stripe, if that may open.
@@ -82,7 +72,7 @@ internal fn Desk.arrive_to_read(edit self, can_wait: Bool) -> (Ticket, Standing,
   claim (result.1 is :inside) == (old @turns).is_free_to_read()
   claim (result.1 is :waiting(_)) == @is_waiting(result.0)
 
-  @make_room()
+  @journal.make_room(@headcount())
   ticket = @turns.arrive(:read)
   @announce(Visit.at_desk(ticket), :asked(:read))
   standing = @standing(ticket, :read, can_wait)
@@ -94,8 +84,7 @@ internal fn Desk.arrive_to_read(edit self, can_wait: Bool) -> (Ticket, Standing,
 internal fn Desk.book_seats(edit self, count: Size) {
   proved require @is_valid()
 
-  @seats += count
-  @make_room()
+  @journal.book_seats(count, @headcount())
 }
 
 // Joins the writers' line. Returns none if the stripes have to be closed first.
@@ -108,7 +97,7 @@ internal fn Desk.arrive(edit self, mode: Mode, can_wait: Bool) -> (Ticket, Stand
 
   if mode is :write and @needs_closing(can_wait) { return none }
 
-  @make_room()
+  @journal.make_room(@headcount())
   ticket = @turns.arrive(mode)
   @announce(Visit.at_desk(ticket), :asked(mode))
   standing = @standing(ticket, mode, can_wait)
@@ -127,12 +116,12 @@ internal fn Desk.upgrade(edit self, ticket: Ticket, can_wait: Bool) -> (Standing
 
   if @needs_closing(can_wait) { return none }
 
-  @make_room()
+  @journal.make_room(@headcount())
 
   // An upgrading reader asked later, so it has to give way, though not to one who can't wait.
   if @turns.upgrading_reader is some(rival) {
     if not can_wait {
-      @record_refused_upgrade(Visit.at_desk(ticket))
+      @journal.record_refused_upgrade(Visit.at_desk(ticket))
       return (:turned_away, @errand())
     }
 
@@ -165,9 +154,9 @@ internal fn Desk.upgrade_reader(edit self, visit: Visit, can_wait: Bool) -> Upgr
     identical(@turns, old @turns) and identical(@board, old @board)
   }
 
-  @make_room()
+  @journal.make_room(@headcount())
   if not @turns.is_free_to_read() {
-    @record_refused_upgrade(visit)
+    @journal.record_refused_upgrade(visit)
     return :writer_ahead
   }
 
@@ -180,7 +169,7 @@ internal fn Desk.upgrade_reader(edit self, visit: Visit, can_wait: Bool) -> Upgr
   }
 
   ticket = @turns.upgrade_reader()
-  if @recorder.is_on { @names.pass_on(visit, ticket) }
+  @journal.pass_on_name(visit, ticket)
   @announce(Visit.at_desk(ticket), :asked_to_upgrade)
   standing = @standing(ticket, :write, can_wait)
   :took_place(ticket, standing, @errand(has_new_writer: standing is not :turned_away))
@@ -222,12 +211,7 @@ internal fn Desk.leave(edit self, visit: Visit) -> Notify? {
 
   if not visit.is_at_desk() {
     is_closing = @board.notice.door is :closed and not @board.is_counted()
-    if is_closing and @recorder.is_on {
-      @left_early.push(visit)
-    } else {
-      @recorder.record(visit, :left)
-    }
-
+    if is_closing { @journal.hold_exit(visit) } else { @journal.record(visit, :left) }
     @board.leave()
     @dismiss_stand_ins()
   } else if @is_waiting(visit.number) {
@@ -267,15 +251,10 @@ internal fn Desk.unfinished_notice(self) -> Notice? {
 
 // Takes the trace that a stripe gave to the round with this serial. Its events are recorded late,
 // but no writer came or went in the meantime, so they could have happened in this order.
-//
-// Several rounds may bring the same batch. Each takes the stripes in order, so whatever isn't
-// beyond the last one has been collected already.
 internal fn Desk.collect(edit self, serial: Int, stripe: Int, take batch: Batch) {
   proved require @is_valid()
 
-  if serial != @board.notice.serial or (serial, stripe) <= @collected { return }
-  @collected = (serial, stripe)
-  @recorder.append(batch)
+  if serial == @board.notice.serial { @journal.collect(Source { serial, stripe }, batch) }
 }
 
 // Takes over the readers of the stripes, and returns a bell to ring.
@@ -285,7 +264,7 @@ internal fn Desk.count(edit self, report: Report) -> Notify? {
 
   if not @board.count(report.serial, report.tally) { return none }
 
-  while @left_early.pop() is some(visit) { @recorder.record(visit, :left) }
+  @journal.record_held_exits()
   @dismiss_stand_ins()
   @bells.take_due()
 }
@@ -312,37 +291,28 @@ internal fn Desk.end_closing(edit self, report: Report) {
 internal fn Desk.cut_trace(edit self) -> Size? {
   proved require @is_valid()
 
-  if not @board.is_counted() { return none }
-  if @recorder.cut(@events_to_come()) is some(batch) { @outbox.add(batch) }
-  @outbox.end()
+  if @board.is_counted() { @journal.cut(@headcount()) } else { none }
 }
 
 internal fn Desk.remove_trace(edit self, first: Size, count: Size) -> Bool {
   proved require @is_valid()
 
-  @outbox.remove(first, count)
+  @journal.remove_taken(first, count)
 }
 
 // A writer usually arrives first, and then has the readers counted. But one that can't wait needs
 // its answer at once, and a trace needs the readers' events before the writer's. So the readers of
 // a traced gate always wait at the desk.
 fn Desk.needs_closing(self, can_wait: Bool) -> Bool {
-  (@recorder.is_on or not can_wait) and not @board.is_counted()
+  (@journal.is_on() or not can_wait) and not @board.is_counted()
 }
 
-// Call this before each request, so that the rest of its visit can be recorded without allocating.
-fn Desk.make_room(edit self) {
-  if not @recorder.is_on { return }
-  @recorder.make_room(@events_to_come() + 4)  // It asks, and may then be a waiter.
-  @left_early.reserve(@seats - @board.left)
-}
-
-// The most that can be recorded before the next request. A waiter may be admitted, downgrade and
-// leave, the holder may do the last two, and a reader can only leave. So can whoever has a seat on
-// a stripe, and that stripe may also have a batch to collect.
-fn Desk.events_to_come(self) -> Int {
-  seats_in_use = @seats - @board.left + @left_early.size
-  3 * @bells.waiter_count() + 2 + @turns.readers_inside + 2 * seats_in_use
+fn Desk.headcount(self) -> Headcount {
+  Headcount {
+    waiters: @bells.waiter_count(),
+    readers_inside: @turns.readers_inside,
+    seats_vacated: @board.left,
+  }
 }
 
 // A reader that left twice could otherwise take a stand-in's place with it.
@@ -421,7 +391,7 @@ fn Desk.announce(edit self, visit: Visit, action: Action) {
   proved require @is_due_to_tell()
   claim @is_steady() and @has_told_since(old self)
 
-  @record(visit, action)
+  @journal.record(visit, action)
   @tell_admitted()
 }
 
@@ -435,23 +405,9 @@ inline fn Desk.tell_admitted(edit self) {
       @bells.has(other) == ((old @bells).has(other) and not @turns.admitted[..at].has(other))
     }
 
-    if @recorder.is_on {
-      @recorder.record(@names.of(Visit.at_desk(ticket)), :admitted)
-    }
-
+    @journal.record(Visit.at_desk(ticket), :admitted)
     @bells.admit(ticket)
   }
-}
-
-fn Desk.record(edit self, visit: Visit, action: Action) {
-  if not @recorder.is_on { return }
-  @recorder.record(@names.of(visit), action)
-  if action is :left { @names.forget(visit) }
-}
-
-fn Desk.record_refused_upgrade(edit self, visit: Visit) {
-  @record(visit, :asked_to_upgrade)
-  @record(visit, :gave_up)
 }
 
 fn Desk.errand(edit self, has_new_writer: Bool = false) -> Errand {

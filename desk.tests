@@ -1,6 +1,7 @@
 // The desk's proofs take each ticket to be its caller's own, so it refuses one that can't be.
 
 import sim
+import ./names { Names }
 
 type Misuse =
   | leave_twice
@@ -37,7 +38,7 @@ test "a traced desk keeps no name for a reader that has upgraded and left" {
   }
 
   _ = desk.leave(Visit.at_desk(ticket))
-  expect desk.names == Names.new()
+  expect desk.journal.names == Names.new()
 }
 
 fn commit(misuse: Misuse) {

@@ -231,11 +231,11 @@ pub Lock is Gates {
   }
 
   fn measure_trace(self, lock: Int, gate: GateId, end: Size) -> (Size, Size) {
-    @desks[@index_of(lock, gate.slot)].outbox.measure(end)
+    @desks[@index_of(lock, gate.slot)].journal.outbox.measure(end)
   }
 
   fn peek_trace(self, lock: Int, gate: GateId, number: Size) -> Batch? {
-    @desks[@index_of(lock, gate.slot)].outbox.peek(number)
+    @desks[@index_of(lock, gate.slot)].journal.outbox.peek(number)
   }
 
   fn remove_trace(edit self, lock: Int, gate: GateId, first: Size, count: Size) -> Bool {
