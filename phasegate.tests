@@ -3,6 +3,7 @@
 
 import sim
 import ./fairness
+import ./tests/helpers { Deed }
 import ./turns { Turns }
 
 type PlainGate { turns: Turns = Turns.new(), waiting: Set<Int> = Set(), bell: Notify }
@@ -76,8 +77,6 @@ fn PlainGate.announce(edit self) {
 }
 
 with Gates = new_locks(stripes: 3), Plain = PlainGate { bell: Notify.new() }
-
-type Deed = read | write | upgrade | write_then_read | give_up_right | read_then_write
 
 // A visitor does something only at its own millisecond of each second, so that no two act at once
 // and there's just one right outcome. Its times are in seconds.

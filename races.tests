@@ -3,11 +3,12 @@
 
 import cores
 import tasks
-import ./desk { Report, Standing, UpgradeAnswer }
+import ./desk { Errand, Report, Standing, UpgradeAnswer }
 import ./events { Event, Mode, Visit }
 import ./fairness
 import ./phasegate { Approach, Gate, GateId, Gates, Slot }
 import ./stripe { Notice }
+import ./tests/helpers { Deed, Span, trace_of }
 
 // What the threads themselves see inside the gate. `version` counts the writes.
 type Room { readers: Int = 0, upgraders: Int = 0, writers: Int = 0, version: Int = 0 }
@@ -110,7 +111,7 @@ Spy is Gates {
     mode: Mode,
     can_wait: Bool,
     report: Report?,
-  ) -> (Int, Standing, desk.Errand)? {
+  ) -> (Int, Standing, Errand)? {
     Order.asks(@thread)
     answer = Gates.arrive(lock, gate, mode, can_wait, report)
     Order.arrives(@thread)
@@ -134,35 +135,22 @@ Spy is Gates {
 
 with Gates = phasegate.new_locks(stripes: 2), Inside = Room {}, Order = Logbook {}
 
-type Deed = read | write | upgrade | write_then_read | give_up_right | read_then_write
+data Plan { deed: Deed, stays: Span, waits: Span? }
 
-// A wait of 1 ms can end at the same moment as a stay of 1 ms.
-table Span | time: Duration {
-  instant  | 0s
-  short    | 1ms
-  long     | 3ms
-}
-
-data Errand { deed: Deed, stays: Span, waits: Span? }
-
-type Errands = List<Errand> where it.size <= 4
+type Plans = List<Plan> where it.size <= 4
 
 // Runs each list on a thread. A lost wake would leave one of them waiting forever. One more thread
 // takes `pieces` of the trace meanwhile.
-fn race(threads: [List<Errand>], is_traced: Bool, pieces: Int = 0) {
+fn race(threads: [List<Plan>], is_traced: Bool, pieces: Int = 0) {
   gate = Gate.new(is_traced)
   gate.read(0).leave()  // One stripe starts out open.
   numbers = List.filled_by(threads.size + Int(pieces > 0), thread => thread)
   taken = simulate(only: [], () => cores.map(numbers, thread => {
-    if thread == threads.size {
-      return List.filled_by(pieces, _ => gate.take_trace() else panic("it's traced")).flatten()
-    }
+    if thread == threads.size { return List.filled_by(pieces, _ => trace_of(gate)).flatten() }
 
-    for errand in threads[thread] {
+    for plan in threads[thread] {
       with Gates = Spy { thread } {
-        run(gate, thread, errand) catch why {
-          expect why == :timed_out and errand.waits is not none
-        }
+        run(gate, thread, plan) catch why { expect why == :timed_out and plan.waits is not none }
       }
     }
 
@@ -182,30 +170,30 @@ fn race(threads: [List<Errand>], is_traced: Bool, pieces: Int = 0) {
   expect gate.read(0, 0s) succeeds
 }
 
-fn run(gate: Gate, thread: Int, errand: Errand) {
-  timeout = errand.waits?.time else forever
-  match errand.deed {
+fn run(gate: Gate, thread: Int, plan: Plan) {
+  timeout = plan.waits?.time else forever
+  match plan.deed {
     :read => {
       _pass = gate.read(thread, timeout)
       Order.gets_to_read(thread, Inside.writers_gone())
-      _ = stay(errand, readers: 1)
+      _ = stay(plan, readers: 1)
     }
     :write => {
       _pass = gate.write(timeout)
       Order.gets_right(thread)
-      _ = stay(errand, writers: 1)
+      _ = stay(plan, writers: 1)
     }
     :upgrade => {
       reading = gate.read_upgradable(timeout)
       Order.gets_right(thread)
-      seen = stay(errand, upgraders: 1)
+      seen = stay(plan, upgraders: 1)
       match reading.upgrade(timeout) {
         :upgraded(_writing) => {
           Order.upgrades()
-          expect stay(errand, writers: 1) == seen + 1
+          expect stay(plan, writers: 1) == seen + 1
         }
         :gave_up(_reading, why) => {
-          expect stay(errand, upgraders: 1) == seen
+          expect stay(plan, upgraders: 1) == seen
           fail why
         }
       }
@@ -213,70 +201,70 @@ fn run(gate: Gate, thread: Int, errand: Errand) {
     :write_then_read => {
       writing = gate.write(timeout)
       Order.gets_right(thread)
-      written = stay(errand, writers: 1)
+      written = stay(plan, writers: 1)
       _reading = writing.downgrade()
-      expect stay(errand, readers: 1) == written
+      expect stay(plan, readers: 1) == written
     }
     :give_up_right => {
       upgradable = gate.read_upgradable(timeout)
       Order.gets_right(thread)
-      seen = stay(errand, upgraders: 1)
+      seen = stay(plan, upgraders: 1)
       _reading = upgradable.downgrade()
-      expect stay(errand, readers: 1) == seen
+      expect stay(plan, readers: 1) == seen
     }
     :read_then_write => {
       var reading = gate.read(thread, timeout)
       Order.gets_to_read(thread, Inside.writers_gone())
-      var seen = stay(errand, readers: 1)
+      var seen = stay(plan, readers: 1)
       for _ in 0..2 {
         reading = match reading.upgrade(timeout) {
           :upgraded(writing) => {
             Order.gets_right(thread)
             seen += 1
-            expect stay(errand, writers: 1) == seen
+            expect stay(plan, writers: 1) == seen
             writing.downgrade()
           }
           :gave_up(still_reading, why) => {
-            expect why is :writer_ahead or (why is :timed_out and errand.waits is not none)
+            expect why is :writer_ahead or (why is :timed_out and plan.waits is not none)
             still_reading
           }
         }
 
-        expect stay(errand, readers: 1) == seen
+        expect stay(plan, readers: 1) == seen
       }
     }
   }
 }
 
 // Spends some time in the room, and returns the version at the end of it.
-fn stay(errand: Errand, readers: Int = 0, upgraders: Int = 0, writers: Int = 0) -> Int {
+fn stay(plan: Plan, readers: Int = 0, upgraders: Int = 0, writers: Int = 0) -> Int {
   Inside.add(readers, upgraders, writers)
-  if errand.stays is not :instant { _ = tasks.sleep(errand.stays.time) }
+  if plan.stays is not :instant { _ = tasks.sleep(plan.stays.time) }
   version = Inside.version_now()
   Inside.add(-readers, -upgraders, -writers)
   version
 }
 
 test "threads on any errands keep the rules" (
-  a: Errands,
-  b: Errands,
-  c: Errands,
-  d: Errands,
+  a: Plans,
+  b: Plans,
+  c: Plans,
+  d: Plans,
   is_traced: Bool,
 ) {
   race([a, b, c, d], is_traced)
 }
 
 test "readers that open and use stripes race with a writer that closes them" {
-  reader = Errand { deed: :read, stays: :instant, waits: none }
-  writer = Errand { deed: each(:write, :upgrade), stays: :instant, waits: each(none, :instant) }
+  reader = Plan { deed: :read, stays: :instant, waits: none }
+  writer = Plan { deed: each(:write, :upgrade), stays: :instant, waits: each(none, :instant) }
   race([[reader, reader, reader], [reader, reader, reader], [writer, writer]], each(false, true))
 }
 
 test "several threads close the stripes at once, while readers leave them and reopen them" {
-  reader = Errand { deed: :read, stays: :instant, waits: none }
-  writer = Errand { deed: :write, stays: :instant, waits: each(none, :instant) }
-  upgrader = Errand { ..writer, deed: :upgrade }
+  reader = Plan { deed: :read, stays: :instant, waits: none }
+  writer = Plan { deed: :write, stays: :instant, waits: each(none, :instant) }
+  upgrader = Plan { ..writer, deed: :upgrade }
   race(
     [[reader, reader, reader], [reader, writer, reader], [writer, reader], [upgrader, reader]],
     each(false, true),
@@ -284,14 +272,14 @@ test "several threads close the stripes at once, while readers leave them and re
 }
 
 test "a trace that's taken during a race has each visit once" {
-  reader = Errand { deed: :read, stays: :instant, waits: each(none, :instant) }
-  writer = Errand { deed: each(:write, :upgrade), stays: :instant, waits: :instant }
+  reader = Plan { deed: :read, stays: :instant, waits: each(none, :instant) }
+  writer = Plan { deed: each(:write, :upgrade), stays: :instant, waits: :instant }
   race([List.filled(4, reader), List.filled(4, reader), [writer]], is_traced: true, pieces: 3)
 }
 
 test "readers wait on their stripes while a line of writers takes turns" {
-  reader = Errand { deed: :read, stays: each(:instant, :short), waits: none }
-  writer = Errand { deed: each(:write, :upgrade, :write_then_read), stays: :short, waits: none }
+  reader = Plan { deed: :read, stays: each(:instant, :short), waits: none }
+  writer = Plan { deed: each(:write, :upgrade, :write_then_read), stays: :short, waits: none }
   race(
     [List.filled(3, reader), List.filled(3, reader), [writer, writer], [writer, writer], [writer]],
     is_traced: false,
@@ -299,18 +287,18 @@ test "readers wait on their stripes while a line of writers takes turns" {
 }
 
 test "a turn races with a timeout" {
-  holder = Errand { deed: each(:read, :write), stays: :short, waits: none }
-  impatient = Errand { deed: each(:read, :write, :upgrade), stays: :instant, waits: :short }
+  holder = Plan { deed: each(:read, :write), stays: :short, waits: none }
+  impatient = Plan { deed: each(:read, :write, :upgrade), stays: :instant, waits: :short }
   race(
-    [[holder, holder], [impatient, impatient], [Errand { ..holder, deed: :write }]],
+    [[holder, holder], [impatient, impatient], [Plan { ..holder, deed: :write }]],
     each(false, true),
   )
 }
 
 test "writers give up while their notices are on the way, and an upgrade waits for the readers" {
-  reader = Errand { deed: :read, stays: each(:instant, :short), waits: each(none, :short) }
-  impatient = Errand { deed: :write, stays: :instant, waits: :short }
-  upgrader = Errand { deed: :upgrade, stays: :short, waits: each(none, :instant) }
+  reader = Plan { deed: :read, stays: each(:instant, :short), waits: each(none, :short) }
+  impatient = Plan { deed: :write, stays: :instant, waits: :short }
+  upgrader = Plan { deed: :upgrade, stays: :short, waits: each(none, :instant) }
   race(
     [[reader, reader], [reader, reader], [reader], [impatient, impatient], [impatient], [upgrader]],
     is_traced: false,
@@ -318,28 +306,28 @@ test "writers give up while their notices are on the way, and an upgrade waits f
 }
 
 test "a reader that's turned away finishes a round, while others close and open the stripes" {
-  reader = Errand { deed: :read, stays: :instant, waits: :instant }
-  writer = Errand { deed: :write, stays: :instant, waits: none }
+  reader = Plan { deed: :read, stays: :instant, waits: :instant }
+  writer = Plan { deed: :write, stays: :instant, waits: none }
   race([List.filled(4, reader), List.filled(4, reader), List.filled(3, writer)], each(false, true))
 }
 
 test "plain readers upgrade against each other, and against a writer or a holder" {
-  reader = Errand { deed: :read, stays: :instant, waits: none }
-  upgrader = Errand { deed: :read_then_write, stays: each(:instant, :short), waits: none }
-  rival = Errand { ..upgrader, deed: each(:write, :upgrade, :give_up_right) }
+  reader = Plan { deed: :read, stays: :instant, waits: none }
+  upgrader = Plan { deed: :read_then_write, stays: each(:instant, :short), waits: none }
+  rival = Plan { ..upgrader, deed: each(:write, :upgrade, :give_up_right) }
   race([[reader, reader], [upgrader, upgrader], [upgrader], [rival, rival]], each(false, true))
 }
 
 test "a plain reader's upgrade times out just as its turn comes, or as it has to give way" {
-  impatient = Errand { deed: :read_then_write, stays: :instant, waits: each(:instant, :short) }
-  other = Errand { deed: each(:read, :upgrade), stays: :short, waits: none }
-  writer = Errand { deed: :write, stays: :instant, waits: :short }
+  impatient = Plan { deed: :read_then_write, stays: :instant, waits: each(:instant, :short) }
+  other = Plan { deed: each(:read, :upgrade), stays: :short, waits: none }
+  writer = Plan { deed: :write, stays: :instant, waits: :short }
   race([[impatient, impatient], [other, other], [writer]], each(false, true))
 }
 
 test "a trace that's taken while plain readers upgrade has each visit once" {
-  upgrader = Errand { deed: :read_then_write, stays: :instant, waits: each(none, :instant) }
-  reader = Errand { ..upgrader, deed: :read }
+  upgrader = Plan { deed: :read_then_write, stays: :instant, waits: each(none, :instant) }
+  reader = Plan { ..upgrader, deed: :read }
   race([[reader, upgrader], [upgrader, reader], [reader, reader]], is_traced: true, pieces: 3)
 }
 

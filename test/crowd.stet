@@ -4,6 +4,7 @@
 import phasegate { Gate, Gates }
 import tasks
 import phasegate/fairness
+import ../tests/helpers { trace_of }
 
 const crowd = 24_000
 
@@ -30,7 +31,7 @@ fn check_traced() {
         // The writer stays until all of the impatient ones have gone.
         while checker.finish().gave_up < crowd / 3 {
           if tasks.sleep(10ms) is not :woke { panic("the check was canceled") }
-          checker.add(gate.take_trace() else panic("it's traced"))
+          checker.add(trace_of(gate))
         }
 
         _ = writing.take()
@@ -38,7 +39,7 @@ fn check_traced() {
       () => tasks.each_index(crowd, task => _ = gets_in(gate, task)),
     )
 
-    checker.add(gate.take_trace() else panic("it's traced"))
+    checker.add(trace_of(gate))
     summary = checker.finish()
     Console.print("{summary}")
     if summary.gave_up != crowd / 3 or summary.admitted != 1 + crowd * 2 / 3 {

@@ -5,6 +5,7 @@ import phasegate { Gate, Gates, GaveUp }
 import runtime
 import tasks
 import phasegate/fairness { Checker, Summary }
+import ../tests/helpers { trace_of }
 
 const visits = 4_000_000
 const most_memory = 10_000_000
@@ -42,7 +43,7 @@ fn check_in_pieces(gate: Gate, passer: Passer) -> Summary {
       pass_by(gate, passer) catch :timed_out {}
     }
 
-    checker.add(gate.take_trace() else panic("it's traced"))
+    checker.add(trace_of(gate))
     if runtime.read(:resident) is some(bytes) and bytes >= most_memory {
       panic("the checker grew while a visitor waited")
     }

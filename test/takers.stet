@@ -5,7 +5,8 @@ import cores
 import phasegate { Gate, Gates }
 import random
 import tasks
-import phasegate/events { Event, Visit }
+import phasegate/events { Event }
+import ../tests/helpers { trace_of }
 
 const threads = 4
 const rounds = 150
@@ -73,8 +74,6 @@ fn read_in_pairs(gate: Gate, thread: Int, count: Int) {
     _second = gate.read(thread)
   }
 }
-
-fn trace_of(gate: Gate) -> List<Event> { gate.take_trace() else panic("it's traced") }
 
 // Each visit has three events: it asks, is admitted and leaves.
 fn expect_each_once(trace: [Event], visits: Int) {

@@ -5,6 +5,7 @@ import phasegate { Gate, Gates }
 import random
 import tasks
 import phasegate/fairness
+import ../tests/helpers { trace_of }
 
 const visitors = 6
 const visits = 20_000
@@ -96,7 +97,7 @@ fn audit(gate: Gate) {
   var checker = fairness.Checker.new()
   loop {
     is_last_piece = Shared.is_finished()
-    checker.add(gate.take_trace() else panic("it's traced"))
+    checker.add(trace_of(gate))
     if is_last_piece { break }
     if tasks.sleep(1ms) is not :woke { panic("the check was canceled") }
   }

@@ -3,8 +3,8 @@
 import phasegate { Gate, Gates, HeldUp, Request }
 import sim
 import tasks
-import phasegate/events { Event }
 import phasegate/fairness { Summary }
+import ./helpers { pause, trace_of }
 
 with Gates = phasegate.new_locks(stripes: 2)
 
@@ -64,10 +64,6 @@ fn play(gates: [Gate], plans: [Plan]) -> List<Text> {
   })
 }
 
-fn try_text(place: Size?) -> Text {
-  if place is some(at) { "{at}" } else { "none" }
-}
-
 fn follow(gates: [Gate], plan: Plan) -> MonotonicTime {
   match plan.call {
     :one(want) if want.is_write => stay(gates[want.gate].write(plan.waits), plan.stays)
@@ -84,11 +80,7 @@ fn stay<Pass>(_pass: Pass, ms: Int) -> MonotonicTime {
   began
 }
 
-fn pause(ms: Int) { _ = tasks.sleep(Duration.from_ms(ms)) }
-
 fn ms_since(start: MonotonicTime) -> Int { (Clock.monotonic() - start).ms() }
-
-fn trace_of(gate: Gate) -> List<Event> { gate.take_trace() else panic("it isn't traced") }
 
 fn expect_fair_and_empty(gates: [Gate]) {
   for gate in gates {

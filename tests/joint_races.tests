@@ -4,6 +4,7 @@ import cores
 import phasegate { Gate, Gates }
 import tasks
 import phasegate/fairness
+import ./helpers { Span }
 
 const gate_count = 3
 
@@ -32,25 +33,18 @@ type Wants = List<Want> where it.size <= 4
 type Change = leave(Number) | downgrade(Number)
 type Deed = joint(Wants, Change?) | single(Want) | upgrade(Number) | read_then_write(Number)
 
-// A wait of 1 ms can end at the same moment as a stay of 1 ms.
-table Span | time: Duration {
-  instant  | 0s
-  short    | 1ms
-  long     | 3ms
-}
+data Plan { deed: Deed, stays: Span = :short, waits: Span? = none }
 
-data Errand { deed: Deed, stays: Span = :short, waits: Span? = none }
-
-type Errands = List<Errand> where it.size <= 3
+type Plans = List<Plan> where it.size <= 3
 
 // Runs each list on a thread. A deadlock would leave some of them waiting forever.
-fn race(threads: [List<Errand>], is_traced: [Bool]) {
+fn race(threads: [List<Plan>], is_traced: [Bool]) {
   gates = is_traced.map(Gate.new)
   for gate in gates { gate.read(0).leave() }  // One stripe starts out open.
   numbers = List.filled_by(threads.size, thread => thread)
   _ = simulate(only: [], () => cores.map(numbers, thread => {
-    for errand in threads[thread] {
-      run(gates, thread, errand) catch why { expect why == :timed_out and errand.waits is not none }
+    for plan in threads[thread] {
+      run(gates, thread, plan) catch why { expect why == :timed_out and plan.waits is not none }
     }
 
     true
@@ -64,9 +58,9 @@ fn race(threads: [List<Errand>], is_traced: [Bool]) {
   }
 }
 
-fn run(gates: [Gate], thread: Int, errand: Errand) fails phasegate.GaveUp {
-  timeout = errand.waits?.time else forever
-  match errand.deed {
+fn run(gates: [Gate], thread: Int, plan: Plan) fails phasegate.GaveUp {
+  timeout = plan.waits?.time else forever
+  match plan.deed {
     :joint(wants, change) => {
       list = wants.map(want => mark(gates[want.gate], want.is_write))
       var pass = phasegate.enter_all(list, thread, timeout) catch held_up {
@@ -75,15 +69,15 @@ fn run(gates: [Gate], thread: Int, errand: Errand) fails phasegate.GaveUp {
         fail held_up.why
       }
 
-      stay(errand, wants)
+      stay(plan, wants)
       match change {
         some(:leave(gate)) => {
           expect pass.leave_gate(gates[gate]) == wants.any(want => want.gate == gate)
-          stay(errand, wants.filter(want => want.gate != gate))
+          stay(plan, wants.filter(want => want.gate != gate))
         }
         some(:downgrade(gate)) => {
           expect pass.downgrade(gates[gate]) == wants.any(want => want.gate == gate)
-          stay(errand, wants.map(want => Want {
+          stay(plan, wants.map(want => Want {
             ..want,
             is_write: want.is_write and want.gate != gate,
           }))
@@ -93,25 +87,25 @@ fn run(gates: [Gate], thread: Int, errand: Errand) fails phasegate.GaveUp {
     }
     :single(want) if want.is_write => {
       _pass = gates[want.gate].write(timeout)
-      stay(errand, [want])
+      stay(plan, [want])
     }
     :single(want) => {
       _pass = gates[want.gate].read(thread, timeout)
-      stay(errand, [want])
+      stay(plan, [want])
     }
     :upgrade(gate) => {
       reading = gates[gate].read_upgradable(timeout)
-      stay(errand, [Want { gate, is_write: false }])
+      stay(plan, [Want { gate, is_write: false }])
       match reading.upgrade(timeout) {
-        :upgraded(_writing) => stay(errand, [Want { gate, is_write: true }])
+        :upgraded(_writing) => stay(plan, [Want { gate, is_write: true }])
         :gave_up(_reading, why) => fail why
       }
     }
     :read_then_write(gate) => {
       reading = gates[gate].read(thread, timeout)
-      stay(errand, [Want { gate, is_write: false }])
+      stay(plan, [Want { gate, is_write: false }])
       outcome = reading.upgrade(timeout)
-      stay(errand, [Want { gate, is_write: outcome is :upgraded(_) }])
+      stay(plan, [Want { gate, is_write: outcome is :upgraded(_) }])
     }
   }
 }
@@ -121,9 +115,9 @@ fn mark(gate: Gate, is_write: Bool) -> phasegate.Request {
 }
 
 // Spends some time in each room that's listed.
-fn stay(errand: Errand, wants: [Want]) {
+fn stay(plan: Plan, wants: [Want]) {
   count_in(wants, 1)
-  if errand.stays is not :instant { _ = tasks.sleep(errand.stays.time) }
+  if plan.stays is not :instant { _ = tasks.sleep(plan.stays.time) }
   count_in(wants, -1)
 }
 
@@ -135,15 +129,15 @@ fn count_in(wants: [Want], count: Int) {
   }
 }
 
-fn joint(order: [Number], is_write: Bool) -> Errand {
-  Errand { deed: :joint(order.map(gate => Want { gate, is_write }), none) }
+fn joint(order: [Number], is_write: Bool) -> Plan {
+  Plan { deed: :joint(order.map(gate => Want { gate, is_write }), none) }
 }
 
 test "threads on any errands at several gates finish, and keep each gate's rules" (
-  a: Errands,
-  b: Errands,
-  c: Errands,
-  d: Errands,
+  a: Plans,
+  b: Plans,
+  c: Plans,
+  d: Plans,
   is_traced: [Bool; gate_count],
 ) {
   race([a, b, c, d], is_traced)
@@ -152,7 +146,7 @@ test "threads on any errands at several gates finish, and keep each gate's rules
 test "callers list the gates in opposite orders, among writers or upgraders of one" {
   is_write = each(false, true)
   is_upgrading = each(false, true)
-  singles = List.filled_by(2, gate => Errand {
+  singles = List.filled_by(2, gate => Plan {
     deed: if is_upgrading { :upgrade(gate) } else { :single(Want { gate, is_write: true }) },
   })
 
@@ -168,8 +162,8 @@ test "callers list the gates in opposite orders, among writers or upgraders of o
 }
 
 test "callers give up partway while others wait behind them" {
-  impatient = Errand { ..joint([2, 1, 0], each(false, true)), waits: each(:instant, :short) }
-  holder = Errand { deed: :single(Want { gate: 2, is_write: true }) }
+  impatient = Plan { ..joint([2, 1, 0], each(false, true)), waits: each(:instant, :short) }
+  holder = Plan { deed: :single(Want { gate: 2, is_write: true }) }
   race(
     [[holder, holder], [impatient, impatient], [joint([1, 0], false)], [joint([0, 1], true)]],
     [each(false, true), false, false],

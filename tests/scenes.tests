@@ -5,6 +5,7 @@ import sim
 import tasks
 import phasegate/events { Action }
 import phasegate/fairness
+import ./helpers { pause, trace_of }
 
 with Gates = phasegate.new_locks(stripes: 2)
 
@@ -31,8 +32,6 @@ fn play(plans: [Plan]) -> List<Text> {
   if gate.take_trace() is some(events) { expect fairness.check(events) succeeds }
   outcomes
 }
-
-fn trace_of(gate: Gate) -> List<events.Event> { gate.take_trace() else panic("it isn't traced") }
 
 fn follow(gate: Gate, plan: Plan) -> MonotonicTime {
   timeout = Duration.from_ms(plan.waits)
@@ -68,8 +67,6 @@ fn stay(ms: Int) -> MonotonicTime {
   pause(ms)
   began
 }
-
-fn pause(ms: Int) { _ = tasks.sleep(Duration.from_ms(ms)) }
 
 test "reading and writing turns alternate" {
   expect play([
@@ -129,7 +126,7 @@ test "two upgraders take turns, in line with the writers" {
   ]) == ["in at 5", "in at 15", "in at 30", "in at 40"]
 }
 
-// NOTES.md asks the owner about this.
+// What happened while a waiter waited stands, even once it has given up.
 test "an upgrade that passed a reader stays in, though the writer that held the reader gives up" {
   upgrader = Plan { mode: :upgrade, arrives: 0 }
   reader = Plan { mode: :read, arrives: 2 }

@@ -6,6 +6,7 @@ import sim
 import tasks
 import phasegate/events { Event }
 import phasegate/fairness { Summary }
+import ./helpers { trace_of }
 
 with Gates = phasegate.new_locks(stripes: 4)
 
@@ -15,8 +16,6 @@ fn gate_with_long_trace() -> Gate {
   gate.write().leave()
   gate
 }
-
-fn trace_of(gate: Gate) -> List<Event> { gate.take_trace() else panic("it's traced") }
 
 fn stop_taker(gate: Gate) {
   limits = tasks.Limits { memory: 256 << 10 }

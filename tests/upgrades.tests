@@ -5,6 +5,7 @@ import sim
 import tasks
 import phasegate/events { Action, Visit }
 import phasegate/fairness { Summary }
+import ./helpers { trace_of }
 
 with Gates = phasegate.new_locks(stripes: 2)
 
@@ -295,7 +296,7 @@ test "in a trace, a reader keeps its visit through its upgrades and downgrades" 
   :upgraded(writing_again) = writing.downgrade().upgrade() else panic("it was alone")
   writing_again.leave()
 
-  events = gate.take_trace() else panic("it's traced")
+  events = trace_of(gate)
   actions: List<Action> = [
     :asked(:read),
     :admitted,
@@ -327,7 +328,7 @@ fn beside_writer(reader: concurrent fn(Gate)) -> (Duration, List<events.Event>) 
     },
   )
 
-  (wrote_at, gate.take_trace() else panic("it's traced"))
+  (wrote_at, trace_of(gate))
 }
 
 test "an upgrade behind a writer says why it gave up, and is traced as asking and giving up" {
