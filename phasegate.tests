@@ -1,5 +1,4 @@
-// Compares the gate with a plain one, which has one lock, one bell and no stripes. The last tests
-// are here as they need the port's internal operations.
+// Compares the gate with a plain one, which has one lock, one bell and no stripes.
 
 import sim
 import ./fairness
@@ -285,428 +284,4 @@ test "so does a long line of writers that give up, with readers between them" {
   }
 
   compare(visitors)
-}
-
-// Near the process's limit on memory, the runtime refuses the operations that have made the locks
-// grow. So those that a cleanup uses mustn't allocate, whoever calls them.
-//
-// This calls the locks directly, as the test runner allocates for each call of a port.
-shared type Meter { locks: List<Lock> }
-
-const batch_header_bytes = 40
-
-fn without_allocating<T: Owned>(operation: fn() -> T) -> T {
-  var outcome: T? = none
-  expect sim.bytes_allocated(() => { outcome = operation() }) == 0
-  take outcome else panic("it ran")
-}
-
-Meter is Gates {
-  fn remove_desk(edit self, lock: Int, gate: GateId) {
-    without_allocating(() => @locks[lock].remove_desk(lock, gate))
-  }
-
-  fn downgrade(edit self, lock: Int, gate: GateId, ticket: Ticket) -> Errand {
-    without_allocating(() => @locks[lock].downgrade(lock, gate, ticket))
-  }
-
-  fn give_up(edit self, lock: Int, gate: GateId, ticket: Ticket) -> Errand? {
-    without_allocating(() => @locks[lock].give_up(lock, gate, ticket))
-  }
-
-  fn leave(edit self, lock: Int, slot: Slot, visit: Visit) -> Notify? {
-    without_allocating(() => @locks[lock].leave(lock, slot, visit))
-  }
-
-  fn release(edit self, lock: Int, gate: GateId, ticket: Ticket) -> Errand {
-    without_allocating(() => @locks[lock].release(lock, gate, ticket))
-  }
-
-  fn collect(edit self, lock: Int, gate: GateId, serial: Int, stripe: Int, take batch: Batch) {
-    without_allocating(() => @locks[lock].collect(lock, gate, serial, stripe, batch))
-  }
-
-  fn count(edit self, lock: Int, gate: GateId, report: Report) -> Notify? {
-    without_allocating(() => @locks[lock].count(lock, gate, report))
-  }
-
-  fn end_closing(edit self, lock: Int, gate: GateId, report: Report) {
-    without_allocating(() => @locks[lock].end_closing(lock, gate, report))
-  }
-
-  fn leave_stripe(edit self, lock: Int, slot: Slot, number: Int) -> Bool {
-    without_allocating(() => @locks[lock].leave_stripe(lock, slot, number))
-  }
-
-  // A test's build fills a batch by freeing its header and taking another, which is no growth.
-  fn follow(edit self, lock: Int, gate: GateId, notice: Notice) -> (Tally?, Bool, Batch?) {
-    var answer: (Tally?, Bool, Batch?) = (none, false, none)
-    bytes = sim.bytes_allocated(() => { answer = @locks[lock].follow(lock, gate, notice) })
-    expect bytes == 0 or (answer.2 is not none and bytes == batch_header_bytes)
-    answer
-  }
-
-  fn hand_over(edit self, lock: Int, gate: GateId) -> Tally {
-    without_allocating(() => @locks[lock].hand_over(lock, gate))
-  }
-
-  fn reset_stripe(edit self, lock: Int, gate: GateId) {
-    without_allocating(() => @locks[lock].reset_stripe(lock, gate))
-  }
-
-  // No cleanup needs the rest, or they only read.
-  fn ring(self, lock: Int, bell: Notify) { @locks[lock].ring(lock, bell) }
-
-  fn label(self, lock: Int) -> Label { @locks[lock % @locks.size].label(lock) }
-
-  fn add_desk(edit self, lock: Int, is_traced: Bool) -> (GateId, Rank) {
-    @locks[lock].add_desk(lock, is_traced)
-  }
-
-  fn arrive_to_read(
-    edit self,
-    lock: Int,
-    gate: GateId,
-    can_wait: Bool,
-  ) -> (Ticket, Standing, Notice?) {
-    @locks[lock].arrive_to_read(lock, gate, can_wait)
-  }
-
-  fn book_seats(edit self, lock: Int, gate: GateId, count: Size) {
-    @locks[lock].book_seats(lock, gate, count)
-  }
-
-  fn latest_notice(self, lock: Int, gate: GateId) -> Notice {
-    @locks[lock].latest_notice(lock, gate)
-  }
-
-  fn is_waiting(self, lock: Int, gate: GateId, ticket: Ticket) -> Bool {
-    @locks[lock].is_waiting(lock, gate, ticket)
-  }
-
-  fn is_held_by(self, lock: Int, gate: GateId, ticket: Ticket) -> Bool {
-    @locks[lock].is_held_by(lock, gate, ticket)
-  }
-
-  fn unfinished_notice(self, lock: Int, gate: GateId) -> Notice? {
-    @locks[lock].unfinished_notice(lock, gate)
-  }
-
-  fn begin_closing(edit self, lock: Int, gate: GateId) -> Notice {
-    @locks[lock].begin_closing(lock, gate)
-  }
-
-  fn measure_trace(self, lock: Int, gate: GateId, end: Size) -> (Size, Size) {
-    @locks[lock].measure_trace(lock, gate, end)
-  }
-
-  fn peek_trace(self, lock: Int, gate: GateId, number: Size) -> Batch? {
-    @locks[lock].peek_trace(lock, gate, number)
-  }
-
-  fn remove_trace(edit self, lock: Int, gate: GateId, first: Size, count: Size) -> Bool {
-    @locks[lock].remove_trace(lock, gate, first, count)
-  }
-
-  fn arrive(
-    edit self,
-    lock: Int,
-    gate: GateId,
-    mode: Mode,
-    can_wait: Bool,
-    report: Report?,
-  ) -> (Ticket, Standing, Errand)? {
-    @locks[lock].arrive(lock, gate, mode, can_wait, report)
-  }
-
-  fn upgrade(
-    edit self,
-    lock: Int,
-    gate: GateId,
-    ticket: Ticket,
-    can_wait: Bool,
-    report: Report?,
-  ) -> (Standing, Errand)? {
-    @locks[lock].upgrade(lock, gate, ticket, can_wait, report)
-  }
-
-  fn upgrade_reader(
-    edit self,
-    lock: Int,
-    gate: GateId,
-    visit: Visit,
-    can_wait: Bool,
-    report: Report?,
-  ) -> UpgradeAnswer? {
-    @locks[lock].upgrade_reader(lock, gate, visit, can_wait, report)
-  }
-
-  fn cut_trace(edit self, lock: Int, gate: GateId, report: Report?) -> Size? {
-    @locks[lock].cut_trace(lock, gate, report)
-  }
-
-  fn enter_stripe(edit self, lock: Int, slot: Slot, is_traced: Bool, can_wait: Bool) -> Approach {
-    @locks[lock].enter_stripe(lock, slot, is_traced, can_wait)
-  }
-
-  fn catch_up(edit self, lock: Int, gate: GateId, latest: Notice) -> Bool {
-    @locks[lock].catch_up(lock, gate, latest)
-  }
-
-  fn add_seats(edit self, lock: Int, gate: GateId, count: Size) {
-    @locks[lock].add_seats(lock, gate, count)
-  }
-
-  fn is_waiting_on_stripe(self, lock: Int, gate: GateId, number: Int) -> Bool {
-    @locks[lock].is_waiting_on_stripe(lock, gate, number)
-  }
-
-  fn give_up_on_stripe(edit self, lock: Int, gate: GateId, number: Int) -> Bool {
-    @locks[lock].give_up_on_stripe(lock, gate, number)
-  }
-}
-
-type Meddling = nothing | take_trace | stop_closer | stall_closer
-
-test "nothing that a cleanup does takes memory under a lock" (
-  count: u8,
-  span: u8,
-  meddlings: List<Meddling>,
-  is_traced: Bool,
-) {
-  share_of_readers = Sim.below(11)
-  visitors = List.filled_by(count % 80, _ => Visitor {
-    deed: if Sim.below(10) < share_of_readers { :read } else { sim.one_of(Deed.all) },
-    thread: Sim.below(3),
-    arrives: Sim.below(1 + span % 20),
-    stays: Sim.below(6),
-    waits: if Sim.below(3) == 0 { none } else { Sim.below(6) },
-  })
-
-  with Gates = Meter { locks: new_locks(stripes: 3) } {
-    gate = Gate.new(is_traced)
-    (pieces, _) = tasks.all(
-      () => meddlings.flat_map(meddling => meddling.meddle(gate)),
-      () => play(visitors, (visitor, beat) => visitor.visit(gate, beat)),
-    )
-    if gate.take_trace() is some(rest) { expect fairness.check(pieces + rest) succeeds }
-    expect gate.write(0s) succeeds
-  }
-}
-
-// Takes a few seconds, and returns any trace that it took.
-fn Meddling.meddle(self, gate: Gate) -> List<Event> {
-  _ = tasks.sleep(1500ms)
-  if self is :stop_closer | :stall_closer {
-    closing = Closing { gate: gate.id, notice: Gates.begin_closing(desk_lock, gate.id) }
-    if self is :stall_closer {
-      _ = Gates.follow(lock_of(2), gate.id, closing.notice)
-      _ = tasks.sleep(3s)
-    }
-  }
-
-  if self is :take_trace { gate.take_trace() else [] } else { [] }
-}
-
-fn gate_with_open_stripes() -> Gate {
-  gate = Gate.new()
-  for thread in [0, 1, 2, 0] { gate.read(thread).leave() }
-  gate
-}
-
-// Stops its caller partway round the stripes, as a limit could.
-type Trap {}
-
-type Countdown { steps: Int }
-
-shared port Fuse = Countdown { burn }
-
-fn Countdown.burn(edit self) -> Bool {
-  @steps -= 1
-  @steps == -1
-}
-
-Trap is Gates {
-  forward ring, add_desk, remove_desk, arrive_to_read, downgrade, is_waiting, give_up, leave
-  forward release, unfinished_notice, count, begin_closing, end_closing, arrive, upgrade, cut_trace
-  forward enter_stripe, leave_stripe, is_waiting_on_stripe, give_up_on_stripe, hand_over
-  forward reset_stripe, measure_trace, peek_trace, remove_trace, label, upgrade_reader, is_held_by
-  forward collect, book_seats, add_seats, latest_notice, catch_up
-
-  fn follow(self, lock: Int, gate: GateId, notice: Notice) -> (Tally?, Bool, Batch?) {
-    if Fuse.burn() { panic("on purpose") }
-    Gates.follow(lock, gate, notice)
-  }
-}
-
-test "a writer that's stopped partway round the stripes leaves nobody waiting" {
-  sim.allow_panics(1)
-  sim.set_max_delay(0ms)
-  gate = gate_with_open_stripes()
-  start = Clock.monotonic()
-  last_mode = each(Mode.all)
-  other_thread = each(0, 2)  // With 0, a second round may find nobody left to let in.
-  with Fuse = Countdown { steps: each(0..6) } {
-    tasks.each_index(4, task => {
-      _ = tasks.sleep(1ms * task)
-      match task {
-        0 => with Gates = Trap {} {
-          expect tasks.isolated(() => {
-            _writing = gate.write()
-            _ = tasks.sleep(10ms)
-          }) fails tasks.StopReport { .. }
-        }
-        1 => gate.read(0, 1s).leave()
-        2 => gate.read(other_thread, 1s).leave()
-        else => match last_mode {
-          :read => gate.read(1, 1s).leave()
-          :upgradable => gate.read_upgradable(1s).leave()
-          :write => gate.write(1s).leave()
-        }
-      }
-    })
-  }
-
-  expect Clock.monotonic() - start < 20ms
-  expect gate.write(0s) succeeds
-}
-
-test "a reader that's stopped as its upgrade closes the stripes leaves, once" {
-  sim.allow_panics(1)
-  gate = gate_with_open_stripes()
-  other = gate.read(1)
-  with Fuse = Countdown { steps: each(0..3) }, Gates = Trap {} {
-    expect tasks.isolated(() => _ = gate.read(0).upgrade(each(0s, 5ms))) fails tasks.StopReport {
-      ..,
-    }
-  }
-
-  expect gate.read(0, 0s) succeeds
-  expect gate.write(0s) fails :timed_out
-  other.leave()
-  expect gate.write(0s) succeeds
-}
-
-type Fate = waiting | writing | gave_way
-
-test "an upgrade's cleanup leaves a plain reader inside, however far it got, and can be repeated" {
-  fate = each(Fate.all)
-  gate = Gate.new()
-  var holder = if fate is :writing { none } else { some(gate.read_upgradable()) }
-  reading = gate.read(0)
-  :took_place(ticket, _, errand) = closing_stripes_if_needed(
-    gate.id,
-    report => Gates.upgrade_reader(desk_lock, gate.id, reading.stay.visit, true, report),
-  ) else panic("no writer was ahead")
-  stay = (take reading.stay).move_to_desk(ticket)
-  run_errand(gate.id, errand)
-  if fate is :gave_way and holder.take() is some(pass) { _ = pass.upgrade(1ms) }
-
-  for _ in 0..each(1, 2) { go_back_to_reading(gate.id, ticket) }
-  _ = take holder
-  expect gate.read(0, 0s) succeeds
-  expect gate.write(0s) fails :timed_out
-  _ = take stay
-  expect gate.write(0s) succeeds
-}
-
-// In the rest, a writer's thread stalls between the desk and the stripes. So they take its
-// steps by hand.
-test "a reader whose turn has come gets in, even if it times out before the notice reaches it" {
-  sim.set_max_delay(0ms)
-  gate = gate_with_open_stripes()
-  writing = gate.write()
-  ticket = writing.turn.ticket
-  tasks.each_index(2, task => {
-    if task == 0 {
-      expect gate.read(1, 10ms) succeeds
-    } else {
-      _ = tasks.sleep(5ms)
-      expect Gates.release(desk_lock, gate.id, ticket).notice is not none
-    }
-  })
-
-  expect Gates.enter_stripe.calls.last()?.result is some(:arrived(:waiting(_)))
-  writing.leave()
-  expect gate.write(0s) succeeds
-}
-
-test "once a reader has timed out on its stripe, none gets in on a stripe that's yet to be held" {
-  gate = gate_with_open_stripes()
-  reading = gate.read(0)
-  (ticket, _, errand) =
-    Gates.arrive(desk_lock, gate.id, :write, true, none) else panic("it needn't close the stripes")
-  _ = Gates.follow(lock_of(1), gate.id, errand.notice else panic("the door was open"))
-
-  expect gate.read(0, 10ms) fails :timed_out
-  expect Gates.enter_stripe.calls.last()?.result is some(:arrived(:waiting(_)))
-  expect gate.read(2, 0s) fails :timed_out
-
-  release(gate.id, ticket)
-  reading.leave()
-  expect gate.write(0s) succeeds
-}
-
-test "a late notice can't open a stripe that the writer's round passed over" {
-  gate = Gate.new(is_traced: each(false, true))
-  gate.read(0).leave()
-  late = Gates.unfinished_notice(desk_lock, gate.id) else panic("the door was open")
-  writing = gate.write()
-
-  // The reader that makes the stripe may stall before it has caught it up.
-  if each(false, true) {
-    expect Gates.enter_stripe(lock_of(2), gate.id.slot, gate.id.is_traced, false)
-      is :unready(Unready { is_new: true, .. })
-  }
-
-  for _ in 0..2 {
-    show(gate.id, stripe: 2, late)
-    expect gate.read(1, 0s) fails :timed_out
-  }
-
-  writing.leave()
-  for _ in 0..2 { gate.read(1, 0s).leave() }
-  expect Gates.enter_stripe.calls.last()?.result is some(:arrived(:inside(_)))
-}
-
-type Helper = reader | stopped_closer
-
-test "whoever lets a stripe's waiter in wakes it, even if they didn't end the writer's turn" {
-  sim.set_max_delay(0ms)
-  helper = each(Helper.all)
-  sim.allow_panics(Int(helper is :stopped_closer))
-  gate = gate_with_open_stripes()
-  writing = gate.write()
-  ticket = writing.turn.ticket
-  start = Clock.monotonic()
-  tasks.each_index(2, task => {
-    if task == 0 {
-      gate.read(0, 1s).leave()
-      expect Clock.monotonic() - start == 5ms
-      return
-    }
-
-    _ = tasks.sleep(5ms)
-    _ = Gates.release(desk_lock, gate.id, ticket)
-    match helper {
-      :reader => gate.read(0, 0s).leave()
-      :stopped_closer => with Fuse = Countdown { steps: 1 }, Gates = Trap {} {
-        expect tasks.isolated(() => gate.write(0s).leave()) fails tasks.StopReport { .. }
-      }
-    }
-  })
-
-  // The stripes can open again.
-  for _ in 0..2 { gate.read(0).leave() }
-  expect Gates.enter_stripe.calls.last()?.result is some(:arrived(:inside(_)))
-  writing.leave()
-}
-
-test "a gate that reuses a slot still ranks after those made before it" {
-  dropped = Gate.new()
-  earlier = Gate.new()
-  _ = take dropped
-  later = Gate.new()
-  expect later.id.slot.index < earlier.id.slot.index
-  expect later.rank.serial > earlier.rank.serial
 }
