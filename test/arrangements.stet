@@ -1,21 +1,20 @@
-// Tries every short list that can be made from the locks of two `new_locks`, and every small change
-// to a longer one. A refusal ends the process, so this runs itself once for each.
+// Locks that aren't provided as `new_locks` returned them have to be refused. This tries every
+// short list that can be made from the locks of two such calls, and every small change to a longer
+// one.
 //
 // An arrangement lists its locks by number. Those of the second call follow those of the first.
 
-import exec
 import phasegate { Gate, Gates, Lock, WritePass }
-import unix
+import ../tests/rerun
 
-const refusals = ["the locks aren't as `new_locks` returned them", "its locks were mixed"]
+const refusal = "the locks aren't as `new_locks` returned them"
+const refusal_of_older_gate = "its locks were mixed"
 
 // The locks are arranged before there's a gate, or once a gate has a writer inside.
 type Timing = early | late
 
 fn main() {
-  if Env.args() is [argument] {
-    numbers = (argument.utf8() else panic("it isn't text")).words()
-      .map(word => word.to_int() else panic("it isn't a number"))
+  if rerun.numbers() is some(numbers) {
     (timing, size, order) = (numbers[0], numbers[1], numbers[2..])
     if Timing.all[timing] is :early { make_gate(size, order) } else { write_twice(size, order) }
     return
@@ -37,15 +36,13 @@ fn check(size: Int, order: [Int]) {
 
 // `output` is none if the locks have to be refused.
 fn expect_outcome(timing: Timing, size: Int, order: [Int], output: Str?) {
-  :ok(path) = unix.Process.program_path() else panic("it can't find itself")
-  argument = "{Int(timing)} {size} {order.map(number => "{number}").join(" ")}"
-  ran = exec.run("{exec.any_program(path)} {exec.any_argument(argument)}", timeout: 60s)
+  ran = rerun.with_numbers([Int(timing), size] + order)
   is_right = if output is some(line) {
     ran.code() == 0 and ran.unchecked_output.trim() == line
   } else {
-    ran.code() != 0
-      and ran.unchecked_output.is_empty()
-      and refusals.any(text => ran.error.contains(text))
+    is_refused =
+      ran.error.contains(refusal) or (timing is :late and ran.error.contains(refusal_of_older_gate))
+    ran.code() != 0 and ran.unchecked_output.is_empty() and is_refused
   }
 
   if not is_right {
@@ -55,8 +52,10 @@ fn expect_outcome(timing: Timing, size: Int, order: [Int], output: Str?) {
 
 fn make_gate(size: Int, order: [Int]) {
   with Gates = arrange(phasegate.new_locks(stripes: size - 2), order) {
-    _gate = Gate.new()
+    gate = Gate.new()
     say("made a gate")
+    for thread in 0..8 { gate.read(thread).leave() }
+    gate.write().leave()
   }
 }
 
@@ -121,6 +120,7 @@ fn small_changes(size: Int) -> List<List<Int>> {
   var orders: List<List<Int>> = [whole, whole + whole.map(number => size + number)]
   for at in 0..size {
     orders.push(copy whole[at..])
+    orders.push(whole[at..].reversed())
     orders.push(copy whole[..=at])
     orders.push(whole[..at] + whole[at + 1..])
     for other in 0..size {

@@ -1,9 +1,8 @@
 // A gate that's used under another `with Gates` has to end the process, before it can touch the
 // gate that has the same slot there. So this runs itself once for each way to use one.
 
-import exec
 import phasegate { Gate, Gates }
-import unix
+import ../tests/rerun
 
 type Use =
   | read
@@ -21,14 +20,10 @@ type Use =
   | downgrade_gate
 
 fn main() {
-  if Env.args() is [name] {
-    stray(Use.all[name.to_int() else panic("it isn't a number")])
-    return
-  }
+  if rerun.numbers() is some(numbers) { return stray(Use.all[numbers[0]]) }
 
-  :ok(path) = unix.Process.program_path() else panic("it can't find itself")
   for use in Use.all {
-    ran = exec.run("{exec.any_program(path)} {Int(use)}", timeout: 60s)
+    ran = rerun.with_numbers([Int(use)])
     is_refused = ran.code() != 0 and ran.error.contains("a gate was used outside the `with Gates`")
     if not is_refused or not ran.error.starts_with("ready") or ran.error.contains("carried on") {
       panic("{use} wasn't refused: {ran.error.utf8_lossy()}")
