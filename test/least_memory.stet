@@ -4,22 +4,11 @@
 import phasegate { Gate, Gates, ReadPass }
 import tasks
 import phasegate/fairness
-
-type Use =
-  | read
-  | write
-  | try_write
-  | upgrade
-  | try_upgrade
-  | upgrade_reader
-  | try_upgrade_reader
-  | downgrade
-  | own_gate
-  | take_trace
-  | enter_all
+import ../tests/helpers { reopen_and_take_trace }
+import ../tests/uses { Use }
 
 // `sixteenths` of the limit are used up before the visit. If that's odd, the rest goes during it.
-data Trial { use: Use, limit: Int, sixteenths: Int }
+data Trial { use: Use, limit: Int, sixteenths: Int, timeout: Duration = 50us, reads_after: Int = 2 }
 
 fn main() {
   for (stripes, kilobytes) in [
@@ -42,6 +31,14 @@ fn main() {
       }
     }
   }
+
+  // With this many stripes, there's only time for the plainest trial.
+  trial = Trial { use: :write, limit: 6 << 10, sixteenths: 0, timeout: forever, reads_after: 100 }
+  for stripes in [2000, 4096, 10_000] {
+    with Gates = phasegate.new_locks(stripes) {
+      trial.check(stripes, is_traced: true, is_busy: false)
+    }
+  }
 }
 
 // A round needs the most memory when every stripe has a trace to carry or a reader inside.
@@ -55,7 +52,7 @@ fn Trial.check(self, stripes: Int, is_traced: Bool, is_busy: Bool) {
 
   tasks.isolated(limits: tasks.Limits { memory: @limit }, () => {
     var ballast = List.filled(@limit * @sixteenths / 16, u8(1))
-    @visit(gate, edit ballast) catch :timed_out {}
+    @use.visit(gate, @timeout, () => @stay(edit ballast)) catch :timed_out {}
   }) catch tasks.StopReport(_) {
     if @sixteenths == 0 and @should_fit() { panic("{@use} didn't fit by itself") }
   }
@@ -63,10 +60,10 @@ fn Trial.check(self, stripes: Int, is_traced: Bool, is_busy: Bool) {
   // Nobody is still inside, in line or closing the stripes.
   readers.clear()
   gate.write(0s).leave()
-  for _ in 0..2 { gate.read(0, 0s).leave() }
-  trace = gate.take_trace() else return
-  if trace.last()?.visit.stripe != 1 { panic("the stripe didn't open again") }
-  if @use is not :take_trace { _ = fairness.check(trace) }
+  trace = reopen_and_take_trace(gate, thread: 0, reads: @reads_after) else return
+  if @use is not :take_trace and fairness.check(trace).admitted < 2 * stripes + 1 + @reads_after {
+    panic("the trace lost visits")
+  }
 }
 
 // `take_trace` also needs memory for the events, and `enter_all` for its lists.
@@ -78,30 +75,7 @@ fn Trial.should_fit(self) -> Bool {
   }
 }
 
-fn Trial.visit(self, gate: Gate, edit ballast: List<u8>) {
-  match @use {
-    :read => @stay(gate.read(0), edit ballast)
-    :write => @stay(gate.write(50us), edit ballast)
-    :try_write => @stay(gate.write(0s), edit ballast)
-    :upgrade => @stay(gate.read_upgradable().upgrade(50us), edit ballast)
-    :try_upgrade => @stay(gate.read_upgradable().upgrade(0s), edit ballast)
-    :upgrade_reader => @stay(gate.read(0).upgrade(50us), edit ballast)
-    :try_upgrade_reader => @stay(gate.read(0).upgrade(0s), edit ballast)
-    :downgrade => @stay(gate.write(50us).downgrade(), edit ballast)
-    :own_gate => @stay(Gate.new(is_traced: true), edit ballast)
-    :enter_all => {
-      own = Gate.new(is_traced: true)
-      pass = phasegate.enter_all([own.to_read(), gate.to_write()], 0, 50us) catch e { fail e.why }
-      @stay(pass, edit ballast)
-    }
-    :take_trace => {
-      _pass = gate.read_upgradable()
-      @stay(gate.take_trace(), edit ballast)
-    }
-  }
-}
-
-fn Trial.stay<T>(self, _held: T, edit ballast: List<u8>) {
+fn Trial.stay(self, edit ballast: List<u8>) {
   if @sixteenths % 2 == 1 {
     for _ in 0..4 * @limit { ballast.push(1) }
   }

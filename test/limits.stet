@@ -5,6 +5,7 @@ import cores
 import phasegate { Gate, Gates }
 import tasks
 import phasegate/fairness
+import ../tests/helpers { reopen_and_take_trace }
 
 const patience = 20s
 
@@ -30,10 +31,7 @@ fn check_traced() {
 
     // Nobody is still inside, in line or closing the stripes.
     gate.write(0s).leave()
-    for _ in 0..2 { gate.read(0, 0s).leave() }
-    events = gate.take_trace() else panic("it's traced")
-    if events.last()?.visit.stripe != 1 { panic("the stripe didn't open again") }
-    checker.add(events)
+    checker.add(reopen_and_take_trace(gate, thread: 0) else panic("it's traced"))
   }
 
   Console.print("{checker.finish()}")

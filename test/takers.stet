@@ -6,7 +6,7 @@ import phasegate { Gate, Gates }
 import random
 import tasks
 import phasegate/events { Event }
-import ../tests/helpers { trace_of }
+import ../tests/helpers { read_in_pairs, trace_of }
 
 const threads = 4
 const rounds = 150
@@ -65,14 +65,6 @@ fn check_many_stops() {
   }
 
   expect_each_once(trace_of(gate), visits: 2 * pairs + 20_000)
-}
-
-// Reads that overlap can't be kept as a count.
-fn read_in_pairs(gate: Gate, thread: Int, count: Int) {
-  for _ in 0..count {
-    _first = gate.read(thread)
-    _second = gate.read(thread)
-  }
 }
 
 // Each visit has three events: it asks, is admitted and leaves.
