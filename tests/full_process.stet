@@ -1,5 +1,5 @@
-// Work at gates, in a process that's near its limit on memory. test/near_limit.sh runs this with
-// the kind of work, and a size in MiB.
+// Work at gates, in a process that's near its limit on memory. test/full_process_leaves_gates.sh
+// runs this with the kind of work, and a size in MiB.
 
 import phasegate { Gate, Gates }
 import runtime

@@ -1,5 +1,5 @@
-// A limit on memory stops work at a point that it doesn't choose. A trace that nobody has taken yet
-// can be far larger than that limit.
+// Only `take_trace` needs memory for the trace, and the other calls lose none of it. A trace that
+// nobody has taken yet can be far larger than their limit on memory.
 
 import phasegate { Gate, Gates }
 import tasks
@@ -23,7 +23,6 @@ fn main() {
   }
 }
 
-// Only `take_trace` needs memory for the trace, and the other calls lose none of it.
 fn check_fits(requests: Int, visit: fn(Gate) fails phasegate.GaveUp) {
   gate = gate_with_long_trace()
   tasks.isolated(limits: tight, () => visit(gate)) catch tasks.StopReport(_) {

@@ -3,10 +3,10 @@
 set -eu
 
 mkdir -p tmp
-program=tmp/near_limit
-log=tmp/near_limit.log
+program=tmp/full_process
+log=tmp/full_process.log
 trap 'rm -f "$program" "$log"' EXIT
-stet build tests/near_limit.stet -o "$program" > "$log" 2>&1 || { cat "$log"; exit 1; }
+stet build tests/full_process.stet -o "$program" > "$log" 2>&1 || { cat "$log"; exit 1; }
 failures=0
 
 # The first argument is the kind of work, and the rest are the sizes to try, in MiB.

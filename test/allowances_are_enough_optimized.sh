@@ -3,7 +3,7 @@
 set -eu
 
 mkdir -p tmp
-program=tmp/allowances
+program=tmp/allowances_are_enough
 trap 'rm -f "$program"' EXIT
-stet build test/allowances.stet -o "$program"
+stet build test/allowances_are_enough.stet -o "$program"
 "$program"

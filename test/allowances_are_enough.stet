@@ -1,5 +1,5 @@
-// Calls that are given just the memory that README.md allows them. allowances.sh runs this again in
-// an optimized build, which lays values out differently.
+// Calls that are given just the memory that README.md allows them have to fit. The .sh file beside
+// this runs it again in an optimized build, which lays values out differently.
 
 import phasegate { Gate, Gates, Request }
 import runtime
