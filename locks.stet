@@ -40,7 +40,7 @@ pub port Gates {
   internal count(lock: Int, gate: GateId, report: Report) -> Notify?
   internal begin_closing(lock: Int, gate: GateId) -> Notice
   internal end_closing(lock: Int, gate: GateId, report: Report)
-  internal measure_trace(lock: Int, gate: GateId, end: Size) -> (Size, Size)
+  internal measure_trace(lock: Int, gate: GateId, end: Size) -> Extent
   internal peek_trace(lock: Int, gate: GateId, number: Size) -> Batch?
   internal remove_trace(lock: Int, gate: GateId, first: Size, count: Size) -> Bool
 
@@ -78,10 +78,7 @@ pub port Gates {
   internal leave_stripe(lock: Int, slot: Slot, number: Int) -> Bool
   internal is_waiting_on_stripe(lock: Int, gate: GateId, number: Int) -> Bool
   internal give_up_on_stripe(lock: Int, gate: GateId, number: Int) -> Bool
-
-  // Returns whether it let waiters in. There's no tally if it has readers for `hand_over` to take.
-  // A stripe that has closed also gives its trace, for `collect`.
-  internal follow(lock: Int, gate: GateId, notice: Notice) -> (Tally?, Bool, Batch?)
+  internal follow(lock: Int, gate: GateId, notice: Notice) -> Reply
   internal hand_over(lock: Int, gate: GateId) -> Tally
   internal reset_stripe(lock: Int, gate: GateId)
 }
@@ -156,6 +153,8 @@ pub Lock is Gates {
     index = @vacant_slots.pop() else @desks.size
     desk = Desk.new(is_traced)
     if index < @desks.size { @desks[index] = desk } else { @desks.push(desk) }
+
+    // `remove_desk` runs in a cleanup, so there has to be room already for every slot to be vacant.
     @vacant_slots.reserve(@desks.size - @vacant_slots.size)
     slot = Slot { owner: @owner.key, index }
     rank = Rank { owner: @owner.key, serial: @gates_made }
@@ -230,7 +229,7 @@ pub Lock is Gates {
     @desks[@index_of(lock, gate.slot)].end_closing(report)
   }
 
-  fn measure_trace(self, lock: Int, gate: GateId, end: Size) -> (Size, Size) {
+  fn measure_trace(self, lock: Int, gate: GateId, end: Size) -> Extent {
     @desks[@index_of(lock, gate.slot)].journal.outbox.measure(end)
   }
 
@@ -250,9 +249,7 @@ pub Lock is Gates {
     can_wait: Bool,
     report: Report?,
   ) -> (Ticket, Standing, Errand)? uses tasks {
-    edit desk = @desks[@index_of(lock, gate.slot)]
-    if report is some(closed) { desk.end_closing(closed) }
-    desk.arrive(mode, can_wait)
+    @desks[@index_after_closing(lock, gate, report)].arrive(mode, can_wait)
   }
 
   fn upgrade(
@@ -263,9 +260,7 @@ pub Lock is Gates {
     can_wait: Bool,
     report: Report?,
   ) -> (Standing, Errand)? uses tasks {
-    edit desk = @desks[@index_of(lock, gate.slot)]
-    if report is some(closed) { desk.end_closing(closed) }
-    desk.upgrade(ticket, can_wait)
+    @desks[@index_after_closing(lock, gate, report)].upgrade(ticket, can_wait)
   }
 
   fn upgrade_reader(
@@ -276,15 +271,11 @@ pub Lock is Gates {
     can_wait: Bool,
     report: Report?,
   ) -> UpgradeAnswer? uses tasks {
-    edit desk = @desks[@index_of(lock, gate.slot)]
-    if report is some(closed) { desk.end_closing(closed) }
-    desk.upgrade_reader(visit, can_wait)
+    @desks[@index_after_closing(lock, gate, report)].upgrade_reader(visit, can_wait)
   }
 
   fn cut_trace(edit self, lock: Int, gate: GateId, report: Report?) -> Size? uses tasks {
-    edit desk = @desks[@index_of(lock, gate.slot)]
-    if report is some(closed) { desk.end_closing(closed) }
-    desk.cut_trace()
+    @desks[@index_after_closing(lock, gate, report)].cut_trace()
   }
 
   fn enter_stripe(edit self, lock: Int, slot: Slot, is_traced: Bool, can_wait: Bool) -> Approach {
@@ -317,10 +308,9 @@ pub Lock is Gates {
     @stripes[@index_of(lock, gate.slot)].give_up(number)
   }
 
-  fn follow(edit self, lock: Int, gate: GateId, notice: Notice) -> (Tally?, Bool, Batch?) {
-    edit stripe = @stripes.get(@index_of(lock, gate.slot)) else return (Tally {}, false, none)
-    (tally, has_admitted) = stripe.answer(notice)
-    (tally, has_admitted, stripe.batch)
+  fn follow(edit self, lock: Int, gate: GateId, notice: Notice) -> Reply {
+    edit stripe = @stripes.get(@index_of(lock, gate.slot)) else return Reply {}
+    stripe.answer(notice)
   }
 
   fn hand_over(edit self, lock: Int, gate: GateId) -> Tally {
@@ -332,6 +322,13 @@ pub Lock is Gates {
   fn reset_stripe(edit self, lock: Int, gate: GateId) {
     @stripes.swap_remove(@index_of(lock, gate.slot))
   }
+}
+
+// Ends any closing that this is the report of, and returns the index of the gate's desk.
+fn Lock.index_after_closing(edit self, lock: Int, gate: GateId, report: Report?) -> Size {
+  index = @index_of(lock, gate.slot)
+  if report is some(closed) { @desks[index].end_closing(closed) }
+  index
 }
 
 fn Lock.make_stripe(edit self, index: Size, is_traced: Bool) -> Unready {

@@ -56,11 +56,11 @@ Meter is Gates {
   }
 
   // A test's build fills a batch by freeing its header and taking another, which is no growth.
-  fn follow(edit self, lock: Int, gate: GateId, notice: Notice) -> (Tally?, Bool, Batch?) {
-    var answer: (Tally?, Bool, Batch?) = (none, false, none)
-    bytes = sim.bytes_allocated(() => { answer = @locks[lock].follow(lock, gate, notice) })
-    expect bytes == 0 or (answer.2 is not none and bytes == batch_header_bytes)
-    answer
+  fn follow(edit self, lock: Int, gate: GateId, notice: Notice) -> Reply {
+    var reply = Reply {}
+    bytes = sim.bytes_allocated(() => { reply = @locks[lock].follow(lock, gate, notice) })
+    expect bytes == 0 or (reply.trace is not none and bytes == batch_header_bytes)
+    reply
   }
 
   fn hand_over(edit self, lock: Int, gate: GateId) -> Tally {
@@ -113,7 +113,7 @@ Meter is Gates {
     @locks[lock].begin_closing(lock, gate)
   }
 
-  fn measure_trace(self, lock: Int, gate: GateId, end: Size) -> (Size, Size) {
+  fn measure_trace(self, lock: Int, gate: GateId, end: Size) -> Extent {
     @locks[lock].measure_trace(lock, gate, end)
   }
 

@@ -5,6 +5,9 @@
 
 import ./recorder { Batch }
 
+// Some batches: the number of the first, and how many events they have in all.
+internal data Extent { first: Size, event_count: Size }
+
 internal type Outbox { removed: Size = 0, batches: List<Batch> = [] }
 
 internal fn Outbox.new() -> Outbox { Outbox {} }
@@ -14,10 +17,12 @@ internal fn Outbox.add(edit self, take batch: Batch) { @batches.push(batch) }
 // The number that the next batch will get.
 internal fn Outbox.end(self) -> Size { @removed + @batches.size }
 
-// Returns the number of the first batch that's still here, and how many events are in those that
-// come before `end`.
-internal fn Outbox.measure(self, end: Size) -> (Size, Size) {
-  (@removed, @batches[..max(end - @removed, 0)].sum(batch => batch.event_count))
+// Measures the batches that are still here, and that come before `end`.
+internal fn Outbox.measure(self, end: Size) -> Extent {
+  Extent {
+    first: @removed,
+    event_count: @batches[..max(end - @removed, 0)].sum(batch => batch.event_count),
+  }
 }
 
 // Returns none if another taker has removed it.

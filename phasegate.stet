@@ -17,9 +17,10 @@ import tasks { Notify }
 import ./desk { Desk, Errand, Report, Standing, UpgradeAnswer }
 import ./events { Event, Mode, Visit }
 import ./line { Ticket }
+import ./outbox { Extent }
 import ./recorder { Batch }
 import ./route { Mention, Rank }
-import ./stripe { Arrival, Notice, Stripe, Tally }
+import ./stripe { Arrival, Notice, Reply, Stripe, Tally }
 
 // Threads and tasks borrow a gate, and so do its passes.
 pub unique type Gate { id: GateId, rank: Rank } cleanup remove_gate(id)
@@ -97,7 +98,7 @@ pub fn Gate.take_trace(self) -> List<Event>? uses Gates {
 
   end = closing_stripes_if_needed(@id, report => Gates.cut_trace(desk_lock, @id, report))
   loop {
-    (first, event_count) = Gates.measure_trace(desk_lock, @id, end)
+    Extent { first, event_count } = Gates.measure_trace(desk_lock, @id, end)
     var trace = recorder.list_with_room(event_count)
 
     // The batches come one at a time, so that only the events need memory.

@@ -49,8 +49,7 @@ fn deliver(gate: GateId, notice: Notice) {
 
 // Shows a notice to just one stripe, for a reader that wants to use it.
 fn show(gate: GateId, stripe: Int, notice: Notice) {
-  (_, has_admitted, _) = Gates.follow(lock_of(stripe), gate, notice)
-  if has_admitted { ring(gate.bell) }
+  if Gates.follow(lock_of(stripe), gate, notice).has_admitted { ring(gate.bell) }
 }
 
 // Gets a stripe ready for readers. It's caught up even if it only needed seats, since the door may
@@ -101,10 +100,13 @@ fn go_round(gate: GateId, notice: Notice) -> Report {
       == first_answers(Gates.follow.calls) + second_answers(Gates.hand_over.calls)
     invariant if stripe > gate.stripe_count { busy.is_empty() }
 
-    (tally, admitted, trace) = Gates.follow(lock_of(stripe), gate, notice)
-    has_admitted = has_admitted or admitted
-    if trace is some(batch) { Gates.collect(desk_lock, gate, notice.serial, stripe, batch) }
-    if tally is some(final) { total.add(final) } else { busy.push(stripe) }
+    reply = Gates.follow(lock_of(stripe), gate, notice)
+    has_admitted = has_admitted or reply.has_admitted
+    if take reply.trace is some(batch) {
+      Gates.collect(desk_lock, gate, notice.serial, stripe, batch)
+    }
+
+    if reply.tally is some(final) { total.add(final) } else { busy.push(stripe) }
     if busy.size < most_busy and stripe < gate.stripe_count { continue }
 
     if replace(edit has_admitted, false) { ring(gate.bell) }
@@ -127,11 +129,13 @@ fn go_round(gate: GateId, notice: Notice) -> Report {
 }
 
 spec fn busy_locks(calls: [CallOf<Gates.follow>]) -> [Int] {
-  calls.filter(call => call.result is some((none, _, _))).map(call => call.args.lock)
+  calls
+    .filter(call => call.result is some(reply) and reply.tally is none)
+    .map(call => call.args.lock)
 }
 
 spec fn first_answers(calls: [CallOf<Gates.follow>]) -> Int {
-  calls.sum(call => if call.result is some((some(tally), _, _)) { tally.handed_over } else { 0 })
+  calls.sum(call => call.result?.tally?.handed_over else 0)
 }
 
 spec fn second_answers(calls: [CallOf<Gates.hand_over>]) -> Int {

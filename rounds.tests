@@ -29,7 +29,7 @@ Trap is Gates {
   forward reset_stripe, measure_trace, peek_trace, remove_trace, label, upgrade_reader, is_held_by
   forward collect, book_seats, add_seats, latest_notice, catch_up
 
-  fn follow(self, lock: Int, gate: GateId, notice: Notice) -> (Tally?, Bool, Batch?) {
+  fn follow(self, lock: Int, gate: GateId, notice: Notice) -> Reply {
     if Fuse.burn() { panic("on purpose") }
     Gates.follow(lock, gate, notice)
   }

@@ -35,6 +35,13 @@ internal fn Tally.add(edit self, other: Tally) {
   @handed_over += other.handed_over
 }
 
+// What a stripe says when it's shown a notice. The defaults are for one that isn't made yet.
+internal data Reply {
+  tally: Tally? = Tally {},    // It gives none if it's busy, with readers for `hand_over` to take.
+  has_admitted: Bool = false,  // Whether it let waiters in, who now have to be woken.
+  trace: Batch? = none,        // What it recorded, if it has closed.
+}
+
 internal type Stripe {
   internal readonly door: Door = :closed,
   internal readonly next_number: Int = 0,
@@ -56,7 +63,7 @@ internal type Stripe {
   seats: Size = 0,
   // The trace that ended when the door closed. It's kept until the next notice, as several may go
   // round to collect it, and be stopped.
-  internal readonly batch: Batch? = none,
+  batch: Batch? = none,
 }
   // A closed stripe hides no reader from the desk.
   claim if @door is :closed { @readers == 0 }
@@ -89,17 +96,16 @@ inline fn Stripe.is_out_of_seats(self) -> Bool {
   @recorder.is_on and @readers + @handed_over >= @seats
 }
 
-// Follows a notice, and returns whether that let waiters in. There's no tally if it has readers for
-// `hand_over` to take.
-internal fn Stripe.answer(edit self, notice: Notice) -> (Tally?, Bool) {
+// Follows a notice.
+internal fn Stripe.answer(edit self, notice: Notice) -> Reply {
   // A notice that comes twice changes nothing, so closing a stripe again reports the same.
   claim if notice.serial <= old @serial { identical(self, old self) }
-  claim if result.0 is some(tally) { tally.handed_over == @handed_over }
-  claim (result.0 is none) == (notice.door is :held(_) and @readers > 0)
+  claim if result.tally is some(tally) { tally.handed_over == @handed_over }
+  claim (result.tally is none) == (notice.door is :held(_) and @readers > 0)
 
   has_admitted = @follow(notice)
   is_busy = notice.door is :held(_) and @readers > 0
-  (if is_busy { none } else { @tally() }, has_admitted)
+  Reply { tally: if is_busy { none } else { @tally() }, has_admitted, trace: @batch }
 }
 
 // Returns whether it let any waiters in.

@@ -86,8 +86,8 @@ internal fn Roster.follow(edit self, notice: Notice) {
     @stripe.group < notice.admitted_before
   }
 
-  (tally, _) = @stripe.answer(notice)
-  if tally is some(final) and notice.door is not :open {
+  reply = @stripe.answer(notice)
+  if reply.tally is some(final) and notice.door is not :open {
     @answers.push(Answer { serial: notice.serial, handed_over: final.handed_over })
   }
 }
