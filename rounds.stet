@@ -13,6 +13,9 @@ part of phasegate
 // A round goes back to the stripes that had readers inside whenever it has found this many.
 const most_busy = 32
 
+// What a round has found so far, and what it has put off.
+type Round { total: Tally = Tally {}, busy: List<Int> = [], owes_ring: Bool = false }
+
 unique type Relay { gate: GateId, notice: Notice, bell: Notify? }
   cleanup finish_relay(gate, notice, bell)
 
@@ -90,42 +93,48 @@ fn go_round(gate: GateId, notice: Notice) -> Report {
   claim result.tally.handed_over
     == first_answers(Gates.follow.calls) + second_answers(Gates.hand_over.calls)
 
-  var total = Tally {}, busy = List<Int>(), has_admitted = false
+  var round = Round {}
   for stripe in 1..=gate.stripe_count {
     invariant Gates.follow.calls.map(call => call.args.lock)
       == range_list(1, stripe).map(done => desk_lock + done)
-    invariant Gates.hand_over.calls.map(call => call.args.lock) + busy.map(done => desk_lock + done)
+    invariant Gates.hand_over.calls.map(call => call.args.lock)
+        + round.busy.map(done => desk_lock + done)
       == busy_locks(Gates.follow.calls)
-    invariant total.handed_over
+    invariant round.total.handed_over
       == first_answers(Gates.follow.calls) + second_answers(Gates.hand_over.calls)
-    invariant if stripe > gate.stripe_count { busy.is_empty() }
 
-    reply = Gates.follow(lock_of(stripe), gate, notice)
-    has_admitted = has_admitted or reply.has_admitted
-    if take reply.trace is some(batch) {
-      Gates.collect(desk_lock, gate, notice.serial, stripe, batch)
-    }
-
-    if reply.tally is some(final) { total.add(final) } else { busy.push(stripe) }
-    if busy.size < most_busy and stripe < gate.stripe_count { continue }
-
-    if replace(edit has_admitted, false) { ring(gate.bell) }
-
-    // A stay is usually short, so most of these readers have left by now, and needn't use the desk.
-    for at, next in busy {
-      invariant Gates.hand_over.calls.map(call => call.args.lock)
-          + busy[at..].map(done => desk_lock + done)
-        == busy_locks(Gates.follow.calls)
-      invariant total.handed_over
-        == first_answers(Gates.follow.calls) + second_answers(Gates.hand_over.calls)
-
-      total.add(Gates.hand_over(lock_of(next), gate))
-    }
-
-    busy.clear()
+    round.note(stripe, show_and_collect(gate, stripe, notice))
+    if round.busy.size == most_busy { round.settle(gate) }
   }
 
-  Report { serial: notice.serial, tally: total }
+  round.settle(gate)
+  Report { serial: notice.serial, tally: round.total }
+}
+
+// Shows a stripe the notice, and takes any trace that it gives to the desk.
+fn show_and_collect(gate: GateId, stripe: Int, notice: Notice) -> Reply {
+  reply = Gates.follow(lock_of(stripe), gate, notice)
+  if reply.trace is some(batch) { Gates.collect(desk_lock, gate, notice.serial, stripe, batch) }
+  reply
+}
+
+fn Round.note(edit self, stripe: Int, reply: Reply) {
+  if reply.has_admitted { @owes_ring = true }
+  if reply.tally is some(tally) { @total.add(tally) } else { @busy.push(stripe) }
+}
+
+// Does what the round has put off: it wakes those that it let in, and goes back to the busy
+// stripes. A stay is usually short, so most of their readers have left by now, and needn't use the
+// desk.
+fn Round.settle(edit self, gate: GateId) {
+  claim @busy.is_empty()
+  claim Gates.hand_over.calls.map(call => call.args.lock)
+    == (old @busy).map(done => desk_lock + done)
+  claim @total.handed_over == old @total.handed_over + second_answers(Gates.hand_over.calls)
+
+  if replace(edit @owes_ring, false) { ring(gate.bell) }
+  for stripe in @busy { @total.add(Gates.hand_over(lock_of(stripe), gate)) }
+  @busy.clear()
 }
 
 spec fn busy_locks(calls: [CallOf<Gates.follow>]) -> [Int] {
