@@ -47,17 +47,37 @@ pub type Checker {
   inside: Set<Visit> = Set(),
   holder: Visit? = none,  // Whoever is writing, or may upgrade.
   is_writing: Bool = false,
-  // These are in order of arrival.
-  readers: Waitlist<Request> = Waitlist.new(),
-  writers_and_upgraders: Waitlist<Request> = Waitlist.new(),
-  writers_and_upgrades: Waitlist<Request> = Waitlist.new(),
+  // These are in order of arrival. `Want` says who stands in which.
+  line_to_read: Waitlist<Request> = Waitlist.new(),
+  line_for_right: Waitlist<Request> = Waitlist.new(),
+  line_to_write: Waitlist<Request> = Waitlist.new(),
 }
 
-// `mode` is none for an upgrade by whoever has the right to one.
-data Request { visit: Visit, mode: Mode?, position: Size, writing_turns_ended: Size }
+// What a request is for. The right to write has one holder at a time, who is either writing or may
+// upgrade. So the holder's upgrade doesn't wait for the right, and a plain reader's does.
+table Want        | is_for_right: Bool | is_to_write: Bool {
+  read            | false              | false
+  read_upgradable | true               | false
+  write           | true               | true
+  readers_upgrade | true               | true
+  holders_upgrade | false              | true
+}
+
+table want_of(mode: Mode) -> Want {
+  :read       => :read
+  :upgradable => :read_upgradable
+  :write      => :write
+}
+
+data Request { visit: Visit, want: Want, position: Size, writing_turns_ended: Size }
 
 // A request that's waiting, and its place in each line that it stands in.
-data Waiter { request: Request, as_reader: Size?, for_right: Size?, to_write: Size? }
+data Waiter {
+  request: Request,
+  place_to_read: Size?,
+  place_for_right: Size?,
+  place_to_write: Size?,
+}
 
 pub fn Checker.new() -> Checker { Checker {} }
 
@@ -160,10 +180,9 @@ fn Checker.apply(edit self, event: Event) fails Problem {
   visit = event.visit
   is_idle_inside = @inside.has(visit) and not @waiting.has(visit)
   match event.action {
-    :asked(mode) if not @inside.has(visit) and not @waiting.has(visit) => @ask(visit, mode)
-    // A plain reader has no place in the writers' line yet, so it takes one as a writer would.
+    :asked(mode) if not @inside.has(visit) and not @waiting.has(visit) => @ask(visit, want_of(mode))
     :asked_to_upgrade if is_idle_inside and not @is_writing =>
-      @ask(visit, if @holder == visit { none } else { :write })
+      @ask(visit, if @holder == visit { :holders_upgrade } else { :readers_upgrade })
     :admitted if @waiting.get(visit) is some(waiter) => @admit(waiter.request)
     :gave_up if @waiting.has(visit) => {
       @end_wait(visit)
@@ -178,28 +197,27 @@ fn Checker.apply(edit self, event: Event) fails Problem {
   }
 }
 
-fn Checker.ask(edit self, visit: Visit, mode: Mode?) {
+fn Checker.ask(edit self, visit: Visit, want: Want) {
   request = Request {
     visit,
-    mode,
+    want,
     position: @position,
     writing_turns_ended: @summary.writing_turns_ended,
   }
 
-  is_for_right = mode is some(:upgradable | :write)
   @waiting[visit] = Waiter {
     request,
-    as_reader: if mode is some(:read) { @readers.join(request) } else { none },
-    for_right: if is_for_right { @writers_and_upgraders.join(request) } else { none },
-    to_write: if request.is_to_write() { @writers_and_upgrades.join(request) } else { none },
+    place_to_read: if want is :read { @line_to_read.join(request) } else { none },
+    place_for_right: if want.is_for_right { @line_for_right.join(request) } else { none },
+    place_to_write: if want.is_to_write { @line_to_write.join(request) } else { none },
   }
 }
 
 fn Checker.end_wait(edit self, visit: Visit) {
   waiter = @waiting.swap_remove(visit) else panic("it wasn't waiting")
-  if waiter.as_reader is some(place) { @readers.remove(place) }
-  if waiter.for_right is some(place) { @writers_and_upgraders.remove(place) }
-  if waiter.to_write is some(place) { @writers_and_upgrades.remove(place) }
+  if waiter.place_to_read is some(place) { @line_to_read.remove(place) }
+  if waiter.place_for_right is some(place) { @line_for_right.remove(place) }
+  if waiter.place_to_write is some(place) { @line_to_write.remove(place) }
 }
 
 fn Checker.admit(edit self, request: Request) fails Problem {
@@ -207,8 +225,8 @@ fn Checker.admit(edit self, request: Request) fails Problem {
 
   @end_wait(request.visit)
   _ = @inside.add(request.visit)
-  if request.mode is not some(:read) { @holder = request.visit }
-  @is_writing = request.is_to_write()
+  if request.want is not :read { @holder = request.visit }
+  @is_writing = request.want.is_to_write
   @summary.admitted += 1
 }
 
@@ -221,36 +239,33 @@ fn Checker.let_go(edit self) {
 // Returns the rule that it would break to grant this request now.
 fn Checker.objection_to(self, request: Request) -> Problem? {
   others_inside = @inside.size - Int(@inside.has(request.visit))
-  if @is_writing or (request.is_to_write() and others_inside > 0) { return :writer_not_alone }
+  if @is_writing or (request.want.is_to_write and others_inside > 0) { return :writer_not_alone }
 
-  match request.mode {
-    some(:read) => if not @has_waited_enough(request) { return :writer_passed_over }
-    some(:upgradable | :write) => {
+  match request.want {
+    :read => if not @has_waited_enough(request) { return :writer_passed_over }
+    :read_upgradable | :write | :readers_upgrade => {
       if @holder is not none { return :two_upgraders }
-      if @writers_and_upgraders.first() != request { return :out_of_order }
+      if @line_for_right.first() != request { return :out_of_order }
     }
-    none => {}  // An upgrade's place in line was taken when it asked for the right.
+    :holders_upgrade => {}  // Its place in line was taken when it asked for the right.
   }
 
-  is_a_reader_due = @readers.first() is some(reader) and @has_waited_enough(reader)
-  if request.is_to_write() and is_a_reader_due { :reader_passed_over } else { none }
+  is_a_reader_due = @line_to_read.first() is some(reader) and @has_waited_enough(reader)
+  if request.want.is_to_write and is_a_reader_due { :reader_passed_over } else { none }
 }
 
 // Whether a reader has sat through a writer, or has none waiting ahead of it.
 fn Checker.has_waited_enough(self, reader: Request) -> Bool {
-  is_behind_writer =
-    @writers_and_upgrades.first() is some(writer) and writer.position < reader.position
+  is_behind_writer = @line_to_write.first() is some(writer) and writer.position < reader.position
   @summary.writing_turns_ended > reader.writing_turns_ended or not is_behind_writer
 }
 
 fn Checker.check_nobody_is_due(self) fails Violation {
   // If anyone's turn has come, so has that of one of these.
   upgrade = if @holder is some(holder) { @waiting.get(holder)?.request } else { none }
-  for candidate in [@readers.first(), @writers_and_upgraders.first(), upgrade] {
+  for candidate in [@line_to_read.first(), @line_for_right.first(), upgrade] {
     if candidate is some(request) and @objection_to(request) is none {
       fail Violation { position: @position, visit: request.visit, problem: :left_waiting }
     }
   }
 }
-
-fn Request.is_to_write(self) -> Bool { @mode is some(:write) | none }

@@ -1,5 +1,8 @@
 // The checker's lines, which anyone can leave from anywhere in constant time. The items are linked
 // in order of arrival, and a place is used again once it's vacant.
+//
+// Don't merge this with line.stet. That has the gate's own lines, and the checker has to share no
+// code with what it checks. Leaving the middle of a `Line` also takes time for its whole length.
 
 internal type Waitlist<T: Plain> {
   places: List<Link<T>?> = [],
