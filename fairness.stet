@@ -261,6 +261,8 @@ fn Checker.has_waited_enough(self, reader: Request) -> Bool {
 }
 
 fn Checker.check_nobody_is_due(self) fails Violation {
+  if @waiting.is_empty() { return }
+
   // If anyone's turn has come, so has that of one of these.
   upgrade = if @holder is some(holder) { @waiting.get(holder)?.request } else { none }
   for candidate in [@line_to_read.first(), @line_for_right.first(), upgrade] {

@@ -36,7 +36,7 @@ internal fn Journal.new(is_on: Bool) -> Journal { Journal { recorder: Recorder.n
 internal fn Journal.is_on(self) -> Bool { @recorder.is_on }
 
 // Every event at the desk goes through here.
-internal fn Journal.record(edit self, visit: Visit, action: Action) {
+internal inline fn Journal.record(edit self, visit: Visit, action: Action) {
   if not @is_on() { return }
   @recorder.record(@names.of(visit), action)
   if action is :left { @names.forget(visit) }

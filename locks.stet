@@ -325,7 +325,7 @@ pub Lock is Gates {
 }
 
 // Ends any closing that this is the report of, and returns the index of the gate's desk.
-fn Lock.index_after_closing(edit self, lock: Int, gate: GateId, report: Report?) -> Size {
+inline fn Lock.index_after_closing(edit self, lock: Int, gate: GateId, report: Report?) -> Size {
   index = @index_of(lock, gate.slot)
   if report is some(closed) { @desks[index].end_closing(closed) }
   index

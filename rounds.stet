@@ -103,7 +103,7 @@ fn go_round(gate: GateId, notice: Notice) -> Report {
     invariant round.total.handed_over
       == first_answers(Gates.follow.calls) + second_answers(Gates.hand_over.calls)
 
-    round.note(stripe, show_and_collect(gate, stripe, notice))
+    round.show(gate, stripe, notice)
     if round.busy.size == most_busy { round.settle(gate) }
   }
 
@@ -111,22 +111,18 @@ fn go_round(gate: GateId, notice: Notice) -> Report {
   Report { serial: notice.serial, tally: round.total }
 }
 
-// Shows a stripe the notice, and takes any trace that it gives to the desk.
-fn show_and_collect(gate: GateId, stripe: Int, notice: Notice) -> Reply {
-  reply = Gates.follow(lock_of(stripe), gate, notice)
-  if reply.trace is some(batch) { Gates.collect(desk_lock, gate, notice.serial, stripe, batch) }
-  reply
-}
-
-fn Round.note(edit self, stripe: Int, reply: Reply) {
-  if reply.has_admitted { @owes_ring = true }
-  if reply.tally is some(tally) { @total.add(tally) } else { @busy.push(stripe) }
+// Shows a stripe the notice, and notes its reply. Any trace goes straight to the desk.
+inline fn Round.show(edit self, gate: GateId, stripe: Int, notice: Notice) {
+  Reply { tally, has_admitted, trace } = Gates.follow(lock_of(stripe), gate, notice)
+  @owes_ring = @owes_ring or has_admitted
+  if take trace is some(batch) { Gates.collect(desk_lock, gate, notice.serial, stripe, batch) }
+  if tally is some(final) { @total.add(final) } else { @busy.push(stripe) }
 }
 
 // Does what the round has put off: it wakes those that it let in, and goes back to the busy
 // stripes. A stay is usually short, so most of their readers have left by now, and needn't use the
 // desk.
-fn Round.settle(edit self, gate: GateId) {
+inline fn Round.settle(edit self, gate: GateId) {
   claim @busy.is_empty()
   claim Gates.hand_over.calls.map(call => call.args.lock)
     == (old @busy).map(done => desk_lock + done)

@@ -97,7 +97,7 @@ inline fn Stripe.is_out_of_seats(self) -> Bool {
 }
 
 // Follows a notice.
-internal fn Stripe.answer(edit self, notice: Notice) -> Reply {
+internal inline fn Stripe.answer(edit self, notice: Notice) -> Reply {
   // A notice that comes twice changes nothing, so closing a stripe again reports the same.
   claim if notice.serial <= old @serial { identical(self, old self) }
   claim if result.tally is some(tally) { tally.handed_over == @handed_over }
